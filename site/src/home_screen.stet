@@ -1,0 +1,71 @@
+// The first screen: the processions that this person has a part in.
+import icons { Icon }
+import locale
+import widgets/dialog
+import ../../src/account
+import ../../src/model { Phase }
+import ../../src/processions { Summary }
+import ./layout { Field, HomeLayout }
+
+view HomeScreen() at "/" in HomeLayout {
+  live summaries = await Server.processions.list()
+  live is_coordinator = await Server.account.is_staff()
+  var is_creating = false
+
+  <header>
+    <h1>"Processions"</h1>
+    if @is_coordinator {
+      <button class="primary" on.click={@is_creating = true}>
+        <Icon name={icons.plus}/>"New procession"
+      </button>
+    }
+  </header>
+  if @summaries.is_empty() {
+    <p class="empty">
+      if @is_coordinator {
+        "There are no processions yet."
+      } else {
+        "You aren't in a procession yet. Ask the coordinator to make you a marshal or a host."
+      }
+    </p>
+  }
+  <div class="stack">
+    for summary in @summaries { <ProcessionCard summary={summary}/> }
+  </div>
+  if @is_creating { <NewProcession on.close={@is_creating = false}/> }
+}
+
+view ProcessionCard(summary: Summary) {
+  <a class="card procession" href="/processions/{summary.id}">
+    <img src="/lantern.svg" alt=""/>
+    <hgroup>
+      <h2>{summary.settings.name}</h2>
+      <p>{locale.date(summary.settings.day, :full)}</p>
+    </hgroup>
+    <PhaseBadge phase={summary.phase}/>
+  </a>
+}
+
+pub view PhaseBadge(phase: Phase) {
+  <span class="badge" class.success={phase is :under_way}>{phase.label}</span>
+}
+
+view NewProcession(on.close) {
+  <dialog.Dialog aria-label="New procession" on.close={on.close()}>
+    <h2>"Plan a procession"</h2>
+    <form
+      on.submit={
+        _ = await Server.processions.create(form)
+        on.close()
+      }
+    >
+      <Field label="Name" name="name" required autofocus autocomplete="off"/>
+      <Field label="Date" name="day" type="date" required/>
+      <Field label="Allowed gap, in stops" name="allowed_gap" type="number" value="1" required/>
+      <footer>
+        <button type="button" on.click={on.close()}>"Cancel"</button>
+        <button class="primary">"Create"</button>
+      </footer>
+    </form>
+  </dialog.Dialog>
+}

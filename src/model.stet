@@ -1,0 +1,21 @@
+// The rows that the server saves. A form shows the message that follows each `where`.
+import time
+
+pub type Name = Text
+  where not it.is_blank() and it.char_count() <= 60, "Enter a name of up to 60 characters."
+
+// How many stops a troupe may fall behind the one ahead before that one is asked to wait.
+pub type AllowedGap = Int where 0 <= it <= 20, "Choose from 0 to 20 stops."
+
+pub table Phase | label: Str {
+  planning      | "Being planned"
+  under_way     | "Under way"
+  finished      | "Finished"
+}
+
+pub data Procession {
+  name: Name,
+  day: time.Date,
+  allowed_gap: AllowedGap,
+  phase: Phase = :planning,
+}
