@@ -10,6 +10,17 @@ pub type UserName = state.UserName
 
 pub fn name_of(db: State, user_id: Str) -> Text { db.names.get(user_id) else "" }
 
+// Someone can be named as a marshal or a host, and then have their invitation deleted.
+pub fn if_existing(db: State, user_id: Text?) -> Text? {
+  if user_id is some(id) and db.names.has(id) { user_id } else { none }
+}
+
+pub fn check_exists(db: State, user_id: Text?) {
+  if if_existing(db, user_id) != user_id {
+    fail calls.invalid("That person no longer has an account.")
+  }
+}
+
 export query my_name(user: User, db: State) -> Text { name_of(db, user.id) }
 
 export query is_staff(user: User) -> Bool { user.role >= Role.coordinator.rank() }

@@ -1,6 +1,8 @@
 // The rows that the server saves. A form shows the message that follows each `where`.
 import time
 
+pub const max_stops = 100
+
 pub type Name = Text
   where not it.is_blank() and it.char_count() <= 60, "Enter a name of up to 60 characters."
 
@@ -13,9 +15,13 @@ pub table Phase | label: Str {
   finished      | "Finished"
 }
 
+// A host temple. One that's visited twice is two stops.
+pub data Stop { id: Text, name: Name, host_id: Text? = none }
+
 pub data Procession {
   name: Name,
   day: time.Date,
   allowed_gap: AllowedGap,
   phase: Phase = :planning,
+  stops: List<Stop> = [],  // in the order that they're visited
 }

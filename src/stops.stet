@@ -1,0 +1,79 @@
+// Planning a procession's route.
+import calls { Edit, Seen }
+import server/backend { Staff, Tx }
+import ./access
+import ./account
+import ./model { Name, Procession, Stop, max_stops }
+import ./ordering
+import ./state { State }
+
+pub data StopDetails { name: Name, host_id: Text? = none }
+pub data PlannedStop { key id: Text, details: StopDetails }
+
+fn PlannedStop.new(db: State, stop: Stop) -> PlannedStop {
+  host_id = account.if_existing(db, stop.host_id)
+  PlannedStop { id: stop.id, details: StopDetails { name: stop.name, host_id } }
+}
+
+pub fn index_of(procession: Procession, stop_id: Str) -> Size {
+  procession.stops.find_where(stop => stop.id == stop_id)
+    else fail calls.not_found("That stop is no longer on the route.")
+}
+
+export query list(staff: Staff, db: State, id: Text) -> List<PlannedStop> {
+  access.to_coordinate(db, staff, id).stops.map(stop => PlannedStop(db, stop))
+}
+
+export mutation add(
+  staff: Staff,
+  edit db: State,
+  edit tx: Tx,
+  id: Text,
+  details: StopDetails,
+) -> Text {
+  var procession = access.to_plan(db, staff, id)
+  account.check_exists(db, details.host_id)
+  if procession.stops.size >= max_stops {
+    fail calls.invalid("A route can have at most {max_stops} stops.")
+  }
+
+  stop_id = tx.new_id()
+  procession.stops.push(Stop { id: stop_id, name: details.name, host_id: details.host_id })
+  db.processions.put(id, procession)
+  stop_id
+}
+
+export mutation update(
+  staff: Staff,
+  edit db: State,
+  id: Text,
+  stop_id: Text,
+  change: Edit<StopDetails>,
+) -> StopDetails {
+  var procession = access.to_plan(db, staff, id)
+  index = index_of(procession, stop_id)
+  details = change.over(PlannedStop(db, procession.stops[index]).details)
+  account.check_exists(db, details.host_id)
+  procession.stops[index] = Stop { id: stop_id, name: details.name, host_id: details.host_id }
+  db.processions.put(id, procession)
+  details
+}
+
+// Puts a stop just before another, or last if `before` is none.
+export mutation move(staff: Staff, edit db: State, id: Text, stop_id: Text, before: Text?) {
+  procession = access.to_plan(db, staff, id)
+  from = index_of(procession, stop_id)
+  to = if before is some(next) { index_of(procession, next) } else { procession.stops.size }
+  reroute(edit db, id, procession, ordering.moved(procession.stops, from, to))
+}
+
+export mutation remove(staff: Staff, edit db: State, id: Text, seen: Seen<PlannedStop>) {
+  procession = access.to_plan(db, staff, id)
+  index = index_of(procession, seen.value.id)
+  seen.check_unchanged(PlannedStop(db, procession.stops[index]))
+  reroute(edit db, id, procession, procession.stops.filter(stop => stop.id != seen.value.id))
+}
+
+fn reroute(edit db: State, id: Str, procession: Procession, take stops: List<Stop>) {
+  db.processions.put(id, Procession { ..procession, stops })
+}

@@ -1,0 +1,53 @@
+import server/scenarios { TestClient }
+import ./account { signed_in }
+import ./main { play }
+import ./people
+import ./processions { settings }
+
+pub fn route_names(admin: TestClient, id: Str) -> List<Text> {
+  admin.send(Server.stops.list(id)).map(stop => Text(stop.details.name))
+}
+
+test "a coordinator adds, moves, renames and removes stops" with scenarios {
+  play(() => {
+    admin = signed_in("admin")
+    id = admin.send(Server.processions.create(settings("Spring")))
+    east = admin.send(Server.stops.add(id, StopDetails { name: "East" }))
+    _ = admin.send(Server.stops.add(id, StopDetails { name: "South" }))
+    west = admin.send(Server.stops.add(id, StopDetails { name: "West" }))
+    admin.send(Server.stops.move(id, east, west))
+    expect route_names(admin, id) == ["South", "East", "West"]
+
+    as_it_was = copy admin.send(Server.stops.list(id))[1]
+    renaming = Edit.of(as_it_was.details, StopDetails { name: "North" })
+    _ = admin.send(Server.stops.update(id, east, renaming))
+    expect admin.send(Server.stops.remove(id, Seen.of(as_it_was))) fails e
+      and e.code == "changed_elsewhere"
+    admin.send(Server.stops.remove(id, Seen.of(admin.send(Server.stops.list(id))[0])))
+    expect route_names(admin, id) == ["North", "West"]
+  })
+}
+
+test "a host has to have an account, and is dropped if their invitation is" with scenarios {
+  play(() => {
+    admin = signed_in("admin")
+    id = admin.send(Server.processions.create(settings("Spring")))
+    admin.send(Server.people.invite("Hui", "hui@example.com", :member))
+    host_id = copy admin.send(Server.people.list()).filter(person => person.is_invited)[0].id
+    adding = Server.stops.add(id, StopDetails { name: "East", host_id })
+    _ = admin.send(adding)
+    admin.send(Server.people.withdraw(host_id))
+    expect admin.send(Server.stops.list(id))[0].details.host_id is none
+    expect admin.send(adding) fails e and e.message == "That person no longer has an account."
+  })
+}
+
+test "a route has at most 100 stops" with scenarios {
+  play(() => {
+    admin = signed_in("admin")
+    id = admin.send(Server.processions.create(settings("Spring")))
+    adding = Server.stops.add(id, StopDetails { name: "A temple" })
+    for _ in 0..100 { _ = admin.send(adding) }
+    expect admin.send(adding) fails e and e.message == "A route can have at most 100 stops."
+  })
+}
