@@ -2,6 +2,7 @@
 import time
 
 pub const max_stops = 100
+pub const max_troupes = 100
 
 pub type Name = Text
   where not it.is_blank() and it.char_count() <= 60, "Enter a name of up to 60 characters."
@@ -23,5 +24,14 @@ pub data Procession {
   day: time.Date,
   allowed_gap: AllowedGap,
   phase: Phase = :planning,
-  stops: List<Stop> = [],  // in the order that they're visited
+  stops: List<Stop> = [],   // in the order that they're visited
+  lineup: List<Text> = [],  // the troupes' ids, in marching order
 }
+
+pub table Kind | label: Str {
+  musicians    | "Musicians"
+  performers   | "Performers"
+  sedan_chair  | "Sedan chair"
+}
+
+pub data Troupe { procession_id: Text, name: Name, kind: Kind, marshal_id: Text? = none }

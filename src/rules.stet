@@ -20,3 +20,22 @@ fn keep_planning_rules(before: State, after: State, edit tx: Tx) {
   )
   proved require kept_plans
 }
+
+fn keep_lineup_rules(before: State, after: State, edit tx: Tx) {
+  is_as_planned = after.troupes.all_changes(before.troupes, (_, old_troupe, new_troupe) => {
+    old_troupe is some(was) and new_troupe is some(now) and has_same_plan(was, now)
+  })
+
+  kept_lineup = tx.keeps_rule(
+    "only a coordinator can add, edit or remove a troupe",
+    is_as_planned or is_by_coordinator(tx),
+  )
+  proved require kept_lineup
+}
+
+fn has_same_plan(was: Troupe, now: Troupe) -> Bool {
+  was.procession_id == now.procession_id
+    and was.name == now.name
+    and was.kind == now.kind
+    and was.marshal_id == now.marshal_id
+}

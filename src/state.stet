@@ -5,7 +5,7 @@ part rules
 import server/members
 import server/saved_state { Tx }
 import server/store
-import ./model { Procession }
+import ./model { Procession, Troupe }
 import ./roles { Role }
 
 // A form shows the message that follows each `where`.
@@ -16,9 +16,15 @@ pub type State {
   // By user id. Show these to others, and not email addresses.
   pub names: store.Table<Text, UserName> = store.Table(),
   pub processions: store.Table<Text, Procession> = store.Table(),  // by id
+  pub troupes: store.Table<Text, Troupe> = store.Table(),          // by id
 }
 
 pub State is store.Tables
+
+// A procession's troupes and their ids, in marching order.
+pub fn State.troupes_of(self, procession: Procession) -> List<(Text, Troupe)> {
+  procession.lineup.map(id => (id, @troupes.get(id) else panic("a lineup's troupes exist")))
+}
 
 pub const database = saved_state.Database<State>.new()
 
@@ -40,9 +46,10 @@ pub State is saved_state.Stored {
 
   fn rules(before: State, after: State, edit tx: Tx) {
     // A new table won't compile until it's listed here, as a reminder to give it a rule.
-    State { names: _, processions: _ } = after
+    State { names: _, processions: _, troupes: _ } = after
 
     keep_account_rules(before, after, edit tx)
     keep_planning_rules(before, after, edit tx)
+    keep_lineup_rules(before, after, edit tx)
   }
 }

@@ -19,9 +19,21 @@ fn spring() -> State {
     day,
     allowed_gap: 1,
     phase: :under_way,
+    lineup: ["drums"],
+  })
+
+  db.troupes.insert("drums", Troupe {
+    procession_id: "spring",
+    name: "Drums",
+    kind: :musicians,
+    marshal_id: "ann",
   })
 
   db
+}
+
+fn may_edit_troupe(user_id: Str, before: State, change: fn(edit Troupe)) -> Bool {
+  is_allowed(user_id, before, db => { _ = db.troupes.update("drums", row => change(edit row)) })
 }
 
 fn may_edit_procession(user_id: Str, before: State, change: fn(edit Procession)) -> Bool {
@@ -38,4 +50,11 @@ test "only a coordinator can set someone else's name" {
 test "only a coordinator can change a procession" {
   user_id = each("ann", "cho")
   expect may_edit_procession(user_id, spring(), it => { it.allowed_gap = 5 }) == (user_id == "cho")
+}
+
+test "only a coordinator can add, edit or remove a troupe" {
+  user_id = each("ann", "bo", "cho")
+  expect may_edit_troupe(user_id, spring(), it => { it.marshal_id = "bo" }) == (user_id == "cho")
+  lions = Troupe { procession_id: "spring", name: "Lions", kind: :performers }
+  expect is_allowed(user_id, spring(), db => db.troupes.put("lions", lions)) == (user_id == "cho")
 }

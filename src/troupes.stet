@@ -1,0 +1,78 @@
+// Planning who marches, in what order, and who their marshals are.
+import calls { Edit, Seen }
+import server/backend { Staff, Tx }
+import ./access
+import ./account
+import ./model { Kind, Name, Procession, Troupe, max_troupes }
+import ./ordering
+import ./state { State }
+
+pub data TroupeDetails { name: Name, kind: Kind = :performers, marshal_id: Text? = none }
+pub data PlannedTroupe { key id: Text, details: TroupeDetails }
+
+fn PlannedTroupe.new(db: State, id: Str, troupe: Troupe) -> PlannedTroupe {
+  marshal_id = account.if_existing(db, troupe.marshal_id)
+  PlannedTroupe { id, details: TroupeDetails { name: troupe.name, kind: troupe.kind, marshal_id } }
+}
+
+export query list(staff: Staff, db: State, id: Text) -> List<PlannedTroupe> {
+  procession = access.to_coordinate(db, staff, id)
+  db.troupes_of(procession).map(((troupe_id, troupe)) => PlannedTroupe(db, troupe_id, troupe))
+}
+
+export mutation add(
+  staff: Staff,
+  edit db: State,
+  edit tx: Tx,
+  id: Text,
+  details: TroupeDetails,
+) -> Text {
+  var procession = access.to_plan(db, staff, id)
+  account.check_exists(db, details.marshal_id)
+  if procession.lineup.size >= max_troupes {
+    fail calls.invalid("A procession can have at most {max_troupes} troupes.")
+  }
+
+  TroupeDetails { name, kind, marshal_id } = details
+  troupe_id = tx.new_id()
+  db.troupes.insert(troupe_id, Troupe { procession_id: id, name, kind, marshal_id })
+  procession.lineup.push(troupe_id)
+  db.processions.put(id, procession)
+  troupe_id
+}
+
+export mutation update(
+  staff: Staff,
+  edit db: State,
+  troupe_id: Text,
+  change: Edit<TroupeDetails>,
+) -> TroupeDetails {
+  (troupe, _) = access.troupe_to_direct(db, staff, troupe_id)
+  details = change.over(PlannedTroupe(db, troupe_id, troupe).details)
+  account.check_exists(db, details.marshal_id)
+  TroupeDetails { name, kind, marshal_id } = details
+  db.troupes.put(troupe_id, Troupe { ..troupe, name, kind, marshal_id })
+  details
+}
+
+// Puts a troupe just ahead of another, or last if `before` is none.
+export mutation move(staff: Staff, edit db: State, troupe_id: Text, before: Text?) {
+  (troupe, procession) = access.troupe_to_direct(db, staff, troupe_id)
+  from = place_of(procession, troupe_id)
+  to = if before is some(next) { place_of(procession, next) } else { procession.lineup.size }
+  lineup = ordering.moved(procession.lineup, from, to)
+  db.processions.put(troupe.procession_id, Procession { ..procession, lineup })
+}
+
+fn place_of(procession: Procession, troupe_id: Str) -> Size {
+  procession.lineup.find_where(id => id == troupe_id) else fail calls.not_found(access.no_troupe)
+}
+
+export mutation remove(staff: Staff, edit db: State, seen: Seen<PlannedTroupe>) {
+  troupe_id = seen.value.id
+  (troupe, procession) = access.troupe_to_direct(db, staff, troupe_id)
+  seen.check_unchanged(PlannedTroupe(db, troupe_id, troupe))
+  db.troupes.remove(troupe_id)
+  lineup = procession.lineup.filter(id => id != troupe_id)
+  db.processions.put(troupe.procession_id, Procession { ..procession, lineup })
+}

@@ -1,0 +1,48 @@
+import server/scenarios
+import ./festival { Festival, planned }
+import ./main { play }
+import ./processions
+
+pub fn lineup_names(spring: Festival) -> List<Text> {
+  spring.admin.send(Server.troupes.list(spring.id)).map(troupe => Text(troupe.details.name))
+}
+
+pub fn planned_troupe(spring: Festival, place: Size) -> PlannedTroupe {
+  copy spring.admin.send(Server.troupes.list(spring.id))[place]
+}
+
+test "a coordinator sets the marching order, and removes a troupe" with scenarios {
+  play(() => {
+    spring = planned()
+    spring.admin.send(Server.troupes.move(spring.drums.id, none))
+    expect lineup_names(spring) == ["Lions", "Chair", "Drums"]
+    spring.admin.send(Server.troupes.remove(Seen.of(planned_troupe(spring, 0))))
+    expect lineup_names(spring) == ["Chair", "Drums"]
+    expect spring.admin.send(Server.troupes.move(spring.drums.id, spring.lions.id)) fails e
+      and e.kind is :not_found
+  })
+}
+
+test "marshals and hosts see only the processions that they still have a part in" with scenarios {
+  play(() => {
+    spring = planned()
+    _ = spring.admin.send(Server.processions.create(processions.settings("Autumn")))
+    for person in [spring.host, spring.drums.marshal] {
+      expect person.send(Server.processions.list()).map(summary => summary.id) == [spring.id]
+    }
+
+    was = planned_troupe(spring, 0).details
+    handing_over = Edit.of(was, TroupeDetails { ..was, marshal_id: spring.lions.marshal_id })
+    _ = spring.admin.send(Server.troupes.update(spring.drums.id, handing_over))
+    expect spring.drums.marshal.send(Server.processions.list()).is_empty()
+  })
+}
+
+test "a procession has at most 100 troupes" with scenarios {
+  play(() => {
+    spring = planned()
+    adding = Server.troupes.add(spring.id, TroupeDetails { name: "A troupe" })
+    for _ in 0..97 { _ = spring.admin.send(adding) }
+    expect spring.admin.send(adding) fails e and e.message.contains("at most 100 troupes")
+  })
+}
