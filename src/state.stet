@@ -1,12 +1,11 @@
 // What the server saves. Rows are held in memory, and each change is synced to a log on disk before
-// the reply is sent. rules.stet says how they may change, and access.stet who may see them.
-part rules
-
+// the reply is sent. access.stet says who may see them.
 import server/members
 import server/saved_state { Tx }
 import server/store
 import ./model { Procession, Troupe }
 import ./roles { Role }
+import ./rules
 
 // A form shows the message that follows each `where`.
 pub type UserName = Text
@@ -44,12 +43,21 @@ pub State is saved_state.Stored {
   keeps_jobs = true
   staff_role = Role.coordinator.rank()  // The lowest rank for an export that takes `Staff`.
 
+  // This runs after every change, whichever mutation made it. If a rule is broken, nothing is
+  // saved. Each `proved require` has `stet prove` show that no mutation breaks that rule.
   fn rules(before: State, after: State, edit tx: Tx) {
     // A new table won't compile until it's listed here, as a reminder to give it a rule.
     State { names: _, processions: _, troupes: _ } = after
 
-    keep_account_rules(before, after, edit tx)
-    keep_planning_rules(before, after, edit tx)
-    keep_lineup_rules(before, after, edit tx)
+    tx.guard_rule(
+      "only a coordinator can set someone else's name",
+      rules.names_are_own(before, after, tx),
+    )
+
+    kept_plans = tx.keeps_rule(
+      "only a coordinator can change the plan",
+      rules.only_coordinators_plan(before, after, tx),
+    )
+    proved require kept_plans
   }
 }
