@@ -25,6 +25,32 @@ pub fn processions(db: State, user: User) -> List<(Text, Procession)> {
   db.processions.all().to_list().filter(((_, procession)) => may_see(db, user, procession))
 }
 
+pub fn procession(db: State, user: User, id: Str) -> Procession {
+  if db.processions.get(id) is some(found) and may_see(db, user, found) { return found }
+  fail calls.not_found(no_procession)
+}
+
+// The rules would all hold if every report were refused, so this claims exactly who is let through.
+pub fn troupe_to_report(db: State, user: User, id: Str) -> Troupe {
+  claim succeeds
+    == (db.troupes.row(id) is some(saved)
+      and saved.marshal_id == user.id
+      and db.processions.row(saved.procession_id)?.phase == :under_way)
+
+  troupe = db.troupes.get(id) else fail calls.not_found(no_troupe)
+  marching_in = db.processions.get(troupe.procession_id) else fail calls.not_found(no_troupe)
+  if not is_marshal(user, troupe) {
+    if not may_see(db, user, marching_in) { fail calls.not_found(no_troupe) }
+    fail calls.forbidden("Only the marshal of {troupe.name} can report for it.")
+  }
+
+  match marching_in.phase {
+    :planning => fail calls.invalid("This procession hasn't started yet.")
+    :under_way => troupe
+    :finished => fail calls.invalid("This procession has finished.")
+  }
+}
+
 // Only a coordinator's call can supply a `Staff`, and every coordinator runs every procession.
 pub fn to_coordinate(db: State, _: Staff, id: Str) -> Procession {
   db.processions.get(id) else fail calls.not_found(no_procession)

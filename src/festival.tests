@@ -1,9 +1,11 @@
 // The procession that most scenes start from.
+import calls { ExportCall, Seen }
 import server/scenarios { TestClient }
 import ./account { signed_in }
-import ./model { Kind, Name }
+import ./model { Kind, Name, Phase, Progress }
 import ./people { invited }
 import ./processions { settings }
+import ./reports { CheckIn }
 import ./stops { StopDetails }
 import ./troupes { TroupeDetails }
 
@@ -41,4 +43,43 @@ fn add_marcher(admin: TestClient, id: Str, name: Name, kind: Kind, marshal_name:
   (marshal, marshal_id) = invited(marshal_name)
   troupe_id = admin.send(Server.troupes.add(id, TroupeDetails { name, kind, marshal_id }))
   Marcher { id: troupe_id, marshal, marshal_id }
+}
+
+pub fn under_way() -> Festival {
+  spring = planned()
+  spring.set_phase(:under_way)
+  spring
+}
+
+pub fn Festival.summary(self) -> processions.Summary {
+  copy @admin.send(Server.processions.list()).filter(summary => summary.id == @id)[0]
+}
+
+pub fn Festival.set_phase(self, phase: Phase) {
+  @admin.send(Server.processions.set_phase(Seen.of(@summary()), phase))
+}
+
+pub fn Festival.stop_id(self, name: Str) -> Text {
+  copy @admin.send(Server.stops.list(@id)).filter(stop => stop.details.name == name)[0].id
+}
+
+pub fn Festival.progress(self, troupe: Marcher) -> Progress {
+  @admin.send(Server.troupes.list(@id)).filter(listed => listed.id == troupe.id)[0].progress
+}
+
+pub fn Marcher.check_in(self, report: CheckIn) -> ExportCall<()> {
+  Server.reports.check_in(@id, report)
+}
+
+pub fn Festival.arrive(self, troupe: Marcher, stop: Str) {
+  troupe.marshal.send(troupe.check_in(:arrived(@stop_id(stop))))
+}
+
+pub fn Festival.leave(self, troupe: Marcher, stop: Str) {
+  troupe.marshal.send(troupe.check_in(:left(@stop_id(stop))))
+}
+
+pub fn Festival.mark_rites(self, troupe: Marcher, is_performing: Bool) {
+  seen = Seen.of(@progress(troupe))
+  troupe.marshal.send(Server.reports.mark_rites(troupe.id, seen, is_performing))
 }

@@ -1,7 +1,7 @@
 // The rows that the server saves. A form shows the message that follows each `where`.
 import time
+import ../share/position { Position }
 
-pub const max_stops = 100
 pub const max_troupes = 100
 
 pub type Name = Text
@@ -34,4 +34,17 @@ pub table Kind | label: Str {
   sedan_chair  | "Sedan chair"
 }
 
-pub data Troupe { procession_id: Text, name: Name, kind: Kind, marshal_id: Text? = none }
+// What a troupe's marshal last reported.
+pub data Progress {
+  position: Position = :gathering,
+  is_performing_rites: Bool = false,
+  reported_at: Moment? = none,
+}
+
+pub data Troupe {
+  procession_id: Text,
+  name: Name,
+  kind: Kind,
+  marshal_id: Text? = none,
+  progress: Progress = Progress {},
+}

@@ -1,4 +1,5 @@
 // The list of processions, and each one's life from planning to its finish.
+import calls { Edit, Seen }
 import time
 import server/backend { Staff, Tx, User }
 import ./access
@@ -26,4 +27,32 @@ export mutation create(_: Staff, edit db: State, edit tx: Tx, settings: Settings
   id = tx.new_id()
   db.processions.insert(id, Procession { name, day, allowed_gap })
   id
+}
+
+export mutation update(staff: Staff, edit db: State, id: Text, change: Edit<Settings>) -> Settings {
+  procession = access.to_plan(db, staff, id)
+  Settings { name, day, allowed_gap } = change.over(Summary(id, procession).settings)
+  db.processions.put(id, Procession { ..procession, name, day, allowed_gap })
+  Settings { name, day, allowed_gap }
+}
+
+// Starts, finishes or reopens a procession.
+export mutation set_phase(staff: Staff, edit db: State, seen: Seen<Summary>, phase: Phase) {
+  id = seen.value.id
+  procession = access.to_coordinate(db, staff, id)
+  seen.check_unchanged(Summary(id, procession))
+  if phase_refusal(procession.phase, phase) is some(reason) { fail calls.invalid(reason) }
+  if procession.phase is :planning and (procession.stops.size < 2 or procession.lineup.is_empty()) {
+    fail calls.invalid("Add at least two stops and a troupe first.")
+  }
+
+  db.processions.put(id, Procession { ..procession, phase })
+}
+
+table phase_refusal(current: Phase, wanted: Phase) -> Str? {
+  :planning or :finished | :under_way => none
+  :under_way             | :finished  => none
+  :planning              | _          => "This procession hasn't started yet."
+  :under_way             | _          => "This procession has already started."
+  :finished              | _          => "This procession has finished."
 }

@@ -5,6 +5,7 @@ import ./account
 import ./account_mail
 import ./processions
 import ./people
+import ./reports
 import ./reset
 import ./state { database }
 import ./stops
@@ -22,6 +23,7 @@ pub fn add(edit router: backend.Router) {
   account.add_routes(edit router)
   people.add_routes(edit router)
   processions.add_routes(edit router)
+  reports.add_routes(edit router)
   reset.add_routes(edit router)
   stops.add_routes(edit router)
   troupes.add_routes(edit router)

@@ -1,7 +1,7 @@
 // The tests that `State.rules` makes of each change. They share no logic with the mutations, so a
 // slip in one of those can't also loosen its rule.
 import server/saved_state { Tx }
-import ./model { Troupe }
+import ./model { Progress, Troupe }
 import ./roles { Role }
 import ./state { State }
 
@@ -29,4 +29,26 @@ fn has_same_plan(was: Troupe, now: Troupe) -> Bool {
     and was.name == now.name
     and was.kind == now.kind
     and was.marshal_id == now.marshal_id
+}
+
+// ## Reports
+
+// A troupe that's being added or removed counts as not having checked in.
+fn progress_of(troupe: Troupe?) -> Progress { troupe?.progress else Progress {} }
+
+pub fn only_marshals_report(before: State, after: State, tx: Tx) -> Bool {
+  after.troupes.all_changes(before.troupes, (_, old_troupe, new_troupe) => {
+    now = new_troupe else return true
+    marshal_id = if old_troupe is some(was) { was.marshal_id } else { now.marshal_id }
+    is_under_way = after.processions.get(now.procession_id)?.phase == :under_way
+    now.progress == progress_of(old_troupe) or (marshal_id == tx.user_id and is_under_way)
+  })
+}
+
+pub fn nobody_moves_backward(before: State, after: State) -> Bool {
+  after.troupes.all_changes(before.troupes, (_, old_troupe, new_troupe) => {
+    was = old_troupe else return true
+    goes_with_procession = new_troupe is none and not after.processions.has(was.procession_id)
+    goes_with_procession or progress_of(new_troupe).position.step() >= was.progress.position.step()
+  })
 }

@@ -59,5 +59,15 @@ pub State is saved_state.Stored {
       rules.only_coordinators_plan(before, after, tx),
     )
     proved require kept_plans
+
+    kept_reports = tx.keeps_rule(
+      "only its marshal reports for a troupe, while its procession is under way",
+      rules.only_marshals_report(before, after, tx),
+    )
+    proved require kept_reports
+
+    kept_forward =
+      tx.keeps_rule("a troupe never moves backward", rules.nobody_moves_backward(before, after))
+    proved require kept_forward
   }
 }

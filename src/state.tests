@@ -1,6 +1,7 @@
 // These tests break each rule in rules.stet on purpose. The mutations never do, so nothing else
 // would notice if a rule were weakened or removed.
 import time
+import ./model { Phase, Progress }
 
 // Cho is a coordinator, and everyone else is a member.
 fn is_allowed(user_id: Str, before: State, make_edit: fn(edit State)) -> Bool {
@@ -27,6 +28,7 @@ fn spring() -> State {
     name: "Drums",
     kind: :musicians,
     marshal_id: "ann",
+    progress: Progress { position: :at(1) },
   })
 
   db
@@ -57,4 +59,18 @@ test "only a coordinator can add, edit or remove a troupe" {
   expect may_edit_troupe(user_id, spring(), it => { it.marshal_id = "bo" }) == (user_id == "cho")
   lions = Troupe { procession_id: "spring", name: "Lions", kind: :performers }
   expect is_allowed(user_id, spring(), db => db.troupes.put("lions", lions)) == (user_id == "cho")
+}
+
+test "only its marshal reports for a troupe, while its procession is under way" {
+  (user_id, phase) = (each("ann", "bo", "cho"), each(Phase.all))
+  var db = spring()
+  _ = db.processions.update("spring", row => { row.phase = phase })
+  may = user_id == "ann" and phase is :under_way
+  expect may_edit_troupe(user_id, db, it => { it.progress.position = :left(1) }) == may
+  expect may_edit_troupe(user_id, db, it => { it.progress.is_performing_rites = true }) == may
+}
+
+test "a troupe never moves backward, or vanishes from the road" {
+  expect not may_edit_troupe("ann", spring(), it => { it.progress.position = :left(0) })
+  expect not is_allowed("cho", spring(), db => db.troupes.remove("drums"))
 }

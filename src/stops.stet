@@ -1,9 +1,10 @@
 // Planning a procession's route.
 import calls { Edit, Seen }
 import server/backend { Staff, Tx }
+import ../share/position { StopIndex, max_stops }
 import ./access
 import ./account
-import ./model { Name, Procession, Stop, max_stops }
+import ./model { Name, Procession, Stop }
 import ./ordering
 import ./state { State }
 
@@ -15,7 +16,7 @@ fn PlannedStop.new(db: State, stop: Stop) -> PlannedStop {
   PlannedStop { id: stop.id, details: StopDetails { name: stop.name, host_id } }
 }
 
-pub fn index_of(procession: Procession, stop_id: Str) -> Size {
+pub fn index_of(procession: Procession, stop_id: Str) -> StopIndex {
   procession.stops.find_where(stop => stop.id == stop_id)
     else fail calls.not_found("That stop is no longer on the route.")
 }

@@ -3,16 +3,17 @@ import calls { Edit, Seen }
 import server/backend { Staff, Tx }
 import ./access
 import ./account
-import ./model { Kind, Name, Procession, Troupe, max_troupes }
+import ./model { Kind, Name, Procession, Progress, Troupe, max_troupes }
 import ./ordering
 import ./state { State }
 
 pub data TroupeDetails { name: Name, kind: Kind = :performers, marshal_id: Text? = none }
-pub data PlannedTroupe { key id: Text, details: TroupeDetails }
+pub data PlannedTroupe { key id: Text, details: TroupeDetails, progress: Progress }
 
 fn PlannedTroupe.new(db: State, id: Str, troupe: Troupe) -> PlannedTroupe {
   marshal_id = account.if_existing(db, troupe.marshal_id)
-  PlannedTroupe { id, details: TroupeDetails { name: troupe.name, kind: troupe.kind, marshal_id } }
+  details = TroupeDetails { name: troupe.name, kind: troupe.kind, marshal_id }
+  PlannedTroupe { id, details, progress: troupe.progress }
 }
 
 export query list(staff: Staff, db: State, id: Text) -> List<PlannedTroupe> {
@@ -72,6 +73,10 @@ export mutation remove(staff: Staff, edit db: State, seen: Seen<PlannedTroupe>) 
   troupe_id = seen.value.id
   (troupe, procession) = access.troupe_to_direct(db, staff, troupe_id)
   seen.check_unchanged(PlannedTroupe(db, troupe_id, troupe))
+  if troupe.progress.position is not :gathering {
+    fail calls.invalid("{troupe.name} has already checked in, so it can only be withdrawn.")
+  }
+
   db.troupes.remove(troupe_id)
   lineup = procession.lineup.filter(id => id != troupe_id)
   db.processions.put(troupe.procession_id, Procession { ..procession, lineup })
