@@ -56,3 +56,15 @@ table phase_refusal(current: Phase, wanted: Phase) -> Str? {
   :under_way             | _          => "This procession has already started."
   :finished              | _          => "This procession has finished."
 }
+
+export mutation delete(staff: Staff, edit db: State, seen: Seen<Summary>) {
+  id = seen.value.id
+  procession = access.to_coordinate(db, staff, id)
+  seen.check_unchanged(Summary(id, procession))
+  if procession.phase is :under_way { fail calls.invalid("Finish the procession first.") }
+
+  db.processions.remove(id)
+  for troupe_id in procession.lineup {
+    if db.troupes.get(troupe_id)?.procession_id == id { db.troupes.remove(troupe_id) }
+  }
+}

@@ -1,6 +1,7 @@
 import test_tabs { css }
 import server/scenarios
 import ./account { joined, signed_in }
+import ./festival { under_way }
 import ./main { play }
 
 pub fn settings(name: Name, day: Str = "2027-03-01", allowed_gap: AllowedGap = 1) -> Settings {
@@ -32,5 +33,28 @@ test "someone who has only joined can't see or create a procession" with scenari
     expect stranger.send(Server.processions.list()).is_empty()
     expect stranger.send(Server.processions.create(settings("Mine"))) fails e
       and e.kind is :forbidden
+  })
+}
+
+test "a procession with no route can't start" with scenarios {
+  play(() => {
+    admin = signed_in("admin")
+    _ = admin.send(Server.processions.create(settings("Spring")))
+    seen = Seen.of(admin.send(Server.processions.list())[0])
+    expect admin.send(Server.processions.set_phase(seen, :under_way)) fails e
+      and e.message == "Add at least two stops and a troupe first."
+  })
+}
+
+test "a procession that has started is only deleted once it has finished" with scenarios {
+  play(() => {
+    spring = under_way()
+    spring.arrive(spring.drums, "East")
+    expect spring.set_phase(:planning) fails e and e.message.contains("already started")
+    expect spring.admin.send(Server.processions.delete(Seen.of(spring.summary()))) fails e
+      and e.message == "Finish the procession first."
+    spring.set_phase(:finished)
+    spring.admin.send(Server.processions.delete(Seen.of(spring.summary())))
+    expect spring.admin.send(Server.processions.list()).is_empty()
   })
 }

@@ -1,7 +1,7 @@
 // The tests that `State.rules` makes of each change. They share no logic with the mutations, so a
 // slip in one of those can't also loosen its rule.
 import server/saved_state { Tx }
-import ./model { Progress, Troupe }
+import ./model { Procession, Progress, Troupe }
 import ./roles { Role }
 import ./state { State }
 
@@ -29,6 +29,46 @@ fn has_same_plan(was: Troupe, now: Troupe) -> Bool {
     and was.name == now.name
     and was.kind == now.kind
     and was.marshal_id == now.marshal_id
+}
+
+// A position holds a stop's number, so reordering the stops under a troupe would move it.
+pub fn walked_route_is_fixed(before: State, after: State) -> Bool {
+  after.processions.all_changes(before.processions, (_, old_row, new_row) => {
+    (some(was), some(now)) = (old_row, new_row) else return true
+    was.lineup.all(id => keeps_stops_for(progress_of(before.troupes.get(id)), was, now))
+  })
+}
+
+fn keeps_stops_for(progress: Progress, was: Procession, now: Procession) -> Bool {
+  if progress.position is :gathering { return true }
+  for index in 0..=progress.position.nearest_stop() {
+    if was.stops.get(index)?.id != now.stops.get(index)?.id { return false }
+  }
+
+  true
+}
+
+// Each troupe is in its procession's lineup, and a lineup has no other ids. Either table can break
+// that, so the changed rows of both are tested.
+pub fn lineups_agree(before: State, after: State) -> Bool {
+  troupes_agree = after.troupes.all_changes(before.troupes, (id, old_troupe, new_troupe) => {
+    [old_troupe, new_troupe].all(
+      row => row is not some(troupe) or agrees(after, troupe.procession_id, id)
+    )
+  })
+
+  troupes_agree and after.processions.all_changes(before.processions, (id, old_row, new_row) => {
+    [old_row, new_row].all(
+      row => row is not some(procession)
+        or procession.lineup.all(troupe_id => agrees(after, id, troupe_id))
+    )
+  })
+}
+
+fn agrees(db: State, procession_id: Str, troupe_id: Str) -> Bool {
+  is_listed = db.processions.get(procession_id) is some(procession)
+    and procession.lineup.any(id => id == troupe_id)
+  is_listed == (db.troupes.get(troupe_id)?.procession_id == procession_id)
 }
 
 // ## Reports

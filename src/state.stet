@@ -43,6 +43,13 @@ pub State is saved_state.Stored {
   keeps_jobs = true
   staff_role = Role.coordinator.rank()  // The lowest rank for an export that takes `Staff`.
 
+  fn invariants(before: State, after: State, edit checks: saved_state.Checks) {
+    checks.guard_rule(
+      "a lineup has just its procession's troupes",
+      rules.lineups_agree(before, after),
+    )
+  }
+
   // This runs after every change, whichever mutation made it. If a rule is broken, nothing is
   // saved. Each `proved require` has `stet prove` show that no mutation breaks that rule.
   fn rules(before: State, after: State, edit tx: Tx) {
@@ -59,6 +66,11 @@ pub State is saved_state.Stored {
       rules.only_coordinators_plan(before, after, tx),
     )
     proved require kept_plans
+
+    tx.guard_rule(
+      "the route that has been walked never changes",
+      rules.walked_route_is_fixed(before, after),
+    )
 
     kept_reports = tx.keeps_rule(
       "only its marshal reports for a troupe, while its procession is under way",

@@ -1,7 +1,7 @@
 // These tests break each rule in rules.stet on purpose. The mutations never do, so nothing else
 // would notice if a rule were weakened or removed.
 import time
-import ./model { Phase, Progress }
+import ./model { Phase, Progress, Stop }
 
 // Cho is a coordinator, and everyone else is a member.
 fn is_allowed(user_id: Str, before: State, make_edit: fn(edit State)) -> Bool {
@@ -14,12 +14,14 @@ fn is_allowed(user_id: Str, before: State, make_edit: fn(edit State)) -> Bool {
 
 fn spring() -> State {
   var db = State {}
+  stops = ["gate", "east", "west", "home"].map(id => Stop { id, name: "A temple" })
   day = time.date(Moment.epoch())
   db.processions.insert("spring", Procession {
     name: "Spring",
     day,
     allowed_gap: 1,
     phase: :under_way,
+    stops,
     lineup: ["drums"],
   })
 
@@ -58,7 +60,10 @@ test "only a coordinator can add, edit or remove a troupe" {
   user_id = each("ann", "bo", "cho")
   expect may_edit_troupe(user_id, spring(), it => { it.marshal_id = "bo" }) == (user_id == "cho")
   lions = Troupe { procession_id: "spring", name: "Lions", kind: :performers }
-  expect is_allowed(user_id, spring(), db => db.troupes.put("lions", lions)) == (user_id == "cho")
+  expect is_allowed(user_id, spring(), db => {
+    db.troupes.put("lions", lions)
+    _ = db.processions.update("spring", row => row.lineup.push("lions"))
+  }) == (user_id == "cho")
 }
 
 test "only its marshal reports for a troupe, while its procession is under way" {
@@ -72,5 +77,21 @@ test "only its marshal reports for a troupe, while its procession is under way" 
 
 test "a troupe never moves backward, or vanishes from the road" {
   expect not may_edit_troupe("ann", spring(), it => { it.progress.position = :left(0) })
-  expect not is_allowed("cho", spring(), db => db.troupes.remove("drums"))
+  expect not is_allowed("cho", spring(), db => {
+    db.troupes.remove("drums")
+    _ = db.processions.update("spring", row => row.lineup.clear())
+  })
+}
+
+test "the route that has been walked never changes" {
+  expect may_edit_procession("cho", spring(), it => it.stops.swap(2, 3))
+  expect not may_edit_procession("cho", spring(), it => it.stops.swap(1, 2))
+}
+
+test "a lineup has just its procession's troupes" {
+  var unlisted = spring(), missing = spring()
+  _ = unlisted.processions.update("spring", row => row.lineup.clear())
+  missing.troupes.remove("drums")
+  expect rules.lineups_agree(State {}, spring())
+  expect not rules.lineups_agree(spring(), unlisted) and not rules.lineups_agree(spring(), missing)
 }

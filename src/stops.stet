@@ -76,5 +76,24 @@ export mutation remove(staff: Staff, edit db: State, id: Text, seen: Seen<Planne
 }
 
 fn reroute(edit db: State, id: Str, procession: Procession, take stops: List<Stop>) {
+  if procession.phase is :under_way and stops.size < 2 {
+    fail calls.invalid("A procession that's under way needs at least two stops.")
+  }
+
+  for index in 0..fixed_count(db, procession) {
+    if stops.get(index)?.id != procession.stops[index].id {
+      name = procession.stops[index].name
+      fail calls.invalid(
+        "A troupe has reached {name} or is on its way there, so that part of the route can't change."
+      )
+    }
+  }
+
   db.processions.put(id, Procession { ..procession, stops })
+}
+
+// How many stops, from the start, some troupe has reached or is walking toward.
+fn fixed_count(db: State, procession: Procession) -> Int {
+  positions = db.troupes_of(procession).map(((_, troupe)) => troupe.progress.position)
+  positions.filter(it => it is not :gathering).map(it => it.nearest_stop() + 1).max() else 0
 }

@@ -1,5 +1,6 @@
 import server/scenarios { TestClient }
 import ./account { signed_in }
+import ./festival { under_way }
 import ./main { play }
 import ./people
 import ./processions { settings }
@@ -49,5 +50,22 @@ test "a route has at most 100 stops" with scenarios {
     adding = Server.stops.add(id, StopDetails { name: "A temple" })
     for _ in 0..100 { _ = admin.send(adding) }
     expect admin.send(adding) fails e and e.message == "A route can have at most 100 stops."
+  })
+}
+
+test "on the day, only the route ahead of the foremost troupe can change" with scenarios {
+  play(() => {
+    spring = under_way()
+    (admin, id) = (spring.admin, spring.id)
+    spring.leave(spring.lions, "East")
+    route = admin.send(Server.stops.list(id))
+    expect admin.send(Server.stops.remove(id, Seen.of(route[2]))) fails e
+      and e.message.starts_with("A troupe has reached South or is on its way there")
+    expect admin.send(Server.stops.move(id, route[4].id, route[0].id)) fails e
+      and e.kind is :invalid
+    admin.send(Server.stops.remove(id, Seen.of(route[3])))
+    expect route_names(admin, id) == ["Gate", "East", "South", "North", "Home"]
+    expect spring.lions.marshal.send(spring.lions.check_in(:arrived(route[3].id))) fails e
+      and e.message == "That stop is no longer on the route."
   })
 }
