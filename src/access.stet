@@ -2,7 +2,7 @@
 // test the user themselves.
 import calls
 import server/backend { Staff, User }
-import ./model { Procession, Troupe }
+import ./model { Procession, Stop, Troupe }
 import ./roles { Role }
 import ./state { State }
 
@@ -14,9 +14,11 @@ pub fn is_coordinator(user: User) -> Bool { user.role >= Role.coordinator.rank()
 
 pub fn is_marshal(user: User, troupe: Troupe) -> Bool { troupe.marshal_id == user.id }
 
+pub fn is_host(user: User, stop: Stop) -> Bool { stop.host_id == user.id }
+
 fn may_see(db: State, user: User, procession: Procession) -> Bool {
   is_coordinator(user)
-    or procession.stops.any(stop => stop.host_id == user.id)
+    or procession.stops.any(stop => is_host(user, stop))
     or procession.lineup.any(id => db.troupes.get(id) is some(troupe) and is_marshal(user, troupe))
 }
 
@@ -35,6 +37,7 @@ pub fn troupe_to_report(db: State, user: User, id: Str) -> Troupe {
   claim succeeds
     == (db.troupes.row(id) is some(saved)
       and saved.marshal_id == user.id
+      and not saved.is_withdrawn
       and db.processions.row(saved.procession_id)?.phase == :under_way)
 
   troupe = db.troupes.get(id) else fail calls.not_found(no_troupe)
@@ -43,6 +46,8 @@ pub fn troupe_to_report(db: State, user: User, id: Str) -> Troupe {
     if not may_see(db, user, marching_in) { fail calls.not_found(no_troupe) }
     fail calls.forbidden("Only the marshal of {troupe.name} can report for it.")
   }
+
+  if troupe.is_withdrawn { fail calls.invalid("{troupe.name} has been withdrawn.") }
 
   match marching_in.phase {
     :planning => fail calls.invalid("This procession hasn't started yet.")

@@ -46,5 +46,6 @@ pub data Troupe {
   name: Name,
   kind: Kind,
   marshal_id: Text? = none,
+  is_withdrawn: Bool = false,
   progress: Progress = Progress {},
 }

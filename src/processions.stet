@@ -9,7 +9,7 @@ import ./state { State }
 pub data Settings { name: Name, day: time.Date, allowed_gap: AllowedGap }
 pub data Summary { key id: Text, settings: Settings, phase: Phase }
 
-fn Summary.new(id: Str, procession: Procession) -> Summary {
+pub fn Summary.new(id: Str, procession: Procession) -> Summary {
   Procession { name, day, allowed_gap, phase, .. } = procession
   Summary { id, settings: Settings { name, day, allowed_gap }, phase }
 }

@@ -29,6 +29,7 @@ fn has_same_plan(was: Troupe, now: Troupe) -> Bool {
     and was.name == now.name
     and was.kind == now.kind
     and was.marshal_id == now.marshal_id
+    and was.is_withdrawn == now.is_withdrawn
 }
 
 // A position holds a stop's number, so reordering the stops under a troupe would move it.

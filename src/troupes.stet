@@ -8,12 +8,18 @@ import ./ordering
 import ./state { State }
 
 pub data TroupeDetails { name: Name, kind: Kind = :performers, marshal_id: Text? = none }
-pub data PlannedTroupe { key id: Text, details: TroupeDetails, progress: Progress }
+
+pub data PlannedTroupe {
+  key id: Text,
+  details: TroupeDetails,
+  is_withdrawn: Bool,
+  progress: Progress,
+}
 
 fn PlannedTroupe.new(db: State, id: Str, troupe: Troupe) -> PlannedTroupe {
   marshal_id = account.if_existing(db, troupe.marshal_id)
   details = TroupeDetails { name: troupe.name, kind: troupe.kind, marshal_id }
-  PlannedTroupe { id, details, progress: troupe.progress }
+  PlannedTroupe { id, details, is_withdrawn: troupe.is_withdrawn, progress: troupe.progress }
 }
 
 export query list(staff: Staff, db: State, id: Text) -> List<PlannedTroupe> {
@@ -67,6 +73,13 @@ export mutation move(staff: Staff, edit db: State, troupe_id: Text, before: Text
 
 fn place_of(procession: Procession, troupe_id: Str) -> Size {
   procession.lineup.find_where(id => id == troupe_id) else fail calls.not_found(access.no_troupe)
+}
+
+// For a troupe that drops out on the day, so that nobody waits for it.
+export mutation set_withdrawn(staff: Staff, edit db: State, troupe_id: Text, is_withdrawn: Bool) {
+  (troupe, _) = access.troupe_to_direct(db, staff, troupe_id)
+  if troupe.is_withdrawn == is_withdrawn { return }
+  db.troupes.put(troupe_id, Troupe { ..troupe, is_withdrawn })
 }
 
 export mutation remove(staff: Staff, edit db: State, seen: Seen<PlannedTroupe>) {

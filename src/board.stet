@@ -1,0 +1,65 @@
+// A procession as it stands now, for everyone who has a part in it.
+import server/backend { User }
+import ./access
+import ./model { Kind, Procession, Progress }
+import ./processions { Summary }
+import ./spacing { Gap }
+import ./state { State }
+
+pub data BoardStop { key id: Text, name: Text, is_mine: Bool }
+
+pub data BoardTroupe {
+  key id: Text,
+  number: Int,  // in the marching order, from 1
+  name: Text,
+  kind: Kind,
+  marshal: Text?,
+  is_mine: Bool,
+  is_withdrawn: Bool,
+  progress: Progress,
+  gap: Gap?,
+}
+
+// A position's stop is an index into `stops`, and a gap's follower is one into `troupes`.
+pub data Board {
+  summary: Summary,
+  may_coordinate: Bool,
+  stops: List<BoardStop>,
+  troupes: List<BoardTroupe>,
+}
+
+export query get(user: User, db: State, id: Text) -> Board {
+  procession = access.procession(db, user, id)
+  Board {
+    summary: Summary(id, procession),
+    may_coordinate: access.is_coordinator(user),
+    stops: procession.stops.map(stop => BoardStop {
+      id: stop.id,
+      name: stop.name,
+      is_mine: access.is_host(user, stop),
+    }),
+    troupes: troupes_on_board(user, db, procession),
+  }
+}
+
+fn troupes_on_board(user: User, db: State, procession: Procession) -> List<BoardTroupe> {
+  line = db.troupes_of(procession).map(((_, troupe)) => troupe)
+  List.filled_by(line.size, place => {
+    troupe = line[place]
+    BoardTroupe {
+      id: procession.lineup[place],
+      number: place + 1,
+      name: troupe.name,
+      kind: troupe.kind,
+      marshal: if troupe.marshal_id is some(id) { db.names.get(id) } else { none },
+      is_mine: access.is_marshal(user, troupe),
+      is_withdrawn: troupe.is_withdrawn,
+      progress: troupe.progress,
+      gap: if procession.phase is :under_way {
+        spacing.gap_behind(line, place, procession.allowed_gap, procession.stops.size)
+      } else {
+        none
+      },
+    }
+  })
+}
