@@ -1,7 +1,7 @@
 // A procession as it stands now, for everyone who has a part in it.
 import server/backend { User }
 import ./access
-import ./model { Kind, Procession, Progress }
+import ./model { Hold, Kind, Procession, Progress }
 import ./processions { Summary }
 import ./spacing { Gap }
 import ./state { State }
@@ -17,6 +17,7 @@ pub data BoardTroupe {
   is_mine: Bool,
   is_withdrawn: Bool,
   progress: Progress,
+  hold: Hold?,
   gap: Gap?,
 }
 
@@ -43,7 +44,7 @@ export query get(user: User, db: State, id: Text) -> Board {
 }
 
 fn troupes_on_board(user: User, db: State, procession: Procession) -> List<BoardTroupe> {
-  line = db.troupes_of(procession).map(((_, troupe)) => troupe)
+  line = db.line_of(procession)
   List.filled_by(line.size, place => {
     troupe = line[place]
     BoardTroupe {
@@ -55,6 +56,7 @@ fn troupes_on_board(user: User, db: State, procession: Procession) -> List<Board
       is_mine: access.is_marshal(user, troupe),
       is_withdrawn: troupe.is_withdrawn,
       progress: troupe.progress,
+      hold: troupe.hold,
       gap: if procession.phase is :under_way {
         spacing.gap_behind(line, place, procession.allowed_gap, procession.stops.size)
       } else {

@@ -1,11 +1,13 @@
 // The rows that the server saves. A form shows the message that follows each `where`.
 import time
-import ../share/position { Position }
+import ../share/position { Position, StopIndex }
 
 pub const max_troupes = 100
 
 pub type Name = Text
   where not it.is_blank() and it.char_count() <= 60, "Enter a name of up to 60 characters."
+
+pub type Note = Text where it.char_count() <= 200, "Keep the message to 200 characters."
 
 // How many stops a troupe may fall behind the one ahead before that one is asked to wait.
 pub type AllowedGap = Int where 0 <= it <= 20, "Choose from 0 to 20 stops."
@@ -41,6 +43,15 @@ pub data Progress {
   reported_at: Moment? = none,
 }
 
+// A coordinator's request that a troupe go no farther than `stop`.
+pub data Hold {
+  id: Text,
+  stop: StopIndex,
+  note: Note,
+  issued_at: Moment,
+  is_acknowledged: Bool = false,
+}
+
 pub data Troupe {
   procession_id: Text,
   name: Name,
@@ -48,4 +59,5 @@ pub data Troupe {
   marshal_id: Text? = none,
   is_withdrawn: Bool = false,
   progress: Progress = Progress {},
+  hold: Hold? = none,
 }

@@ -64,7 +64,7 @@ export mutation delete(staff: Staff, edit db: State, seen: Seen<Summary>) {
   if procession.phase is :under_way { fail calls.invalid("Finish the procession first.") }
 
   db.processions.remove(id)
-  for troupe_id in procession.lineup {
-    if db.troupes.get(troupe_id)?.procession_id == id { db.troupes.remove(troupe_id) }
+  for troupe_id in db.troupes.all_with_key(it => it.procession, id).keys() {
+    db.troupes.remove(troupe_id)
   }
 }

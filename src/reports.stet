@@ -11,20 +11,35 @@ import ./stops
 // a troupe on.
 pub type CheckIn = arrived(stop_id: Text) | left(stop_id: Text)
 
+// The board has to show where troupes really are, so a held troupe can still move on. Its marshal
+// then passes the hold's id as `despite_hold`, to show that they knew of it.
 export mutation check_in(
   user: User,
   edit db: State,
   edit tx: Tx,
   troupe_id: Text,
   report: CheckIn,
+  despite_hold: Text? = none,
 ) {
   var troupe = access.troupe_to_report(db, user, troupe_id)
-  position = position_after(access.procession(db, user, troupe.procession_id), report)
+  procession = access.procession(db, user, troupe.procession_id)
+  position = position_after(procession, report)
   if position == troupe.progress.position { return }
   if position.step() < troupe.progress.position.step() {
     fail calls.invalid(
       "{troupe.name} has already been reported farther along, so that wasn't saved."
     )
+  }
+
+  if troupe.hold is some(hold) and position.nearest_stop() > hold.stop {
+    if despite_hold != hold.id {
+      stop = procession.stops[hold.stop].name
+      fail calls.invalid(
+        "The coordinator has asked {troupe.name} to wait at {stop}, so that wasn't saved."
+      )
+    }
+
+    troupe.hold = none
   }
 
   troupe.progress = Progress { position, is_performing_rites: false, reported_at: tx.now }

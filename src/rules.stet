@@ -1,7 +1,6 @@
-// The tests that `State.rules` makes of each change. They share no logic with the mutations, so a
-// slip in one of those can't also loosen its rule.
+// The tests that `State.rules` makes of each change. state.tests breaks each one on purpose.
 import server/saved_state { Tx }
-import ./model { Procession, Progress, Troupe }
+import ./model { Hold, Procession, Progress, Troupe }
 import ./roles { Role }
 import ./state { State }
 
@@ -91,5 +90,36 @@ pub fn nobody_moves_backward(before: State, after: State) -> Bool {
     was = old_troupe else return true
     goes_with_procession = new_troupe is none and not after.processions.has(was.procession_id)
     goes_with_procession or progress_of(new_troupe).position.step() >= was.progress.position.step()
+  })
+}
+
+// ## Holds
+
+pub fn only_coordinators_hold(before: State, after: State, tx: Tx) -> Bool {
+  is_by_coordinator(tx)
+    or after.troupes.all_changes(before.troupes, (_, old_troupe, new_troupe) => {
+      (some(was), some(now)) = (old_troupe, new_troupe) else return true
+      was.hold == now.hold or (was.marshal_id == tx.user_id and answers_hold(was, now))
+    })
+}
+
+// A marshal can acknowledge a hold, or end it by reporting that the troupe has gone past it.
+fn answers_hold(was: Troupe, now: Troupe) -> Bool {
+  hold = was.hold else return false
+  if now.hold is none { return now.progress.position.nearest_stop() > hold.stop }
+  now.hold == Hold { ..hold, is_acknowledged: true }
+}
+
+pub fn new_holds_can_be_kept(before: State, after: State) -> Bool {
+  after.troupes.all_changes(before.troupes, (_, old_troupe, new_troupe) => {
+    now = new_troupe else return true
+    hold = now.hold else return true
+    is_old = old_troupe is some(was)
+      and was.hold is some(earlier)
+      and earlier.id == hold.id
+      and earlier.stop == hold.stop
+    is_old
+      or (not now.progress.is_performing_rites
+        and now.progress.position.nearest_stop() <= hold.stop)
   })
 }

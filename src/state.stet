@@ -11,18 +11,24 @@ import ./rules
 pub type UserName = Text
   where not it.is_blank() and it.char_count() <= 100, "Enter a name of up to 100 characters."
 
+pub data TroupeIndexes { procession: store.Index<Text> }
+
+pub TroupeIndexes is store.Indexes<Text, Troupe> {
+  fn add_keys(edit self, _id: Text, troupe: Troupe) { @procession.add(troupe.procession_id) }
+}
+
 pub type State {
   // By user id. Show these to others, and not email addresses.
   pub names: store.Table<Text, UserName> = store.Table(),
-  pub processions: store.Table<Text, Procession> = store.Table(),  // by id
-  pub troupes: store.Table<Text, Troupe> = store.Table(),          // by id
+  pub processions: store.Table<Text, Procession> = store.Table(),                         // by id
+  pub troupes: store.Table<Text, Troupe, store.InMemory, TroupeIndexes> = store.Table(),  // by id
 }
 
 pub State is store.Tables
 
-// A procession's troupes and their ids, in marching order.
-pub fn State.troupes_of(self, procession: Procession) -> List<(Text, Troupe)> {
-  procession.lineup.map(id => (id, @troupes.get(id) else panic("a lineup's troupes exist")))
+// A procession's troupes, in the order of its lineup.
+pub fn State.line_of(self, procession: Procession) -> List<Troupe> {
+  procession.lineup.map(id => @troupes.get(id) else panic("a lineup's troupes exist"))
 }
 
 pub const database = saved_state.Database<State>.new()
@@ -81,5 +87,17 @@ pub State is saved_state.Stored {
     kept_forward =
       tx.keeps_rule("a troupe never moves backward", rules.nobody_moves_backward(before, after))
     proved require kept_forward
+
+    kept_holds = tx.keeps_rule(
+      "only a coordinator issues or releases a hold",
+      rules.only_coordinators_hold(before, after, tx),
+    )
+    proved require kept_holds
+
+    kept_new_holds = tx.keeps_rule(
+      "no hold is issued during rites, or for a stop that's been left",
+      rules.new_holds_can_be_kept(before, after),
+    )
+    proved require kept_new_holds
   }
 }

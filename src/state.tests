@@ -1,7 +1,7 @@
 // These tests break each rule in rules.stet on purpose. The mutations never do, so nothing else
 // would notice if a rule were weakened or removed.
 import time
-import ./model { Phase, Progress, Stop }
+import ./model { Hold, Phase, Progress, Stop }
 
 // Cho is a coordinator, and everyone else is a member.
 fn is_allowed(user_id: Str, before: State, make_edit: fn(edit State)) -> Bool {
@@ -94,4 +94,23 @@ test "a lineup has just its procession's troupes" {
   missing.troupes.remove("drums")
   expect rules.lineups_agree(State {}, spring())
   expect not rules.lineups_agree(spring(), unlisted) and not rules.lineups_agree(spring(), missing)
+}
+
+const hold_at_east = Hold { id: "1", stop: 1, note: "", issued_at: Moment.epoch() }
+
+test "only a coordinator issues or releases a hold" {
+  user_id = each("ann", "bo", "cho")
+  expect may_edit_troupe(user_id, spring(), it => { it.hold = hold_at_east }) == (user_id == "cho")
+  var held = spring()
+  _ = held.troupes.update("drums", row => { row.hold = hold_at_east })
+  expect may_edit_troupe(user_id, held, it => { it.hold = none }) == (user_id == "cho")
+  acknowledged = Hold { ..hold_at_east, is_acknowledged: true }
+  expect may_edit_troupe(user_id, held, it => { it.hold = acknowledged }) == (user_id != "bo")
+}
+
+test "no hold is issued during rites, or for a stop that's been left" {
+  expect not may_edit_troupe("cho", spring(), it => { it.hold = Hold { ..hold_at_east, stop: 0 } })
+  var performing = spring()
+  _ = performing.troupes.update("drums", row => { row.progress.is_performing_rites = true })
+  expect not may_edit_troupe("cho", performing, it => { it.hold = hold_at_east })
 }

@@ -94,6 +94,6 @@ fn reroute(edit db: State, id: Str, procession: Procession, take stops: List<Sto
 
 // How many stops, from the start, some troupe has reached or is walking toward.
 fn fixed_count(db: State, procession: Procession) -> Int {
-  positions = db.troupes_of(procession).map(((_, troupe)) => troupe.progress.position)
+  positions = db.line_of(procession).map(troupe => troupe.progress.position)
   positions.filter(it => it is not :gathering).map(it => it.nearest_stop() + 1).max() else 0
 }

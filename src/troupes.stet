@@ -24,7 +24,8 @@ fn PlannedTroupe.new(db: State, id: Str, troupe: Troupe) -> PlannedTroupe {
 
 export query list(staff: Staff, db: State, id: Text) -> List<PlannedTroupe> {
   procession = access.to_coordinate(db, staff, id)
-  db.troupes_of(procession).map(((troupe_id, troupe)) => PlannedTroupe(db, troupe_id, troupe))
+  line = db.line_of(procession)
+  List.filled_by(line.size, place => PlannedTroupe(db, procession.lineup[place], line[place]))
 }
 
 export mutation add(
@@ -71,7 +72,7 @@ export mutation move(staff: Staff, edit db: State, troupe_id: Text, before: Text
   db.processions.put(troupe.procession_id, Procession { ..procession, lineup })
 }
 
-fn place_of(procession: Procession, troupe_id: Str) -> Size {
+pub fn place_of(procession: Procession, troupe_id: Str) -> Size {
   procession.lineup.find_where(id => id == troupe_id) else fail calls.not_found(access.no_troupe)
 }
 
@@ -79,7 +80,7 @@ fn place_of(procession: Procession, troupe_id: Str) -> Size {
 export mutation set_withdrawn(staff: Staff, edit db: State, troupe_id: Text, is_withdrawn: Bool) {
   (troupe, _) = access.troupe_to_direct(db, staff, troupe_id)
   if troupe.is_withdrawn == is_withdrawn { return }
-  db.troupes.put(troupe_id, Troupe { ..troupe, is_withdrawn })
+  db.troupes.put(troupe_id, Troupe { ..troupe, is_withdrawn, hold: none })
 }
 
 export mutation remove(staff: Staff, edit db: State, seen: Seen<PlannedTroupe>) {
