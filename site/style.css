@@ -16,6 +16,22 @@
 main.home { max-width: 58rem }
 h1, h2, h3 { overflow-wrap: anywhere }
 
+main.procession-screen { max-width: 88rem }
+
+/* A name, with a line of detail under it. */
+.named { display: grid; flex: 1; min-width: 0; overflow-wrap: anywhere }
+.named b { font-weight: 600 }
+.named small:not(.warning) { color: var(--muted-foreground) }
+
+.emblem { display: inline-grid; flex: none; place-items: center; width: 2.1em; height: 2.1em; border-radius: 50%; color: white }
+.emblem svg { width: 1.2em; height: 1.2em }
+.emblem.musicians { background: #1f7566 }
+.emblem.performers { background: #3b4f94 }
+.emblem.sedan_chair { background: #b3261e; color: #ffe29a; box-shadow: 0 0 0 2px var(--gilt) }
+
+.plan { align-items: start }
+.planned { display: flex; flex: 1; align-items: center; gap: .75rem; min-width: 0 }
+
 .welcome { display: grid; gap: .75rem; text-align: center }
 .lanterns { display: flex; justify-content: center; align-items: start; gap: 1rem; border-top: 2px solid var(--gilt) }
 .lanterns img { width: 2.25rem }

@@ -1,11 +1,11 @@
 // Planning a procession's route.
 import calls { Edit, Seen }
 import server/backend { Staff, Tx }
+import ../share/ordering
 import ../share/position { StopIndex, max_stops }
 import ./access
 import ./account
 import ./model { Name, Procession, Stop }
-import ./ordering
 import ./state { State }
 
 pub data StopDetails { name: Name, host_id: Text? = none }

@@ -1,10 +1,10 @@
 // Planning who marches, in what order, and who their marshals are.
 import calls { Edit, Seen }
 import server/backend { Staff, Tx }
+import ../share/ordering
 import ./access
 import ./account
 import ./model { Kind, Name, Procession, Progress, Troupe, max_troupes }
-import ./ordering
 import ./state { State }
 
 pub data TroupeDetails { name: Name, kind: Kind = :performers, marshal_id: Text? = none }

@@ -1,6 +1,7 @@
 // The first screen: the processions that this person has a part in.
 import icons { Icon }
 import locale
+import router
 import widgets/dialog
 import ../../src/account
 import ../../src/model { Phase }
@@ -55,8 +56,8 @@ view NewProcession(on.close) {
     <h2>"Plan a procession"</h2>
     <form
       on.submit={
-        _ = await Server.processions.create(form)
-        on.close()
+        id = await Server.processions.create(form)
+        router.push("/processions/{id}/plan")
       }
     >
       <Field label="Name" name="name" required autofocus autocomplete="off"/>

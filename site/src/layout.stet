@@ -6,6 +6,7 @@ import widgets/dialog
 import widgets/menus
 import widgets/toasts
 import ../../src/account
+import ../../src/board
 import ./sign_in { SignInAgain }
 
 // Goes around every screen.
@@ -40,6 +41,21 @@ pub view HomeLayout(children: view()) in Layout {
       }
     }
     <main class="flow home">children()</main>
+  </Shell>
+}
+
+pub view ProcessionLayout(id: Text, children: view()) at "/processions/{id}" in Layout {
+  live name = await Server.account.my_name()
+  live current = await Server.board.get(id)
+
+  <title>{@current.summary.settings.name}</title>
+  <Shell title={@current.summary.settings.name} user_name={@name}>
+    view links() {
+      if @current.may_coordinate {
+        <NavLink to="/processions/{id}/plan"><Icon name={icons.list_ordered}/>"Plan"</NavLink>
+      }
+    }
+    <main class="flow procession-screen">children()</main>
   </Shell>
 }
 

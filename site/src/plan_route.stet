@@ -1,0 +1,111 @@
+// The plan's list of stops.
+import calls
+import editing { Draft }
+import icons { Icon }
+import extra/sortable { Sortable }
+import widgets/dialog
+import widgets/menus
+import ../../share/ordering
+import ../../src/people { Person }
+import ../../src/stops { PlannedStop, StopDetails }
+import ./layout { Field }
+import ./person_field { PersonField, name_among }
+
+pub view Route(id: Text, route: List<PlannedStop>, everyone: List<Person>) {
+  var draft = Draft<StopDetails>.blank()
+  live pending = Server.stops.move.pending.map(call => (call.args.stop_id, call.args.before))
+
+  <section class="stack">
+    <hgroup>
+      <h2>"Route"</h2>
+      <p>"Troupes gather at the first stop and finish at the last."</p>
+    </hgroup>
+    if route.is_empty() { <p class="empty">"There are no stops yet."</p> }
+    <Sortable
+      items={ordering.after_moves(route, stop => stop.id, @pending)}
+      id={stop => stop.id}
+      name={stop => stop.details.name}
+      label="Stops"
+      class="route"
+      on.move={Server.stops.move(id, value.id, value.before)}
+    >
+      view row(stop) { <StopRow id={id} stop={stop} everyone={everyone}/> }
+    </Sortable>
+    <form
+      class="card"
+      edits={edit @draft}
+      key={id}
+      on.submit={
+        _ = await Server.stops.add(id, form)
+        form.reset()
+      }
+    >
+      <Field label="Temple" value={edit @draft.name} required autocomplete="off"/>
+      <PersonField
+        label="Its host"
+        everyone={everyone}
+        saved_id={none}
+        chosen={edit @draft.host_id}
+      />
+      <button><Icon name={icons.plus}/>"Add stop"</button>
+    </form>
+  </section>
+}
+
+view StopRow(id: Text, stop: PlannedStop, everyone: List<Person>) {
+  live decision = calls.deciding_on(stop)
+  var is_editing = false
+
+  fn remove() {
+    if await dialog.confirm(
+      "Remove {stop.details.name}?",
+      accept: "Remove it",
+      is_destructive: true,
+    ) {
+      await Server.stops.remove(id, @decision.seen)
+    }
+  }
+
+  <div class="planned">
+    <div class="named">
+      <b>{stop.details.name}</b>
+      <small>{name_among(everyone, stop.details.host_id) else "No host"}</small>
+    </div>
+    <menus.Menu class="ghost icon" aria-label="Change {stop.details.name}">
+      view label() { <Icon name={icons.ellipsis}/> }
+      <menus.MenuItem on.click={@is_editing = true}>"Edit"</menus.MenuItem>
+      <menus.MenuItem on.click={await remove()}>"Remove"</menus.MenuItem>
+    </menus.Menu>
+  </div>
+  if @is_editing {
+    <StopEditor id={id} stop={stop} everyone={everyone} on.close={@is_editing = false}/>
+  }
+}
+
+view StopEditor(id: Text, stop: PlannedStop, everyone: List<Person>, on.close) {
+  var draft = Draft.of(stop.details)
+
+  <dialog.Dialog aria-label="Edit a stop" on.close={on.close()}>
+    <h2>"Edit a stop"</h2>
+    <form
+      edits={edit @draft}
+      key={stop.id}
+      on.submit={
+        await Server.stops.update(id, stop.id, form)
+        on.close()
+      }
+    >
+      <Field label="Name" value={edit @draft.name} required/>
+      <PersonField
+        label="Host"
+        everyone={everyone}
+        saved_id={stop.details.host_id}
+        chosen={edit @draft.host_id}
+      />
+      <footer>
+        <button type="button" on.click={on.close()}>"Cancel"</button>
+        <button class="primary">"Save"</button>
+      </footer>
+    </form>
+  </dialog.Dialog>
+}
