@@ -29,6 +29,30 @@ main.procession-screen { max-width: 88rem }
 .emblem.performers { background: #3b4f94 }
 .emblem.sedan_chair { background: #b3261e; color: #ffe29a; box-shadow: 0 0 0 2px var(--gilt) }
 
+.flagged { display: flex; flex-wrap: wrap; align-items: center; gap: .25rem .5rem }
+.badge.rites { background: light-dark(#efe3fa, #3a2750); color: light-dark(#5f2a94, #dcc2f7) }
+
+.figures { display: flex; flex-wrap: wrap; gap: .75rem 2.25rem }
+.figures dt { color: var(--muted-foreground); font-size: .8125rem }
+.figures dt button { font-size: inherit }
+.figures dd { margin: 0; font: 600 1.375rem var(--font-heading) }
+
+.overview { display: flex; align-items: start; gap: 1.5rem }
+.waits { display: grid; flex: 0 0 20rem; gap: .75rem; order: 1 }
+.wait { display: grid; grid-template-columns: auto 1fr; gap: .375rem .75rem; padding: 1rem }
+.wait > * { grid-column: 2; margin: 0 }
+.wait > .emblem { grid-area: 1 / 1 / 3 }
+.wait h3 { font: 600 1rem/1.3 var(--font-sans) }
+.wait p:not(.success) { color: var(--muted-foreground) }
+.wait button { justify-self: start; margin-top: .375rem }
+.wait.suggested { border-color: var(--primary) }
+.wait.held { border-color: var(--gilt) }
+
+@media (width < 70rem) {
+  .overview { flex-direction: column; align-items: stretch }
+  .waits { flex: none; order: 0 }
+}
+
 .plan { align-items: start }
 .planned { display: flex; flex: 1; align-items: center; gap: .75rem; min-width: 0 }
 

@@ -19,6 +19,7 @@ pub data BoardTroupe {
   progress: Progress,
   hold: Hold?,
   gap: Gap?,
+  may_hold_at: Int?,  // the stop where this user could hold the troupe
 }
 
 // A position's stop is an index into `stops`, and a gap's follower is one into `troupes`.
@@ -45,8 +46,11 @@ export query get(user: User, db: State, id: Text) -> Board {
 
 fn troupes_on_board(user: User, db: State, procession: Procession) -> List<BoardTroupe> {
   line = db.line_of(procession)
+  (is_under_way, stop_count) = (procession.phase is :under_way, procession.stops.size)
+  may_hold = is_under_way and access.is_coordinator(user)
   List.filled_by(line.size, place => {
     troupe = line[place]
+    is_free = troupe.hold is none and not troupe.is_withdrawn
     BoardTroupe {
       id: procession.lineup[place],
       number: place + 1,
@@ -57,8 +61,13 @@ fn troupes_on_board(user: User, db: State, procession: Procession) -> List<Board
       is_withdrawn: troupe.is_withdrawn,
       progress: troupe.progress,
       hold: troupe.hold,
-      gap: if procession.phase is :under_way {
-        spacing.gap_behind(line, place, procession.allowed_gap, procession.stops.size)
+      may_hold_at: if may_hold and is_free {
+        spacing.waiting_place(troupe.progress, stop_count)
+      } else {
+        none
+      },
+      gap: if is_under_way {
+        spacing.gap_behind(line, place, procession.allowed_gap, stop_count)
       } else {
         none
       },

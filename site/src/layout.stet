@@ -51,6 +51,7 @@ pub view ProcessionLayout(id: Text, children: view()) at "/processions/{id}" in 
   <title>{@current.summary.settings.name}</title>
   <Shell title={@current.summary.settings.name} user_name={@name}>
     view links() {
+      <NavLink to="/processions/{id}"><Icon name={icons.route}/>"Board"</NavLink>
       if @current.may_coordinate {
         <NavLink to="/processions/{id}/plan"><Icon name={icons.list_ordered}/>"Plan"</NavLink>
       }

@@ -1,5 +1,6 @@
 // How a troupe is shown, on whichever screen.
 import icons { Icon }
+import ../../src/board { BoardTroupe }
 import ../../src/model { Kind }
 
 pub view Emblem(kind: Kind) {
@@ -10,4 +11,15 @@ pub view Emblem(kind: Kind) {
       :sedan_chair => <Icon name={icons.crown}/>
     }
   </span>
+}
+
+pub view Flags(troupe: BoardTroupe) {
+  if troupe.is_withdrawn {
+    <span class="badge">"Withdrawn"</span>
+  } else if troupe.progress.is_performing_rites {
+    <span class="badge rites"><Icon name={icons.flame}/>"Rites"</span>
+  }
+  if troupe.hold is not none {
+    <span class="badge warning"><Icon name={icons.hand}/>"Held"</span>
+  }
 }

@@ -1,0 +1,62 @@
+// The whole procession at a glance.
+import locale
+import ../../src/board { Board }
+import ./home_screen { PhaseBadge }
+import ./layout { ProcessionLayout }
+import ./plan_screen { SettingsEditor }
+import ./troupe_table { TroupeTable }
+import ./waits { Waits }
+import ./wording
+
+view BoardScreen(id: Text) at "/processions/{id}" in ProcessionLayout {
+  live current = await Server.board.get(id)
+
+  <header>
+    <hgroup>
+      <h1>"The board"</h1>
+      <p>
+        "{locale.date(@current.summary.settings.day, :full)} "
+        <PhaseBadge phase={@current.summary.phase}/>
+      </p>
+    </hgroup>
+    <Figures board={@current}/>
+  </header>
+  <div class="overview">
+    if @current.summary.phase is :under_way { <Waits board={@current}/> }
+  </div>
+  <section>
+    <h2>"Marching order"</h2>
+    <TroupeTable board={@current}/>
+  </section>
+}
+
+view Figures(board: Board) {
+  live marching = board.troupes.filter(troupe => not troupe.is_withdrawn)
+  live reached = @marching.map(troupe => troupe.progress.position.stops_reached())
+  live arrived = @reached.count(count => count > 0 and count == board.stops.size)
+  var is_editing = false
+
+  <dl class="figures">
+    <div>
+      <dt>"Head to tail"</dt>
+      <dd>{wording.stops((@reached.max() else 0) - (@reached.min() else 0))}</dd>
+    </div>
+    <div>
+      <dt>"Gaps too wide"</dt>
+      <dd>"{@marching.count(troupe => troupe.gap?.is_too_wide == true)}"</dd>
+    </div>
+    <div><dt>"At the finish"</dt><dd>"{@arrived} of {@marching.size}"</dd></div>
+    <div>
+      <dt>
+        "Allowed gap "
+        if board.may_coordinate and board.summary.phase is not :finished {
+          <button class="link" on.click={@is_editing = true}>"Change"</button>
+        }
+      </dt>
+      <dd>{wording.stops(board.summary.settings.allowed_gap)}</dd>
+    </div>
+  </dl>
+  if @is_editing {
+    <SettingsEditor summary={board.summary} on.close={@is_editing = false}/>
+  }
+}

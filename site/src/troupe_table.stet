@@ -1,0 +1,95 @@
+// The board's list of every troupe, from which a coordinator can hold any of them.
+import fields
+import extra/data_table
+import widgets/dialog
+import widgets/relative_time { RelativeTime }
+import ../../src/board { Board, BoardStop, BoardTroupe }
+import ../../src/holds
+import ./layout { Field }
+import ./troupe_views { Emblem, Flags }
+import ./wording
+
+// The stop is the one that was shown when Hold was pressed, so the server can tell if it's been
+// left.
+data Holding { troupe: BoardTroupe, stop: BoardStop }
+
+// The table is always in marching order, and draws its cells from the board.
+data Line { id: Text, place: Int }
+
+Line is fields.Fields
+
+pub view TroupeTable(board: Board) {
+  var holding: Holding? = none
+  live columns = [
+    data_table.column("name", "Troupe", cell_class: "wrap", has_data: false),
+    data_table.column("where", "Where", cell_class: "wrap", has_data: false),
+    data_table.column("gap", "Following troupe", cell_class: "wrap", has_data: false),
+    data_table.column("reported_at", "Last report", has_data: false),
+    data_table.actions_column("Hold", width: 88),
+  ]
+  live lines = board.troupes.map(troupe => Line { id: troupe.id, place: troupe.number - 1 })
+  live table = data_table.table(@lines, line => line.id, @columns)
+
+  <data_table.Table table={@table} label="Troupes" empty="There are no troupes yet.">
+    view cell(line, field) {
+      troupe = board.troupes.get(line.place) else return
+      <Cell
+        board={board}
+        troupe={troupe}
+        field={field}
+        on.hold={@holding = Holding { troupe, stop: value }}
+      />
+    }
+  </data_table.Table>
+  if @table.page_count > 1 { <data_table.Footer table={@table}/> }
+  if @holding is some(holding) {
+    <HoldDialog holding={holding} on.close={@holding = none}/>
+  }
+}
+
+view Cell(board: Board, troupe: BoardTroupe, field: Str, on.hold: BoardStop) {
+  match field {
+    "name" => <div class="planned">
+      <Emblem kind={troupe.kind}/>
+      <div class="named">
+        <b>"{troupe.number}. {troupe.name}"</b>
+        <small>{troupe.marshal else "No marshal"}</small>
+      </div>
+    </div>
+    "where" => <div class="flagged">
+      <span class="place">{wording.place(board, troupe.progress.position)}</span>
+      <Flags troupe={troupe}/>
+    </div>
+    "gap" => if troupe.gap is some(gap) {
+      <span class="behind" class.danger={gap.is_too_wide} class.warning={gap.stops < 0}>
+        {wording.gap(board, gap)}
+      </span>
+    }
+    "reported_at" => if troupe.progress.reported_at is some(at) {
+      <RelativeTime at={at} is_past={true}/>
+    }
+    else => if troupe.may_hold_at is some(stop) {
+      <button class="small" aria-label="Hold {troupe.name}" on.click={on.hold(board.stops[stop])}>
+        "Hold"
+      </button>
+    }
+  }
+}
+
+view HoldDialog(holding: Holding, on.close) {
+  <dialog.Dialog aria-label="Issue a hold" on.close={on.close()}>
+    <h2>"Hold {holding.troupe.name} at {holding.stop.name}"</h2>
+    <form
+      on.submit={
+        await Server.holds.issue(holding.troupe.id, holding.stop.id, form)
+        on.close()
+      }
+    >
+      <Field label="Message for the marshal (optional)" name="note" autofocus autocomplete="off"/>
+      <footer>
+        <button type="button" on.click={on.close()}>"Cancel"</button>
+        <button class="primary">"Issue the hold"</button>
+      </footer>
+    </form>
+  </dialog.Dialog>
+}

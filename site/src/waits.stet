@@ -1,0 +1,90 @@
+// What needs the coordinator's attention: the gaps that are too wide, and the holds.
+import icons { Icon }
+import widgets/relative_time { RelativeTime }
+import ../../src/board { Board, BoardTroupe }
+import ../../src/holds
+import ../../src/model { Hold }
+import ../../src/spacing { Gap }
+import ./troupe_views { Emblem }
+import ./wording
+
+pub view Waits(board: Board) {
+  live pressing =
+    board.troupes.filter(troupe => troupe.hold is not none or troupe.gap?.is_too_wide == true)
+
+  <section class="waits" aria-label="Waits and holds">
+    <h2>"Waits and holds"</h2>
+    if @pressing.is_empty() {
+      <p class="alert success">
+        <Icon name={icons.check}/>"The line is together. Nobody needs to wait."
+      </p>
+    }
+    for troupe in @pressing {
+      if troupe.hold is some(hold) {
+        <HoldCard board={board} troupe={troupe} hold={hold}/>
+      } else if troupe.gap is some(gap) {
+        <GapCard board={board} troupe={troupe} gap={gap}/>
+      }
+    }
+  </section>
+}
+
+view GapCard(board: Board, troupe: BoardTroupe, gap: Gap) {
+  <article class="card wait" class.suggested={gap.wait_at is not none}>
+    <Emblem kind={troupe.kind}/>
+    if gap.wait_at is some(index) {
+      stop = board.stops[index]
+      <h3>"{troupe.name} should wait at {stop.name}"</h3>
+      <p>"{wording.gap(board, gap)}."</p>
+      if board.may_coordinate {
+        <button
+          class="primary"
+          aria-label="Issue hold for {troupe.name}"
+          on.click={await Server.holds.accept_suggestion(troupe.id, stop.id)}
+        >
+          <Icon name={icons.hand}/>"Issue hold"
+        </button>
+      }
+    } else {
+      <h3>"A gap is open behind {troupe.name}"</h3>
+      <p>
+        "{wording.gap(board, gap)}. "
+        if troupe.progress.is_performing_rites {
+          "No wait is suggested during rites."
+        } else {
+          "There's no stop left to wait at."
+        }
+      </p>
+    }
+  </article>
+}
+
+view HoldCard(board: Board, troupe: BoardTroupe, hold: Hold) {
+  live can_go = troupe.gap?.is_too_wide != true
+
+  <article class="card wait held">
+    <Emblem kind={troupe.kind}/>
+    <h3>"{troupe.name} is held at {board.stops[hold.stop].name}"</h3>
+    if not hold.note.is_blank() { <p>"“{hold.note}”"</p> }
+    if troupe.gap is some(gap) {
+      <p class.success={@can_go}>
+        "{wording.gap(board, gap)}."
+        if @can_go { " That's within the allowed gap." }
+      </p>
+    }
+    <small class.warning={not hold.is_acknowledged}>
+      if hold.is_acknowledged { "Acknowledged" } else { "Not acknowledged yet" }
+      " · issued "
+      <RelativeTime at={hold.issued_at} is_past={true}/>
+    </small>
+    if board.may_coordinate {
+      <button
+        class.primary={@can_go}
+        aria-label="Release {troupe.name}"
+        on.click={await Server.holds.release(troupe.id, hold.id)}
+      >
+        <Icon name={icons.play}/>"Release"
+      </button>
+    }
+  </article>
+}

@@ -1,0 +1,21 @@
+// Puts what's on the board into words.
+import ../../share/position { Position }
+import ../../src/board { Board }
+import ../../src/spacing { Gap }
+
+pub fn stops(count: Int) -> Text { count.with_noun("stop", "stops") }
+
+pub fn place(board: Board, position: Position) -> Text {
+  match position {
+    :gathering => "Not checked in"
+    :at(stop) => "At {board.stops[stop].name}"
+    :left(stop) => "On the way to {board.stops[stop + 1].name}"
+  }
+}
+
+pub fn gap(board: Board, behind: Gap) -> Text {
+  follower = board.troupes[behind.follower].name
+  if behind.stops < 0 { return "{follower} has overtaken it" }
+  if behind.stops == 0 { return "{follower} is close by" }
+  "{follower} is {stops(behind.stops)} behind"
+}

@@ -1,0 +1,75 @@
+import test_tabs { css }
+import server/scenarios { wait }
+import ./festival { under_way }
+import ./holds { hold_on }
+import ./main { play }
+import ./troupes
+
+test "the board shows where each troupe is, and who should wait" with scenarios, test_tabs {
+  play(() => {
+    spring = under_way()
+    tab = spring.host.open_tab("/processions/{spring.id}")
+    expect tab.is_visible("The line is together. Nobody needs to wait.")
+    spring.leave(spring.drums, "West")
+    spring.arrive(spring.lions, "Gate")
+    spring.arrive(spring.chair, "East")
+    wait(5s)
+    expect tab.texts(css(".figures dd")) == ["3 stops", "1", "0 of 3", "1 stop"]
+    expect tab.texts(css("td .place")) == ["On the way to North", "At Gate", "At East"]
+    expect tab.texts(css("td .behind")) == ["Lions is 3 stops behind", "Chair has overtaken it"]
+    expect tab.texts(css(".wait h3")) == ["Drums should wait at North"]
+    expect not tab.is_visible("Issue hold for Drums") and not tab.is_visible("Hold Lions")
+
+    spring.mark_rites(spring.drums, true)
+    wait(5s)
+    expect tab.texts(css(".wait h3")) == ["A gap is open behind Drums"]
+    expect tab.is_visible("Lions is 3 stops behind. No wait is suggested during rites.")
+
+    spring.arrive(spring.drums, "Home")
+    spring.admin.send(Server.troupes.set_withdrawn(spring.lions.id, true))
+    wait(5s)
+    expect tab.texts(css(".figures dd")) == ["4 stops", "1", "1 of 2", "1 stop"]
+    expect tab.is_visible("Chair is 4 stops behind. There's no stop left to wait at.")
+  })
+}
+
+test "a coordinator takes a suggestion, and releases the troupe when the gap closes"
+    with scenarios, test_tabs {
+  play(() => {
+    spring = under_way()
+    spring.arrive(spring.drums, "East")
+    tab = spring.admin.open_tab("/processions/{spring.id}")
+    tab.set_network(each(:ok, :lost_reply(1)))
+    tab.click("Issue hold for Drums")
+    wait(45s)
+    expect tab.texts(css(".wait h3")) == ["Drums is held at East"]
+    expect tab.texts(css(".wait p")) == ["“Wait for Lions.”", "Lions is 2 stops behind."]
+    expect not tab.has_text(css("body"), "already being held")
+    spring.arrive(spring.lions, "Gate")
+    wait(5s)
+    expect tab.is_visible("Lions is 1 stop behind. That's within the allowed gap.")
+    tab.click("Release Drums")
+    expect tab.is_visible("The line is together. Nobody needs to wait.")
+  })
+}
+
+test "a hold that's written while the troupe leaves is refused, and can be issued afresh"
+    with scenarios, test_tabs {
+  play(() => {
+    spring = under_way()
+    spring.arrive(spring.chair, "Gate")
+    tab = spring.admin.open_tab("/processions/{spring.id}")
+    tab.click("Hold Chair")
+    spring.leave(spring.chair, "Gate")
+    wait(5s)
+    tab.click("Issue the hold")
+    expect tab.is_visible("Chair can't wait at Gate from where it is now.")
+    tab.click("Cancel")
+    tab.click("Hold Chair")
+    tab.type("Message for the marshal (optional)", "Firecrackers ahead")
+    tab.click("Issue the hold")
+    expect hold_on(spring, spring.chair) is some(hold)
+      and hold.stop == 1
+      and hold.note == "Firecrackers ahead"
+  })
+}
