@@ -6,6 +6,7 @@ import ./board_screen
 import ./layout { Layout }
 import ./account_screen
 import ./home_screen
+import ./marshal_screen
 import ./people_screen
 import ./plan_screen
 import ./reset_screens

@@ -52,6 +52,9 @@ pub view ProcessionLayout(id: Text, children: view()) at "/processions/{id}" in 
   <Shell title={@current.summary.settings.name} user_name={@name}>
     view links() {
       <NavLink to="/processions/{id}"><Icon name={icons.route}/>"Board"</NavLink>
+      if @current.troupes.any(troupe => troupe.is_mine) {
+        <NavLink to="/processions/{id}/marshal"><Icon name={icons.map_pin}/>"Check in"</NavLink>
+      }
       if @current.may_coordinate {
         <NavLink to="/processions/{id}/plan"><Icon name={icons.list_ordered}/>"Plan"</NavLink>
       }

@@ -1,0 +1,9 @@
+.troupes { display: grid; grid-template-columns: repeat(auto-fit, min(24rem, 100%)); justify-content: center; align-items: start; gap: 1rem }
+.place { font: 600 1.625rem/1.25 var(--font-heading); margin-bottom: .25rem; overflow-wrap: anywhere }
+.moves { display: grid; grid-template-columns: repeat(2, minmax(0, 1fr)); gap: .75rem }
+.moves button { flex-direction: column; gap: .125rem; height: auto; min-height: 6rem; white-space: normal }
+.moves b { font-size: 1.375rem }
+.mark, .hold button { min-height: 3.25rem }
+.hold { display: grid; gap: .5rem; padding: 1rem; border-radius: var(--radius); background: #ffcf4d; color: #2d1c00 }
+.hold h3 { display: flex; align-items: center; gap: .5rem; font-size: 1.25rem }
+.hold button { border: 0; background: #2d1c00; color: white }

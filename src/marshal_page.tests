@@ -1,0 +1,73 @@
+import test_tabs { css }
+import server/scenarios { wait }
+import ./festival { planned, under_way }
+import ./holds { hold_at, hold_on }
+import ./main { play }
+
+test "a marshal walks their troupe from the start to the finish" with scenarios, test_tabs {
+  play(() => {
+    spring = planned()
+    tab = spring.lions.marshal.open_tab("/processions/{spring.id}")
+    tab.click("Check in")
+    expect tab.texts(css("article h2")) == ["Lions"] and not tab.is_visible("Plan")
+    expect tab.is_visible("You can check in once the coordinator starts the procession.")
+    spring.set_phase(:under_way)
+    wait(5s)
+    expect tab.is_disabled("Leaving Gate")
+    tab.click("Arrived at Gate")
+    tab.click("Performing rites")
+    expect spring.progress(spring.lions).is_performing_rites
+    tab.click("Rites have ended")
+    tab.click("Leaving Gate")
+    expect tab.is_visible("On the way to East")
+    tab.click("Arrived at East")
+    expect tab.is_visible("A gap is opening. You may be asked to wait at East.")
+    tab.click("Missed a check-in?")
+    tab.click("Skip to Home")
+    tab.click("We're there")
+    expect tab.is_visible("At Home") and tab.is_visible("You've reached the end of the route.")
+  })
+}
+
+test "a marshal acknowledges a hold, and is asked before breaking it" with scenarios, test_tabs {
+  play(() => {
+    spring = under_way()
+    spring.leave(spring.drums, "Gate")
+    tab = spring.drums.marshal.open_tab("/processions/{spring.id}/marshal")
+    _ = hold_at(spring, spring.drums, "East")
+    wait(5s)
+    expect tab.is_visible("Hold at East") and tab.is_visible("“Let the road clear.”")
+    tab.click("We'll wait")
+    tab.click("Arrived at East")
+    tab.click("Leaving East")
+    tab.click("Cancel")
+    expect hold_on(spring, spring.drums)?.is_acknowledged == true
+    tab.click("Leaving East")
+    tab.click("We had to leave")
+    expect tab.is_visible("On the way to South") and not tab.is_visible("Hold at East")
+  })
+}
+
+test "a check-in moves a troupe one step, whatever the network does" with scenarios, test_tabs {
+  play(() => {
+    spring = under_way()
+    tab = spring.drums.marshal.open_tab("/processions/{spring.id}/marshal")
+    tab.set_network(each(:lost_request(1), :lost_reply(1), :repeat(5s)))
+    tab.click("Arrived at Gate")
+    wait(45s)
+    expect tab.is_visible("At Gate") and spring.progress(spring.drums).position == :at(0)
+  })
+}
+
+test "a tap that arrives late doesn't move the troupe back" with scenarios, test_tabs {
+  play(() => {
+    spring = under_way()
+    tab = spring.drums.marshal.open_tab("/processions/{spring.id}/marshal")
+    tab.set_network(:late_request(3s))
+    tab.click("Arrived at Gate")
+    spring.arrive(spring.drums, "South")
+    wait(4s)
+    expect tab.has_text(css("body"), "Drums has already been reported farther along")
+    expect spring.progress(spring.drums).position == :at(2)
+  })
+}
