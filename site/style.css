@@ -7,6 +7,10 @@
   --font-heading: "Iowan Old Style", Palatino, Georgia, "Noto Serif TC", serif;
   --background: light-dark(#fdf9f2, #171311);
   --gilt: light-dark(#c98f12, #dcab3c);
+  --rites: light-dark(#efe3fa, #3a2750);
+  --rites-text: light-dark(#5f2a94, #dcc2f7);
+  --held: #ffcf4d;
+  --held-text: #2d1c00;
 }
 
 .shell > header { border-top: 4px solid var(--primary) }
@@ -30,7 +34,7 @@ main.procession-screen { max-width: 88rem }
 .emblem.sedan_chair { background: #b3261e; color: #ffe29a; box-shadow: 0 0 0 2px var(--gilt) }
 
 .flagged { display: flex; flex-wrap: wrap; align-items: center; gap: .25rem .5rem }
-.badge.rites { background: light-dark(#efe3fa, #3a2750); color: light-dark(#5f2a94, #dcc2f7) }
+.badge.rites { background: var(--rites); color: var(--rites-text) }
 
 .figures { display: flex; flex-wrap: wrap; gap: .75rem 2.25rem }
 .figures dt { color: var(--muted-foreground); font-size: .8125rem }

@@ -73,3 +73,33 @@ test "a hold that's written while the troupe leaves is refused, and can be issue
       and hold.note == "Firecrackers ahead"
   })
 }
+
+test "the drawing puts each troupe at its spot, and marks just the wide gap"
+    with scenarios, test_tabs {
+  play(() => {
+    spring = under_way()
+    tab = spring.host.open_tab("/processions/{spring.id}")
+    expect tab.texts(css(".temple")) == ["Gate", "East", "South", "West", "North", "Home"]
+    expect tab.texts(css(".gathering .marker")) == ["Drums", "Lions", "Chair"]
+    expect tab.count(css(".onward.clear")) == 11
+
+    spring.arrive(spring.drums, "North")
+    spring.leave(spring.lions, "South")
+    spring.arrive(spring.chair, "East")
+    spring.mark_rites(spring.chair, true)
+    wait(5s)
+    expect tab.texts(css(".marker")) == ["Chair", "Lions", "Drums"]
+    expect tab.texts(css("[data-step='3'] .temple, [data-step='3'] .rites")) == ["East", "Chair"]
+    expect tab.texts(css("[data-step='6'] .marker")) == ["Lions"]
+    expect tab.texts(css("[data-step='9'] .temple, [data-step='9'] .should-wait"))
+      == ["North", "Drums"]
+    expect tab.count(css(".onward.together")) == 3
+      and tab.count(css("[data-step='3'] .onward.together")) == 1
+    expect tab.count(css(".onward.gap")) == 3 and tab.count(css("[data-step='6'] .onward.gap")) == 1
+    expect tab.count(css(".turn.gap")) == 1
+
+    spring.admin.send(Server.troupes.set_withdrawn(spring.lions.id, true))
+    wait(5s)
+    expect tab.texts(css(".marker")) == ["Chair", "Drums"] and tab.count(css(".onward.gap")) == 6
+  })
+}

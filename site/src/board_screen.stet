@@ -4,6 +4,7 @@ import ../../src/board { Board }
 import ./home_screen { PhaseBadge }
 import ./layout { ProcessionLayout }
 import ./plan_screen { SettingsEditor }
+import ./route_map { RouteMap }
 import ./troupe_table { TroupeTable }
 import ./waits { Waits }
 import ./wording
@@ -23,6 +24,7 @@ view BoardScreen(id: Text) at "/processions/{id}" in ProcessionLayout {
   </header>
   <div class="overview">
     if @current.summary.phase is :under_way { <Waits board={@current}/> }
+    <RouteMap board={@current}/>
   </div>
   <section>
     <h2>"Marching order"</h2>

@@ -4,6 +4,6 @@
 .moves button { flex-direction: column; gap: .125rem; height: auto; min-height: 6rem; white-space: normal }
 .moves b { font-size: 1.375rem }
 .mark, .hold button { min-height: 3.25rem }
-.hold { display: grid; gap: .5rem; padding: 1rem; border-radius: var(--radius); background: #ffcf4d; color: #2d1c00 }
+.hold { display: grid; gap: .5rem; padding: 1rem; border-radius: var(--radius); background: var(--held); color: var(--held-text) }
 .hold h3 { display: flex; align-items: center; gap: .5rem; font-size: 1.25rem }
-.hold button { border: 0; background: #2d1c00; color: white }
+.hold button { border: 0; background: var(--held-text); color: white }
