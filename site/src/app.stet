@@ -3,6 +3,7 @@
 import calls { CallError }
 import site
 import ./board_screen
+import ./host_screen
 import ./layout { Layout }
 import ./account_screen
 import ./home_screen

@@ -55,6 +55,10 @@ pub view ProcessionLayout(id: Text, children: view()) at "/processions/{id}" in 
       if @current.troupes.any(troupe => troupe.is_mine) {
         <NavLink to="/processions/{id}/marshal"><Icon name={icons.map_pin}/>"Check in"</NavLink>
       }
+      <NavLink to="/processions/{id}/temple">
+        <Icon name={icons.landmark}/>
+        if @current.stops.any(stop => stop.is_mine) { "My temple" } else { "Temples" }
+      </NavLink>
       if @current.may_coordinate {
         <NavLink to="/processions/{id}/plan"><Icon name={icons.list_ordered}/>"Plan"</NavLink>
       }
