@@ -50,8 +50,8 @@ fn set_up_users(name: Str) -> Customer {
     staff: [copy admin, copy clerk],  // They may see every user's data.
     staff_only: [
       "/_calls/people/*", "/_calls/processions/create", "/_calls/processions/update",
-      "/_calls/processions/set_phase", "/_calls/processions/delete", "/_calls/stops/*",
-      "/_calls/troupes/*",
+      "/_calls/processions/set_phase", "/_calls/processions/delete", "/_calls/rehearsal/*",
+      "/_calls/stops/*", "/_calls/troupes/*",
     ],
     refused: [(signed_out, "/_calls/account/my_name"), (clerk, only_for_admins)],
     leavers: [(leaver, admin.new_call(Server.people.set_disabled(leaver_id, true)))],

@@ -7,6 +7,7 @@ import ./board
 import ./holds
 import ./processions
 import ./people
+import ./rehearsal
 import ./reports
 import ./reset
 import ./state { database }
@@ -27,6 +28,7 @@ pub fn add(edit router: backend.Router) {
   holds.add_routes(edit router)
   people.add_routes(edit router)
   processions.add_routes(edit router)
+  rehearsal.add_routes(edit router)
   reports.add_routes(edit router)
   reset.add_routes(edit router)
   stops.add_routes(edit router)

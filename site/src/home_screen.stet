@@ -6,6 +6,7 @@ import widgets/dialog
 import ../../src/account
 import ../../src/model { Phase }
 import ../../src/processions { Summary }
+import ../../src/rehearsal
 import ./layout { Field, HomeLayout }
 
 view HomeScreen() at "/" in HomeLayout {
@@ -16,6 +17,14 @@ view HomeScreen() at "/" in HomeLayout {
   <header>
     <h1>"Processions"</h1>
     if @is_coordinator {
+      <button
+        on.click={
+          id = await Server.rehearsal.create()
+          router.push("/processions/{id}")
+        }
+      >
+        "Try a rehearsal"
+      </button>
       <button class="primary" on.click={@is_creating = true}>
         <Icon name={icons.plus}/>"New procession"
       </button>
