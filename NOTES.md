@@ -3,11 +3,11 @@
 ## Open questions
 The brief leaves these open. Each says what the app does for now.
 
-- **Is "the following troupe" the next in the marching order, or the nearest on the road?** It's the next in the marching order that hasn't withdrawn. A troupe that overtakes is shown as out of order, and isn't told to wait for that alone.
+- **Is "the following troupe" the next in the marching order, or the nearest on the road?** It's the next in the marching order that hasn't withdrawn. A troupe that overtakes is pointed out on the board, and isn't told to wait for that alone.
 - **How many stops behind is a troupe that's between two temples?** Only arrivals count. A troupe that has left stop 2 is two stops behind one that has reached stop 4, whether or not that one has left.
 - **May a coordinator hold a troupe that's performing rites?** The brief only forbids suggesting it. We refuse the hold too, so that an old suggestion can't interrupt a rite. A hold that was issued before the rites began stays.
 - **Can a mistaken check-in be undone?** No, not even by a coordinator. The board is right again once the troupe gets there. For a large mistake, withdraw the troupe and add it again.
-- **Does a hold stop a troupe from leaving?** No, since the board has to show where troupes really are. A marshal who has seen the hold can report leaving anyway, which ends the hold and is logged.
+- **Does a hold stop a troupe from leaving?** No, since the board has to show where troupes really are. A marshal who has seen the hold can report leaving anyway, which ends the hold.
 
 ## Rules that always hold
 ### Who may see and do what
@@ -15,7 +15,6 @@ The brief leaves these open. Each says what the app does for now.
 - **A marshal** sees the processions in which they have a troupe, and reports only for their own troupes. Nobody else reports for a troupe, not even a coordinator.
 - **A host** sees the processions that stop at their temple, and changes nothing.
 - **Anyone else** can make an account, but can't tell that a procession exists.
-- A phone number is seen only by its owner and by coordinators, and only its owner can change it.
 
 ### On the road
 - A troupe never moves backward, however old the screen that reports for it.
@@ -24,7 +23,6 @@ The brief leaves these open. Each says what the app does for now.
 - No troupe is asked to wait at a temple that it has already left.
 - Troupes report only while their procession is under way.
 - The part of the route that a troupe has reached, or is walking toward, never changes.
-- The log is never rewritten. It goes only when its procession is deleted.
 
 ## Other rules
 - Troupes gather at the route's first stop and finish at its last. Nobody is held before checking in, or at the last stop.
@@ -35,4 +33,4 @@ The brief leaves these open. Each says what the app does for now.
 - A troupe that has checked in can be withdrawn but not removed. If it rejoins, it goes on from where it was.
 - A procession starts when a coordinator says so, whatever its date, since many run past midnight. A finished one can be reopened, and one that's under way can't be deleted.
 - A procession has at most 100 stops and 100 troupes.
-- Clock times are Tainan's, wherever the reader is.
+- A host's "coming next" is the nearest troupe that hasn't arrived, even if it's out of order.
