@@ -20,7 +20,6 @@
 main.home { max-width: 58rem }
 h1, h2, h3 { overflow-wrap: anywhere }
 
-main.procession-screen { max-width: 88rem }
 
 /* A name, with a line of detail under it. */
 .named { display: grid; flex: 1; min-width: 0; overflow-wrap: anywhere }
@@ -31,7 +30,7 @@ main.procession-screen { max-width: 88rem }
 .emblem svg { width: 1.2em; height: 1.2em }
 .emblem.musicians { background: #1f7566 }
 .emblem.performers { background: #3b4f94 }
-.emblem.sedan_chair { background: #b3261e; color: #ffe29a; box-shadow: 0 0 0 2px var(--gilt) }
+.emblem.sedan_chair { background: #b3261e; color: #ffe29a; box-shadow: inset 0 0 0 2px var(--gilt) }
 
 .flagged { display: flex; flex-wrap: wrap; align-items: center; gap: .25rem .5rem }
 .badge.rites { background: var(--rites); color: var(--rites-text) }
@@ -42,8 +41,8 @@ main.procession-screen { max-width: 88rem }
 .figures dd { margin: 0; font: 600 1.375rem var(--font-heading) }
 
 .overview { display: flex; align-items: start; gap: 1.5rem }
-.waits { display: grid; flex: 0 0 20rem; gap: .75rem; order: 1 }
-.wait { display: grid; grid-template-columns: auto 1fr; gap: .375rem .75rem; padding: 1rem }
+.waits { display: grid; flex: 0 0 17.5rem; gap: .75rem; order: 1 }
+.wait { display: grid; grid-template-columns: auto 1fr; gap: .375rem .75rem; margin: 0; padding: 1rem }
 .wait > * { grid-column: 2; margin: 0 }
 .wait > .emblem { grid-area: 1 / 1 / 3 }
 .wait h3 { font: 600 1rem/1.3 var(--font-sans) }
@@ -57,7 +56,13 @@ main.procession-screen { max-width: 88rem }
   .waits { flex: none; order: 0 }
 }
 
+@media (width < 36rem) {
+  .figures { display: grid; grid-template-columns: 1fr 1fr; width: 100% }
+}
+
 .plan { align-items: start }
+.plan form { max-width: none }
+input[role=combobox] { width: 100% }
 .planned { display: flex; flex: 1; align-items: center; gap: .75rem; min-width: 0 }
 
 .welcome { display: grid; gap: .75rem; text-align: center }

@@ -5,3 +5,4 @@ select { width: auto; max-width: 100% }
 .card .list, .card li { border: 0; padding-block: .125rem }
 .next { border-color: var(--gilt); box-shadow: inset 0 4px var(--gilt) }
 section { align-content: start }
+.named small { white-space: normal }

@@ -61,7 +61,7 @@ pub view ProcessionLayout(id: Text, children: view()) at "/processions/{id}" in 
         <NavLink to="/processions/{id}/plan"><Icon name={icons.list_ordered}/>"Plan"</NavLink>
       }
     }
-    <main class="flow procession-screen">children()</main>
+    <main class="flow">children()</main>
   </Shell>
 }
 

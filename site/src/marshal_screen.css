@@ -7,3 +7,5 @@
 .hold { display: grid; gap: .5rem; padding: 1rem; border-radius: var(--radius); background: var(--held); color: var(--held-text) }
 .hold h3 { display: flex; align-items: center; gap: .5rem; font-size: 1.25rem }
 .hold button { border: 0; background: var(--held-text); color: white }
+article > *, h2 { margin-block: 0 }
+.mark { width: 100% }

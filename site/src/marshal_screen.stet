@@ -1,9 +1,9 @@
 // A marshal's own troupes. It's meant for a phone, held in one hand on a crowded street.
-import calls { Seen }
+import calls
 import icons { Icon }
 import widgets/dialog
 import widgets/relative_time { RelativeTime }
-import ../../src/board { Board, BoardTroupe }
+import ../../src/board { Board, BoardStop, BoardTroupe }
 import ../../src/holds
 import ../../src/model { Hold }
 import ../../src/reports { CheckIn }
@@ -73,6 +73,7 @@ view HoldNotice(troupe_id: Text, hold: Hold, stop_name: Str) {
 view Reporting(board: Board, troupe: BoardTroupe) {
   live progress = troupe.progress
   live index = @progress.position.nearest_stop()
+  live decision = calls.deciding_on(@progress)
   live is_there = @progress.position is :at(_)
 
   stop = board.stops.get(@index) else return
@@ -103,7 +104,7 @@ view Reporting(board: Board, troupe: BoardTroupe) {
       on.click={
         await Server.reports.mark_rites(
           troupe.id,
-          Seen.of(@progress),
+          @decision.seen,
           not @progress.is_performing_rites,
         )
       }
@@ -118,23 +119,24 @@ view Reporting(board: Board, troupe: BoardTroupe) {
 }
 
 view SkipAhead(board: Board, troupe: BoardTroupe) {
+  fn skip_to(stop: BoardStop) {
+    detail = "A check-in can't be undone."
+    if await dialog.confirm(
+      "Is {troupe.name} at {stop.name}?",
+      detail: detail,
+      accept: "We're there",
+    ) {
+      index = board.stops.find_where(it => it.id == stop.id)
+        else fail calls.not_found("That stop is no longer on the route.")
+      await send(troupe, :arrived(stop.id), index)
+    }
+  }
+
   <details>
     <summary>"Missed a check-in?"</summary>
     <div class="stack">
       for index, stop in board.stops if index > troupe.progress.position.nearest_stop() {
-        <button
-          on.click={
-            if await dialog.confirm(
-              "Is {troupe.name} at {stop.name}?",
-              detail: "A check-in can't be undone.",
-              accept: "We're there",
-            ) {
-              await send(troupe, :arrived(stop.id), index)
-            }
-          }
-        >
-          "Skip to {stop.name}"
-        </button>
+        <button on.click={await skip_to(stop)}>"Skip to {stop.name}"</button>
       }
     </div>
   </details>

@@ -4,6 +4,7 @@ import widgets/combobox { Option }
 import ../../src/people { Person }
 
 // Picks a marshal or a host. Anyone can join under any name, so each is shown with their address.
+// A blank field offers nobody, since the list would cover Save just after it's been cleared.
 pub view PersonField(
   label: Str,
   everyone: List<Person>,
@@ -21,9 +22,9 @@ pub view PersonField(
       {label}
       <combobox.SelectField
         value={edit @chosen}
-        options={@matches}
+        options={if @search.is_blank() { none } else { @matches }}
         saved={everyone.first_where(person => person.id == saved_id).map(option_for)}
-        placeholder="Nobody yet"
+        placeholder="Type a name, or leave blank"
         no_options="Nobody matches. They can join, or you can invite them under People."
         on.search={@search = value}
       />

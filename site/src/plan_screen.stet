@@ -54,7 +54,7 @@ view Controls(summary: Summary) {
   }
 
   fn delete() {
-    detail = "Its route, troupes and log will be gone for good."
+    detail = "Its route, troupes and check-ins will be gone for good."
     if await dialog.confirm(
       "Delete the procession?",
       detail: detail,

@@ -41,6 +41,7 @@ i, .turn { border: 0 solid var(--border) }
   .track i:has(+ .hall) { flex: 0 }
   .temple { display: flex; align-items: center; min-height: var(--track) }
   .markers { grid-area: 2 / 2 }
-  .markers:has(.marker) { padding-block: .25rem }
+  .markers:has(.marker) { padding-bottom: .5rem }
+  .track:first-child + .markers:has(.marker)::before { content: "On the road"; color: var(--muted-foreground); font-size: .75rem }
   .turn { display: none }
 }
