@@ -1,9 +1,18 @@
+import calls { Seen }
 import server/access_test { Customer }
-import server/scenarios { anonymous }
+import server/scenarios { TestClient, anonymous }
 import server/two_worlds
 import ./account { joined, signed_in }
+import ./board
+import ./festival { under_way }
+import ./holds
 import ./main { play }
-import ./people { invited }
+import ./model { Name }
+import ./people { id_of, invited }
+import ./processions { settings }
+import ./reports
+import ./stops { StopDetails }
+import ./troupes { TroupeDetails }
 
 // This fails if a user can see or change what's another's, or use what's only for staff. It finds
 // each export by itself. If the app is meant to share
@@ -32,6 +41,19 @@ test "only staff can tell what a member's email address is" with scenarios {
   })
 }
 
+test "a stranger can't tell that a troupe has moved" with scenarios {
+  set_time_limit(5m)
+  two_worlds.run(play, worlds => {
+    (spring, stranger) = (under_way(), joined("mal"))
+    arriving = spring.drums.check_in(:arrived(spring.stop_id("South")))
+    _ = worlds.secretly(
+      owner: spring.drums.marshal,
+      outsiders: [stranger, anonymous()],
+      () => spring.drums.marshal.post_call(arriving),
+    )
+  })
+}
+
 // List what a lower role may use after `except`, so that a route that's added later is refused too.
 const only_for_admins = """
   /_calls/people/* except /_calls/people/list /_calls/people/invite /_calls/people/withdraw
@@ -45,15 +67,34 @@ fn set_up_users(name: Str) -> Customer {
   expect signed_out.post("/_calls/sign_out", "").status() == 204
   ((clerk, _), (leaver, leaver_id)) =
     (invited("clerk-{name}", :coordinator), invited("left-{name}", :coordinator))
+  give_procession(admin, user, name, leaver_id)
   Customer {
     people: [user],
     staff: [copy admin, copy clerk],  // They may see every user's data.
     staff_only: [
       "/_calls/people/*", "/_calls/processions/create", "/_calls/processions/update",
       "/_calls/processions/set_phase", "/_calls/processions/delete", "/_calls/rehearsal/*",
+      "/_calls/holds/issue", "/_calls/holds/accept_suggestion", "/_calls/holds/release",
       "/_calls/stops/*", "/_calls/troupes/*",
     ],
     refused: [(signed_out, "/_calls/account/my_name"), (clerk, only_for_admins)],
     leavers: [(leaver, admin.new_call(Server.people.set_disabled(leaver_id, true)))],
   }
+}
+
+// Makes the user a marshal in a procession of their own, and has them send each kind of report.
+fn give_procession(admin: TestClient, marshal: TestClient, user_name: Str, host_id: Text) {
+  name = Name.of(user_name) else panic("not a name")
+  id = admin.send(Server.processions.create(settings(name)))
+  route = List.filled_by(4, _ => admin.send(Server.stops.add(id, StopDetails { name, host_id })))
+  details = TroupeDetails { name, marshal_id: id_of(admin, user_name) }
+  troupe_id = admin.send(Server.troupes.add(id, details))
+  summary = marshal.send(Server.board.get(id)).summary
+  admin.send(Server.processions.set_phase(Seen.of(summary), :under_way))
+
+  marshal.send(Server.reports.check_in(troupe_id, :arrived(route[1])))
+  admin.send(Server.holds.issue(troupe_id, route[1], ""))
+  troupe = copy marshal.send(Server.board.get(id)).troupes[0]
+  marshal.send(Server.holds.acknowledge(troupe_id, troupe.hold?.id else panic("it's held")))
+  marshal.send(Server.reports.mark_rites(troupe_id, Seen.of(troupe.progress), false))
 }
