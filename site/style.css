@@ -78,3 +78,4 @@ input[role=combobox] { width: 100% }
 .sign-in-again > .row { order: -1 }
 .sign-in-again::backdrop { background: var(--background) }
 fieldset[name=code] { display: contents }
+.welcome p { margin-inline: auto }

@@ -11,7 +11,7 @@ i, .turn { border: 0 solid var(--border) }
 .temple { font: 600 .875rem/1.25 var(--font-heading); overflow-wrap: anywhere }
 
 .gathering, .markers { display: flex; flex-wrap: wrap; align-items: center; gap: .25rem .375rem }
-.marker { display: inline-flex; align-items: center; gap: .375rem; padding: 3px .625rem 3px 3px; border: 1px solid var(--border); border-radius: 1.125rem; background: var(--card); font-size: .75rem; font-weight: 600; line-height: 1.15; overflow-wrap: anywhere }
+.marker { display: inline-flex; align-items: center; gap: .25rem; padding: 3px .375rem 3px 3px; border: 1px solid var(--border); border-radius: 1.125rem; background: var(--card); font-size: .75rem; font-weight: 600; line-height: 1.15; overflow-wrap: anywhere }
 .marker.should-wait { border-color: var(--primary-text); color: var(--primary-text) }
 .marker.rites { border-color: transparent; background: var(--rites); color: var(--rites-text) }
 .marker.held { border-color: transparent; background: var(--held); color: var(--held-text) }
