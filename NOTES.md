@@ -30,6 +30,7 @@ The brief leaves these open. Each says what the app does for now.
 - A marshal who has missed some check-ins can skip ahead to a later temple.
 - Rites can be marked on the road too, as at a roadside altar. They end at the troupe's next check-in.
 - A hold lasts until a coordinator releases it, even once the gap has closed. It also ends if the troupe moves past it or withdraws.
+- A stop can't be removed if the route would then end where a troupe is held. The hold has to be released first.
 - A troupe that has checked in can be withdrawn but not removed. If it rejoins, it goes on from where it was.
 - A procession starts when a coordinator says so, whatever its date, since many run past midnight. A finished one can be reopened, and one that's under way can't be deleted.
 - A procession has at most 100 stops and 100 troupes.

@@ -89,6 +89,15 @@ fn reroute(edit db: State, id: Str, procession: Procession, take stops: List<Sto
     }
   }
 
+  for troupe in db.line_of(procession) {
+    if troupe.hold is some(hold) and hold.stop >= stops.size - 1 {
+      name = procession.stops[hold.stop].name
+      fail calls.invalid(
+        "{troupe.name} is being held at {name}, so the route can't end there. Release it first."
+      )
+    }
+  }
+
   db.processions.put(id, Procession { ..procession, stops })
 }
 

@@ -1,6 +1,7 @@
 import server/scenarios { TestClient }
 import ./account { signed_in }
 import ./festival { under_way }
+import ./holds { hold_at, hold_on }
 import ./main { play }
 import ./people
 import ./processions { settings }
@@ -67,5 +68,42 @@ test "on the day, only the route ahead of the foremost troupe can change" with s
     expect route_names(admin, id) == ["Gate", "East", "South", "North", "Home"]
     expect spring.lions.marshal.send(spring.lions.check_in(:arrived(route[3].id))) fails e
       and e.message == "That stop is no longer on the route."
+  })
+}
+
+test "the route can't be cut short so that a troupe is held at its end" with scenarios {
+  is_on_the_road = each(false, true)
+  play(() => {
+    spring = under_way()
+    (admin, id) = (spring.admin, spring.id)
+    if is_on_the_road {
+      spring.leave(spring.drums, "West")
+    } else {
+      spring.arrive(spring.drums, "North")
+    }
+
+    hold_id = hold_at(spring, spring.drums, "North")
+    removing_home = Server.stops.remove(id, Seen.of(admin.send(Server.stops.list(id))[5]))
+    expect admin.send(removing_home) fails e
+      and e.message
+        == "Drums is being held at North, so the route can't end there. Release it first."
+    expect hold_on(spring, spring.drums)?.id == hold_id
+
+    admin.send(Server.holds.release(spring.drums.id, hold_id))
+    admin.send(removing_home)
+    expect route_names(admin, id) == ["Gate", "East", "South", "West", "North"]
+  })
+}
+
+test "a hold doesn't keep the stops beyond it from changing" with scenarios {
+  play(() => {
+    spring = under_way()
+    (admin, id) = (spring.admin, spring.id)
+    spring.arrive(spring.drums, "West")
+    _ = hold_at(spring, spring.drums, "West")
+    admin.send(Server.stops.move(id, spring.stop_id("North"), none))
+    admin.send(Server.stops.remove(id, Seen.of(admin.send(Server.stops.list(id))[5])))
+    expect route_names(admin, id) == ["Gate", "East", "South", "West", "Home"]
+    expect hold_on(spring, spring.drums)?.stop == 3
   })
 }
