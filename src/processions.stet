@@ -64,7 +64,24 @@ export mutation delete(staff: Staff, edit db: State, seen: Seen<Summary>) {
   if procession.phase is :under_way { fail calls.invalid("Finish the procession first.") }
 
   db.processions.remove(id)
-  for troupe_id in db.troupes.all_with_key(it => it.procession, id).keys() {
+  remove_troupes(edit db, id)
+}
+
+fn remove_troupes(edit db: State, procession_id: Text) {
+  claim identical(db, State { ..old db, troupes: db.troupes })
+  claim db.troupes.has_same_origin(old db.troupes)
+  claim every id: Text {
+    was = (old db).troupes.row(id)
+    identical(db.troupes.row(id), if was?.procession_id == procession_id { none } else { was })
+  }
+
+  troupe_ids = db.troupes.all_with_key(it => it.procession, procession_id).keys()
+  for done, troupe_id in troupe_ids {
+    invariant every id: Text {
+      was = (old db).troupes.row(id)
+      identical(db.troupes.row(id), if troupe_ids[..done].has(id) { none } else { was })
+    }
+
     db.troupes.remove(troupe_id)
   }
 }

@@ -3,6 +3,7 @@ import server/saved_state { Tx }
 import ./model { Hold, Procession, Progress, Troupe }
 import ./roles { Role }
 import ./state { State }
+import ./validity { is_one_change, lineups_match }
 
 fn is_by_coordinator(tx: Tx) -> Bool { tx.role >= Role.coordinator.rank() }
 
@@ -51,23 +52,24 @@ fn keeps_stops_for(progress: Progress, was: Procession, now: Procession) -> Bool
 // Each troupe is in its procession's lineup, and a lineup has no other ids. Either table can break
 // that, so the changed rows of both are tested.
 pub fn lineups_agree(before: State, after: State) -> Bool {
+  claim if result and is_one_change(before, after) and lineups_match(before) {
+    lineups_match(after)
+  }
+
   troupes_agree = after.troupes.all_changes(before.troupes, (id, old_troupe, new_troupe) => {
-    [old_troupe, new_troupe].all(
-      row => row is not some(troupe) or agrees(after, troupe.procession_id, id)
-    )
+    (old_troupe is not some(was) or agrees(after, was.procession_id, id))
+      and (new_troupe is not some(now) or agrees(after, now.procession_id, id))
   })
 
   troupes_agree and after.processions.all_changes(before.processions, (id, old_row, new_row) => {
-    [old_row, new_row].all(
-      row => row is not some(procession)
-        or procession.lineup.all(troupe_id => agrees(after, id, troupe_id))
-    )
+    (old_row is not some(was) or was.lineup.all(troupe_id => agrees(after, id, troupe_id)))
+      and (new_row is not some(now) or now.lineup.all(troupe_id => agrees(after, id, troupe_id)))
   })
 }
 
-fn agrees(db: State, procession_id: Str, troupe_id: Str) -> Bool {
-  is_listed = db.processions.get(procession_id) is some(procession)
-    and procession.lineup.any(id => id == troupe_id)
+fn agrees(db: State, procession_id: Str, troupe_id: Text) -> Bool {
+  is_listed =
+    db.processions.get(procession_id) is some(procession) and procession.lineup.has(troupe_id)
   is_listed == (db.troupes.get(troupe_id)?.procession_id == procession_id)
 }
 

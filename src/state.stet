@@ -6,6 +6,7 @@ import server/store
 import ./model { Procession, Troupe }
 import ./roles { Role }
 import ./rules
+import ./validity { is_valid }
 
 // A form shows the message that follows each `where`.
 pub type UserName = Text
@@ -54,6 +55,9 @@ pub State is saved_state.Stored {
       "a lineup has just its procession's troupes",
       rules.lineups_agree(before, after),
     )
+
+    // The guards above are enough, so a server that starts has valid rows.
+    proved require if is_valid(before) and checks.have_passed() { is_valid(after) }
   }
 
   // This runs after every change, whichever mutation made it. If a rule is broken, nothing is
@@ -99,5 +103,10 @@ pub State is saved_state.Stored {
       rules.new_holds_can_be_kept(before, after),
     )
     proved require kept_new_holds
+
+    // These rest on the rows being valid. Only a test that breaks a rule on purpose skips them.
+    if not tx.skips_proof {
+      proved require if is_valid(before) { is_valid(after) }
+    }
   }
 }
