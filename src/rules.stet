@@ -3,7 +3,7 @@ import server/saved_state { Tx }
 import ./model { Hold, Procession, Progress, Troupe }
 import ./roles { Role }
 import ./state { State }
-import ./validity { is_one_change, lineups_match }
+import ./validity { holds_fit, is_one_change, lineups_match, positions_fit }
 
 fn is_by_coordinator(tx: Tx) -> Bool { tx.role >= Role.coordinator.rank() }
 
@@ -95,6 +95,36 @@ pub fn nobody_moves_backward(before: State, after: State) -> Bool {
   })
 }
 
+// A report can break this, and so can a shorter route.
+pub fn troupes_are_on_route(before: State, after: State) -> Bool {
+  claim if result
+      and is_one_change(before, after)
+      and lineups_match(after)
+      and positions_fit(before) {
+    positions_fit(after)
+  }
+
+  all_affected_troupes(before, after, id => is_on_route(after, id))
+}
+
+fn is_on_route(db: State, troupe_id: Str) -> Bool {
+  troupe = db.troupes.get(troupe_id) else return true
+  position = troupe.progress.position
+  position is :gathering or position.nearest_stop() < stop_count(db, troupe)
+}
+
+fn stop_count(db: State, troupe: Troupe) -> Size {
+  db.processions.read(troupe.procession_id, procession => procession.stops.size) else 0
+}
+
+// Tests each troupe that changed, or whose procession did.
+fn all_affected_troupes(before: State, after: State, test: fn(Text) -> Bool) -> Bool {
+  after.troupes.all_changes(before.troupes, (id, _, _) => test(id))
+    and after.processions.all_changes(before.processions, (_, _, new_row) => {
+      new_row is not some(now) or now.lineup.all(id => test(id))
+    })
+}
+
 // ## Holds
 
 pub fn only_coordinators_hold(before: State, after: State, tx: Tx) -> Bool {
@@ -124,4 +154,29 @@ pub fn new_holds_can_be_kept(before: State, after: State) -> Bool {
       or (not now.progress.is_performing_rites
         and now.progress.position.nearest_stop() <= hold.stop)
   })
+}
+
+// Unlike the rule above, this also tests a hold that a change leaves as it was.
+pub fn held_troupes_can_wait(before: State, after: State) -> Bool {
+  claim if result and is_one_change(before, after) and holds_fit(before) { holds_fit(after) }
+
+  after.troupes.all_changes(before.troupes, (_, _, new_troupe) => {
+    now = new_troupe else return true
+    hold = now.hold else return true
+    position = now.progress.position
+    not now.is_withdrawn and position is not :gathering and position.nearest_stop() == hold.stop
+  })
+}
+
+// An earlier version could save such a hold. That one is let be until it's released, since an
+// invariant would keep the server from starting.
+pub fn nobody_is_held_at_the_end(before: State, after: State) -> Bool {
+  all_affected_troupes(before, after, id => {
+    not is_held_at_the_end(after, id) or is_held_at_the_end(before, id)
+  })
+}
+
+fn is_held_at_the_end(db: State, troupe_id: Str) -> Bool {
+  troupe = db.troupes.get(troupe_id) else return false
+  troupe.hold is some(hold) and hold.stop >= stop_count(db, troupe) - 1
 }

@@ -29,6 +29,9 @@ pub State is store.Tables
 
 // A procession's troupes, in the order of its lineup.
 pub fn State.line_of(self, procession: Procession) -> List<Troupe> {
+  claim result.size == procession.lineup.size
+  claim every place, id in procession.lineup { identical(@troupes.row(id), some(result[place])) }
+
   procession.lineup.map(id => @troupes.get(id) else panic("a lineup's troupes exist"))
 }
 
@@ -51,12 +54,20 @@ pub State is saved_state.Stored {
   staff_role = Role.coordinator.rank()  // The lowest rank for an export that takes `Staff`.
 
   fn invariants(before: State, after: State, edit checks: saved_state.Checks) {
+    lineups_agree = rules.lineups_agree(before, after)
+    checks.guard_rule("a lineup has just its procession's troupes", lineups_agree)
+
+    are_on_route = rules.troupes_are_on_route(before, after)
+    checks.guard_rule("every troupe is on its route", are_on_route)
+
+    can_wait = rules.held_troupes_can_wait(before, after)
     checks.guard_rule(
-      "a lineup has just its procession's troupes",
-      rules.lineups_agree(before, after),
+      "a held troupe is marching, and is at the hold's stop or heading there",
+      can_wait,
     )
 
     // The guards above are enough, so a server that starts has valid rows.
+    proved require if checks.have_passed() { lineups_agree and are_on_route and can_wait }
     proved require if is_valid(before) and checks.have_passed() { is_valid(after) }
   }
 
@@ -104,9 +115,12 @@ pub State is saved_state.Stored {
     )
     proved require kept_new_holds
 
+    tx.guard_rule("nobody is held at the last stop", rules.nobody_is_held_at_the_end(before, after))
+
     // These rest on the rows being valid. Only a test that breaks a rule on purpose skips them.
     if not tx.skips_proof {
       proved require if is_valid(before) { is_valid(after) }
+      proved require if is_valid(before) { validity.holds_nobody_at_the_end(before, after) }
     }
   }
 }

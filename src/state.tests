@@ -1,6 +1,7 @@
 // These tests break each rule in rules.stet on purpose. The mutations never do, so nothing else
 // would notice if a rule were weakened or removed.
 import time
+import ../share/position { Position }
 import ./model { Hold, Phase, Progress, Stop }
 
 // Cho is a coordinator, and everyone else is a member.
@@ -101,8 +102,7 @@ const hold_at_east = Hold { id: "1", stop: 1, note: "", issued_at: Moment.epoch(
 test "only a coordinator issues or releases a hold" {
   user_id = each("ann", "bo", "cho")
   expect may_edit_troupe(user_id, spring(), it => { it.hold = hold_at_east }) == (user_id == "cho")
-  var held = spring()
-  _ = held.troupes.update("drums", row => { row.hold = hold_at_east })
+  held = held_at_east()
   expect may_edit_troupe(user_id, held, it => { it.hold = none }) == (user_id == "cho")
   acknowledged = Hold { ..hold_at_east, is_acknowledged: true }
   expect may_edit_troupe(user_id, held, it => { it.hold = acknowledged }) == (user_id != "bo")
@@ -113,4 +113,65 @@ test "no hold is issued during rites, or for a stop that's been left" {
   var performing = spring()
   _ = performing.troupes.update("drums", row => { row.progress.is_performing_rites = true })
   expect not may_edit_troupe("cho", performing, it => { it.hold = hold_at_east })
+}
+
+fn held_at_east() -> State {
+  var db = spring()
+  _ = db.troupes.update("drums", row => { row.hold = hold_at_east })
+  db
+}
+
+test "a check-in can't leave a hold standing behind the troupe" {
+  position = each(Position.left(1), :at(2))
+  expect not may_edit_troupe("ann", held_at_east(), it => { it.progress.position = position })
+  expect may_edit_troupe("ann", held_at_east(), it => {
+    it.progress.position = position
+    it.hold = none
+  })
+}
+
+test "no hold is on a troupe that has withdrawn" {
+  expect not may_edit_troupe("cho", held_at_east(), it => { it.is_withdrawn = true })
+  var withdrawn = spring()
+  _ = withdrawn.troupes.update("drums", row => { row.is_withdrawn = true })
+  expect not may_edit_troupe("cho", withdrawn, it => { it.hold = hold_at_east })
+}
+
+// The route has four stops, so nobody can be held at 3 or later.
+test "a hold is only for the stop that a troupe is at or heading for, and never the last" {
+  (position, possible) = each<(Position, Int?)>(
+    (:gathering, none),
+    (:at(0), 0),
+    (:left(0), 1),
+    (:at(2), 2),
+    (:left(2), none),
+    (:at(3), none),
+  )
+  var db = spring()
+  _ = db.troupes.update("drums", row => { row.progress.position = position })
+  for stop in 0..6 {
+    is_issued = may_edit_troupe("cho", db, it => { it.hold = Hold { ..hold_at_east, stop } })
+    expect is_issued == (possible == stop)
+  }
+}
+
+test "a route can't be cut short to end at a hold" {
+  expect may_edit_procession("cho", spring(), it => it.stops.truncate(2))
+  expect may_edit_procession("cho", held_at_east(), it => it.stops.truncate(3))
+  expect not may_edit_procession("cho", held_at_east(), it => it.stops.truncate(2))
+}
+
+test "a hold that an earlier version left at the last stop doesn't block anything" {
+  var db = held_at_east()
+  _ = db.processions.update("spring", row => row.stops.truncate(2))
+  expect may_edit_procession("cho", db, it => { it.phase = :finished })
+  expect may_edit_troupe("ann", db, it => { it.progress.is_performing_rites = true })
+  expect may_edit_troupe("cho", db, it => { it.hold = none })
+}
+
+test "every troupe is on its route" {
+  expect may_edit_troupe("ann", spring(), it => { it.progress.position = :at(3) })
+  expect not may_edit_troupe("ann", spring(), it => {
+    it.progress.position = each(:left(3), :at(4))
+  })
 }

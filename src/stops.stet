@@ -76,11 +76,21 @@ export mutation remove(staff: Staff, edit db: State, id: Text, seen: Seen<Planne
 }
 
 fn reroute(edit db: State, id: Str, procession: Procession, take stops: List<Stop>) {
+  claim if succeeds {
+    every troupe_id in procession.lineup {
+      if db.troupes.row(troupe_id) is some(troupe) and troupe.progress.position is not :gathering {
+        troupe.progress.position.nearest_stop() < stops.size
+      }
+    }
+  }
+
   if procession.phase is :under_way and stops.size < 2 {
     fail calls.invalid("A procession that's under way needs at least two stops.")
   }
 
   for index in 0..fixed_count(db, procession) {
+    invariant index <= stops.size
+
     if stops.get(index)?.id != procession.stops[index].id {
       name = procession.stops[index].name
       fail calls.invalid(
@@ -103,6 +113,12 @@ fn reroute(edit db: State, id: Str, procession: Procession, take stops: List<Sto
 
 // How many stops, from the start, some troupe has reached or is walking toward.
 fn fixed_count(db: State, procession: Procession) -> Int {
+  claim every id in procession.lineup {
+    if db.troupes.row(id) is some(troupe) and troupe.progress.position is not :gathering {
+      troupe.progress.position.nearest_stop() < result
+    }
+  }
+
   positions = db.line_of(procession).map(troupe => troupe.progress.position)
   positions.filter(it => it is not :gathering).map(it => it.nearest_stop() + 1).max() else 0
 }

@@ -1,8 +1,11 @@
 // What's true of all the saved rows at once. `State.invariants` proves that its guards are enough
 // to keep this true, so the proofs of the other rules can rest on it.
+import ../share/position { Position }
 import ./state { State }
 
-pub spec fn is_valid(db: State) -> Bool { lineups_match(db) }
+pub spec fn is_valid(db: State) -> Bool {
+  lineups_match(db) and positions_fit(db) and holds_fit(db)
+}
 
 pub proof fn new_state_is_valid() { claim is_valid(State {}) }
 
@@ -30,4 +33,52 @@ spec fn listed_troupes_exist(db: State) -> Bool {
       every troupe_id in procession.lineup { db.troupes.row(troupe_id)?.procession_id == id }
     }
   }
+}
+
+// ## Positions and holds
+
+// Nobody is at a stop that isn't on their route, or on a road beyond its end.
+pub spec fn positions_fit(db: State) -> Bool {
+  every id: Text {
+    if db.troupes.row(id) is some(troupe)
+        and db.processions.row(troupe.procession_id) is some(its) {
+      match troupe.progress.position {
+        :gathering => true
+        :at(stop) => stop < its.stops.size
+        :left(stop) => stop + 1 < its.stops.size
+      }
+    }
+  }
+}
+
+pub spec fn holds_fit(db: State) -> Bool {
+  every id: Text {
+    if db.troupes.row(id) is some(troupe) and troupe.hold is some(hold) {
+      not troupe.is_withdrawn and is_at_or_heading_for(troupe.progress.position, hold.stop)
+    }
+  }
+}
+
+pub spec fn is_at_or_heading_for(position: Position, stop: Int) -> Bool {
+  match position {
+    :gathering => false
+    :at(current) => stop == current
+    :left(last) => stop == last + 1
+  }
+}
+
+// ## Changes
+
+// No troupe ends up held at its route's last stop, unless it already was.
+pub spec fn holds_nobody_at_the_end(before: State, after: State) -> Bool {
+  every id: Text {
+    if is_held_at_the_end(after, id) { is_held_at_the_end(before, id) }
+  }
+}
+
+spec fn is_held_at_the_end(db: State, id: Text) -> Bool {
+  db.troupes.row(id) is some(troupe)
+    and troupe.hold is some(hold)
+    and db.processions.row(troupe.procession_id) is some(procession)
+    and hold.stop >= procession.stops.size - 1
 }
