@@ -31,3 +31,11 @@ pub fn Position.nearest_stop(self) -> Int {
     :left(stop) => stop + 1
   }
 }
+
+// The rules, the mutations and the page all compare positions by `step`, so a slip in it would get
+// past every other claim.
+pub proof fn steps_follow_the_route(stop: StopIndex, later: StopIndex) {
+  (at, left) = (Position.at(stop), Position.left(stop))
+  claim Position.gathering.step() < at.step() < left.step()
+  claim if stop < later { left.step() < Position.at(later).step() }
+}

@@ -32,6 +32,14 @@ fn has_same_plan(was: Troupe, now: Troupe) -> Bool {
     and was.is_withdrawn == now.is_withdrawn
 }
 
+// A position only has a meaning on its own procession's route.
+pub fn troupes_stay_in_their_procession(before: State, after: State) -> Bool {
+  after.troupes.all_changes(before.troupes, (_, old_troupe, new_troupe) => {
+    (some(was), some(now)) = (old_troupe, new_troupe) else return true
+    was.procession_id == now.procession_id
+  })
+}
+
 // A position holds a stop's number, so reordering the stops under a troupe would move it.
 pub fn walked_route_is_fixed(before: State, after: State) -> Bool {
   after.processions.all_changes(before.processions, (_, old_row, new_row) => {

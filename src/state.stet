@@ -88,6 +88,12 @@ pub State is saved_state.Stored {
     )
     proved require kept_plans
 
+    kept_processions = tx.keeps_rule(
+      "a troupe stays in its procession",
+      rules.troupes_stay_in_their_procession(before, after),
+    )
+    proved require kept_processions
+
     tx.guard_rule(
       "the route that has been walked never changes",
       rules.walked_route_is_fixed(before, after),
@@ -120,6 +126,7 @@ pub State is saved_state.Stored {
     // These rest on the rows being valid. Only a test that breaks a rule on purpose skips them.
     if not tx.skips_proof {
       proved require if is_valid(before) { is_valid(after) }
+      proved require if is_valid(before) { validity.keeps_walked_routes(before, after) }
       proved require if is_valid(before) { validity.holds_nobody_at_the_end(before, after) }
     }
   }

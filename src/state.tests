@@ -89,6 +89,24 @@ test "the route that has been walked never changes" {
   expect not may_edit_procession("cho", spring(), it => it.stops.swap(1, 2))
 }
 
+test "the stop that a troupe is walking toward doesn't change either" {
+  var db = spring()
+  _ = db.troupes.update("drums", row => { row.progress.position = :left(1) })
+  expect may_edit_procession("cho", db, it => it.stops.truncate(3))
+  expect not may_edit_procession("cho", db, it => it.stops.swap(2, 3))
+}
+
+test "a troupe stays in its procession" {
+  var before = spring()
+  original = before.processions.get("spring") else panic("it was just added")
+  before.processions.insert("autumn", Procession { ..original, lineup: [] })
+  expect not is_allowed("cho", before, db => {
+    _ = db.troupes.update("drums", row => { row.procession_id = "autumn" })
+    _ = db.processions.update("spring", row => row.lineup.clear())
+    _ = db.processions.update("autumn", row => row.lineup.push("drums"))
+  })
+}
+
 test "a lineup has just its procession's troupes" {
   var unlisted = spring(), missing = spring()
   _ = unlisted.processions.update("spring", row => row.lineup.clear())

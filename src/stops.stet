@@ -7,6 +7,7 @@ import ./access
 import ./account
 import ./model { Name, Procession, Stop }
 import ./state { State }
+import ./validity { starts_alike, walked_count }
 
 pub data StopDetails { name: Name, host_id: Text? = none }
 pub data PlannedStop { key id: Text, details: StopDetails }
@@ -78,8 +79,8 @@ export mutation remove(staff: Staff, edit db: State, id: Text, seen: Seen<Planne
 fn reroute(edit db: State, id: Str, procession: Procession, take stops: List<Stop>) {
   claim if succeeds {
     every troupe_id in procession.lineup {
-      if db.troupes.row(troupe_id) is some(troupe) and troupe.progress.position is not :gathering {
-        troupe.progress.position.nearest_stop() < stops.size
+      if db.troupes.row(troupe_id) is some(troupe) {
+        starts_alike(procession.stops, stops, walked_count(troupe.progress.position))
       }
     }
   }
@@ -89,7 +90,7 @@ fn reroute(edit db: State, id: Str, procession: Procession, take stops: List<Sto
   }
 
   for index in 0..fixed_count(db, procession) {
-    invariant index <= stops.size
+    invariant starts_alike(procession.stops, stops, index)
 
     if stops.get(index)?.id != procession.stops[index].id {
       name = procession.stops[index].name
@@ -114,9 +115,7 @@ fn reroute(edit db: State, id: Str, procession: Procession, take stops: List<Sto
 // How many stops, from the start, some troupe has reached or is walking toward.
 fn fixed_count(db: State, procession: Procession) -> Int {
   claim every id in procession.lineup {
-    if db.troupes.row(id) is some(troupe) and troupe.progress.position is not :gathering {
-      troupe.progress.position.nearest_stop() < result
-    }
+    if db.troupes.row(id) is some(troupe) { walked_count(troupe.progress.position) <= result }
   }
 
   positions = db.line_of(procession).map(troupe => troupe.progress.position)

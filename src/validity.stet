@@ -1,6 +1,7 @@
 // What's true of all the saved rows at once. `State.invariants` proves that its guards are enough
 // to keep this true, so the proofs of the other rules can rest on it.
 import ../share/position { Position }
+import ./model { Stop }
 import ./state { State }
 
 pub spec fn is_valid(db: State) -> Bool {
@@ -68,6 +69,33 @@ pub spec fn is_at_or_heading_for(position: Position, stop: Int) -> Bool {
 }
 
 // ## Changes
+
+// Each troupe stays in its procession, and the stops that it has reached or is walking toward keep
+// their numbers. So a position that doesn't go down isn't a step backward on the ground either.
+pub spec fn keeps_walked_routes(before: State, after: State) -> Bool {
+  every id: Text {
+    if before.troupes.row(id) is some(was) and after.troupes.row(id) is some(now) {
+      now.procession_id == was.procession_id
+        and before.processions.row(was.procession_id) is some(old_row)
+        and after.processions.row(was.procession_id) is some(new_row)
+        and starts_alike(old_row.stops, new_row.stops, walked_count(was.progress.position))
+    }
+  }
+}
+
+pub spec fn starts_alike(was: [Stop], now: [Stop], count: Int) -> Bool {
+  count <= was.size
+    and count <= now.size
+    and every index in 0..count { was[index].id == now[index].id }
+}
+
+pub spec fn walked_count(position: Position) -> Int {
+  match position {
+    :gathering => 0
+    :at(stop) => stop + 1
+    :left(stop) => stop + 2
+  }
+}
 
 // No troupe ends up held at its route's last stop, unless it already was.
 pub spec fn holds_nobody_at_the_end(before: State, after: State) -> Bool {
