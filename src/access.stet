@@ -32,13 +32,16 @@ pub fn procession(db: State, user: User, id: Str) -> Procession {
   fail calls.not_found(no_procession)
 }
 
+pub spec fn may_report(db: State, user: User, troupe_id: Str) -> Bool {
+  db.troupes.row(troupe_id) is some(saved)
+    and saved.marshal_id == user.id
+    and not saved.is_withdrawn
+    and db.processions.row(saved.procession_id)?.phase == :under_way
+}
+
 // The rules would all hold if every report were refused, so this claims exactly who is let through.
 pub fn troupe_to_report(db: State, user: User, id: Str) -> Troupe {
-  claim succeeds
-    == (db.troupes.row(id) is some(saved)
-      and saved.marshal_id == user.id
-      and not saved.is_withdrawn
-      and db.processions.row(saved.procession_id)?.phase == :under_way)
+  claim succeeds == may_report(db, user, id)
 
   troupe = db.troupes.get(id) else fail calls.not_found(no_troupe)
   marching_in = db.processions.get(troupe.procession_id) else fail calls.not_found(no_troupe)

@@ -3,9 +3,10 @@ import calls { Seen }
 import server/backend { Tx, User }
 import ../share/position { Position }
 import ./access
-import ./model { Procession, Progress }
+import ./model { Procession, Progress, Stop }
 import ./state { State }
 import ./stops
+import ./validity { changes_only_troupe, is_valid }
 
 // A check-in names its stop, and never just says "next", so one that's repeated or late can't push
 // a troupe on.
@@ -21,6 +22,22 @@ export mutation check_in(
   report: CheckIn,
   despite_hold: Text? = none,
 ) {
+  // It's saved at the stop that it names, and for no other troupe.
+  claim if succeeds {
+    db.troupes.row(troupe_id) is some(saved)
+      and db.processions.row(saved.procession_id) is some(its)
+      and names(report, saved.progress.position, its.stops)
+  }
+
+  claim changes_only_troupe(old db, db, troupe_id)
+
+  // The rules would all hold if every check-in were refused.
+  claim if is_valid(old db)
+      and access.may_report(old db, user, troupe_id)
+      and is_fair(old db, troupe_id, report, despite_hold) {
+    succeeds
+  }
+
   var troupe = access.troupe_to_report(db, user, troupe_id)
   procession = access.procession(db, user, troupe.procession_id)
   position = position_after(procession, report)
@@ -46,6 +63,30 @@ export mutation check_in(
   db.troupes.put(troupe_id, troupe)
 }
 
+spec fn names(report: CheckIn, position: Position, route: [Stop]) -> Bool {
+  match (report, position) {
+    (:arrived(id), :at(stop)) | (:left(id), :left(stop)) => route.get(stop)?.id == id
+    else => false
+  }
+}
+
+// The check-in names a place on the route that isn't behind the troupe, or beyond a hold that its
+// marshal hasn't seen.
+spec fn is_fair(db: State, troupe_id: Text, report: CheckIn, despite_hold: Text?) -> Bool {
+  troupe = db.troupes.row(troupe_id) else return false
+  procession = db.processions.row(troupe.procession_id) else return false
+  (:arrived(stop_id) | :left(stop_id)) = report
+  procession.stops.any(stop => stop.id == stop_id) and every position: Position {
+    if names(report, position, procession.stops) {
+      position.nearest_stop() < procession.stops.size
+        and position.step() >= troupe.progress.position.step()
+        and if troupe.hold is some(hold) {
+          position.nearest_stop() <= hold.stop or despite_hold == hold.id
+        }
+    }
+  }
+}
+
 fn position_after(procession: Procession, report: CheckIn) -> Position {
   match report {
     :arrived(stop_id) => :at(stops.index_of(procession, stop_id))
@@ -66,6 +107,14 @@ export mutation mark_rites(
   seen: Seen<Progress>,
   is_performing: Bool,
 ) {
+  claim if succeeds {
+    db.troupes.row(troupe_id)?.progress.is_performing_rites == is_performing
+  }
+
+  claim db.troupes.row(troupe_id)?.progress.position
+    == (old db).troupes.row(troupe_id)?.progress.position
+  claim changes_only_troupe(old db, db, troupe_id)
+
   var troupe = access.troupe_to_report(db, user, troupe_id)
   seen.check_unchanged(
     troupe.progress,

@@ -70,6 +70,11 @@ pub spec fn is_at_or_heading_for(position: Position, stop: Int) -> Bool {
 
 // ## Changes
 
+pub spec fn changes_only_troupe(before: State, after: State, id: Text) -> Bool {
+  identical(after.processions, before.processions)
+    and after.troupes.differs_only_at(before.troupes, id)
+}
+
 // Each troupe stays in its procession, and the stops that it has reached or is walking toward keep
 // their numbers. So a position that doesn't go down isn't a step backward on the ground either.
 pub spec fn keeps_walked_routes(before: State, after: State) -> Bool {
