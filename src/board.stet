@@ -1,6 +1,7 @@
 // A procession as it stands now, for everyone who has a part in it.
 import server/backend { User }
 import ./access
+import ./board_claims
 import ./model { Hold, Kind, Procession, Progress }
 import ./processions { Summary }
 import ./spacing { Gap }
@@ -31,6 +32,15 @@ pub data Board {
 }
 
 export query get(user: User, db: State, id: Text) -> Board {
+  claim if succeeds { board_claims.shows_saved_rows(result, db, user, id) }
+  claim if succeeds {
+    every place in 0..result.troupes.size {
+      board_claims.has_right_gap(result, place)
+        and board_claims.has_right_suggestion(result, place)
+        and board_claims.offers_right_hold(result, place)
+    }
+  }
+
   procession = access.procession(db, user, id)
   Board {
     summary: Summary(id, procession),

@@ -21,6 +21,14 @@ pub fn gap_behind(line: [Troupe], place: Size, allowed: AllowedGap, stop_count: 
       and every between in place + 1..gap.follower { line[between].is_withdrawn }
   }
 
+  // Only arrivals count toward a gap, and it's too wide whether or not the troupe can wait.
+  claim if result is some(gap) {
+    gap.stops
+        == last_stop(line[place].progress.position)
+          - last_stop(line[gap.follower].progress.position)
+      and gap.is_too_wide == (gap.stops > allowed)
+  }
+
   // A wait is suggested just when the follower is more stops behind than is allowed, the troupe
   // isn't performing rites, and it has a stop to wait at before the last.
   claim if result is some(gap) {
@@ -64,7 +72,7 @@ pub fn waiting_place(progress: Progress, stop_count: Size) -> Int? {
   if stop < stop_count - 1 { stop } else { none }
 }
 
-spec fn last_stop(position: Position) -> Int {
+pub spec fn last_stop(position: Position) -> Int {
   match position {
     :gathering => -1
     :at(stop) | :left(stop) => stop

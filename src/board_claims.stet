@@ -1,0 +1,70 @@
+// What's proved of each board that `board.get` sends. The gaps are described by the board's own
+// fields, since those are what people see beside them, and without the code in spacing.stet.
+import server/backend { User }
+import ./board { Board }
+import ./spacing { last_stop }
+import ./state { State }
+import ./validity { is_at_or_heading_for }
+
+pub spec fn shows_saved_rows(board: Board, db: State, user: User, id: Text) -> Bool {
+  procession = db.processions.row(id) else return false
+  board.summary.phase == procession.phase
+    and board.summary.settings.allowed_gap == procession.allowed_gap
+    and board.stops.size == procession.stops.size
+    and board.troupes.size == procession.lineup.size
+    and (every index, stop in board.stops {
+      saved = procession.stops[index]
+      stop.id == saved.id and stop.name == saved.name and stop.is_mine == (saved.host_id == user.id)
+    })
+    and (every place, troupe in board.troupes {
+      db.troupes.row(procession.lineup[place]) is some(saved)
+        and troupe.id == procession.lineup[place]
+        and troupe.number == place + 1
+        and troupe.name == saved.name
+        and troupe.is_mine == (saved.marshal_id == user.id)
+        and troupe.is_withdrawn == saved.is_withdrawn
+        and troupe.progress == saved.progress
+        and troupe.hold == saved.hold
+    })
+}
+
+// While a procession is under way, each marching troupe but the last has a gap to the next one.
+pub spec fn has_right_gap(board: Board, place: Size) -> Bool {
+  line = board.troupes
+  is_measured = board.summary.phase is :under_way and not line[place].is_withdrawn
+  gap = line[place].gap
+    else return not is_measured or every later in place + 1..line.size { line[later].is_withdrawn }
+
+  is_measured
+    and place < gap.follower < line.size
+    and not line[gap.follower].is_withdrawn
+    and (every between in place + 1..gap.follower { line[between].is_withdrawn })
+    and gap.stops
+      == last_stop(line[place].progress.position) - last_stop(line[gap.follower].progress.position)
+    and gap.is_too_wide == (gap.stops > board.summary.settings.allowed_gap)
+}
+
+// The brief's rule. A wait is suggested just where the gap is too wide and the troupe can wait.
+pub spec fn has_right_suggestion(board: Board, place: Size) -> Bool {
+  gap = board.troupes[place].gap else return true
+  every stop: Int {
+    (gap.wait_at == stop)
+      == (gap.stops > board.summary.settings.allowed_gap and can_wait(board, place, stop))
+  }
+}
+
+pub spec fn offers_right_hold(board: Board, place: Size) -> Bool {
+  troupe = board.troupes[place]
+  may_hold = board.may_coordinate and board.summary.phase is :under_way and troupe.hold is none
+  every stop: Int {
+    (troupe.may_hold_at == stop) == (may_hold and can_wait(board, place, stop))
+  }
+}
+
+spec fn can_wait(board: Board, place: Size, stop: Int) -> Bool {
+  troupe = board.troupes[place]
+  not troupe.is_withdrawn
+    and not troupe.progress.is_performing_rites
+    and is_at_or_heading_for(troupe.progress.position, stop)
+    and stop < board.stops.size - 1
+}
