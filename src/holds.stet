@@ -4,10 +4,11 @@ import calls
 import server/backend { Staff, Tx, User }
 import ./access
 import ./model { Hold, Note, Troupe }
-import ./spacing
+import ./spacing { last_stop }
 import ./state { State }
 import ./stops
 import ./troupes
+import ./validity { changes_only_troupe, is_at_or_heading_for }
 
 // `stop_id` is where the coordinator's screen said that the troupe would wait.
 export mutation issue(
@@ -18,6 +19,12 @@ export mutation issue(
   stop_id: Text,
   note: Note,
 ) {
+  claim if succeeds { is_held_at(db, troupe_id, stop_id) }
+  claim changes_only_troupe(old db, db, troupe_id)
+
+  // The rules would all hold if every hold were refused.
+  claim if can_be_held_at(old db, troupe_id, stop_id) { succeeds }
+
   (troupe, procession) = access.troupe_to_direct(db, staff, troupe_id)
   stop = stops.index_of(procession, stop_id)
   if troupe.is_withdrawn { fail calls.invalid("{troupe.name} has been withdrawn.") }
@@ -44,6 +51,10 @@ export mutation accept_suggestion(
   troupe_id: Text,
   stop_id: Text,
 ) {
+  claim if succeeds {
+    is_too_far_ahead(old db, troupe_id) and is_held_at(db, troupe_id, stop_id)
+  }
+
   (troupe, procession) = access.troupe_to_direct(db, staff, troupe_id)
   line = db.line_of(procession)
   place = troupes.place_of(procession, troupe_id)
@@ -57,6 +68,12 @@ export mutation accept_suggestion(
 
 // This names the hold, so that a late release can't end a newer one.
 export mutation release(staff: Staff, edit db: State, troupe_id: Text, hold_id: Text) {
+  claim if succeeds {
+    (old db).troupes.row(troupe_id)?.hold?.id == hold_id and db.troupes.row(troupe_id)?.hold is none
+  }
+
+  claim changes_only_troupe(old db, db, troupe_id)
+
   (troupe, _) = access.troupe_to_direct(db, staff, troupe_id)
   _ = current_hold(troupe, hold_id)
   db.troupes.put(troupe_id, Troupe { ..troupe, hold: none })
@@ -73,4 +90,42 @@ export mutation acknowledge(user: User, edit db: State, troupe_id: Text, hold_id
 fn current_hold(troupe: Troupe, hold_id: Str) -> Hold {
   if troupe.hold is some(hold) and hold.id == hold_id { return hold }
   fail calls.invalid("That hold on {troupe.name} has already ended.")
+}
+
+// ## For the claims
+
+spec fn is_held_at(db: State, troupe_id: Text, stop_id: Text) -> Bool {
+  db.troupes.row(troupe_id) is some(troupe)
+    and troupe.hold is some(hold)
+    and db.processions.row(troupe.procession_id) is some(procession)
+    and procession.stops.get(hold.stop)?.id == stop_id
+}
+
+spec fn can_be_held_at(db: State, troupe_id: Text, stop_id: Text) -> Bool {
+  troupe = db.troupes.row(troupe_id) else return false
+  procession = db.processions.row(troupe.procession_id) else return false
+  stop = procession.stops.find_where(it => it.id == stop_id) else return false
+  procession.phase is :under_way
+    and troupe.hold is none
+    and not troupe.is_withdrawn
+    and not troupe.progress.is_performing_rites
+    and is_at_or_heading_for(troupe.progress.position, stop)
+    and stop < procession.stops.size - 1
+}
+
+// The next troupe that's still marching is more stops behind than is allowed.
+spec fn is_too_far_ahead(db: State, troupe_id: Text) -> Bool {
+  troupe = db.troupes.row(troupe_id) else return false
+  procession = db.processions.row(troupe.procession_id) else return false
+  lineup = procession.lineup
+  place = lineup.find_where(id => id == troupe_id) else return false
+  any next in place + 1..lineup.size {
+    db.troupes.row(lineup[next]) is some(follower)
+      and not follower.is_withdrawn
+      and (every between in place + 1..next {
+        db.troupes.row(lineup[between])?.is_withdrawn == true
+      })
+      and last_stop(troupe.progress.position) - last_stop(follower.progress.position)
+        > procession.allowed_gap
+  }
 }

@@ -31,6 +31,11 @@ export mutation check_in(
 
   claim changes_only_troupe(old db, db, troupe_id)
 
+  // It only ends a hold that the marshal knows of.
+  claim if succeeds and (old db).troupes.row(troupe_id)?.hold is some(hold) {
+    db.troupes.row(troupe_id)?.hold == hold or despite_hold == hold.id
+  }
+
   // The rules would all hold if every check-in were refused.
   claim if is_valid(old db)
       and access.may_report(old db, user, troupe_id)
