@@ -32,6 +32,14 @@ fn has_same_plan(was: Troupe, now: Troupe) -> Bool {
     and was.is_withdrawn == now.is_withdrawn
 }
 
+pub fn phases_go_in_order(before: State, after: State) -> Bool {
+  after.processions.all_changes(before.processions, (_, old_row, new_row) => {
+    was = old_row else return true
+    now = new_row else return was.phase is not :under_way
+    was.phase is :planning or now.phase is not :planning
+  })
+}
+
 // A position only has a meaning on its own procession's route.
 pub fn troupes_stay_in_their_procession(before: State, after: State) -> Bool {
   after.troupes.all_changes(before.troupes, (_, old_troupe, new_troupe) => {

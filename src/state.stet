@@ -77,16 +77,23 @@ pub State is saved_state.Stored {
     // A new table won't compile until it's listed here, as a reminder to give it a rule.
     State { names: _, processions: _, troupes: _ } = after
 
-    tx.guard_rule(
+    kept_names = tx.keeps_rule(
       "only a coordinator can set someone else's name",
       rules.names_are_own(before, after, tx),
     )
+    proved require kept_names
 
     kept_plans = tx.keeps_rule(
       "only a coordinator can change the plan",
       rules.only_coordinators_plan(before, after, tx),
     )
     proved require kept_plans
+
+    kept_phases = tx.keeps_rule(
+      "a procession that's under way isn't deleted, and none goes back to planning",
+      rules.phases_go_in_order(before, after),
+    )
+    proved require kept_phases
 
     kept_processions = tx.keeps_rule(
       "a troupe stays in its procession",

@@ -57,6 +57,17 @@ test "only a coordinator can change a procession" {
   expect may_edit_procession(user_id, spring(), it => { it.allowed_gap = 5 }) == (user_id == "cho")
 }
 
+test "a procession that's under way isn't deleted, and none goes back to planning" {
+  phase = each(Phase.all)
+  var before = spring()
+  _ = before.processions.update("spring", row => { row.phase = phase })
+  expect may_edit_procession("cho", before, it => { it.phase = :planning }) == (phase is :planning)
+  expect is_allowed("cho", before, db => {
+    db.processions.remove("spring")
+    db.troupes.remove("drums")
+  }) == (phase is not :under_way)
+}
+
 test "only a coordinator can add, edit or remove a troupe" {
   user_id = each("ann", "bo", "cho")
   expect may_edit_troupe(user_id, spring(), it => { it.marshal_id = "bo" }) == (user_id == "cho")
