@@ -5,6 +5,7 @@ import server/backend { Staff, User }
 import ./model { Procession, Stop, Troupe }
 import ./roles { Role }
 import ./state { State }
+import ./validity { is_valid }
 
 // A stranger is told the same whether or not the procession exists.
 const no_procession = "That procession doesn't exist, or you have no part in it."
@@ -16,6 +17,18 @@ pub fn is_marshal(user: User, troupe: Troupe) -> Bool { troupe.marshal_id == use
 
 pub fn is_host(user: User, stop: Stop) -> Bool { stop.host_id == user.id }
 
+// Who is meant to see a procession. `may_see` only looks through its lineup, which is quicker.
+pub spec fn has_part_in(db: State, user: User, id: Str) -> Bool {
+  db.processions.row(id) is some(procession)
+    and (user.role >= Role.coordinator.rank()
+      or (any stop in procession.stops { stop.host_id == user.id })
+      or any troupe_id: Text {
+        db.troupes.row(troupe_id) is some(troupe)
+          and troupe.procession_id == id
+          and troupe.marshal_id == user.id
+      })
+}
+
 fn may_see(db: State, user: User, procession: Procession) -> Bool {
   is_coordinator(user)
     or procession.stops.any(stop => is_host(user, stop))
@@ -24,6 +37,13 @@ fn may_see(db: State, user: User, procession: Procession) -> Bool {
 
 // The processions that the user may see, with their ids.
 pub fn processions(db: State, user: User) -> List<(Text, Procession)> {
+  claim every entry in result { identical(db.processions.row(entry.0), some(entry.1)) }
+  claim if is_valid(db) {
+    every id: Text {
+      result.any(entry => entry.0 == id) == has_part_in(db, user, id)
+    }
+  }
+
   db.processions.all().to_list().filter(((_, procession)) => may_see(db, user, procession))
 }
 

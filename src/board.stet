@@ -6,6 +6,7 @@ import ./model { Hold, Kind, Procession, Progress }
 import ./processions { Summary }
 import ./spacing { Gap }
 import ./state { State }
+import ./validity { is_valid }
 
 pub data BoardStop { key id: Text, name: Text, is_mine: Bool }
 
@@ -32,6 +33,7 @@ pub data Board {
 }
 
 export query get(user: User, db: State, id: Text) -> Board {
+  claim if is_valid(db) { succeeds == access.has_part_in(db, user, id) }
   claim if succeeds { board_claims.shows_saved_rows(result, db, user, id) }
   claim if succeeds {
     every place in 0..result.troupes.size {

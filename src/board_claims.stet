@@ -2,6 +2,7 @@
 // fields, since those are what people see beside them, and without the code in spacing.stet.
 import server/backend { User }
 import ./board { Board }
+import ./roles { Role }
 import ./spacing { last_stop }
 import ./state { State }
 import ./validity { is_at_or_heading_for }
@@ -9,6 +10,7 @@ import ./validity { is_at_or_heading_for }
 pub spec fn shows_saved_rows(board: Board, db: State, user: User, id: Text) -> Bool {
   procession = db.processions.row(id) else return false
   board.summary.phase == procession.phase
+    and board.may_coordinate == (user.role >= Role.coordinator.rank())
     and board.summary.settings.allowed_gap == procession.allowed_gap
     and board.stops.size == procession.stops.size
     and board.troupes.size == procession.lineup.size

@@ -5,6 +5,7 @@ import server/backend { Staff, Tx, User }
 import ./access
 import ./model { AllowedGap, Name, Phase, Procession }
 import ./state { State }
+import ./validity { is_valid }
 
 pub data Settings { name: Name, day: time.Date, allowed_gap: AllowedGap }
 pub data Summary { key id: Text, settings: Settings, phase: Phase }
@@ -16,6 +17,19 @@ pub fn Summary.new(id: Str, procession: Procession) -> Summary {
 
 // Those that are under way come first, and then the latest.
 export query list(user: User, db: State) -> List<Summary> {
+  claim succeeds
+  claim if succeeds and is_valid(db) {
+    every id: Text {
+      result.any(summary => summary.id == id) == access.has_part_in(db, user, id)
+    }
+  }
+
+  claim if succeeds {
+    every summary in result {
+      db.processions.row(summary.id) is some(saved) and summary == Summary(summary.id, saved)
+    }
+  }
+
   access.processions(db, user)
     .map(((id, procession)) => Summary(id, procession))
     .sorted_by(summary => (summary.phase is :under_way, summary.settings.day))
