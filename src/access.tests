@@ -1,4 +1,4 @@
-import calls { Seen }
+import calls { Edit, Seen }
 import server/access_test { Customer }
 import server/scenarios { TestClient, anonymous }
 import server/two_worlds
@@ -10,6 +10,7 @@ import ./main { play }
 import ./model { Name }
 import ./people { id_of, invited }
 import ./processions { settings }
+import ./rehearsal
 import ./reports
 import ./stops { StopDetails }
 import ./troupes { TroupeDetails }
@@ -32,12 +33,15 @@ test "only staff can tell what a member's email address is" with scenarios {
   set_time_limit(5m)
   two_worlds.run(play, worlds => {
     (admin, (bo, _)) = (signed_in("admin"), invited("bo"))
+    rehearsed = admin.send(Server.board.get(rehearsal_with_hold(admin)))
     _ = worlds.secretly_either(
       owner: admin,
       outsiders: [bo, anonymous()],
       () => admin.post_call(Server.people.invite("Ann", "ann@example.com", :member)),
       () => admin.post_call(Server.people.invite("Ann", "amy@example.com", :member)),
     )
+
+    for outsider in [bo, anonymous()] { pry(outsider, rehearsed) }
   })
 }
 
@@ -52,6 +56,51 @@ test "a stranger can't tell that a troupe has moved" with scenarios {
       () => spring.drums.marshal.post_call(arriving),
     )
   })
+}
+
+// Mal is a stranger, and Ann and Hui have parts in another procession, which they go on seeing.
+test "nobody without a part in a procession can tell that it exists" with scenarios {
+  set_time_limit(5m)
+  two_worlds.run(play, worlds => {
+    (spring, stranger) = (under_way(), joined("mal"))
+    outsiders = [stranger, spring.drums.marshal, spring.host, anonymous()]
+    secret = worlds.secretly(
+      owner: spring.admin,
+      outsiders: outsiders,
+      () => spring.admin.post_call(Server.board.get(rehearsal_with_hold(spring.admin))),
+    )
+
+    hidden = Server.board.get("").result_in(secret.body) else panic("the reply is a board")
+    for outsider in outsiders { pry(outsider, hidden) }
+  })
+}
+
+// Returns the id of a new rehearsal, whose first troupe is held at stop 7.
+fn rehearsal_with_hold(admin: TestClient) -> Text {
+  id = admin.send(Server.rehearsal.create())
+  shown = admin.send(Server.board.get(id))
+  admin.send(Server.holds.accept_suggestion(shown.troupes[0].id, shown.stops[7].id))
+  id
+}
+
+// Sends the calls whose arguments have to agree with each other, which two_worlds can't make up.
+fn pry(outsider: TestClient, rehearsed: board.Board) {
+  (summary, troupe, stop_id) = (rehearsed.summary, rehearsed.troupes[0], rehearsed.stops[7].id)
+  hold_id = troupe.hold?.id else panic("it's held")
+  renaming = Edit.of(summary.settings, settings("Mine"))
+  _ = outsider.post_call(Server.processions.update(summary.id, renaming))
+  for call in [
+    Server.reports.check_in(troupe.id, :left(stop_id), hold_id),
+    Server.reports.mark_rites(troupe.id, Seen.of(troupe.progress), true),
+    Server.holds.acknowledge(troupe.id, hold_id),
+    Server.holds.issue(troupe.id, stop_id, ""),
+    Server.holds.accept_suggestion(troupe.id, stop_id),
+    Server.holds.release(troupe.id, hold_id),
+    Server.processions.set_phase(Seen.of(summary), :finished),
+    Server.processions.delete(Seen.of(summary)),
+  ] {
+    _ = outsider.post_call(call)
+  }
 }
 
 // List what a lower role may use after `except`, so that a route that's added later is refused too.
@@ -85,15 +134,30 @@ fn set_up_users(name: Str) -> Customer {
 // Makes the user a marshal in a procession of their own, and has them send each kind of report.
 fn give_procession(admin: TestClient, marshal: TestClient, user_name: Str, host_id: Text) {
   name = Name.of(user_name) else panic("not a name")
+  spare_id = admin.send(Server.processions.create(settings(name)))
+  admin.send(Server.processions.delete(Seen.of(admin.send(Server.board.get(spare_id)).summary)))
+
   id = admin.send(Server.processions.create(settings(name)))
-  route = List.filled_by(4, _ => admin.send(Server.stops.add(id, StopDetails { name, host_id })))
+  route = List.filled_by(6, _ => admin.send(Server.stops.add(id, StopDetails { name, host_id })))
+  admin.send(Server.stops.move(id, route[5], route[4]))
+  was = StopDetails { name, host_id }
+  _ = admin.send(Server.stops.update(id, route[5], Edit.of(was, StopDetails { name })))
   details = TroupeDetails { name, marshal_id: id_of(admin, user_name) }
   troupe_id = admin.send(Server.troupes.add(id, details))
+
+  // This one never checks in, so a wait is suggested for the first.
+  _ = admin.send(Server.troupes.add(id, TroupeDetails { name }))
   summary = marshal.send(Server.board.get(id)).summary
   admin.send(Server.processions.set_phase(Seen.of(summary), :under_way))
 
-  marshal.send(Server.reports.check_in(troupe_id, :arrived(route[1])))
+  marshal.send(Server.reports.check_in(troupe_id, :arrived(route[0])))
+  marshal.send(Server.reports.check_in(troupe_id, :left(route[0])))
   admin.send(Server.holds.issue(troupe_id, route[1], ""))
+  first_hold = marshal.send(Server.board.get(id)).troupes[0].hold?.id else panic("it's held")
+  admin.send(Server.holds.release(troupe_id, first_hold))
+
+  marshal.send(Server.reports.check_in(troupe_id, :arrived(route[1])))
+  admin.send(Server.holds.accept_suggestion(troupe_id, route[1]))
   troupe = copy marshal.send(Server.board.get(id)).troupes[0]
   marshal.send(Server.holds.acknowledge(troupe_id, troupe.hold?.id else panic("it's held")))
   marshal.send(Server.reports.mark_rites(troupe_id, Seen.of(troupe.progress), false))
