@@ -1,0 +1,163 @@
+// Sends random steps to the server, some from old screens, and compares it with plain.tests.
+import calls { Edit, Seen }
+import random
+import sim
+import server/scenarios { kill, start, wait }
+import ./board { Board, BoardTroupe }
+import ./festival { Festival, under_way }
+import ./holds
+import ./main { play }
+import ./model { AllowedGap }
+import ./plain { Plain, Row, RowGap, Step }
+import ./processions { Settings }
+import ./reports
+import ./stops { PlannedStop }
+import ./troupes
+
+// What someone was last shown, and the model as it was then. `route` keeps the removed stops.
+pub data Screen { spring: Festival, route: List<PlannedStop>, shown: Board, plain: Plain }
+
+pub fn Screen.new(spring: Festival) -> Screen {
+  route = spring.admin.send(Server.stops.list(spring.id))
+  Screen { spring, route, shown: spring.admin.send(Server.board.get(spring.id)), plain: Plain {} }
+}
+
+pub fn Screen.refreshed(self, plain: Plain) -> Screen {
+  Screen { ..self, shown: @spring.admin.send(Server.board.get(@spring.id)), plain }
+}
+
+fn Screen.stop(self, name: Str) -> PlannedStop {
+  copy (@route.first_where(stop => stop.details.name == name) else panic("no such stop"))
+}
+
+fn Screen.troupe(self, name: Str) -> BoardTroupe {
+  copy (@shown.troupes.first_where(troupe => troupe.name == name) else panic("no such troupe"))
+}
+
+// Returns whether the step was accepted. A refusal has to be one that's meant, and not a 500.
+pub fn Screen.send(self, step: Step) -> Bool {
+  status = @post(step).status()
+  expect status is 200 | 400..=499
+  status == 200
+}
+
+fn Screen.post(self, step: Step) -> scenarios.Reply {
+  (admin, id, summary) = (@spring.admin, @spring.id, @shown.summary)
+  match step {
+    :arrive(name, stop, knows) => @check_in(name, :arrived(@stop(stop).id), knows)
+    :leave(name, stop, knows) => @check_in(name, :left(@stop(stop).id), knows)
+    :mark_rites(name, is_performing) => @marshal(name).post_call(
+      Server.reports.mark_rites(@troupe(name).id, Seen.of(@troupe(name).progress), is_performing)
+    )
+    :hold(name, stop) => admin.post_call(Server.holds.issue(@troupe(name).id, @stop(stop).id, ""))
+    :accept_suggestion(name, stop) =>
+      admin.post_call(Server.holds.accept_suggestion(@troupe(name).id, @stop(stop).id))
+    :release(name) =>
+      admin.post_call(Server.holds.release(@troupe(name).id, @troupe(name).hold?.id else ""))
+    :set_withdrawn(name, is_withdrawn) =>
+      admin.post_call(Server.troupes.set_withdrawn(@troupe(name).id, is_withdrawn))
+    :move_troupe(name, before) =>
+      admin.post_call(Server.troupes.move(@troupe(name).id, before.map(next => @troupe(next).id)))
+    :move_stop(stop, before) =>
+      admin.post_call(Server.stops.move(id, @stop(stop).id, before.map(next => @stop(next).id)))
+    :remove_stop(stop) => admin.post_call(Server.stops.remove(id, Seen.of(@stop(stop))))
+    :allow(allowed_gap) => admin.post_call(
+      Server.processions.update(id, Edit.of(summary.settings, Settings {
+        ..summary.settings,
+        allowed_gap,
+      }))
+    )
+    :set_finished(is_finished) => admin.post_call(
+      Server.processions.set_phase(
+        Seen.of(summary),
+        if is_finished { :finished } else { :under_way },
+      )
+    )
+  }
+}
+
+fn Screen.marshal(self, name: Str) -> scenarios.TestClient {
+  id = @troupe(name).id
+  copy [@spring.drums, @spring.lions, @spring.chair].filter(it => it.id == id)[0].marshal
+}
+
+fn Screen.check_in(
+  self,
+  name: Str,
+  report: reports.CheckIn,
+  knows_of_hold: Bool,
+) -> scenarios.Reply {
+  troupe = @troupe(name)
+  despite_hold = if knows_of_hold { troupe.hold?.id } else { none }
+  @marshal(name).post_call(Server.reports.check_in(troupe.id, report, despite_hold))
+}
+
+// All that's compared: the route, the troupes, the allowed gap, and whether it has finished.
+pub type Sight = (List<Text>, List<Row>, Int, Bool)
+
+pub fn expected(plain: Plain) -> Sight {
+  (plain.route, plain.rows(), plain.allowed_gap, plain.is_finished)
+}
+
+pub fn actual(shown: Board) -> Sight {
+  route = shown.stops.map(stop => stop.name)
+  rows = shown.troupes.map(troupe => Row {
+    name: troupe.name,
+    last_stop: if troupe.progress.position is :at(stop) | :left(stop) { route[stop] } else { none },
+    has_left: troupe.progress.position is :left(_),
+    is_performing: troupe.progress.is_performing_rites,
+    is_withdrawn: troupe.is_withdrawn,
+    held_at: troupe.hold.map(hold => route[hold.stop]),
+    gap: troupe.gap.map(gap => RowGap {
+      follower: shown.troupes[gap.follower].name,
+      stops: gap.stops,
+      is_too_wide: gap.is_too_wide,
+      wait_at: gap.wait_at.map(stop => route[stop]),
+    }),
+  })
+
+  (route, rows, shown.summary.settings.allowed_gap, shown.summary.phase is :finished)
+}
+
+// Most steps name the stop that their troupe is at or heading for, so that many are accepted.
+pub fn random_step(edit rng: random.Rng, seen: Plain) -> Step {
+  if seen.is_finished and rng.below(2) == 0 { return :set_finished(false) }
+  (rows, all_stops) = (seen.rows(), Plain {}.route)
+  (row, other) = (rows[rng.below(3)], rows.get(rng.below(4))?.name)
+  (name, any_stop) = (row.name, all_stops[rng.below(6)])
+  stop = if rng.below(6) == 0 { any_stop } else { seen.route[seen.next_stop(row)] }
+  match rng.below(30) {
+    0..=4 => :arrive(name, stop, rng.below(2) == 0)
+    5..=9 => :leave(name, stop, rng.below(2) == 0)
+    10..=12 => :mark_rites(name, not row.is_performing)
+    13..=16 => :hold(name, stop)
+    17..=19 => :accept_suggestion(name, stop)
+    20 | 21 => :release(name)
+    22 | 23 => :set_withdrawn(name, not row.is_withdrawn and rng.below(2) == 0)
+    24 => :move_troupe(name, other)
+    25 => :move_stop(any_stop, all_stops.get(rng.below(7)))
+    26 | 27 => :remove_stop(any_stop)
+    28 => :allow(rng.below(3))
+    else => :set_finished(not seen.is_finished)
+  }
+}
+
+test "the server agrees with a plain model, however old the screens are" (seed: sim.Seed)
+    with scenarios {
+  play(() => {
+    var rng = random.new(seed), plain = Plain {}, screen = Screen(under_way())
+    for _ in 0..80 {
+      step = random_step(edit rng, screen.plain)
+      expect (step, screen.send(step)) == (step, plain.take_step(step, screen.plain))
+      if rng.below(80) == 0 {
+        kill()
+        start([])
+      }
+
+      wait(1s)
+      latest = screen.refreshed(plain)
+      expect actual(latest.shown) == expected(plain)
+      if rng.below(3) > 0 { screen = latest }
+    }
+  })
+}
