@@ -4,6 +4,7 @@ import ./festival { Festival, Marcher, under_way }
 import ./board
 import ./main { play }
 import ./people { invited }
+import ./shuffles { orders }
 import ./reports
 
 pub fn hold_on(spring: Festival, troupe: Marcher) -> Hold? {
@@ -98,6 +99,7 @@ test "marshals and hosts can't hold or release, or acknowledge another's hold" w
 
 test "if two coordinators hold a troupe just as it leaves, exactly one of the three succeeds"
     with scenarios {
+  order = each(orders(3))
   play(() => {
     (spring, (deputy, _)) = (under_way(), invited("di", :coordinator))
     spring.arrive(spring.drums, "South")
@@ -105,7 +107,7 @@ test "if two coordinators hold a troupe just as it leaves, exactly one of the th
     leaving = spring.drums.check_in(:left(spring.stop_id("South")))
     sent = [(spring.admin, holding), (deputy, holding), (spring.drums.marshal, leaving)]
     simulate(only: [], () => {
-      replies = tasks.map_index(3, i => sent[i].0.post_call(sent[i].1))
+      replies = tasks.map_index(3, i => sent[order[i]].0.post_call(sent[order[i]].1))
       expect replies.count(reply => reply.status() == 200) == 1
       is_held = hold_on(spring, spring.drums) is not none
       expect is_held == (spring.progress(spring.drums).position == :at(2))

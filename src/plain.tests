@@ -75,8 +75,10 @@ pub fn Plain.take_step(edit self, step: Step, seen: Plain) -> Bool {
   if @is_finished and step is not :set_finished(_) { return false }
 
   match step {
-    :arrive(name, stop, knows) => return @check_in(name, stop, false, knows and @has_same_hold(name, seen))
-    :leave(name, stop, knows) => return @check_in(name, stop, true, knows and @has_same_hold(name, seen))
+    :arrive(name, stop, knows) =>
+      return @check_in(name, stop, false, knows and @has_same_hold(name, seen))
+    :leave(name, stop, knows) =>
+      return @check_in(name, stop, true, knows and @has_same_hold(name, seen))
     :mark_rites(name, is_performing) => return @mark_rites(name, is_performing, seen)
     :hold(name, stop) => return @hold(name, stop)
     :accept_suggestion(name, stop) => {
@@ -125,7 +127,10 @@ fn Plain.has_same_hold(self, name: Str, seen: Plain) -> Bool {
 fn Plain.check_in(edit self, name: Str, stop: Text, has_left: Bool, knows_of_hold: Bool) -> Bool {
   place = @place_of(name)
   was = copy @line[place].row
-  if was.is_withdrawn or not @route.has(stop) or (has_left and stop == @route.last()) { return false }
+  if was.is_withdrawn or not @route.has(stop) or (has_left and stop == @route.last()) {
+    return false
+  }
+
   if was.last_stop == stop and was.has_left == has_left { return true }
 
   var now = Row { ..was, last_stop: stop, has_left, is_performing: false }
@@ -151,7 +156,10 @@ fn Plain.mark_rites(edit self, name: Str, is_performing: Bool, seen: Plain) -> B
 
 fn Plain.hold(edit self, name: Str, stop: Text) -> Bool {
   place = @place_of(name)
-  if @line[place].row.held_at is not none or @waiting_place(@line[place].row) != stop { return false }
+  if @line[place].row.held_at is not none or @waiting_place(@line[place].row) != stop {
+    return false
+  }
+
   @line[place].row.held_at = stop
   @line[place].holds += 1
   true

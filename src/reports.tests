@@ -3,6 +3,7 @@ import server/scenarios { anonymous, kill, start, wait }
 import ./account { joined }
 import ./festival { planned, under_way }
 import ./main { play }
+import ./shuffles { orders }
 
 test "a troupe goes forward, may skip ahead, and never goes back" with scenarios {
   play(() => {
@@ -69,13 +70,14 @@ test "rites end at the next check-in, and an old screen can't end later ones" wi
 }
 
 test "of check-ins that race each other, the farthest stands" with scenarios {
+  order = each(orders(4))
   play(() => {
     spring = under_way()
     sent = ["East", "West", "Gate", "South"].map(
       name => spring.drums.check_in(:arrived(spring.stop_id(name)))
     )
     simulate(only: [], () => {
-      _ = tasks.map_index(sent.size, i => spring.drums.marshal.post_call(sent[i]))
+      _ = tasks.map_index(sent.size, i => spring.drums.marshal.post_call(sent[order[i]]))
       expect spring.progress(spring.drums).position == :at(3)
     })
   })

@@ -7,7 +7,6 @@ import ./board { Board, BoardTroupe }
 import ./festival { Festival, under_way }
 import ./holds
 import ./main { play }
-import ./model { AllowedGap }
 import ./plain { Plain, Row, RowGap, Step }
 import ./processions { Settings }
 import ./reports
