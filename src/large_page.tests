@@ -1,0 +1,123 @@
+// The screens, for a procession that's as large as is allowed.
+import calls { Edit }
+import test_tabs { css }
+import server/scenarios { wait }
+import ./festival { Festival, planned }
+import ./board
+import ./main { play }
+import ./model { Name }
+import ./people { id_of }
+import ./reports
+import ./stops { StopDetails }
+import ./troupes { TroupeDetails }
+
+fn numbered(word: Str, number: Int) -> Name { Name.of("{word} {number}") else panic("not a name") }
+
+// The festival, with Temples 7 to 100 after Home, and Troupes 4 to 100 after Chair. Cy is their
+// marshal too. The first 25 troupes are at Temple 60, the next 5 at Temple 57 and the rest at
+// Temple 56, so the only gap that's too wide is the one between the table's first two pages.
+fn largest() -> Festival {
+  spring = planned()
+  for number in 7..=100 {
+    _ = spring.admin.send(Server.stops.add(spring.id, StopDetails {
+      name: numbered("Temple", number),
+    }))
+  }
+
+  for number in 4..=100 {
+    details = TroupeDetails {
+      name: numbered("Troupe", number),
+      marshal_id: spring.chair.marshal_id,
+    }
+
+    _ = spring.admin.send(Server.troupes.add(spring.id, details))
+  }
+
+  spring.set_phase(:under_way)
+  shown = spring.admin.send(Server.board.get(spring.id))
+  for place, troupe in shown.troupes {
+    stop = shown.stops[if place < 25 { 59 } else if place < 30 { 56 } else { 55 }]
+    marshal = [spring.drums, spring.lions, spring.chair][min(place, 2)].marshal
+    marshal.send(Server.reports.check_in(troupe.id, :arrived(stop.id)))
+  }
+
+  spring
+}
+
+test "the board has every troupe of the largest procession, on four pages"
+    with scenarios, test_tabs {
+  set_time_limit(2m)
+  play(() => {
+    spring = largest()
+    tab = spring.host.open_tab("/processions/{spring.id}")
+    expect tab.texts(css(".figures dd")) == ["4 stops", "1", "0 of 100", "1 stop"]
+    expect tab.texts(css(".wait h3")) == ["Troupe 25 should wait at Temple 60"]
+    expect tab.texts(css("td .behind.danger")) == ["Troupe 26 is 3 stops behind"]
+
+    expect tab.count(css(".temple")) == 100 and tab.count(css(".onward.gap")) == 6
+    markers = [111, 113, 119].map(step => tab.count(css("[data-step='{step}'] .marker")))
+    expect markers == [70, 5, 25] and tab.texts(css(".should-wait")) == ["Troupe 25"]
+
+    for first in [26, 51, 76] {
+      tab.click("Next page")
+      expect tab.texts(css("td b")) == List.filled_by(25, i => "{first + i}. Troupe {first + i}")
+    }
+
+    expect tab.count(css("td .behind")) == 24  // Nobody follows the last.
+  })
+}
+
+test "a coordinator holds a troupe from the second page, which stays open as the board changes"
+    with scenarios, test_tabs {
+  set_time_limit(2m)
+  play(() => {
+    spring = largest()
+    tab = spring.admin.open_tab("/processions/{spring.id}")
+    tab.click("Next page")
+    expect tab.texts(css("td .place"))[4..6] == ["At Temple 57", "At Temple 56"]
+    expect tab.texts(css("td .behind"))[4] == "Troupe 31 is 1 stop behind"
+    tab.click("Hold Troupe 30")
+    tab.click("Issue the hold")
+    held = spring.admin.send(Server.board.get(spring.id)).troupes.filter(it => it.hold is not none)
+    expect held.map(it => (it.name, it.hold?.stop)) == [("Troupe 30", some(56))]
+
+    // Everyone else moves up a place, so Troupe 26 goes to the first page.
+    spring.admin.send(Server.troupes.move(spring.drums.id, none))
+    wait(5s)
+    expect tab.texts(css("td b"))[0] == "26. Troupe 27"
+    expect tab.texts(css("tr:has(.badge.warning) b")) == ["29. Troupe 30"]
+  })
+}
+
+test "a host's lists have every troupe of the largest procession" with scenarios, test_tabs {
+  set_time_limit(2m)
+  play(() => {
+    spring = largest()
+    tab = spring.host.open_tab("/processions/{spring.id}/temple")
+    expect tab.is_visible("Passed (100 of 100)")
+    tab.type("Temple", "57. Temple 57")
+    expect tab.texts(css(".here b")) == List.filled_by(5, i => "Troupe {26 + i}")
+    expect tab.texts(css(".coming b")) == List.filled_by(70, i => "Troupe {31 + i}")
+    expect tab.texts(css(".next b")) == ["Troupe 31"] and tab.is_visible("Passed (25 of 100)")
+  })
+}
+
+test "the last troupe of the largest procession checks in at its last stop"
+    with scenarios, test_tabs {
+  set_time_limit(2m)
+  play(() => {
+    spring = largest()
+    last = copy spring.admin.send(Server.troupes.list(spring.id))[99]
+    was = last.details
+    handing_over = Edit.of(was, TroupeDetails { ..was, marshal_id: id_of(spring.admin, "hui") })
+    _ = spring.admin.send(Server.troupes.update(last.id, handing_over))
+    tab = spring.host.open_tab("/processions/{spring.id}/marshal")
+    tab.click("Missed a check-in?")
+    tab.click("Skip to Temple 99")
+    tab.click("We're there")
+    tab.click("Leaving Temple 99")
+    tab.click("Arrived at Temple 100")
+    expect tab.is_visible("At Temple 100")
+      and tab.is_visible("You've reached the end of the route.")
+  })
+}
