@@ -14,6 +14,8 @@
 }
 
 .shell > header { border-top: 4px solid var(--primary) }
+/* Turning a table's page scrolls to its top, which would otherwise end up under the bar. */
+html { scroll-padding-top: 4rem }
 .brand { min-width: 0; font-family: var(--font-heading) }
 .brand img { width: 1.75rem }
 .brand span { overflow: hidden; text-overflow: ellipsis; white-space: nowrap }

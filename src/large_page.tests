@@ -121,3 +121,15 @@ test "the last troupe of the largest procession checks in at its last stop"
       and tab.is_visible("You've reached the end of the route.")
   })
 }
+
+test "turning the page doesn't leave its first troupe under the bar" with scenarios, test_tabs {
+  set_time_limit(2m)
+  play(() => {
+    spring = largest()
+    tab = spring.host.open_tab("/processions/{spring.id}")
+    tab.click("Next page")
+    wait(1s)
+    bar = tab.bounding_box(css(".shell > header"))
+    expect tab.bounding_box(css("td b", text: "26. Troupe 26")).y >= bar.y + bar.height
+  })
+}
