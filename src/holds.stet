@@ -55,6 +55,8 @@ export mutation accept_suggestion(
     is_too_far_ahead(old db, troupe_id) and is_held_at(db, troupe_id, stop_id)
   }
 
+  claim changes_only_troupe(old db, db, troupe_id)
+
   (troupe, procession) = access.troupe_to_direct(db, staff, troupe_id)
   line = db.line_of(procession)
   place = troupes.place_of(procession, troupe_id)
