@@ -8,6 +8,7 @@ The brief leaves these open. Each says what the app does for now.
 - **May a coordinator hold a troupe that's performing rites?** The brief only forbids suggesting it. We refuse the hold too, so that an old suggestion can't interrupt a rite. A hold that was issued before the rites began stays.
 - **Can a mistaken check-in be undone?** No, not even by a coordinator. The board is right again once the troupe gets there. For a large mistake, withdraw the troupe and add it again.
 - **Does a hold stop a troupe from leaving?** No, since the board has to show where troupes really are. A marshal who has seen the hold can report leaving anyway, which ends the hold.
+- **May a stop that has been reached be renamed, or given another host?** Yes, so that a slip can be corrected on the day. It keeps its place in the route.
 
 ## Rules that always hold
 ### Who may see and do what
@@ -21,11 +22,12 @@ The brief leaves these open. Each says what the app does for now.
 - A wait is suggested only when the following troupe is more stops behind than the coordinator allows.
 - A wait is never suggested for a troupe that's performing rites, and no hold is issued to one.
 - No troupe is asked to wait at a temple that it has already left.
+- Nobody is held before checking in, after withdrawing, or at the last stop.
 - Troupes report only while their procession is under way.
 - The part of the route that a troupe has reached, or is walking toward, never changes.
 
 ## Other rules
-- Troupes gather at the route's first stop and finish at its last. Nobody is held before checking in, or at the last stop.
+- Troupes gather at the route's first stop and finish at its last.
 - A troupe waits at the temple where it is, or at the next one if it's on the road.
 - A marshal who has missed some check-ins can skip ahead to a later temple.
 - Rites can be marked on the road too, as at a roadside altar. They end at the troupe's next check-in.

@@ -17,16 +17,47 @@ That needs Node 22.15 or later. Open http://127.0.0.1:8081, sign in, and press *
 Anyone can join, with a code that's mailed to them (`stet run` prints the mail), but sees nothing until a coordinator names them as a marshal or a host. Coordinators can invite and disable members. Admins give roles, and can demote or disable each other.
 
 ## What's proved
-`stet prove` shows these for every mutation (src/state.stet and src/rules.stet):
+**For every mutation,** including any that's added later (src/state.stet, src/rules.stet and src/validity.stet):
 - Only a troupe's own marshal reports for it, and only while its procession is under way.
-- A troupe's position never goes backward. A position is a stop's number, and that the stops already walked keep their numbers is checked on every change, but not proved.
-- Only a coordinator changes the plan, or issues or releases a hold. A marshal can only acknowledge a hold, or end it by moving past it.
-- No hold is issued during rites, or for a stop that the troupe has left.
+- A troupe never moves backward or off its route. It stays in its procession, and the stops that it has reached or is walking toward keep their places.
+- Only a coordinator changes the plan, sets someone else's name, or issues or releases a hold. A marshal can only acknowledge their own troupe's hold, or end it by moving past it.
+- For as long as a hold stands, its troupe has checked in, hasn't withdrawn, and is at that stop or on the road to it. So nobody is asked to wait at a temple that they've left.
+- No hold is issued during rites, and no change puts one at the last stop, whether by issuing it or by shortening the route.
+- A marching order lists all of its procession's troupes, and no others.
+- A procession that's under way isn't deleted, and none goes back to being planned.
 
-For any line of troupes, it also shows (src/spacing.stet) that a wait is suggested exactly when the next troupe still marching is more stops behind than allowed, and the troupe isn't performing rites and has a stop left before the last. The suggested stop is the first that it hasn't left. Passing the saved troupes to that function, and showing its answer, are only tested.
+**For check-ins and holds** (src/reports.stet and src/holds.stet):
+- A check-in is saved at the stop that it names, rites as they're marked, and a hold at the stop that it names. None of them touches another troupe.
+- A marching troupe's marshal can check it in anywhere ahead on the route while the procession is under way, short of passing a hold that they haven't seen. A check-in only ends a hold that it names.
+- While the procession is under way, a hold is accepted for any troupe that can wait and isn't already held. One from a suggestion is refused once the gap has closed, and a release only ends the hold that it names.
+
+**For the board that people are sent** (src/board.stet and src/board_claims.stet):
+- It has the saved route and marching order, and each troupe's position, rites and hold.
+- While the procession is under way, each gap is to the next troupe still marching, has the right number of stops, and is marked too wide exactly when that's more than is allowed.
+- A wait is suggested exactly when the gap is too wide, and the troupe isn't performing rites and has a stop left before the last. It's for the stop that the troupe is at or heading for.
+
+**For who can see a procession** (src/access.stet, src/privacy.stet and `list` in src/processions.stet):
+- Coordinators, its marshals and its hosts get its board and find it in their list, and nobody else does.
+- Anyone else who asks for its board, or reports for one of its troupes, gets the very same refusal as if it didn't exist. No board depends on another procession's rows.
+
+### Where the proofs stop
+- They cover calls that return, and trust Stet's libraries to store rows, to say who is calling and in what role, and to turn away anyone but a coordinator from an export that takes `Staff`.
+- They end at the server's reply, so nothing that the page draws is proved. Nor are a board's kinds of troupe and marshals' names, or the order of the list of processions.
+- The proofs of who can see what cover the exports that they name, and not one that's added later. They say nothing of how long a reply takes.
+- Several rest on the rows that the server starts with being valid (src/validity.stet). That's checked at a new build's first start, and it's proved that the check is enough.
+- An earlier version could leave a hold at the last stop. Such a hold stays until it's released.
+
+The rules in the first list are also checked on every change, which saves nothing if one is broken.
 
 ## What's only tested
-Who can see a procession, that a check-in is saved at the stop that it names, the refusals' words, and the screens, including the drawing and the hosts' lists. The tests include old screens, races, lost replies and a restart. Run them with `stet test --thorough --scripts`.
+- The screens, including the drawing, the figures and the hosts' lists, with up to 100 troupes and 100 stops.
+- That a coordinator's other changes do what was asked and are accepted, the limits of 100, the refusals' words, and accounts.
+- That every route, including a new one, keeps users apart, and hides a procession from strangers and from the marshals and hosts of another (src/access.tests).
+- That the server agrees with a plain model on random steps, some from old screens, with restarts between them (src/steps.tests).
+- Races. Four sets of clashing calls are tried in every order, and random calls that overlap have to act as if they came in some order (src/races.tests). The ways in which calls can overlap inside the server are only sampled.
+- Lost, repeated and late calls from a page.
+
+Run it all with `stet prove --thorough` and `stet test --thorough --scripts`.
 
 ## Reading the code
 Start with src/model.stet, src/state.stet and src/access.stet. The screens are in site/src/, and src/festival.tests sets up the procession that most tests use. After changing a saved type, run `stet accept`.
