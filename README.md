@@ -42,7 +42,8 @@ Anyone can join, with a code that's mailed to them (`stet run` prints the mail),
 
 ### Where the proofs stop
 - They cover calls that return, and trust Stet's libraries to store rows, to say who is calling and in what role, and to turn away anyone but a coordinator from an export that takes `Staff`.
-- They end at the server's reply, so nothing that the page draws is proved. Nor are a board's kinds of troupe and marshals' names, or the order of the list of processions.
+- They end at the server's reply, so nothing that the page draws is proved. Nor are a board's kinds of troupe and marshals' names, or the order and wording of the list of processions.
+- They share the roles' ranks (src/roles.stet) with the code, so those are only tested.
 - The proofs of who can see what cover the exports that they name, and not one that's added later. They say nothing of how long a reply takes.
 - Several rest on the rows that the server starts with being valid (src/validity.stet). That's checked at a new build's first start, and it's proved that the check is enough.
 - An earlier version could leave a hold at the last stop. Such a hold stays until it's released.
