@@ -1,7 +1,7 @@
 import test_tabs { css }
 import server/scenarios { wait }
 import ./festival { under_way }
-import ./holds { hold_on }
+import ./holds { hold_at, hold_on }
 import ./main { play }
 import ./troupes
 
@@ -101,5 +101,27 @@ test "the drawing puts each troupe at its spot, and marks just the wide gap"
     spring.admin.send(Server.troupes.set_withdrawn(spring.lions.id, true))
     wait(5s)
     expect tab.texts(css(".marker")) == ["Chair", "Drums"] and tab.count(css(".onward.gap")) == 6
+  })
+}
+
+test "the line isn't called together when its first troupe has been left behind"
+    with scenarios, test_tabs {
+  play(() => {
+    spring = under_way()
+    spring.arrive(spring.drums, "Gate")
+    spring.arrive(spring.lions, "North")
+    spring.arrive(spring.chair, "North")
+    tab = spring.admin.open_tab("/processions/{spring.id}")
+    expect not tab.is_visible("The line is together. Nobody needs to wait.")
+    expect tab.texts(css(".figures dd")) == ["4 stops", "1", "0 of 3", "1 stop"]
+    expect tab.texts(css(".wait h3")) == ["Drums has been left behind"]
+    expect tab.is_visible("Lions has overtaken it, and is 4 stops ahead.")
+    expect tab.count(css(".onward.gap")) == 8 and not tab.is_visible("Issue hold for Drums")
+
+    // Holding it there only makes that worse, so its release is still the button to press.
+    _ = hold_at(spring, spring.drums, "Gate")
+    wait(5s)
+    expect tab.is_visible("Lions has overtaken it, and is 4 stops ahead.")
+    expect tab.texts(css(".wait button.primary")) == ["Release"]
   })
 }
