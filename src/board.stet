@@ -43,8 +43,10 @@ export query get(user: User, db: State, id: Text) -> Board {
     }
   }
 
+  claim if succeeds { board_claims.marks_every_split(result) }
+
   procession = access.procession(db, user, id)
-  Board {
+  board = Board {
     summary: Summary(id, procession),
     may_coordinate: access.is_coordinator(user),
     stops: procession.stops.map(stop => BoardStop {
@@ -54,6 +56,9 @@ export query get(user: User, db: State, id: Text) -> Board {
     }),
     troupes: troupes_on_board(user, db, procession),
   }
+
+  proof board_claims.right_gaps_mark_every_split(board)
+  board
 }
 
 fn troupes_on_board(user: User, db: State, procession: Procession) -> List<BoardTroupe> {

@@ -70,3 +70,74 @@ spec fn can_wait(board: Board, place: Size, stop: Int) -> Bool {
     and is_at_or_heading_for(troupe.progress.position, stop)
     and stop < board.stops.size - 1
 }
+
+// ## Wherever the line has come apart, the board says so
+
+// Whichever troupe is in front, a gap that spans the empty stretch is marked too wide.
+pub spec fn marks_every_split(board: Board) -> Bool {
+  every front in 0..board.troupes.size {
+    every back in 0..board.troupes.size {
+      if is_split(board, front, back) {
+        any place in 0..board.troupes.size {
+          spans(board, place, stop_of(board, back))
+            and board.troupes[place].gap?.is_too_wide == true
+        }
+      }
+    }
+  }
+}
+
+// Two marching troupes are farther apart than is allowed, with nobody between them on the road.
+spec fn is_split(board: Board, front: Size, back: Size) -> Bool {
+  line = board.troupes
+  board.summary.phase is :under_way
+    and not line[front].is_withdrawn
+    and not line[back].is_withdrawn
+    and stop_of(board, front) - stop_of(board, back) > board.summary.settings.allowed_gap
+    and every other in 0..line.size {
+      line[other].is_withdrawn
+        or not stop_of(board, back) < stop_of(board, other) < stop_of(board, front)
+    }
+}
+
+spec fn stop_of(board: Board, place: Size) -> Int {
+  last_stop(board.troupes[place].progress.position)
+}
+
+spec fn is_beyond(board: Board, place: Size, stop: Int) -> Bool { stop_of(board, place) > stop }
+
+// Just one of the troupe and its follower has got beyond the stop.
+spec fn spans(board: Board, place: Size, stop: Int) -> Bool {
+  board.troupes[place].gap is some(gap)
+    and is_beyond(board, place, stop) != is_beyond(board, gap.follower, stop)
+}
+
+pub proof fn right_gaps_mark_every_split(board: Board) {
+  require every place in 0..board.troupes.size { has_right_gap(board, place) }
+  claim marks_every_split(board)
+
+  prove every front in 0..board.troupes.size {
+    every back in 0..board.troupes.size {
+      if is_split(board, front, back) {
+        any place in 0..board.troupes.size { spans(board, place, stop_of(board, back)) }
+      }
+    }
+  } by {
+    if is_split(board, front, back) {
+      some_gap_spans(board, min(front, back), max(front, back), stop_of(board, back))
+    }
+  }
+}
+
+// Going from follower to follower, the line has to cross the stop somewhere.
+proof fn some_gap_spans(board: Board, first: Size, last: Size, stop: Int) {
+  require every place in 0..board.troupes.size { has_right_gap(board, place) }
+  require board.summary.phase is :under_way and first < last < board.troupes.size
+  require not board.troupes[first].is_withdrawn and not board.troupes[last].is_withdrawn
+  require is_beyond(board, first, stop) != is_beyond(board, last, stop)
+  claim any place in 0..board.troupes.size { spans(board, place, stop) }
+
+  if board.troupes[first].gap is some(gap) and not spans(board, first, stop) {
+    some_gap_spans(board, gap.follower, last, stop)
+  }
+}

@@ -1,0 +1,45 @@
+// Scatters the troupes along the route, in any order, and compares the screens with where they are.
+import random
+import sim
+import test_tabs { css }
+import server/scenarios { wait }
+import ./festival { Festival, under_way }
+import ./main { play }
+
+const route: List<Text> = ["Gate", "East", "South", "West", "North", "Home"]
+
+// A spot is 0 before the first check-in, and then counts the temples and the roads between them.
+const last_spot = 11
+
+fn temples_reached(spot: Int) -> Int { (spot + 1) / 2 }
+
+// Moves one troupe up to six spots on, and gives the screens time to follow.
+fn advance(spring: Festival, edit rng: random.Rng, edit spots: List<Int>) {
+  place = rng.below(3)
+  spots[place] = min(spots[place] + 1 + rng.below(1 + rng.below(6)), last_spot)
+  troupe = [spring.drums, spring.lions, spring.chair][place]
+  stop = route[temples_reached(spots[place]) - 1]
+  if spots[place] % 2 == 1 { spring.arrive(troupe, stop) } else { spring.leave(troupe, stop) }
+  wait(5s)
+}
+
+test "an empty stretch that's wider than is allowed is drawn, and never called together" (
+  seed: sim.Seed,
+) with scenarios, test_tabs {
+  play(() => {
+    spring = under_way()
+    tab = spring.host.open_tab("/processions/{spring.id}")
+    var rng = random.new(seed), spots: List<Int> = [0, 0, 0]
+    for _ in 0..10 {
+      advance(spring, edit rng, edit spots)
+      road = spots.sorted()
+      for (back, front) in [(road[0], road[1]), (road[1], road[2])] {
+        if temples_reached(front) - temples_reached(back) <= 1 { continue }
+        expect not tab.is_visible("The line is together. Nobody needs to wait.")
+        for spot in max(back, 1)..front {
+          expect tab.count(css("[data-step='{spot}'] .onward.gap")) == 1
+        }
+      }
+    }
+  })
+}
