@@ -3,7 +3,7 @@
 ## Open questions
 The brief leaves these open. Each says what the app does for now.
 
-- **Is "the following troupe" the next in the marching order, or the nearest on the road?** It's the next in the marching order that hasn't withdrawn. A troupe that overtakes is pointed out on the board, and isn't told to wait for that alone.
+- **Is "the following troupe" the next in the marching order, or the nearest on the road?** It's the next in the marching order that hasn't withdrawn. A troupe that overtakes is pointed out on the board, and isn't told to wait for that alone. If it gets more stops ahead than the allowed gap, that gap is marked too wide.
 - **How many stops behind is a troupe that's between two temples?** Only arrivals count. A troupe that has left stop 2 is two stops behind one that has reached stop 4, whether or not that one has left.
 - **May a coordinator hold a troupe that's performing rites?** The brief only forbids suggesting it. We refuse the hold too, so that an old suggestion can't interrupt a rite. A hold that was issued before the rites began stays.
 - **Can a mistaken check-in be undone?** No, not even by a coordinator. The board is right again once the troupe gets there. For a large mistake, withdraw the troupe and add it again.
@@ -19,6 +19,7 @@ The brief leaves these open. Each says what the app does for now.
 
 ### On the road
 - A troupe never moves backward, however old the screen that reports for it.
+- The line is never called together while an empty stretch of it is wider than the coordinator allows.
 - A wait is suggested only when the following troupe is more stops behind than the coordinator allows.
 - A wait is never suggested for a troupe that's performing rites, and no hold is issued to one.
 - No troupe is asked to wait at a temple that it has already left.

@@ -33,8 +33,8 @@ Anyone can join, with a code that's mailed to them (`stet run` prints the mail),
 
 **For the board that people are sent** (src/board.stet and src/board_claims.stet):
 - It has the saved route and marching order, and each troupe's position, rites and hold.
-- While the procession is under way, each gap is to the next troupe still marching, has the right number of stops, and is marked too wide exactly when that's more than is allowed.
-- A wait is suggested exactly when the gap is too wide, and the troupe isn't performing rites and has a stop left before the last. It's for the stop that the troupe is at or heading for.
+- While the procession is under way, each gap is to the next troupe still marching, has the right number of stops, and is marked too wide exactly when that's more than is allowed, whichever of the two is in front. So wherever the line has come apart by more than that, a gap is marked.
+- A wait is suggested exactly when the following troupe is more stops behind than is allowed, and the troupe isn't performing rites and has a stop left before the last. It's for the stop that the troupe is at or heading for.
 
 **For who can see a procession** (src/access.stet, src/privacy.stet and `list` in src/processions.stet):
 - Coordinators, its marshals and its hosts get its board and find it in their list, and nobody else does.

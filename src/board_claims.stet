@@ -43,10 +43,11 @@ pub spec fn has_right_gap(board: Board, place: Size) -> Bool {
     and (every between in place + 1..gap.follower { line[between].is_withdrawn })
     and gap.stops
       == last_stop(line[place].progress.position) - last_stop(line[gap.follower].progress.position)
-    and gap.is_too_wide == (gap.stops > board.summary.settings.allowed_gap)
+    and gap.is_too_wide == (gap.stops.abs() > board.summary.settings.allowed_gap)
 }
 
-// The brief's rule. A wait is suggested just where the gap is too wide and the troupe can wait.
+// The brief's rule. A wait is suggested just where the follower is too far behind and the troupe
+// can wait.
 pub spec fn has_right_suggestion(board: Board, place: Size) -> Bool {
   gap = board.troupes[place].gap else return true
   every stop: Int {
@@ -136,6 +137,7 @@ proof fn some_gap_spans(board: Board, first: Size, last: Size, stop: Int) {
   require not board.troupes[first].is_withdrawn and not board.troupes[last].is_withdrawn
   require is_beyond(board, first, stop) != is_beyond(board, last, stop)
   claim any place in 0..board.troupes.size { spans(board, place, stop) }
+  decreases last - first
 
   if board.troupes[first].gap is some(gap) and not spans(board, first, stop) {
     some_gap_spans(board, gap.follower, last, stop)

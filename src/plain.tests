@@ -65,8 +65,8 @@ fn Plain.gap_behind(self, row: Row) -> RowGap? {
   if @is_finished or row.is_withdrawn { return none }
   follower = (try @line[@place_of(row.name) + 1..].first_where(it => not it.row.is_withdrawn)).row
   stops = @reached(row) - @reached(follower)
-  is_too_wide = stops > @allowed_gap
-  wait_at = if is_too_wide { @waiting_place(row) } else { none }
+  is_too_wide = stops > @allowed_gap or -stops > @allowed_gap
+  wait_at = if stops > @allowed_gap { @waiting_place(row) } else { none }
   RowGap { follower: follower.name, stops, is_too_wide, wait_at }
 }
 

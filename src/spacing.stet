@@ -21,12 +21,13 @@ pub fn gap_behind(line: [Troupe], place: Size, allowed: AllowedGap, stop_count: 
       and every between in place + 1..gap.follower { line[between].is_withdrawn }
   }
 
-  // Only arrivals count toward a gap, and it's too wide whether or not the troupe can wait.
+  // Only arrivals count toward a gap. It can be too wide whichever of the two is in front, and
+  // whether or not the troupe can wait.
   claim if result is some(gap) {
     gap.stops
         == last_stop(line[place].progress.position)
           - last_stop(line[gap.follower].progress.position)
-      and gap.is_too_wide == (gap.stops > allowed)
+      and gap.is_too_wide == (gap.stops.abs() > allowed)
   }
 
   // A wait is suggested just when the follower is more stops behind than is allowed, the troupe
@@ -51,9 +52,8 @@ pub fn gap_behind(line: [Troupe], place: Size, allowed: AllowedGap, stop_count: 
   follower = try next_marching(line, place)
   leader = line[place].progress
   stops = leader.position.stops_reached() - line[follower].progress.position.stops_reached()
-  is_too_wide = stops > allowed
-  wait_at = if is_too_wide { waiting_place(leader, stop_count) } else { none }
-  Gap { follower, stops, is_too_wide, wait_at }
+  wait_at = if stops > allowed { waiting_place(leader, stop_count) } else { none }
+  Gap { follower, stops, is_too_wide: stops.abs() > allowed, wait_at }
 }
 
 fn next_marching(line: [Troupe], place: Size) -> Size? {

@@ -16,8 +16,9 @@ fn stretch_after(board: Board, step: Int) -> Stretch {
   marching = board.troupes.filter(troupe => not troupe.is_withdrawn)
   ahead = marching.filter(troupe => step_of(troupe) > step)
   if ahead.is_empty() or ahead.size == marching.size { return :clear }
-  is_in_gap = ahead.any(troupe => {
-    troupe.gap is some(gap) and gap.is_too_wide and step_of(board.troupes[gap.follower]) <= step
+  is_in_gap = marching.any(troupe => {
+    gap = troupe.gap else return false
+    gap.is_too_wide and (step_of(troupe) > step) != (step_of(board.troupes[gap.follower]) > step)
   })
 
   if is_in_gap { :gap } else { :together }

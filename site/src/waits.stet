@@ -45,6 +45,9 @@ view GapCard(board: Board, troupe: BoardTroupe, gap: Gap) {
           <Icon name={icons.hand}/>"Issue hold"
         </button>
       }
+    } else if gap.stops < 0 {
+      <h3>"{troupe.name} has been left behind"</h3>
+      <p>"{wording.gap(board, gap)}."</p>
     } else {
       <h3>"A gap is open behind {troupe.name}"</h3>
       <p>
@@ -60,16 +63,16 @@ view GapCard(board: Board, troupe: BoardTroupe, gap: Gap) {
 }
 
 view HoldCard(board: Board, troupe: BoardTroupe, hold: Hold) {
-  live can_go = troupe.gap?.is_too_wide != true
+  live can_go = troupe.gap is not some(gap) or not gap.is_too_wide or gap.stops < 0
 
   <article class="card wait held">
     <Emblem kind={troupe.kind}/>
     <h3>"{troupe.name} is held at {board.stops[hold.stop].name}"</h3>
     if not hold.note.is_blank() { <p>"“{hold.note}”"</p> }
     if troupe.gap is some(gap) {
-      <p class.success={@can_go}>
+      <p class.success={not gap.is_too_wide}>
         "{wording.gap(board, gap)}."
-        if @can_go { " That's within the allowed gap." }
+        if not gap.is_too_wide { " That's within the allowed gap." }
       </p>
     }
     <small class.warning={not hold.is_acknowledged}>

@@ -15,7 +15,11 @@ pub fn place(board: Board, position: Position) -> Text {
 
 pub fn gap(board: Board, behind: Gap) -> Text {
   follower = board.troupes[behind.follower].name
-  if behind.stops < 0 { return "{follower} has overtaken it" }
+  if behind.stops < 0 {
+    lead = if behind.is_too_wide { ", and is {stops(-behind.stops)} ahead" } else { "" }
+    return "{follower} has overtaken it{lead}"
+  }
+
   if behind.stops == 0 { return "{follower} is close by" }
   "{follower} is {stops(behind.stops)} behind"
 }
