@@ -3,6 +3,7 @@ import server/scenarios { wait }
 import ./festival { planned, under_way }
 import ./holds { hold_at, hold_on }
 import ./main { play }
+import ./stops { StopDetails }
 
 test "a marshal walks their troupe from the start to the finish" with scenarios, test_tabs {
   play(() => {
@@ -69,5 +70,19 @@ test "a tap that arrives late doesn't move the troupe back" with scenarios, test
     wait(4s)
     expect tab.has_text(css("body"), "Drums has already been reported farther along")
     expect spring.progress(spring.drums).position == :at(2)
+  })
+}
+
+test "a marshal who is at the start can tell that a skip leads to the finish"
+    with scenarios, test_tabs {
+  play(() => {
+    spring = under_way()
+    _ = spring.admin.send(Server.stops.add(spring.id, StopDetails { name: "Gate" }))
+    tab = spring.drums.marshal.open_tab("/processions/{spring.id}/marshal")
+    tab.click("Missed a check-in?")
+    expect tab.texts(css("details button")).last() == "Skip to Gate (stop 7)"
+    tab.click("Skip to Gate (stop 7)")
+    expect tab.is_visible("Is Drums at Gate (stop 7)?")
+    expect tab.is_visible("That skips 6 stops, and can't be undone.")
   })
 }
