@@ -1,8 +1,11 @@
-import test_tabs { css }
+import random
+import sim
+import test_tabs { css, role }
 import server/scenarios { wait }
 import ./festival { planned, under_way }
 import ./holds { hold_at, hold_on }
 import ./main { play }
+import ./model { Name }
 import ./stops { StopDetails }
 
 test "a marshal walks their troupe from the start to the finish" with scenarios, test_tabs {
@@ -84,5 +87,36 @@ test "a marshal who is at the start can tell that a skip leads to the finish"
     tab.click("Skip to Gate (stop 7)")
     expect tab.is_visible("Is Drums at Gate (stop 7)?")
     expect tab.is_visible("That skips 6 stops, and can't be undone.")
+  })
+}
+
+test "whatever the temples are called, no two skips read alike, and each goes where it says" (
+  seed: sim.Seed,
+) with scenarios, test_tabs {
+  play(() => {
+    spring = under_way()
+    var rng = random.new(seed)
+    names: List<Name> = ["Gate", "East", "Home"]
+    for _ in 0..4 {
+      _ = spring.admin.send(Server.stops.add(spring.id, StopDetails { name: names[rng.below(3)] }))
+    }
+
+    tab = spring.drums.marshal.open_tab("/processions/{spring.id}/marshal")
+    tab.click("Missed a check-in?")
+    labels = tab.texts(css("details button"))
+    expect labels.size == 9 and Set.of(labels).size == 9
+
+    var questions = Set<Text>()
+    for label in labels {
+      tab.click(label)
+      questions.add(tab.name_of(role(:dialog)))
+      tab.click("Cancel")
+    }
+
+    expect questions.size == 9
+    choice = rng.below(9)
+    tab.click(labels[choice])
+    tab.click("We're there")
+    expect spring.progress(spring.drums).position == :at(choice + 1)
   })
 }
