@@ -30,7 +30,7 @@ The brief leaves these open. Each says what the app does for now.
 ## Other rules
 - Troupes gather at the route's first stop and finish at its last.
 - A troupe waits at the temple where it is, or at the next one if it's on the road.
-- A marshal who has missed some check-ins can skip ahead to a later temple.
+- A marshal who has missed some check-ins can skip ahead to a later temple. Each choice gives its stop's number, since a route can visit a temple twice.
 - Rites can be marked on the road too, as at a roadside altar. They end at the troupe's next check-in.
 - A hold lasts until a coordinator releases it, even once the gap has closed. It also ends if the troupe moves past it or withdraws.
 - A stop can't be removed if the route would then end where a troupe is held. The hold has to be released first.

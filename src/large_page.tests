@@ -113,7 +113,7 @@ test "the last troupe of the largest procession checks in at its last stop"
     _ = spring.admin.send(Server.troupes.update(last.id, handing_over))
     tab = spring.host.open_tab("/processions/{spring.id}/marshal")
     tab.click("Missed a check-in?")
-    tab.click("Skip to Temple 99")
+    tab.click("Skip to Temple 99 (stop 99)")
     tab.click("We're there")
     tab.click("Leaving Temple 99")
     tab.click("Arrived at Temple 100")

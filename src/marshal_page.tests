@@ -27,7 +27,7 @@ test "a marshal walks their troupe from the start to the finish" with scenarios,
     tab.click("Arrived at East")
     expect tab.is_visible("A gap is opening. You may be asked to wait at East.")
     tab.click("Missed a check-in?")
-    tab.click("Skip to Home")
+    tab.click("Skip to Home (stop 6)")
     tab.click("We're there")
     expect tab.is_visible("At Home") and tab.is_visible("You've reached the end of the route.")
   })

@@ -119,10 +119,16 @@ view Reporting(board: Board, troupe: BoardTroupe) {
 }
 
 view SkipAhead(board: Board, troupe: BoardTroupe) {
-  fn skip_to(stop: BoardStop) {
-    detail = "A check-in can't be undone."
+  fn skip_to(stop: BoardStop, shown_at: Int) {
+    skipped = shown_at - troupe.progress.position.stops_reached()
+    detail = if skipped > 0 {
+      "That skips {wording.stops(skipped)}, and can't be undone."
+    } else {
+      "A check-in can't be undone."
+    }
+
     if await dialog.confirm(
-      "Is {troupe.name} at {stop.name}?",
+      "Is {troupe.name} at {wording.numbered_stop(board, shown_at)}?",
       detail: detail,
       accept: "We're there",
     ) {
@@ -136,7 +142,7 @@ view SkipAhead(board: Board, troupe: BoardTroupe) {
     <summary>"Missed a check-in?"</summary>
     <div class="stack">
       for index, stop in board.stops if index > troupe.progress.position.nearest_stop() {
-        <button on.click={await skip_to(stop)}>"Skip to {stop.name}"</button>
+        <button on.click={await skip_to(stop, index)}>"Skip to {wording.numbered_stop(board, index)}"</button>
       }
     </div>
   </details>

@@ -5,6 +5,9 @@ import ../../src/spacing { Gap }
 
 pub fn stops(count: Int) -> Text { count.with_noun("stop", "stops") }
 
+// A route can visit a temple twice, so its name alone isn't enough to choose a stop by.
+pub fn numbered_stop(board: Board, stop: Int) -> Text { "{board.stops[stop].name} (stop {stop + 1})" }
+
 pub fn place(board: Board, position: Position) -> Text {
   match position {
     :gathering => "Not checked in"
