@@ -1,3 +1,4 @@
+import calls { Edit }
 import tasks
 import server/scenarios
 import ./festival { Festival, Marcher, under_way }
@@ -6,6 +7,7 @@ import ./main { play }
 import ./people { invited }
 import ./shuffles { orders }
 import ./reports
+import ./troupes { TroupeDetails, planned_troupe }
 
 pub fn hold_on(spring: Festival, troupe: Marcher) -> Hold? {
   copy spring.admin.send(Server.board.get(spring.id)).troupes
@@ -112,5 +114,26 @@ test "if two coordinators hold a troupe just as it leaves, exactly one of the th
       is_held = hold_on(spring, spring.drums) is not none
       expect is_held == (spring.progress(spring.drums).position == :at(2))
     })
+  })
+}
+
+test "a marshal who takes over a held troupe has yet to acknowledge the hold" with scenarios {
+  play(() => {
+    spring = under_way()
+    spring.arrive(spring.drums, "South")
+    hold_id = hold_at(spring, spring.drums, "South")
+    acknowledging = Server.holds.acknowledge(spring.drums.id, hold_id)
+    spring.drums.marshal.send(acknowledging)
+
+    was = planned_troupe(spring, 0).details
+    renamed = TroupeDetails { ..was, name: "Great Drums" }
+    _ = spring.admin.send(Server.troupes.update(spring.drums.id, Edit.of(was, renamed)))
+    expect hold_on(spring, spring.drums)?.is_acknowledged == true
+
+    handed_over = TroupeDetails { ..renamed, marshal_id: each(some(spring.lions.marshal_id), none) }
+    _ = spring.admin.send(Server.troupes.update(spring.drums.id, Edit.of(renamed, handed_over)))
+    expect hold_on(spring, spring.drums) is some(hold)
+      and hold.id == hold_id
+      and not hold.is_acknowledged
   })
 }
