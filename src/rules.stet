@@ -158,6 +158,16 @@ fn answers_hold(was: Troupe, now: Troupe) -> Bool {
   now.hold == Hold { ..hold, is_acknowledged: true }
 }
 
+// The coordinator takes "Acknowledged" to mean that whoever leads the troupe now has seen the hold.
+pub fn only_marshals_acknowledge(before: State, after: State, tx: Tx) -> Bool {
+  after.troupes.all_changes(before.troupes, (_, old_troupe, new_troupe) => {
+    now = new_troupe else return true
+    if now.hold?.is_acknowledged != true { return true }
+    was = old_troupe else return false
+    was.marshal_id == now.marshal_id and (was.hold == now.hold or now.marshal_id == tx.user_id)
+  })
+}
+
 pub fn new_holds_can_be_kept(before: State, after: State) -> Bool {
   after.troupes.all_changes(before.troupes, (_, old_troupe, new_troupe) => {
     now = new_troupe else return true

@@ -122,6 +122,12 @@ pub State is saved_state.Stored {
     )
     proved require kept_holds
 
+    kept_acknowledgments = tx.keeps_rule(
+      "a hold is only shown as acknowledged if the troupe's present marshal did that",
+      rules.only_marshals_acknowledge(before, after, tx),
+    )
+    proved require kept_acknowledgments
+
     kept_new_holds = tx.keeps_rule(
       "no hold is issued during rites, or for a stop that's been left",
       rules.new_holds_can_be_kept(before, after),

@@ -134,7 +134,20 @@ test "only a coordinator issues or releases a hold" {
   held = held_at_east()
   expect may_edit_troupe(user_id, held, it => { it.hold = none }) == (user_id == "cho")
   acknowledged = Hold { ..hold_at_east, is_acknowledged: true }
-  expect may_edit_troupe(user_id, held, it => { it.hold = acknowledged }) == (user_id != "bo")
+  expect may_edit_troupe(user_id, held, it => { it.hold = acknowledged }) == (user_id == "ann")
+}
+
+test "an acknowledgment doesn't pass to another marshal, or to another hold" {
+  acknowledged = Hold { ..hold_at_east, is_acknowledged: true }
+  var db = spring()
+  _ = db.troupes.update("drums", row => { row.hold = acknowledged })
+  marshal_id = each<Text?>("bo", "cho", none)
+  expect not may_edit_troupe("cho", db, it => { it.marshal_id = marshal_id })
+  expect not may_edit_troupe("cho", db, it => { it.hold = Hold { ..acknowledged, id: "2" } })
+  expect may_edit_troupe("cho", db, it => {
+    it.marshal_id = marshal_id
+    it.hold = hold_at_east
+  })
 }
 
 test "no hold is issued during rites, or for a stop that's been left" {
