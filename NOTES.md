@@ -24,6 +24,7 @@ The brief leaves these open. Each says what the app does for now.
 - A wait is never suggested for a troupe that's performing rites, and no hold is issued to one.
 - No troupe is asked to wait at a temple that it has already left.
 - Nobody is held before checking in, after withdrawing, or at the last stop.
+- A hold is only shown as acknowledged if the troupe's present marshal has done that, so a new marshal is asked afresh.
 - Troupes report only while their procession is under way.
 - The part of the route that a troupe has reached, or is walking toward, never changes.
 

@@ -21,6 +21,7 @@ Anyone can join, with a code that's mailed to them (`stet run` prints the mail),
 - Only a troupe's own marshal reports for it, and only while its procession is under way.
 - A troupe never moves backward or off its route. It stays in its procession, and the stops that it has reached or is walking toward keep their places.
 - Only a coordinator changes the plan, sets someone else's name, or issues or releases a hold. A marshal can only acknowledge their own troupe's hold, or end it by moving past it.
+- A hold only counts as acknowledged if the troupe's present marshal did that.
 - For as long as a hold stands, its troupe has checked in, hasn't withdrawn, and is at that stop or on the road to it. So nobody is asked to wait at a temple that they've left.
 - No hold is issued during rites, and no change puts one at the last stop, whether by issuing it or by shortening the route.
 - A marching order lists all of its procession's troupes, and no others.

@@ -59,7 +59,12 @@ export mutation update(
   details = change.over(PlannedTroupe(db, troupe_id, troupe).details)
   account.check_exists(db, details.marshal_id)
   TroupeDetails { name, kind, marshal_id } = details
-  db.troupes.put(troupe_id, Troupe { ..troupe, name, kind, marshal_id })
+  var changed = Troupe { ..troupe, name, kind, marshal_id }
+  if marshal_id != troupe.marshal_id and edit changed.hold is some(hold) {
+    hold.is_acknowledged = false
+  }
+
+  db.troupes.put(troupe_id, changed)
   details
 }
 
