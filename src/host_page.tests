@@ -2,6 +2,8 @@ import test_tabs { css }
 import server/scenarios { wait }
 import ./festival { under_way }
 import ./main { play }
+import ./people { id_of }
+import ./stops { StopDetails }
 import ./troupes
 
 test "a host sees who is here, who is next, and who has yet to pass" with scenarios, test_tabs {
@@ -31,5 +33,21 @@ test "a host sees who is here, who is next, and who has yet to pass" with scenar
 
     tab.type("Temple", "5. North")
     expect tab.texts(css(".here b")) == ["Chair"] and tab.texts(css(".next b")) == ["Drums"]
+  })
+}
+
+test "a host whose temple is visited twice sees the head return before the tail has passed"
+    with scenarios, test_tabs {
+  play(() => {
+    spring = under_way()
+    again = StopDetails { name: "South", host_id: id_of(spring.admin, "hui") }
+    _ = spring.admin.send(Server.stops.add(spring.id, again))
+    spring.leave(spring.drums, "Home")
+    spring.arrive(spring.lions, "North")
+    spring.arrive(spring.chair, "Gate")
+    tab = spring.host.open_tab("/processions/{spring.id}/temple")
+    expect tab.texts(css(".next b")) == ["Chair", "Drums"]
+    expect tab.texts(css(".next h2")) == ["Coming next", "Coming next to South (stop 7)"]
+    expect tab.texts(css(".next .away")) == ["2 stops away", "1 stop away"]
   })
 }
