@@ -1,12 +1,17 @@
 // Scatters the troupes along the route, in any order, and compares the screens with where they are.
+import calls { Edit }
 import random
 import sim
 import test_tabs { css }
 import server/scenarios { wait }
 import ./festival { Festival, under_way }
 import ./main { play }
+import ./people { id_of }
+import ./stops { StopDetails }
 
 const route: List<Text> = ["Gate", "East", "South", "West", "North", "Home"]
+
+const troupe_names: List<Text> = ["Drums", "Lions", "Chair"]
 
 // A spot is 0 before the first check-in, and then counts the temples and the roads between them.
 const last_spot = 11
@@ -40,6 +45,31 @@ test "an empty stretch that's wider than is allowed is drawn, and never called t
           expect tab.count(css("[data-step='{spot}'] .onward.gap")) == 1
         }
       }
+    }
+  })
+}
+
+test "a host is shown who comes next to each of their stops" (seed: sim.Seed)
+    with scenarios, test_tabs {
+  play(() => {
+    spring = under_way()
+    var rng = random.new(seed), spots: List<Int> = [0, 0, 0], hosted: List<Int> = []
+    for index, stop in spring.admin.send(Server.stops.list(spring.id)) {
+      if stop.details.host_id is none and rng.below(2) == 0 { continue }
+      details = StopDetails { name: stop.details.name, host_id: id_of(spring.admin, "hui") }
+      _ = spring.admin.send(Server.stops.update(spring.id, stop.id, Edit.of(stop.details, details)))
+      hosted.push(index)
+    }
+
+    tab = spring.host.open_tab("/processions/{spring.id}/temple")
+    for _ in 0..10 {
+      advance(spring, edit rng, edit spots)
+      expected = hosted.filter_map(stop => {
+        nearest = try spots.filter(spot => temples_reached(spot) <= stop).max()
+        some(copy troupe_names[try spots.find(nearest)])
+      })
+
+      expect tab.texts(css(".next b")) == expected
     }
   })
 }
