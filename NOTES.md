@@ -38,4 +38,4 @@ The brief leaves these open. Each says what the app does for now.
 - A troupe that has checked in can be withdrawn but not removed. If it rejoins, it goes on from where it was.
 - A procession starts when a coordinator says so, whatever its date, since many run past midnight. A finished one can be reopened, and one that's under way can't be deleted.
 - A procession has at most 100 stops and 100 troupes.
-- A host's "coming next" is the nearest troupe that hasn't arrived, even if it's out of order.
+- A host's "coming next" is the nearest troupe that hasn't arrived, even if it's out of order. A host of several stops is shown one for each.

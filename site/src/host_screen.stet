@@ -43,6 +43,13 @@ fn stops_away(troupe: BoardTroupe, stop: Int) -> Int {
   stop + 1 - troupe.progress.position.stops_reached()
 }
 
+// The nearest comes first, and those that are level stay in marching order.
+fn coming_to(board: Board, stop: Int) -> List<BoardTroupe> {
+  marching(board)
+    .filter(troupe => stops_away(troupe, stop) > 0)
+    .sorted_by(troupe => -troupe.progress.position.step())
+}
+
 // Someone may host several stops, as where a procession both starts and ends. They get the first
 // that a troupe has yet to pass.
 fn own_stop(board: Board) -> Int {
@@ -59,11 +66,7 @@ view Arrivals(board: Board, stop: Int) {
   live troupes = marching(board)
   live passed = @troupes.filter(troupe => has_passed(troupe, stop))
   live here = @troupes.filter(troupe => troupe.progress.position is :at(at) and at == stop)
-
-  // The nearest comes first, and those that are level stay in marching order.
-  live coming = @troupes
-    .filter(troupe => stops_away(troupe, stop) > 0)
-    .sorted_by(troupe => -troupe.progress.position.step())
+  live coming = coming_to(board, stop)
 
   <div class="columns">
     <section class="card stack next">
@@ -80,6 +83,12 @@ view Arrivals(board: Board, stop: Int) {
       <TroupeList board={board} stop={stop} troupes={@here} empty="Nobody is here just now."/>
     </section>
   </div>
+  // The head of a long line can come back to a temple before its tail has passed.
+  if board.stops[stop].is_mine {
+    for index, other in board.stops if other.is_mine and index != stop {
+      <AlsoComing board={board} stop={index}/>
+    }
+  }
   <div class="columns">
     <section class="stack coming">
       <h2>"Yet to pass ({@coming.size})"</h2>
@@ -90,6 +99,19 @@ view Arrivals(board: Board, stop: Int) {
       <TroupeList board={board} stop={stop} troupes={@passed} empty="Nobody has passed yet."/>
     </section>
   </div>
+}
+
+view AlsoComing(board: Board, stop: Int) {
+  live coming = coming_to(board, stop)
+
+  if @coming.first() is some(nearest) {
+    <section class="card stack next">
+      <h2>"Coming next to {wording.numbered_stop(board, stop)}"</h2>
+      <ul class="list">
+        <TroupeRow board={board} troupe={nearest} away={stops_away(nearest, stop)}/>
+      </ul>
+    </section>
+  }
 }
 
 view TroupeList(board: Board, stop: Int, troupes: [BoardTroupe], empty: Str) {
