@@ -125,3 +125,19 @@ test "the line isn't called together when its first troupe has been left behind"
     expect tab.texts(css(".wait button.primary")) == ["Release"]
   })
 }
+
+test "a troupe that leaves a temple before the one that it follows has overtaken it"
+    with scenarios, test_tabs {
+  play(() => {
+    spring = under_way()
+    tab = spring.host.open_tab("/processions/{spring.id}")
+    at_the_start = tab.texts(css("td .behind"))
+    spring.arrive(spring.drums, "East")
+    spring.leave(spring.lions, "East")
+    spring.arrive(spring.chair, "East")
+    wait(5s)
+    expect tab.texts(css("td .behind")) == ["Lions has overtaken it", "Chair is close by"]
+    expect tab.texts(css("td .behind.warning")) == ["Lions has overtaken it"]
+    expect at_the_start == ["Lions hasn't checked in either", "Chair hasn't checked in either"]
+  })
+}
