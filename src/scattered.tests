@@ -73,3 +73,23 @@ test "a host is shown who comes next to each of their stops" (seed: sim.Seed)
     }
   })
 }
+
+test "what's said of a following troupe fits where the two are" (seed: sim.Seed)
+    with scenarios, test_tabs {
+  play(() => {
+    spring = under_way()
+    tab = spring.host.open_tab("/processions/{spring.id}")
+    var rng = random.new(seed), spots: List<Int> = [0, 0, 0]
+    for _ in 0..10 {
+      advance(spring, edit rng, edit spots)
+      said = tab.texts(css("td .behind"))
+      for place in 0..2 {
+        (leader, follower) = (spots[place], spots[place + 1])
+        behind = temples_reached(leader) - temples_reached(follower)
+        expect said[place].contains("overtaken") == (follower > leader)
+        expect said[place].contains("close by") == (behind == 0 and 0 < follower <= leader)
+        expect said[place].contains("is {behind.with_noun("stop", "stops")} behind") == (behind > 0)
+      }
+    }
+  })
+}
