@@ -2,9 +2,10 @@
 import ../share/position { Position }
 import ./model { AllowedGap, Progress, Troupe }
 
-// The gap behind one troupe. `stops` is negative if the follower has overtaken it, and `wait_at` is
-// the stop where it's suggested that the troupe wait.
-pub data Gap { follower: Size, stops: Int, is_too_wide: Bool, wait_at: Int? }
+// The gap behind one troupe. `stops` is negative if the follower has arrived at more of them, but
+// it can also overtake just by leaving a temple first. `wait_at` is the stop where it's suggested
+// that the troupe wait.
+pub data Gap { follower: Size, stops: Int, is_too_wide: Bool, is_overtaken: Bool, wait_at: Int? }
 
 // Gives the gap behind the troupe at `place` in the marching order. There's none behind the last
 // troupe, or one that has withdrawn.
@@ -50,10 +51,11 @@ pub fn gap_behind(line: [Troupe], place: Size, allowed: AllowedGap, stop_count: 
 
   if line[place].is_withdrawn { return none }
   follower = try next_marching(line, place)
-  leader = line[place].progress
-  stops = leader.position.stops_reached() - line[follower].progress.position.stops_reached()
+  (leader, behind) = (line[place].progress, line[follower].progress.position)
+  stops = leader.position.stops_reached() - behind.stops_reached()
+  is_overtaken = behind.step() > leader.position.step()
   wait_at = if stops > allowed { waiting_place(leader, stop_count) } else { none }
-  Gap { follower, stops, is_too_wide: stops.abs() > allowed, wait_at }
+  Gap { follower, stops, is_too_wide: stops.abs() > allowed, is_overtaken, wait_at }
 }
 
 fn next_marching(line: [Troupe], place: Size) -> Size? {

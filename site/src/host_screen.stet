@@ -83,6 +83,7 @@ view Arrivals(board: Board, stop: Int) {
       <TroupeList board={board} stop={stop} troupes={@here} empty="Nobody is here just now."/>
     </section>
   </div>
+
   // The head of a long line can come back to a temple before its tail has passed.
   if board.stops[stop].is_mine {
     for index, other in board.stops if other.is_mine and index != stop {

@@ -142,7 +142,9 @@ view SkipAhead(board: Board, troupe: BoardTroupe) {
     <summary>"Missed a check-in?"</summary>
     <div class="stack">
       for index, stop in board.stops if index > troupe.progress.position.nearest_stop() {
-        <button on.click={await skip_to(stop, index)}>"Skip to {wording.numbered_stop(board, index)}"</button>
+        <button on.click={await skip_to(stop, index)}>
+          "Skip to {wording.numbered_stop(board, index)}"
+        </button>
       }
     </div>
   </details>

@@ -61,7 +61,7 @@ view Cell(board: Board, troupe: BoardTroupe, field: Str, on.hold: BoardStop) {
       <Flags troupe={troupe}/>
     </div>
     "gap" => if troupe.gap is some(gap) {
-      <span class="behind" class.danger={gap.is_too_wide} class.warning={gap.stops < 0}>
+      <span class="behind" class.danger={gap.is_too_wide} class.warning={gap.is_overtaken}>
         {wording.gap(board, gap)}
       </span>
     }

@@ -45,7 +45,7 @@ view GapCard(board: Board, troupe: BoardTroupe, gap: Gap) {
           <Icon name={icons.hand}/>"Issue hold"
         </button>
       }
-    } else if gap.stops < 0 {
+    } else if gap.is_overtaken {
       <h3>"{troupe.name} has been left behind"</h3>
       <p>"{wording.gap(board, gap)}."</p>
     } else {
@@ -63,7 +63,7 @@ view GapCard(board: Board, troupe: BoardTroupe, gap: Gap) {
 }
 
 view HoldCard(board: Board, troupe: BoardTroupe, hold: Hold) {
-  live can_go = troupe.gap is not some(gap) or not gap.is_too_wide or gap.stops < 0
+  live can_go = troupe.gap is not some(gap) or not gap.is_too_wide or gap.is_overtaken
 
   <article class="card wait held">
     <Emblem kind={troupe.kind}/>

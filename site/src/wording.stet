@@ -1,12 +1,14 @@
 // Puts what's on the board into words.
 import ../../share/position { Position }
-import ../../src/board { Board }
+import ../../src/board { Board, BoardTroupe }
 import ../../src/spacing { Gap }
 
 pub fn stops(count: Int) -> Text { count.with_noun("stop", "stops") }
 
 // A route can visit a temple twice, so its name alone isn't enough to choose a stop by.
-pub fn numbered_stop(board: Board, stop: Int) -> Text { "{board.stops[stop].name} (stop {stop + 1})" }
+pub fn numbered_stop(board: Board, stop: Int) -> Text {
+  "{board.stops[stop].name} (stop {stop + 1})"
+}
 
 pub fn place(board: Board, position: Position) -> Text {
   match position {
@@ -17,12 +19,16 @@ pub fn place(board: Board, position: Position) -> Text {
 }
 
 pub fn gap(board: Board, behind: Gap) -> Text {
-  follower = board.troupes[behind.follower].name
-  if behind.stops < 0 {
+  BoardTroupe { name, progress, .. } = board.troupes[behind.follower]
+  if behind.is_overtaken {
     lead = if behind.is_too_wide { ", and is {stops(-behind.stops)} ahead" } else { "" }
-    return "{follower} has overtaken it{lead}"
+    return "{name} has overtaken it{lead}"
   }
 
-  if behind.stops == 0 { return "{follower} is close by" }
-  "{follower} is {stops(behind.stops)} behind"
+  if behind.stops > 0 { return "{name} is {stops(behind.stops)} behind" }
+  if progress.position is :gathering {
+    "{name} hasn't checked in either"
+  } else {
+    "{name} is close by"
+  }
 }
