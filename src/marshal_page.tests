@@ -120,3 +120,15 @@ test "whatever the temples are called, no two skips read alike, and each goes wh
     expect spring.progress(spring.drums).position == :at(choice + 1)
   })
 }
+
+test "a temple's long name doesn't push a skip off a phone's screen" with scenarios, test_tabs {
+  play(() => {
+    spring = under_way()
+    name: Name = "Kaiji Tianhou Temple by the Great Eastern Gate"
+    _ = spring.admin.send(Server.stops.add(spring.id, StopDetails { name }))
+    tab = spring.drums.marshal.open_tab("/processions/{spring.id}/marshal")
+    tab.resize(390, 800)
+    tab.click("Missed a check-in?")
+    expect not tab.overflows_horizontally(css("html"))
+  })
+}
