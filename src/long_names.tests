@@ -1,0 +1,60 @@
+// Every screen, with names and messages that are as long as is allowed and have nowhere to break.
+import calls { Seen }
+import test_tabs { css }
+import server/scenarios
+import ./account { UserName, signed_in }
+import ./board
+import ./holds
+import ./main { play }
+import ./model { Name, Note }
+import ./people { id_of }
+import ./processions { settings }
+import ./reports
+import ./stops { StopDetails }
+import ./troupes { TroupeDetails }
+
+const name: Name = "W".repeat(60)
+const user_name: UserName = "W".repeat(100)
+const note: Note = "W".repeat(200)
+
+test "no screen scrolls sideways, however long the names are" with scenarios, test_tabs {
+  set_time_limit(2m)
+  play(() => {
+    admin = signed_in("admin")
+    admin.send(Server.people.invite(user_name, "ann@example.com", :member))
+    (admin_id, ann_id) = (id_of(admin, "admin"), id_of(admin, "ann"))
+    id = admin.send(Server.processions.create(settings(name)))
+    route = [admin_id, admin_id, ann_id, admin_id, admin_id, admin_id].map(
+      host_id => admin.send(Server.stops.add(id, StopDetails { name, host_id }))
+    )
+    line = [admin_id, admin_id, ann_id].map(
+      marshal_id => admin.send(Server.troupes.add(id, TroupeDetails { name, marshal_id }))
+    )
+    summary = admin.send(Server.board.get(id)).summary
+    admin.send(Server.processions.set_phase(Seen.of(summary), :under_way))
+
+    // The first troupe is held, and a wait is suggested for the second.
+    admin.send(Server.reports.check_in(line[0], :arrived(route[4])))
+    admin.send(Server.reports.check_in(line[1], :arrived(route[1])))
+    admin.send(Server.holds.issue(line[0], route[4], note))
+
+    tab = admin.open_tab("/")
+    var too_wide: List<(Text, Int)> = []
+    for width in [390, 1280] {
+      tab.resize(width, 800)
+      for screen in ["home", "people", "board", "marshal", "temple", "plan"] {
+        tab.visit(match screen {
+          "home" => "/"
+          "people" => "/people"
+          "board" => "/processions/{id}"
+          else => "/processions/{id}/{screen}"
+        })
+
+        if screen == "marshal" { tab.click(css("article:first-child summary")) }
+        if tab.overflows_horizontally(css("html")) { too_wide.push((screen, width)) }
+      }
+    }
+
+    expect too_wide == []
+  })
+}
