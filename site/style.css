@@ -17,11 +17,11 @@
 /* Turning a table's page scrolls to its top, which would otherwise end up under the bar. */
 html { scroll-padding-top: 4rem }
 .brand { min-width: 0; font-family: var(--font-heading) }
+.shell > header nav { flex-shrink: 0 }
 .brand img { width: 1.75rem }
 .brand span { overflow: hidden; text-overflow: ellipsis; white-space: nowrap }
 main.home { max-width: 58rem }
-h1, h2, h3 { overflow-wrap: anywhere }
-
+h1, h2, h3, p { overflow-wrap: anywhere }
 
 /* A name, with a line of detail under it. */
 .named { display: grid; flex: 1; min-width: 0; overflow-wrap: anywhere }
