@@ -6,9 +6,12 @@ The brief leaves these open. Each says what the app does for now.
 - **Is "the following troupe" the next in the marching order, or the nearest on the road?** It's the next in the marching order that hasn't withdrawn. A troupe that overtakes is pointed out on the board, and isn't told to wait for that alone. If it gets more stops ahead than the allowed gap, that gap is marked too wide.
 - **How many stops behind is a troupe that's between two temples?** Only arrivals count. A troupe that has left stop 2 is two stops behind one that has reached stop 4, whether or not that one has left.
 - **May a coordinator hold a troupe that's performing rites?** The brief only forbids suggesting it. We refuse the hold too, so that an old suggestion can't interrupt a rite. A hold that was issued before the rites began stays.
-- **Can a mistaken check-in be undone?** No, not even by a coordinator. The board is right again once the troupe gets there. For a large mistake, withdraw the troupe and add it again.
+- **Can a mistaken check-in be undone?** No, not even by a coordinator. The board is right again once the troupe gets there. For a large mistake, withdraw the troupe and add it again. The route still can't be reordered or shortened up to the stop that was reported, since a withdrawn troupe may rejoin.
 - **Does a hold stop a troupe from leaving?** No, since the board has to show where troupes really are. A marshal who has seen the hold can report leaving anyway, which ends the hold.
-- **May a stop that has been reached be renamed, or given another host?** Yes, so that a slip can be corrected on the day. It keeps its place in the route.
+- **May a stop that has been reached be renamed, or given another host?** Yes, so that a slip can be corrected on the day. It keeps its place in the route. Nothing stops it being given an earlier temple's name, which makes a troupe seem to have gone back.
+- **Should arriving end rites that were marked on the road?** It does, since they may have been at a roadside altar. So a marshal who presses "Performing rites" just before "Arrived" loses the mark, and the troupe can be asked to wait until they press it again.
+- **Should the plan warn of a marshal whose account is disabled?** It doesn't. They're still shown as the marshal, and the troupe can't check in until it's given another.
+- **Should finishing a procession end its holds?** It doesn't, so that they're still there if it's reopened. A finished board goes on saying "Held", and the hold can only be released after reopening.
 
 ## Rules that always hold
 ### Who may see and do what

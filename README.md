@@ -19,7 +19,7 @@ Anyone can join, with a code that's mailed to them (`stet run` prints the mail),
 ## What's proved
 **For every mutation,** including any that's added later (src/state.stet, src/rules.stet and src/validity.stet):
 - Only a troupe's own marshal reports for it, and only while its procession is under way.
-- A troupe never moves backward or off its route. It stays in its procession, and the stops that it has reached or is walking toward keep their places.
+- A troupe never moves backward or off its route. It stays in its procession, and the stops that it has reached or is walking toward keep their places. Their names and hosts can still change.
 - Only a coordinator changes the plan, sets someone else's name, or issues or releases a hold. A marshal can only acknowledge their own troupe's hold, or end it by moving past it.
 - A hold only counts as acknowledged if the troupe's present marshal did that.
 - For as long as a hold stands, its troupe has checked in, hasn't withdrawn, and is at that stop or on the road to it. So nobody is asked to wait at a temple that they've left.
@@ -30,7 +30,8 @@ Anyone can join, with a code that's mailed to them (`stet run` prints the mail),
 **For check-ins and holds** (src/reports.stet and src/holds.stet):
 - A check-in is saved at the stop that it names, rites as they're marked, and a hold at the stop that it names. None of them touches another troupe.
 - A marching troupe's marshal can check it in anywhere ahead on the route while the procession is under way, short of passing a hold that they haven't seen. A check-in only ends a hold that it names.
-- While the procession is under way, a hold is accepted for any troupe that can wait and isn't already held. One from a suggestion is refused once the gap has closed, and a release only ends the hold that it names.
+- While the procession is under way, a hold is accepted for any troupe that can wait and isn't already held.
+- A suggestion can't be turned into a hold once its gap has closed, and a release only ends the hold that it names.
 
 **For the board that people are sent** (src/board.stet and src/board_claims.stet):
 - It has the saved route and marching order, and each troupe's position, rites and hold.
@@ -43,16 +44,18 @@ Anyone can join, with a code that's mailed to them (`stet run` prints the mail),
 
 ### Where the proofs stop
 - They cover calls that return, and trust Stet's libraries to store rows, to say who is calling and in what role, and to turn away anyone but a coordinator from an export that takes `Staff`.
-- They end at the server's reply, so nothing that the page draws is proved. Nor are a board's kinds of troupe and marshals' names, or the order and wording of the list of processions.
+- They end at the server's reply, so nothing that the page draws is proved. Nor are a board's kinds of troupe, its marshals' names and who it says has overtaken, or the order and wording of the list of processions.
 - They share the roles' ranks (src/roles.stet) with the code, so those are only tested.
 - The proofs of who can see what cover the exports that they name, and not one that's added later. They say nothing of how long a reply takes.
 - Several rest on the rows that the server starts with being valid (src/validity.stet). That's checked at a new build's first start, and it's proved that the check is enough.
-- An earlier version could leave a hold at the last stop. Such a hold stays until it's released.
+- An earlier version could leave a hold at the last stop, or one that a previous marshal had acknowledged. Such a hold stays as it is until it ends.
 
 The rules in the first list are also checked on every change, which saves nothing if one is broken.
 
 ## What's only tested
-- The screens, including the drawing, the figures and the hosts' lists, with up to 100 troupes and 100 stops.
+- The screens, including the drawing, the figures and the hosts' lists, with up to 100 troupes and 100 stops, with troupes scattered in any order (src/scattered.tests), and with the longest names.
+- That marking rites, acknowledging or releasing a hold, and taking a suggestion are accepted when they should be. The proofs only limit what those do.
+- That rites end at the next check-in and not before, and that no troupe or stop is listed twice.
 - That a coordinator's other changes do what was asked and are accepted, the limits of 100, the refusals' words, and accounts.
 - That every route, including a new one, keeps users apart, and hides a procession from strangers and from the marshals and hosts of another (src/access.tests).
 - That the server agrees with a plain model on random steps, some from old screens, with restarts between them (src/steps.tests).
