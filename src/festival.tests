@@ -51,6 +51,13 @@ pub fn under_way() -> Festival {
   spring
 }
 
+// Lions and Chair are at Gate, and Drums has yet to check in.
+pub fn followers_at_gate() -> Festival {
+  spring = under_way()
+  for troupe in [spring.lions, spring.chair] { spring.arrive(troupe, "Gate") }
+  spring
+}
+
 pub fn Festival.summary(self) -> processions.Summary {
   copy @admin.send(Server.processions.list()).filter(summary => summary.id == @id)[0]
 }
