@@ -133,7 +133,9 @@ fn Plain.check_in(edit self, name: Str, stop: Text, has_left: Bool, knows_of_hol
 
   if was.last_stop == stop and was.has_left == has_left { return true }
 
-  var now = Row { ..was, last_stop: stop, has_left, is_performing: false }
+  is_expected = was.has_left and not has_left and stop == @route[@next_stop(was)]
+  is_performing = was.is_performing and is_expected
+  var now = Row { ..was, last_stop: stop, has_left, is_performing }
   if (@reached(now), has_left) < (@reached(was), was.has_left) { return false }
   if was.held_at is some(held_at) and @route[@next_stop(now)] != held_at {
     if not knows_of_hold { return false }

@@ -6,7 +6,7 @@ import ./access
 import ./model { Procession, Progress, Stop }
 import ./state { State }
 import ./stops
-import ./validity { changes_only_troupe, is_valid }
+import ./validity { changes_only_troupe, is_at_or_heading_for, is_valid }
 
 // A check-in names its stop, and never just says "next", so one that's repeated or late can't push
 // a troupe on.
@@ -34,6 +34,16 @@ export mutation check_in(
   // It only ends a hold that the marshal knows of.
   claim if succeeds and (old db).troupes.row(troupe_id)?.hold is some(hold) {
     db.troupes.row(troupe_id)?.hold == hold or despite_hold == hold.id
+  }
+
+  // Rites go on if it's a repeat, or the arrival that the troupe was heading for. Any other
+  // check-in ends them, and none begins them.
+  claim if succeeds and (old db).troupes.row(troupe_id)?.progress is some(was) {
+    db.troupes.row(troupe_id)?.progress is some(now)
+      and now.is_performing_rites
+        == (was.is_performing_rites
+          and (now.position == was.position
+            or now.position is :at(stop) and is_at_or_heading_for(was.position, stop)))
   }
 
   // The rules would all hold if every check-in were refused.

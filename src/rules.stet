@@ -111,6 +111,15 @@ pub fn nobody_moves_backward(before: State, after: State) -> Bool {
   })
 }
 
+// A marshal at a temple's door may mark the rites before pressing Arrived.
+pub fn rites_outlast_arrival(before: State, after: State) -> Bool {
+  after.troupes.all_changes(before.troupes, (_, old_troupe, new_troupe) => {
+    (was, now) = (progress_of(old_troupe), progress_of(new_troupe))
+    (:left(last), :at(stop)) = (was.position, now.position) else return true
+    stop != last + 1 or now.is_performing_rites or not was.is_performing_rites
+  })
+}
+
 // A report can break this, and so can a shorter route.
 pub fn troupes_are_on_route(before: State, after: State) -> Bool {
   claim if result

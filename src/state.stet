@@ -116,6 +116,12 @@ pub State is saved_state.Stored {
       tx.keeps_rule("a troupe never moves backward", rules.nobody_moves_backward(before, after))
     proved require kept_forward
 
+    kept_rites = tx.keeps_rule(
+      "arriving at the stop that a troupe was heading for never ends its rites",
+      rules.rites_outlast_arrival(before, after),
+    )
+    proved require kept_rites
+
     kept_holds = tx.keeps_rule(
       "only a coordinator issues or releases a hold",
       rules.only_coordinators_hold(before, after, tx),

@@ -95,6 +95,18 @@ test "a troupe never moves backward, or vanishes from the road" {
   })
 }
 
+test "arriving at the stop that a troupe was heading for never ends its rites" {
+  var db = spring()
+  _ = db.troupes.update("drums", row => {
+    row.progress = Progress { position: :left(1), is_performing_rites: true }
+  })
+
+  position = each(Position.left(1), :at(2), :left(2), :at(3))
+  expect may_edit_troupe("ann", db, it => { it.progress = Progress { position } })
+    == (position != :at(2))
+  expect may_edit_troupe("ann", db, it => { it.progress.position = :at(2) })
+}
+
 test "the route that has been walked never changes" {
   expect may_edit_procession("cho", spring(), it => it.stops.swap(2, 3))
   expect not may_edit_procession("cho", spring(), it => it.stops.swap(1, 2))
