@@ -3,7 +3,6 @@
 ## Open questions
 The brief leaves these open. Each says what the app does for now.
 
-- **Should arriving end rites that were marked on the road?** It does, since they may have been at a roadside altar. So a marshal who presses "Performing rites" just before "Arrived" loses the mark, and the troupe can be asked to wait until they press it again.
 - **Should the plan warn of a marshal whose account is disabled?** It doesn't. They're still shown as the marshal, and the troupe can't check in until it's given another.
 - **Should finishing a procession end its holds?** It doesn't, so that they're still there if it's reopened. A finished board goes on saying "Held", and the hold can only be released after reopening.
 
@@ -19,6 +18,7 @@ The brief leaves these open. Each says what the app does for now.
 - The line is never called together while an empty stretch of it is wider than the coordinator allows.
 - A wait is suggested only when the following troupe is more stops behind than the coordinator allows.
 - A wait is never suggested for a troupe that's performing rites, and no hold is issued to one. A hold that was issued before the rites began stays.
+- Arriving at the stop that a troupe was heading for never ends its rites.
 - No troupe is asked to wait at a temple that it has already left.
 - Nobody is held before checking in, after withdrawing, or at the last stop.
 - A hold is only shown as acknowledged if the troupe's present marshal has done that, so a new marshal is asked afresh.
@@ -32,7 +32,7 @@ The brief leaves these open. Each says what the app does for now.
 - A troupe waits at the temple where it is, or at the next one if it's on the road.
 - A marshal who has missed some check-ins can skip ahead to a later temple. Each choice gives its stop's number, since a route can visit a temple twice.
 - A check-in can't be undone, not even by a coordinator. The board is right again once the troupe gets there. For a large mistake, withdraw the troupe and add it again. The route still can't be reordered or shortened up to the stop that was reported, since a withdrawn troupe may rejoin.
-- Rites can be marked on the road too, as at a roadside altar. They end at the troupe's next check-in.
+- Rites can be marked on the road too, as at a roadside altar. They end with "Rites have ended", or when the troupe leaves a stop or skips to a later one. A repeated or refused check-in changes nothing.
 - A hold lasts until a coordinator releases it, even once the gap has closed. It also ends if the troupe moves past it or withdraws.
 - A hold doesn't stop a troupe from leaving, since the board has to show where troupes really are. A marshal who has seen the hold can report leaving anyway.
 - A stop that has been reached can be renamed or given another host, so that a slip can be corrected on the day. It keeps its place in the route, and may be given an earlier temple's name.

@@ -6,6 +6,8 @@ A board for a temple procession. It draws the troupes along their route, shows w
 - **Marshals** check in from a phone on arriving and leaving, mark rites, and acknowledge holds.
 - **Hosts** see who is at their temple, who is coming next, and who has yet to pass.
 
+Rites that are marked on the road stay marked when the troupe arrives at the stop that it was heading for. The app can't tell those from a roadside rite that the marshal forgot to end, so it keeps both, and suggests no wait until the marshal ends them or the troupe moves on.
+
 NOTES.md has the rules, and the questions that the brief left open.
 
 ## Starting it
@@ -20,6 +22,7 @@ Anyone can join, with a code that's mailed to them (`stet run` prints the mail),
 **For every mutation,** including any that's added later (src/state.stet, src/rules.stet and src/validity.stet):
 - Only a troupe's own marshal reports for it, and only while its procession is under way.
 - A troupe never moves backward or off its route. It stays in its procession, and the stops that it has reached or is walking toward keep their places. Their names and hosts can still change.
+- Arriving at the stop that a troupe was heading for never ends its rites.
 - Only a coordinator changes the plan, sets someone else's name, or issues or releases a hold. A marshal can only acknowledge their own troupe's hold, or end it by moving past it.
 - A hold only counts as acknowledged if the troupe's present marshal did that.
 - For as long as a hold stands, its troupe has checked in, hasn't withdrawn, and is at that stop or on the road to it. So nobody is asked to wait at a temple that they've left.
@@ -29,6 +32,7 @@ Anyone can join, with a code that's mailed to them (`stet run` prints the mail),
 
 **For check-ins and holds** (src/reports.stet and src/holds.stet):
 - A check-in is saved at the stop that it names, rites as they're marked, and a hold at the stop that it names. None of them touches another troupe.
+- A check-in keeps a troupe's rites if it's a repeat, or an arrival at the stop that the troupe was heading for. Any other ends them.
 - A marching troupe's marshal can check it in anywhere ahead on the route while the procession is under way, short of passing a hold that they haven't seen. A check-in only ends a hold that it names.
 - While the procession is under way, a hold is accepted for any troupe that can wait and isn't already held.
 - A suggestion can't be turned into a hold once its gap has closed, and a release only ends the hold that it names.
@@ -55,7 +59,7 @@ The rules in the first list are also checked on every change, which saves nothin
 ## What's only tested
 - The screens, including the drawing, the figures and the hosts' lists, with up to 100 troupes and 100 stops, with troupes scattered in any order (src/scattered.tests), and with the longest names.
 - That marking rites, acknowledging or releasing a hold, and taking a suggestion are accepted when they should be. The proofs only limit what those do.
-- That rites end at the next check-in and not before, and that no troupe or stop is listed twice.
+- That no troupe or stop is listed twice.
 - That a coordinator's other changes do what was asked and are accepted, the limits of 100, the refusals' words, and accounts.
 - That every route, including a new one, keeps users apart, and hides a procession from strangers and from the marshals and hosts of another (src/access.tests).
 - That the server agrees with a plain model on random steps, some from old screens, with restarts between them (src/steps.tests).

@@ -74,7 +74,12 @@ export mutation check_in(
     troupe.hold = none
   }
 
-  troupe.progress = Progress { position, is_performing_rites: false, reported_at: tx.now }
+  // Rites that were marked on the road may be for the temple that the troupe was heading for.
+  is_performing_rites = troupe.progress.is_performing_rites
+    and troupe.progress.position is :left(last)
+    and position is :at(stop)
+    and stop == last + 1
+  troupe.progress = Progress { position, is_performing_rites, reported_at: tx.now }
   db.troupes.put(troupe_id, troupe)
 }
 

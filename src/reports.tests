@@ -53,7 +53,7 @@ test "troupes report only while the procession is under way, even days after its
   })
 }
 
-test "rites end at the next check-in, and an old screen can't end later ones" with scenarios {
+test "rites end when the troupe moves on, and an old screen can't end later ones" with scenarios {
   play(() => {
     spring = under_way()
     expect spring.mark_rites(spring.drums, true) fails e
