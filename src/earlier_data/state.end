@@ -1,0 +1,2 @@
+
+2561889669 28125 47 2 4653
