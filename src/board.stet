@@ -44,6 +44,9 @@ export query get(user: User, db: State, id: Text) -> Board {
   }
 
   claim if succeeds { board_claims.marks_every_split(result) }
+  claim if succeeds and result.summary.phase is :finished {
+    every troupe in result.troupes { troupe.hold is none }
+  }
 
   procession = access.procession(db, user, id)
   board = Board {

@@ -26,7 +26,7 @@ pub spec fn shows_saved_rows(board: Board, db: State, user: User, id: Text) -> B
         and troupe.is_mine == (saved.marshal_id == user.id)
         and troupe.is_withdrawn == saved.is_withdrawn
         and troupe.progress == saved.progress
-        and troupe.hold == saved.hold
+        and (procession.phase is :finished or troupe.hold == saved.hold)
     })
 }
 

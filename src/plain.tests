@@ -113,6 +113,9 @@ pub fn Plain.take_step(edit self, step: Step, seen: Plain) -> Bool {
       is_current = seen.is_finished == @is_finished and seen.allowed_gap == @allowed_gap
       if not is_current or is_finished == @is_finished { return false }
       @is_finished = is_finished
+      if is_finished {
+        for edit troupe in @line { troupe.row.held_at = none }
+      }
     }
   }
 

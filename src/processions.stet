@@ -3,7 +3,7 @@ import calls { Edit, Seen }
 import time
 import server/backend { Staff, Tx, User }
 import ./access
-import ./model { AllowedGap, Name, Phase, Procession }
+import ./model { AllowedGap, Name, Phase, Procession, Troupe }
 import ./state { State }
 import ./validity { is_valid }
 
@@ -52,6 +52,16 @@ export mutation update(staff: Staff, edit db: State, id: Text, change: Edit<Sett
 
 // Starts, finishes or reopens a procession.
 export mutation set_phase(staff: Staff, edit db: State, seen: Seen<Summary>, phase: Phase) {
+  // Its troupes lose nothing but their holds, and no other procession is touched.
+  claim db.processions.differs_only_at(old db.processions, seen.value.id)
+  claim every troupe_id: Text {
+    was = (old db).troupes.row(troupe_id)
+    identical(db.troupes.row(troupe_id), was)
+      or was is some(troupe)
+        and troupe.procession_id == seen.value.id
+        and identical(db.troupes.row(troupe_id), some(Troupe { ..troupe, hold: none }))
+  }
+
   id = seen.value.id
   procession = access.to_coordinate(db, staff, id)
   seen.check_unchanged(Summary(id, procession))

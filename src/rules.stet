@@ -203,6 +203,19 @@ pub fn held_troupes_can_wait(before: State, after: State) -> Bool {
   })
 }
 
+// An earlier version left holds in finished processions, so this can't be an invariant. The board
+// doesn't show those, and this has them end at the procession's next change.
+pub fn holds_end_at_the_finish(before: State, after: State) -> Bool {
+  all_affected_troupes(before, after, id => {
+    troupe = after.troupes.get(id) else return true
+    troupe.hold is none or not (has_finished(before, troupe) or has_finished(after, troupe))
+  })
+}
+
+fn has_finished(db: State, troupe: Troupe) -> Bool {
+  db.processions.read(troupe.procession_id, procession => procession.phase) == :finished
+}
+
 // An earlier version could save such a hold. That one is let be until it's released, since an
 // invariant would keep the server from starting.
 pub fn nobody_is_held_at_the_end(before: State, after: State) -> Bool {

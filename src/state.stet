@@ -140,6 +140,11 @@ pub State is saved_state.Stored {
     )
     proved require kept_new_holds
 
+    tx.guard_rule(
+      "finishing or reopening a procession leaves nobody held",
+      rules.holds_end_at_the_finish(before, after),
+    )
+
     tx.guard_rule("nobody is held at the last stop", rules.nobody_is_held_at_the_end(before, after))
 
     // These rest on the rows being valid. Only a test that breaks a rule on purpose skips them.
@@ -147,6 +152,7 @@ pub State is saved_state.Stored {
       proved require if is_valid(before) { is_valid(after) }
       proved require if is_valid(before) { validity.keeps_walked_routes(before, after) }
       proved require if is_valid(before) { validity.holds_nobody_at_the_end(before, after) }
+      proved require if is_valid(before) { validity.holds_nobody_past_the_finish(before, after) }
     }
   }
 }

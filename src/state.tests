@@ -215,10 +215,32 @@ test "a route can't be cut short to end at a hold" {
   expect not may_edit_procession("cho", held_at_east(), it => it.stops.truncate(2))
 }
 
+test "finishing or reopening a procession leaves nobody held" {
+  (was, now) = each((Phase.under_way, Phase.finished), (:finished, :under_way))
+  var before = held_at_east()
+  _ = before.processions.update("spring", row => { row.phase = was })
+  expect not may_edit_procession("cho", before, it => { it.phase = now })
+  expect may_release_and_set_phase(before, now)
+}
+
+fn may_release_and_set_phase(before: State, phase: Phase) -> Bool {
+  is_allowed("cho", before, db => {
+    _ = db.processions.update("spring", row => { row.phase = phase })
+    _ = db.troupes.update("drums", row => { row.hold = none })
+  })
+}
+
+test "no hold is issued in a finished procession" {
+  var db = spring()
+  _ = db.processions.update("spring", row => { row.phase = :finished })
+  expect not may_edit_troupe("cho", db, it => { it.hold = hold_at_east })
+}
+
 test "a hold that an earlier version left at the last stop doesn't block anything" {
   var db = held_at_east()
   _ = db.processions.update("spring", row => row.stops.truncate(2))
-  expect may_edit_procession("cho", db, it => { it.phase = :finished })
+  expect may_edit_procession("cho", db, it => { it.allowed_gap = 5 })
+  expect may_release_and_set_phase(db, :finished)
   expect may_edit_troupe("ann", db, it => { it.progress.is_performing_rites = true })
   expect may_edit_troupe("cho", db, it => { it.hold = none })
 }
