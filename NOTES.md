@@ -4,7 +4,6 @@
 The brief leaves these open. Each says what the app does for now.
 
 - **Should the plan warn of a marshal whose account is disabled?** It doesn't. They're still shown as the marshal, and the troupe can't check in until it's given another.
-- **Should finishing a procession end its holds?** It doesn't, so that they're still there if it's reopened. A finished board goes on saying "Held", and the hold can only be released after reopening.
 
 ## Rules that always hold
 ### Who may see and do what
@@ -21,6 +20,7 @@ The brief leaves these open. Each says what the app does for now.
 - Arriving at the stop that a troupe was heading for never ends its rites.
 - No troupe is asked to wait at a temple that it has already left.
 - Nobody is held before checking in, after withdrawing, or at the last stop.
+- Nobody is shown as held in a finished procession, and reopening one holds nobody.
 - A hold is only shown as acknowledged if the troupe's present marshal has done that, so a new marshal is asked afresh.
 - Troupes report only while their procession is under way.
 - The part of the route that a troupe has reached, or is walking toward, never changes.
@@ -34,6 +34,7 @@ The brief leaves these open. Each says what the app does for now.
 - A check-in can't be undone, not even by a coordinator. The board is right again once the troupe gets there. For a large mistake, withdraw the troupe and add it again. The route still can't be reordered or shortened up to the stop that was reported, since a withdrawn troupe may rejoin.
 - Rites can be marked on the road too, as at a roadside altar. They end with "Rites have ended", or when the troupe leaves a stop or skips to a later one. A repeated or refused check-in changes nothing.
 - A hold lasts until a coordinator releases it, even once the gap has closed. It also ends if the troupe moves past it or withdraws.
+- Finishing a procession ends all of its holds, acknowledged or not, and leaves positions and rites as they are. The question before finishing says how many holds there are, if any. One that's issued while that question is open ends too.
 - A hold doesn't stop a troupe from leaving, since the board has to show where troupes really are. A marshal who has seen the hold can report leaving anyway.
 - A stop that has been reached can be renamed or given another host, so that a slip can be corrected on the day. It keeps its place in the route, and may be given an earlier temple's name.
 - A stop can't be removed if the route would then end where a troupe is held. The hold has to be released first.

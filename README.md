@@ -27,18 +27,20 @@ Anyone can join, with a code that's mailed to them (`stet run` prints the mail),
 - A hold only counts as acknowledged if the troupe's present marshal did that.
 - For as long as a hold stands, its troupe has checked in, hasn't withdrawn, and is at that stop or on the road to it. So nobody is asked to wait at a temple that they've left.
 - No hold is issued during rites, and no change puts one at the last stop, whether by issuing it or by shortening the route.
+- Finishing a procession ends all of its holds, none is issued while it's finished, and reopening it holds nobody, whichever version finished it.
 - A marching order lists all of its procession's troupes, and no others.
 - A procession that's under way isn't deleted, and none goes back to being planned.
 
-**For check-ins and holds** (src/reports.stet and src/holds.stet):
+**For check-ins and holds** (src/reports.stet, src/holds.stet and `set_phase` in src/processions.stet):
 - A check-in is saved at the stop that it names, rites as they're marked, and a hold at the stop that it names. None of them touches another troupe.
 - A check-in keeps a troupe's rites if it's a repeat, or an arrival at the stop that the troupe was heading for. Any other ends them.
 - A marching troupe's marshal can check it in anywhere ahead on the route while the procession is under way, short of passing a hold that they haven't seen. A check-in only ends a hold that it names.
 - While the procession is under way, a hold is accepted for any troupe that can wait and isn't already held.
 - A suggestion can't be turned into a hold once its gap has closed, and a release only ends the hold that it names.
+- Starting, finishing or reopening a procession changes nothing of its troupes but their holds, and touches no other procession.
 
 **For the board that people are sent** (src/board.stet and src/board_claims.stet):
-- It has the saved route and marching order, and each troupe's position, rites and hold.
+- It has the saved route and marching order, and each troupe's position and rites. It has each saved hold, unless the procession has finished, when it has none.
 - While the procession is under way, each gap is to the next troupe still marching, has the right number of stops, and is marked too wide exactly when that's more than is allowed, whichever of the two is in front. So wherever the line has come apart by more than that, a gap is marked.
 - A wait is suggested exactly when the following troupe is more stops behind than is allowed, and the troupe isn't performing rites and has a stop left before the last. It's for the stop that the troupe is at or heading for.
 
@@ -52,7 +54,7 @@ Anyone can join, with a code that's mailed to them (`stet run` prints the mail),
 - They share the roles' ranks (src/roles.stet) with the code, so those are only tested.
 - The proofs of who can see what cover the exports that they name, and not one that's added later. They say nothing of how long a reply takes.
 - Several rest on the rows that the server starts with being valid (src/validity.stet). That's checked at a new build's first start, and it's proved that the check is enough.
-- An earlier version could leave a hold at the last stop, or one that a previous marshal had acknowledged. Such a hold stays as it is until it ends.
+- An earlier version could leave a hold at the last stop, or one that a previous marshal had acknowledged. Such a hold stays as it is until it ends. It could also leave holds in a finished procession, which stay in the rows, unseen, until that's reopened or deleted.
 
 The rules in the first list are also checked on every change, which saves nothing if one is broken.
 
@@ -64,6 +66,7 @@ The rules in the first list are also checked on every change, which saves nothin
 - That every route, including a new one, keeps users apart, and hides a procession from strangers and from the marshals and hosts of another (src/access.tests).
 - That the server agrees with a plain model on random steps, some from old screens, with restarts between them (src/steps.tests).
 - Races. Four sets of clashing calls are tried in every order, and random calls that overlap have to act as if they came in some order (src/races.tests). The ways in which calls can overlap inside the server are only sampled.
+- That the server starts on data in which an earlier version left a finished procession's hold (src/finishing.tests).
 - Lost, repeated and late calls from a page.
 
 Run it all with `stet prove --thorough` and `stet test --thorough --scripts`.

@@ -80,7 +80,8 @@ fn troupes_on_board(user: User, db: State, procession: Procession) -> List<Board
       is_mine: access.is_marshal(user, troupe),
       is_withdrawn: troupe.is_withdrawn,
       progress: troupe.progress,
-      hold: troupe.hold,
+      // An earlier version left its holds in a procession that it finished.
+      hold: if procession.phase is :finished { none } else { troupe.hold },
       may_hold_at: if may_hold and is_free {
         spacing.waiting_place(troupe.progress, stop_count)
       } else {

@@ -52,14 +52,18 @@ export mutation update(staff: Staff, edit db: State, id: Text, change: Edit<Sett
 
 // Starts, finishes or reopens a procession.
 export mutation set_phase(staff: Staff, edit db: State, seen: Seen<Summary>, phase: Phase) {
+  claim if succeeds { db.processions.row(seen.value.id)?.phase == phase }
+
   // Its troupes lose nothing but their holds, and no other procession is touched.
   claim db.processions.differs_only_at(old db.processions, seen.value.id)
-  claim every troupe_id: Text {
-    was = (old db).troupes.row(troupe_id)
-    identical(db.troupes.row(troupe_id), was)
-      or was is some(troupe)
-        and troupe.procession_id == seen.value.id
-        and identical(db.troupes.row(troupe_id), some(Troupe { ..troupe, hold: none }))
+  claim if is_valid(old db) {
+    every troupe_id: Text {
+      was = (old db).troupes.row(troupe_id)
+      identical(db.troupes.row(troupe_id), was)
+        or was is some(troupe)
+          and troupe.procession_id == seen.value.id
+          and identical(db.troupes.row(troupe_id), some(Troupe { ..troupe, hold: none }))
+    }
   }
 
   id = seen.value.id
@@ -71,6 +75,28 @@ export mutation set_phase(staff: Staff, edit db: State, seen: Seen<Summary>, pha
   }
 
   db.processions.put(id, Procession { ..procession, phase })
+
+  // Reopening ends holds too, since an earlier version left them in a finished procession.
+  end_holds(edit db, procession.lineup)
+}
+
+fn end_holds(edit db: State, lineup: [Text]) {
+  for done, troupe_id in lineup {
+    invariant every id: Text {
+      was = (old db).troupes.row(id)
+      identical(
+        db.troupes.row(id),
+        if was is some(troupe) and lineup[..done].has(id) {
+          some(Troupe { ..troupe, hold: none })
+        } else {
+          was
+        },
+      )
+    }
+
+    troupe = db.troupes.get(troupe_id) else panic("a lineup's troupes exist")
+    if troupe.hold is not none { db.troupes.put(troupe_id, Troupe { ..troupe, hold: none }) }
+  }
 }
 
 table phase_refusal(current: Phase, wanted: Phase) -> Str? {

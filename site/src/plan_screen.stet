@@ -28,7 +28,10 @@ view PlanScreen(id: Text) at "/processions/{id}/plan" in ProcessionLayout {
         "{locale.date(@settings.day, :full)} · Allowed gap: {@settings.allowed_gap.with_noun("stop", "stops")}"
       </p>
     </hgroup>
-    <Controls summary={@current.summary}/>
+    <Controls
+      summary={@current.summary}
+      hold_count={@current.troupes.count(troupe => troupe.hold is not none)}
+    />
   </header>
   if @current.summary.phase is :finished {
     <p class="empty">"This procession has finished. Reopen it to change the plan."</p>
@@ -40,14 +43,18 @@ view PlanScreen(id: Text) at "/processions/{id}/plan" in ProcessionLayout {
   }
 }
 
-view Controls(summary: Summary) {
+view Controls(summary: Summary, hold_count: Int) {
   live decision = calls.deciding_on(summary)
   var is_editing = false
 
   fn set_phase(phase: Phase) { await Server.processions.set_phase(@decision.seen, phase) }
 
   fn finish() {
-    detail = "Marshals won't be able to check in any more."
+    var detail = "Marshals won't be able to check in any more."
+    if hold_count > 0 {
+      detail += " {hold_count.with_noun("hold", "holds")} will end."
+    }
+
     if await dialog.confirm("Finish the procession?", detail: detail, accept: "Finish") {
       await set_phase(:finished)
     }

@@ -48,7 +48,7 @@ pub view RouteMap(board: Board) {
       <span><i class="together"></i>"The procession"</span>
       <span><i class="gap"></i>"Gap too wide"</span>
       <span><Icon name={icons.hourglass}/>"Should wait"</span>
-      <span><Icon name={icons.hand}/>"Held"</span>
+      if board.summary.phase is not :finished { <span><Icon name={icons.hand}/>"Held"</span> }
       <span><Icon name={icons.flame}/>"Rites"</span>
     </p>
   </section>
