@@ -1,0 +1,62 @@
+// The warnings beside a marshal or a host whose account is disabled.
+import calls { Edit }
+import test_tabs { BrowserTab, css }
+import server/scenarios { wait }
+import ./account { signed_in }
+import ./board
+import ./festival { Festival, followers_at_gate }
+import ./main { play }
+import ./people { id_of }
+import ./stops { StopDetails }
+
+fn set_disabled(spring: Festival, name: Str, is_disabled: Bool) {
+  spring.admin.send(Server.people.set_disabled(id_of(spring.admin, name), is_disabled))
+}
+
+fn set_host(spring: Festival, index: Size, host_id: Text?) {
+  stop = copy spring.admin.send(Server.stops.list(spring.id))[index]
+  change = Edit.of(stop.details, StopDetails { ..stop.details, host_id })
+  _ = spring.admin.send(Server.stops.update(spring.id, stop.id, change))
+}
+
+// The line under each stop or troupe that has the warning.
+fn warnings(tab: BrowserTab) -> List<Text> {
+  tab.texts(css(".named small")).filter(line => line.contains("Account disabled"))
+}
+
+test "a coordinator is warned of a disabled marshal or host until they're enabled or replaced"
+    with scenarios, test_tabs {
+  play(() => {
+    spring = followers_at_gate()
+    spring.arrive(spring.drums, "South")
+    plan = spring.admin.open_tab("/processions/{spring.id}/plan")
+    office = spring.admin.open_tab("/processions/{spring.id}")
+    board_before = spring.admin.send(Server.board.get(spring.id))
+    for name in ["bo", "hui"] { set_disabled(spring, name, true) }
+    wait(5s)
+    expect warnings(plan) == ["hui Account disabled", "bo Account disabled"]
+    expect office.texts(css("td small")) == ["ann", "bo Account disabled", "cy"]
+    expect spring.admin.send(Server.board.get(spring.id)) == board_before
+    for screen in ["", "/marshal", "/temple", "/plan"] {
+      phone = spring.drums.marshal.open_tab("/processions/{spring.id}{screen}")
+      wait(5s)
+      expect not phone.screen().contains("Account disabled")
+    }
+
+    plan.click("Change Lions")
+    plan.click("Edit")
+    plan.type("Name", "Great Lions")
+    plan.click("Save")
+    expect plan.texts(css(".lineup b"))[1] == "Great Lions"
+    expect warnings(plan) == ["hui Account disabled", "bo Account disabled"]
+
+    set_disabled(spring, "bo", false)
+    wait(5s)
+    expect warnings(plan) == ["hui Account disabled"] and warnings(office) == []
+    signed_in("bo").send(spring.lions.check_in(:arrived(spring.stop_id("East"))))
+
+    set_host(spring, 2, spring.chair.marshal_id)
+    wait(5s)
+    expect warnings(plan) == []
+  })
+}
