@@ -5,7 +5,7 @@ import server/two_worlds
 import ./account { joined, signed_in }
 import ./board
 import ./festival { under_way }
-import ./holds
+import ./holds { hold_at }
 import ./main { play }
 import ./model { Name }
 import ./people { id_of, invited }
@@ -58,6 +58,30 @@ test "a stranger can't tell that a troupe has moved" with scenarios {
   })
 }
 
+test "marshals and hosts can't tell that someone's account has been disabled" with scenarios {
+  set_time_limit(5m)
+  name = each("bo", "hui")
+
+  // The outsiders would sign in with that person's own password, which is meant to tell.
+  two_worlds.run(play, except: ["POST /_calls/account/sign_in"], worlds => {
+    spring = under_way()
+    spring.arrive(spring.drums, "Gate")
+    _ = hold_at(spring, spring.drums, "Gate")
+    shown = spring.admin.send(Server.board.get(spring.id))
+    outsiders = [
+      spring.chair.marshal,
+      if name == "bo" { spring.host } else { spring.lions.marshal },
+    ]
+    disabling = Server.people.set_disabled(id_of(spring.admin, name), true)
+    _ = worlds.secretly(
+      owner: spring.admin,
+      outsiders: outsiders,
+      () => spring.admin.post_call(disabling),
+    )
+    for outsider in outsiders { pry(outsider, shown) }
+  })
+}
+
 // Mal is a stranger, and Ann and Hui have parts in another procession, which they go on seeing.
 test "nobody without a part in a procession can tell that it exists" with scenarios {
   set_time_limit(5m)
@@ -84,9 +108,10 @@ fn rehearsal_with_hold(admin: TestClient) -> Text {
 }
 
 // Sends the calls whose arguments have to agree with each other, which two_worlds can't make up.
-fn pry(outsider: TestClient, rehearsed: board.Board) {
-  (summary, troupe, stop_id) = (rehearsed.summary, rehearsed.troupes[0], rehearsed.stops[7].id)
-  hold_id = troupe.hold?.id else panic("it's held")
+fn pry(outsider: TestClient, shown: board.Board) {
+  (summary, troupe) = (shown.summary, shown.troupes[0])
+  hold = troupe.hold else panic("it's held")
+  (hold_id, stop_id) = (hold.id, shown.stops[hold.stop].id)
   renaming = Edit.of(summary.settings, settings("Mine"))
   _ = outsider.post_call(Server.processions.update(summary.id, renaming))
   for call in [

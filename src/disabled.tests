@@ -1,5 +1,7 @@
 // The warnings beside a marshal or a host whose account is disabled.
 import calls { Edit }
+import random
+import sim
 import test_tabs { BrowserTab, css }
 import server/scenarios { wait }
 import ./account { signed_in }
@@ -8,6 +10,7 @@ import ./festival { Festival, followers_at_gate }
 import ./main { play }
 import ./people { id_of }
 import ./stops { StopDetails }
+import ./troupes { TroupeDetails, planned_troupe }
 
 fn set_disabled(spring: Festival, name: Str, is_disabled: Bool) {
   spring.admin.send(Server.people.set_disabled(id_of(spring.admin, name), is_disabled))
@@ -17,6 +20,12 @@ fn set_host(spring: Festival, index: Size, host_id: Text?) {
   stop = copy spring.admin.send(Server.stops.list(spring.id))[index]
   change = Edit.of(stop.details, StopDetails { ..stop.details, host_id })
   _ = spring.admin.send(Server.stops.update(spring.id, stop.id, change))
+}
+
+fn set_marshal(spring: Festival, place: Size, marshal_id: Text?) {
+  troupe = planned_troupe(spring, place)
+  change = Edit.of(troupe.details, TroupeDetails { ..troupe.details, marshal_id })
+  _ = spring.admin.send(Server.troupes.update(troupe.id, change))
 }
 
 // The line under each stop or troupe that has the warning.
@@ -58,5 +67,55 @@ test "a coordinator is warned of a disabled marshal or host until they're enable
     set_host(spring, 2, spring.chair.marshal_id)
     wait(5s)
     expect warnings(plan) == []
+  })
+}
+
+// What a coordinator should read where someone is named, or else `nobody`.
+fn line_for(name: Text?, disabled: Set<Text>, nobody: Str) -> Text {
+  person = name else return nobody
+  if disabled.has(person) { "{person} Account disabled" } else { person }
+}
+
+// Ann keeps Drums and her account, so that her board can be watched throughout.
+test "whoever is disabled, enabled or replaced, just the right names have a warning" (
+  seed: sim.Seed,
+) with scenarios, test_tabs {
+  play(() => {
+    spring = followers_at_gate()
+    plan = spring.admin.open_tab("/processions/{spring.id}/plan")
+    office = spring.admin.open_tab("/processions/{spring.id}")
+    phone = spring.drums.marshal.open_tab("/processions/{spring.id}")
+    others: List<Text> = ["bo", "cy", "hui"]
+    var rng = random.new(seed), disabled = Set<Text>()
+    var marshals: List<Text?> = ["ann", "bo", "cy"]
+    var hosts: List<Text?> = [none, none, "hui", none, none, none]
+    for _ in 0..12 {
+      chosen = others.get(rng.below(4))
+      chosen_id = chosen.map(name => id_of(spring.admin, name))
+      match rng.below(4) {
+        0 => {
+          place = 1 + rng.below(2)
+          set_marshal(spring, place, chosen_id)
+          marshals[place] = chosen
+        }
+        1 => {
+          index = rng.below(6)
+          set_host(spring, index, chosen_id)
+          hosts[index] = chosen
+        }
+        else => if chosen is some(name) {
+          set_disabled(spring, name, not disabled.has(name))
+          if disabled.has(name) { disabled.swap_remove(name) } else { disabled.add(name) }
+        }
+      }
+
+      wait(5s)
+      expect plan.texts(css(".route small")) == hosts.map(it => line_for(it, disabled, "No host"))
+      expect plan.texts(css(".lineup small"))
+        == marshals.map(it => line_for(it, disabled, "No marshal, so it can't check in"))
+      expect office.texts(css("td small"))
+        == marshals.map(it => line_for(it, disabled, "No marshal"))
+      expect phone.texts(css("td small")) == marshals.map(it => line_for(it, Set(), "No marshal"))
+    }
   })
 }
