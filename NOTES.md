@@ -1,9 +1,7 @@
 # Notes
 
 ## Open questions
-The brief leaves these open. Each says what the app does for now.
-
-- **Should the plan warn of a marshal whose account is disabled?** It doesn't. They're still shown as the marshal, and the troupe can't check in until it's given another.
+There are none.
 
 ## Rules that always hold
 ### Who may see and do what
@@ -11,6 +9,7 @@ The brief leaves these open. Each says what the app does for now.
 - **A marshal** sees the processions in which they have a troupe, and reports only for their own troupes. Nobody else reports for a troupe, not even a coordinator.
 - **A host** sees the processions that stop at their temple, and changes nothing.
 - **Anyone else** can make an account, but can't tell that a procession exists.
+- Only coordinators are told whose account is disabled.
 
 ### On the road
 - A troupe never moves backward, however old the screen that reports for it.
@@ -39,6 +38,7 @@ The brief leaves these open. Each says what the app does for now.
 - A stop that has been reached can be renamed or given another host, so that a slip can be corrected on the day. It keeps its place in the route, and may be given an earlier temple's name.
 - A stop can't be removed if the route would then end where a troupe is held. The hold has to be released first.
 - A troupe that has checked in can be withdrawn but not removed. If it rejoins, it goes on from where it was.
+- A marshal or a host whose account is disabled stays assigned. The plan says "Account disabled" beside them, as does a coordinator's board beside a marshal, until they're enabled or replaced.
 - A procession starts when a coordinator says so, whatever its date, since many run past midnight. A finished one can be reopened, and one that's under way can't be deleted.
 - A procession has at most 100 stops and 100 troupes.
 - A host's "coming next" is the nearest troupe that hasn't arrived, even if it's out of order. A host of several stops is shown one for each.

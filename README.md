@@ -8,7 +8,7 @@ A board for a temple procession. It draws the troupes along their route, shows w
 
 Rites that are marked on the road stay marked when the troupe arrives at the stop that it was heading for. The app can't tell those from a roadside rite that the marshal forgot to end, so it keeps both, and suggests no wait until the marshal ends them or the troupe moves on.
 
-NOTES.md has the rules, and the questions that the brief left open.
+NOTES.md has the rules.
 
 ## Starting it
 
@@ -16,7 +16,7 @@ NOTES.md has the rules, and the questions that the brief left open.
 
 That needs Node 22.15 or later. Open http://127.0.0.1:8081, sign in, and press **Try a rehearsal** for a made-up procession in which you play every part.
 
-Anyone can join, with a code that's mailed to them (`stet run` prints the mail), but sees nothing until a coordinator names them as a marshal or a host. Coordinators can invite and disable members. Admins give roles, and can demote or disable each other.
+Anyone can join, with a code that's mailed to them (`stet run` prints the mail), but sees nothing until a coordinator names them as a marshal or a host. Coordinators can invite and disable members, and are warned where a disabled one is still a marshal or a host. Admins give roles, and can demote or disable each other.
 
 ## What's proved
 **For every mutation,** including any that's added later (src/state.stet, src/rules.stet and src/validity.stet):
@@ -64,6 +64,7 @@ The rules in the first list are also checked on every change, which saves nothin
 - That no troupe or stop is listed twice.
 - That a coordinator's other changes do what was asked and are accepted, the limits of 100, the refusals' words, and accounts.
 - That every route, including a new one, keeps users apart, and hides a procession from strangers and from the marshals and hosts of another (src/access.tests).
+- The warnings beside disabled accounts (src/disabled.tests), and that no route tells a marshal or a host who is disabled (src/access.tests).
 - That the server agrees with a plain model on random steps, some from old screens, with restarts between them (src/steps.tests).
 - Races. Four sets of clashing calls are tried in every order, and random calls that overlap have to act as if they came in some order (src/races.tests). The ways in which calls can overlap inside the server are only sampled.
 - That the server starts on data in which an earlier version left a finished procession's hold (src/finishing.tests).

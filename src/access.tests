@@ -121,6 +121,7 @@ fn pry(outsider: TestClient, shown: board.Board) {
     Server.holds.issue(troupe.id, stop_id, ""),
     Server.holds.accept_suggestion(troupe.id, stop_id),
     Server.holds.release(troupe.id, hold_id),
+    Server.stops.move(summary.id, stop_id, none),
     Server.processions.set_phase(Seen.of(summary), :finished),
     Server.processions.delete(Seen.of(summary)),
   ] {

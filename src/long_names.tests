@@ -38,6 +38,9 @@ test "no screen scrolls sideways, however long the names are" with scenarios, te
     admin.send(Server.reports.check_in(line[1], :arrived(route[1])))
     admin.send(Server.holds.issue(line[0], route[4], note))
 
+    // The longest name gets a warning beside it.
+    admin.send(Server.people.set_disabled(ann_id, true))
+
     tab = admin.open_tab("/")
     var too_wide: List<(Text, Int)> = []
     for width in [390, 1280] {

@@ -5,7 +5,7 @@ import ../share/ordering
 import ./access
 import ./account
 import ./model { Kind, Name, Procession, Progress, Troupe, max_troupes }
-import ./state { State }
+import ./state { database, State }
 
 pub data TroupeDetails { name: Name, kind: Kind = :performers, marshal_id: Text? = none }
 
@@ -26,6 +26,16 @@ export query list(staff: Staff, db: State, id: Text) -> List<PlannedTroupe> {
   procession = access.to_coordinate(db, staff, id)
   line = db.line_of(procession)
   List.filled_by(line.size, place => PlannedTroupe(db, procession.lineup[place], line[place]))
+}
+
+// The ids of the troupes whose marshal's account is disabled. This isn't part of the board, since
+// marshals and hosts are sent that too.
+export query with_disabled_marshal(staff: Staff, id: Text) -> List<Text> {
+  (db, accounts) = (database.state(), database.members())
+  access.to_coordinate(db, staff, id).lineup.filter(troupe_id => {
+    db.troupes.get(troupe_id)?.marshal_id is some(marshal_id)
+      and accounts.get(marshal_id)?.disabled == true
+  })
 }
 
 export mutation add(

@@ -36,6 +36,11 @@ fn option_for(person: Person) -> Option {
   Option { value: person.id, label: "{person.name} ({person.email})" }
 }
 
-pub fn name_among(everyone: [Person], id: Text?) -> Text? {
-  everyone.first_where(person => person.id == id)?.name
+pub fn person_among(everyone: [Person], id: Text?) -> read Person? {
+  everyone.first_where(person => person.id == id)
+}
+
+// Goes just after a marshal's or a host's name.
+pub view DisabledWarning() {
+  " " <span class="badge warning">"Account disabled"</span>
 }

@@ -10,7 +10,7 @@ import ../../src/model { Kind }
 import ../../src/people { Person }
 import ../../src/troupes { PlannedTroupe, TroupeDetails }
 import ./layout { Field }
-import ./person_field { PersonField, name_among }
+import ./person_field { DisabledWarning, PersonField, person_among }
 import ./troupe_views { Emblem }
 
 pub view Lineup(id: Text, lineup: List<PlannedTroupe>, everyone: List<Person>) {
@@ -57,7 +57,7 @@ pub view Lineup(id: Text, lineup: List<PlannedTroupe>, everyone: List<Person>) {
 
 view TroupeRow(troupe: PlannedTroupe, everyone: List<Person>) {
   live details = troupe.details
-  live marshal = name_among(everyone, @details.marshal_id)
+  live marshal = person_among(everyone, @details.marshal_id)
   live decision = calls.deciding_on(troupe)
   var is_editing = false
 
@@ -72,7 +72,8 @@ view TroupeRow(troupe: PlannedTroupe, everyone: List<Person>) {
     <div class="named">
       <b>{@details.name}</b>
       <small class.warning={@marshal is none}>
-        {@marshal else "No marshal, so it can't check in"}
+        {@marshal?.name else "No marshal, so it can't check in"}
+        if @marshal?.is_disabled == true { <DisabledWarning/> }
       </small>
     </div>
     if troupe.is_withdrawn { <span class="badge">"Withdrawn"</span> }

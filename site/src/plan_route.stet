@@ -9,7 +9,7 @@ import ../../share/ordering
 import ../../src/people { Person }
 import ../../src/stops { PlannedStop, StopDetails }
 import ./layout { Field }
-import ./person_field { PersonField, name_among }
+import ./person_field { DisabledWarning, PersonField, person_among }
 
 pub view Route(id: Text, route: List<PlannedStop>, everyone: List<Person>) {
   var draft = Draft<StopDetails>.blank()
@@ -53,6 +53,7 @@ pub view Route(id: Text, route: List<PlannedStop>, everyone: List<Person>) {
 }
 
 view StopRow(id: Text, stop: PlannedStop, everyone: List<Person>) {
+  live host = person_among(everyone, stop.details.host_id)
   live decision = calls.deciding_on(stop)
   var is_editing = false
 
@@ -69,7 +70,10 @@ view StopRow(id: Text, stop: PlannedStop, everyone: List<Person>) {
   <div class="planned">
     <div class="named">
       <b>{stop.details.name}</b>
-      <small>{name_among(everyone, stop.details.host_id) else "No host"}</small>
+      <small>
+        {@host?.name else "No host"}
+        if @host?.is_disabled == true { <DisabledWarning/> }
+      </small>
     </div>
     <menus.Menu class="ghost icon" aria-label="Change {stop.details.name}">
       view label() { <Icon name={icons.ellipsis}/> }

@@ -5,7 +5,9 @@ import widgets/dialog
 import widgets/relative_time { RelativeTime }
 import ../../src/board { Board, BoardStop, BoardTroupe }
 import ../../src/holds
+import ../../src/troupes
 import ./layout { Field }
+import ./person_field { DisabledWarning }
 import ./troupe_views { Emblem, Flags }
 import ./wording
 
@@ -18,7 +20,18 @@ data Line { id: Text, place: Int }
 
 Line is fields.Fields
 
+// Only a coordinator may ask whose account is disabled.
 pub view TroupeTable(board: Board) {
+  if board.may_coordinate { <CoordinatorTable board={board}/> } else { <Table board={board}/> }
+}
+
+view CoordinatorTable(board: Board) {
+  live ids = Server.troupes.with_disabled_marshal(board.summary.id)
+
+  <Table board={board} with_disabled_marshal={@ids else []}/>
+}
+
+view Table(board: Board, with_disabled_marshal: List<Text> = []) {
   var holding: Holding? = none
   live columns = [
     data_table.column("name", "Troupe", cell_class: "wrap", has_data: false),
@@ -37,6 +50,7 @@ pub view TroupeTable(board: Board) {
         board={board}
         troupe={troupe}
         field={field}
+        is_marshal_disabled={with_disabled_marshal.has(troupe.id)}
         on.hold={@holding = Holding { troupe, stop: value }}
       />
     }
@@ -47,13 +61,22 @@ pub view TroupeTable(board: Board) {
   }
 }
 
-view Cell(board: Board, troupe: BoardTroupe, field: Str, on.hold: BoardStop) {
+view Cell(
+  board: Board,
+  troupe: BoardTroupe,
+  field: Str,
+  is_marshal_disabled: Bool,
+  on.hold: BoardStop,
+) {
   match field {
     "name" => <div class="planned">
       <Emblem kind={troupe.kind}/>
       <div class="named">
         <b>"{troupe.number}. {troupe.name}"</b>
-        <small>{troupe.marshal else "No marshal"}</small>
+        <small>
+          {troupe.marshal else "No marshal"}
+          if is_marshal_disabled { <DisabledWarning/> }
+        </small>
       </div>
     </div>
     "where" => <div class="flagged">
