@@ -1,7 +1,9 @@
 import server/scenarios
-import ./festival { Festival, planned }
+import ./board
+import ./festival { Festival, followers_at_gate, planned }
 import ./main { play }
 import ./processions
+import ./stops { StopDetails, route_names }
 
 pub fn lineup_names(spring: Festival) -> List<Text> {
   spring.admin.send(Server.troupes.list(spring.id)).map(troupe => Text(troupe.details.name))
@@ -20,6 +22,20 @@ test "a coordinator sets the marching order, and removes a troupe" with scenario
     expect lineup_names(spring) == ["Chair", "Drums"]
     expect spring.admin.send(Server.troupes.move(spring.drums.id, spring.lions.id)) fails e
       and e.kind is :not_found
+  })
+}
+
+test "a troupe and a stop that are added on the day are each listed once" with scenarios {
+  play(() => {
+    spring = followers_at_gate()
+    _ = spring.admin.send(Server.troupes.add(spring.id, TroupeDetails { name: "Flags" }))
+    _ = spring.admin.send(Server.stops.add(spring.id, StopDetails { name: "Gate" }))
+    expect lineup_names(spring) == ["Drums", "Lions", "Chair", "Flags"]
+    expect route_names(spring.admin, spring.id)
+      == ["Gate", "East", "South", "West", "North", "Home", "Gate"]
+    shown = spring.admin.send(Server.board.get(spring.id))
+    expect shown.troupes.map(troupe => troupe.gap?.follower) == [some(1), some(2), some(3), none]
+    expect Set.of(shown.stops.map(stop => stop.id)).size == 7
   })
 }
 
