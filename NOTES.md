@@ -11,6 +11,9 @@ There are none.
 - **Anyone else** can make an account, but can't tell that a procession exists.
 - Only coordinators are told whose account is disabled.
 
+### The plan
+- No troupe is in a marching order twice, and no stop is in a route twice. A temple that's visited twice is two stops.
+
 ### On the road
 - A troupe never moves backward, however old the screen that reports for it.
 - The line is never called together while an empty stretch of it is wider than the coordinator allows.

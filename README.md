@@ -28,7 +28,7 @@ Anyone can join, with a code that's mailed to them (`stet run` prints the mail),
 - For as long as a hold stands, its troupe has checked in, hasn't withdrawn, and is at that stop or on the road to it. So nobody is asked to wait at a temple that they've left.
 - No hold is issued during rites, and no change puts one at the last stop, whether by issuing it or by shortening the route.
 - Finishing a procession ends all of its holds, none is issued while it's finished, and reopening it holds nobody, whichever version finished it.
-- A marching order lists all of its procession's troupes, and no others.
+- A marching order lists each of its procession's troupes once, and no others. A route lists each stop once. That a new troupe's or stop's id is unused is checked on every call.
 - A procession that's under way isn't deleted, and none goes back to being planned.
 
 **For check-ins and holds** (src/reports.stet, src/holds.stet and `set_phase` in src/processions.stet):
@@ -41,6 +41,7 @@ Anyone can join, with a code that's mailed to them (`stet run` prints the mail),
 
 **For the board that people are sent** (src/board.stet and src/board_claims.stet):
 - It has the saved route and marching order, and each troupe's position and rites. It has each saved hold, unless the procession has finished, when it has none.
+- The plan's two lists have the same stops and troupes, in the same order (`list` in src/stops.stet and src/troupes.stet).
 - While the procession is under way, each gap is to the next troupe still marching, has the right number of stops, and is marked too wide exactly when that's more than is allowed, whichever of the two is in front. So wherever the line has come apart by more than that, a gap is marked.
 - A wait is suggested exactly when the following troupe is more stops behind than is allowed, and the troupe isn't performing rites and has a stop left before the last. It's for the stop that the troupe is at or heading for.
 
@@ -61,7 +62,6 @@ The rules in the first list are also checked on every change, which saves nothin
 ## What's only tested
 - The screens, including the drawing, the figures and the hosts' lists, with up to 100 troupes and 100 stops, with troupes scattered in any order (src/scattered.tests), and with the longest names.
 - That marking rites, acknowledging or releasing a hold, and taking a suggestion are accepted when they should be. The proofs only limit what those do.
-- That no troupe or stop is listed twice.
 - That a coordinator's other changes do what was asked and are accepted, the limits of 100, the refusals' words, and accounts.
 - That every route, including a new one, keeps users apart, and hides a procession from strangers and from the marshals and hosts of another (src/access.tests).
 - The warnings beside disabled accounts (src/disabled.tests), and that no route tells a marshal or a host who is disabled (src/access.tests).

@@ -5,6 +5,7 @@ import server/backend { Staff, Tx }
 import ../share/position { Position }
 import ./model { Kind, Name, Procession, Progress, Stop, Troupe }
 import ./state { State }
+import ./stops
 
 const tainan_offset = 8h
 
@@ -55,7 +56,8 @@ export mutation create(_: Staff, edit db: State, edit tx: Tx) -> Text {
 
   for name in temples {
     host_id = if name == "Jade Emperor Temple" { some(tx.user_id) } else { none }
-    procession.stops.push(Stop { id: tx.new_id(), name, host_id })
+    stop_id = stops.new_id(edit tx, procession.stops)
+    procession.stops.push(Stop { id: stop_id, name, host_id })
   }
 
   for entrant in entrants {

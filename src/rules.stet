@@ -3,7 +3,7 @@ import server/saved_state { Tx }
 import ./model { Hold, Procession, Progress, Troupe }
 import ./roles { Role }
 import ./state { State }
-import ./validity { holds_fit, is_one_change, lineups_match, positions_fit }
+import ./validity { holds_fit, is_one_change, lineups_match, lists_nothing_twice, positions_fit }
 
 fn is_by_coordinator(tx: Tx) -> Bool { tx.role >= Role.coordinator.rank() }
 
@@ -87,6 +87,29 @@ fn agrees(db: State, procession_id: Str, troupe_id: Text) -> Bool {
   is_listed =
     db.processions.get(procession_id) is some(procession) and procession.lineup.has(troupe_id)
   is_listed == (db.troupes.get(troupe_id)?.procession_id == procession_id)
+}
+
+pub fn each_is_listed_once(before: State, after: State) -> Bool {
+  claim if result and is_one_change(before, after) and lists_nothing_twice(before) {
+    lists_nothing_twice(after)
+  }
+
+  claim if is_one_change(before, after) and lists_nothing_twice(after) { result }
+
+  after.processions.all_changes(before.processions, (_, _, new_row) => {
+    now = new_row else return true
+    are_distinct(now.lineup) and are_distinct(now.stops.map(stop => stop.id))
+  })
+}
+
+fn are_distinct(ids: [Text]) -> Bool {
+  claim result == ids.all_distinct(id => id)
+
+  for index, id in ids {
+    if ids[..index].has(id) { return false }
+  }
+
+  true
 }
 
 // ## Reports

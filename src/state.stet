@@ -57,6 +57,9 @@ pub State is saved_state.Stored {
     lineups_agree = rules.lineups_agree(before, after)
     checks.guard_rule("a lineup has just its procession's troupes", lineups_agree)
 
+    are_listed_once = rules.each_is_listed_once(before, after)
+    checks.guard_rule("no troupe or stop is listed twice", are_listed_once)
+
     are_on_route = rules.troupes_are_on_route(before, after)
     checks.guard_rule("every troupe is on its route", are_on_route)
 

@@ -138,6 +138,14 @@ test "a lineup has just its procession's troupes" {
   expect not rules.lineups_agree(spring(), unlisted) and not rules.lineups_agree(spring(), missing)
 }
 
+test "no troupe or stop is listed twice, though two stops may have one name" {
+  place = each(0..2)
+  expect not may_edit_procession("cho", spring(), it => it.lineup.insert(place, "drums"))
+  id = each("gate", "east", "west", "home", "another")
+  expect may_edit_procession("cho", spring(), it => it.stops.push(Stop { id, name: "A temple" }))
+    == (id == "another")
+}
+
 const hold_at_east = Hold { id: "1", stop: 1, note: "", issued_at: Moment.epoch() }
 
 test "only a coordinator issues or releases a hold" {

@@ -22,7 +22,20 @@ pub fn index_of(procession: Procession, stop_id: Str) -> StopIndex {
     else fail calls.not_found("That stop is no longer on the route.")
 }
 
+// The store never gives out an id twice, but a proof doesn't know that.
+pub fn new_id(edit tx: Tx, route: [Stop]) -> Text {
+  id = tx.new_id()
+  if route.any(stop => stop.id == id) { panic("a new id isn't in use") }
+  id
+}
+
 export query list(staff: Staff, db: State, id: Text) -> List<PlannedStop> {
+  claim if succeeds {
+    db.processions.row(id) is some(saved)
+      and result.size == saved.stops.size
+      and every index, stop in result { stop.id == saved.stops[index].id }
+  }
+
   access.to_coordinate(db, staff, id).stops.map(stop => PlannedStop(db, stop))
 }
 
@@ -39,7 +52,7 @@ export mutation add(
     fail calls.invalid("A route can have at most {max_stops} stops.")
   }
 
-  stop_id = tx.new_id()
+  stop_id = new_id(edit tx, procession.stops)
   procession.stops.push(Stop { id: stop_id, name: details.name, host_id: details.host_id })
   db.processions.put(id, procession)
   stop_id

@@ -23,6 +23,12 @@ fn PlannedTroupe.new(db: State, id: Str, troupe: Troupe) -> PlannedTroupe {
 }
 
 export query list(staff: Staff, db: State, id: Text) -> List<PlannedTroupe> {
+  claim if succeeds {
+    db.processions.row(id) is some(saved)
+      and result.size == saved.lineup.size
+      and every place, troupe in result { troupe.id == saved.lineup[place] }
+  }
+
   procession = access.to_coordinate(db, staff, id)
   line = db.line_of(procession)
   List.filled_by(line.size, place => PlannedTroupe(db, procession.lineup[place], line[place]))

@@ -5,7 +5,7 @@ import ./model { Stop }
 import ./state { State }
 
 pub spec fn is_valid(db: State) -> Bool {
-  lineups_match(db) and positions_fit(db) and holds_fit(db)
+  lineups_match(db) and lists_nothing_twice(db) and positions_fit(db) and holds_fit(db)
 }
 
 pub proof fn new_state_is_valid() { claim is_valid(State {}) }
@@ -16,7 +16,7 @@ pub spec fn is_one_change(before: State, after: State) -> Bool {
     and after.processions.has_same_origin(before.processions)
 }
 
-// ## Lineups
+// ## Lineups and routes
 
 pub spec fn lineups_match(db: State) -> Bool { troupes_are_listed(db) and listed_troupes_exist(db) }
 
@@ -32,6 +32,16 @@ spec fn listed_troupes_exist(db: State) -> Bool {
   every id: Text {
     if db.processions.row(id) is some(procession) {
       every troupe_id in procession.lineup { db.troupes.row(troupe_id)?.procession_id == id }
+    }
+  }
+}
+
+// A temple that's visited twice is two stops, each with its own id.
+pub spec fn lists_nothing_twice(db: State) -> Bool {
+  every id: Text {
+    if db.processions.row(id) is some(procession) {
+      procession.lineup.all_distinct(troupe_id => troupe_id)
+        and procession.stops.all_distinct(stop => stop.id)
     }
   }
 }
