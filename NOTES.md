@@ -9,7 +9,7 @@ There are none.
 - **A marshal** sees the processions in which they have a troupe, and reports only for their own troupes. Nobody else reports for a troupe, not even a coordinator.
 - **A host** sees the processions that stop at their temple, and changes nothing.
 - **Anyone else** can make an account, but can't tell that a procession exists.
-- Only coordinators are told whose account is disabled.
+- Marshals and hosts aren't told that someone else's account is disabled.
 
 ### The plan
 - No troupe is in a marching order twice, and no stop is in a route twice. A temple that's visited twice is two stops.

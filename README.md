@@ -62,9 +62,10 @@ The rules in the first list are also checked on every change, which saves nothin
 ## What's only tested
 - The screens, including the drawing, the figures and the hosts' lists, with up to 100 troupes and 100 stops, with troupes scattered in any order (src/scattered.tests), and with the longest names.
 - That marking rites, acknowledging or releasing a hold, and taking a suggestion are accepted when they should be. The proofs only limit what those do.
+- That finishing and reopening are accepted, and the count of holds in the question before finishing.
 - That a coordinator's other changes do what was asked and are accepted, the limits of 100, the refusals' words, and accounts.
 - That every route, including a new one, keeps users apart, and hides a procession from strangers and from the marshals and hosts of another (src/access.tests).
-- The warnings beside disabled accounts (src/disabled.tests), and that no route tells a marshal or a host who is disabled (src/access.tests).
+- The warnings beside disabled accounts (src/disabled.tests), and that no route tells a marshal or a host who is disabled, short of signing in with that person's password (src/access.tests).
 - That the server agrees with a plain model on random steps, some from old screens, with restarts between them (src/steps.tests).
 - Races. Four sets of clashing calls are tried in every order, and random calls that overlap have to act as if they came in some order (src/races.tests). The ways in which calls can overlap inside the server are only sampled.
 - That the server starts on data in which an earlier version left a finished procession's hold (src/finishing.tests).

@@ -46,6 +46,7 @@ test "finishing ends a procession's holds, and reopening brings none back"
 
     tab = admin.open_tab("/processions/{spring.id}/plan")
     tab.click("Finish the procession")
+    expect tab.is_visible("Marshals won't be able to check in any more. 2 holds will end.")
     tab.click("Cancel")
     expect hold_on(spring, drums)?.is_acknowledged == true
     expect hold_on(spring, lions)?.id == lions_hold
