@@ -1,13 +1,15 @@
 # Notes
 
 ## Open questions
-There are none.
+- Should a troupe that rejoins, or whose procession is reopened, get another 15 minutes before it's overdue? Today it doesn't, even if that ended its hold, since only ending rites and a release are said to.
+- A troupe with no logged time where it is counts from its last report, and marking or ending rites is a report. So until its next check-in, rites do move its expected times. Should they?
 
 ## Rules that always hold
 ### Who may see and do what
-- **A coordinator** sees every procession. Only coordinators plan one, start and finish it, set the allowed gap, name its marshals and hosts, and issue and release holds. An admin is a coordinator who also gives out roles.
+- **A coordinator** sees every procession. Only coordinators plan one, start and finish it, set the allowed gap and the timetable, name its marshals and hosts, and issue and release holds. An admin is a coordinator who also gives out roles.
 - **A marshal** sees the processions in which they have a troupe, and reports only for their own troupes. Nobody else reports for a troupe, not even a coordinator.
 - **A host** sees the processions that stop at their temple, and changes nothing.
+- Everyone who sees a procession's board can read its log, also after a withdrawal or the finish.
 - **Anyone else** can make an account, but can't tell that a procession exists.
 - Marshals and hosts aren't told that someone else's account is disabled.
 
@@ -27,6 +29,11 @@ There are none.
 - Troupes report only while their procession is under way.
 - The part of the route that a troupe has reached, or is walking toward, never changes.
 
+### Times
+- A logged time is never changed, invented or lost, short of deleting its procession.
+- No expected time is in the past, earlier than that troupe's at a previous stop, or beyond its hold.
+- Times never cause or prevent a suggested wait, a hold or a check-in.
+
 ## Other rules
 - Troupes gather at the route's first stop and finish at its last.
 - The following troupe is the next in the marching order that hasn't withdrawn. A troupe that overtakes is pointed out on the board, and isn't told to wait for that alone. If it gets more stops ahead than the allowed gap, that gap is marked too wide.
@@ -45,3 +52,28 @@ There are none.
 - A procession starts when a coordinator says so, whatever its date, since many run past midnight. A finished one can be reopened, and one that's under way can't be deleted.
 - A procession has at most 100 stops and 100 troupes.
 - A host's "coming next" is the nearest troupe that hasn't arrived, even if it's out of order. A host of several stops is shown one for each.
+
+### The timetable
+- A stop has a walk from the stop before (1 to 240 whole minutes, 10 by default) and a stay (0 to 240, 5 by default). Both move with the stop, and neither counts at the first.
+- A procession may have a start time on its date, when the head leaves the first stop. It has a spacing between troupes (0 to 60 minutes, 2 by default).
+- All of these can be changed until the finish, even for a stop that has been reached.
+- With a start time, the plan and each temple's screen show when the head is planned to arrive, even before the day. For the first stop, they show when it leaves.
+- Planned, logged and expected times are in Taiwan time on a 24-hour clock, with the seconds dropped. One that isn't on the procession's date has its own, and its year if that differs too.
+
+### The log
+- Each check-in that moves a troupe is logged with the server's time. Whatever a marshal skipped stays blank, as do check-ins from before there was a log, and a rehearsal's made-up positions.
+- It can be read by troupe or by temple. A host's "Here now" and "Passed" show that stop's times.
+
+### Expected arrivals
+- While the procession is under way, a troupe that has checked in and hasn't withdrawn has an expected time at each stop that it has yet to reach.
+- At a stop, it's due to leave at its arrival plus the stay. At the first stop, it's due to leave at the start time, or now if there's none. On the road, it's due at its departure plus the walk. With no logged time, that counts from its last report.
+- Its times begin from when it's due, or now if that's later, and add the walks and stays from there. Rites change nothing. "Now" is by the server's clock, and screens keep up with it within a minute.
+- Troupes are taken farthest along first, with ties in marching order. At each stop, a troupe is expected at least the spacing after the previous one that has an expected time there, and its later stops count on from that.
+- A held troupe has no expected time beyond its hold's stop. Screens say where it's held instead.
+- A host sees the time of each troupe that's coming, and of the last. The board has the last at the final stop. The board and a marshal's screen have a troupe's time at its next stop.
+- The last time is "Not known" if a troupe still to come has none, as before the procession starts. It's absent once nobody is coming, or the procession has finished.
+
+### Overdue
+- While the procession is under way, the board and its marshal's screen mark a troupe "Overdue" once it's more than 15 minutes past due.
+- That's never before checking in, at the first or last stop, or while it's held, performing rites or withdrawn. It can be on the road from the first stop, or to the last.
+- Ending rites or releasing a hold gives it at least another 15 minutes.
