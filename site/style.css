@@ -28,6 +28,9 @@ h1, h2, h3, p { overflow-wrap: anywhere }
 .named b { font-weight: 600 }
 .named small:not(.warning) { color: var(--muted-foreground) }
 
+.named .minutes { color: var(--muted-foreground); font-size: .8125rem }
+.named .planned-time { margin: 0; font-size: .8125rem }
+
 .emblem { display: inline-grid; flex: none; place-items: center; width: 2.1em; height: 2.1em; border-radius: 50%; color: white }
 .emblem svg { width: 1.2em; height: 1.2em }
 .emblem.musicians { background: #1f7566 }

@@ -9,10 +9,11 @@ import ./holds { hold_at }
 import ./main { play }
 import ./model { Name }
 import ./people { id_of, invited }
-import ./processions { settings }
+import ./processions { Settings, settings }
 import ./rehearsal
 import ./reports
 import ./stops { StopDetails }
+import ./timetable { time_of }
 import ./troupes { TroupeDetails }
 
 // This fails if a user can see or change what's another's, or use what's only for staff. It finds
@@ -160,7 +161,10 @@ fn set_up_users(name: Str) -> Customer {
 // Makes the user a marshal in a procession of their own, and has them send each kind of report.
 fn give_procession(admin: TestClient, marshal: TestClient, user_name: Str, host_id: Text) {
   name = Name.of(user_name) else panic("not a name")
-  spare_id = admin.send(Server.processions.create(settings(name)))
+  spare_id =
+    admin.send(Server.processions.create(Settings { ..settings(name), start: time_of("09:00") }))
+  _ = admin.send(Server.stops.add(spare_id, StopDetails { name }))
+  admin.send(Server.stops.remove(spare_id, Seen.of(admin.send(Server.stops.list(spare_id))[0])))
   admin.send(Server.processions.delete(Seen.of(admin.send(Server.board.get(spare_id)).summary)))
 
   id = admin.send(Server.processions.create(settings(name)))

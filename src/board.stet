@@ -1,5 +1,6 @@
 // A procession as it stands now, for everyone who has a part in it.
 import server/backend { User }
+import ../share/minutes { Stay, Walk }
 import ./access
 import ./board_claims
 import ./model { Hold, Kind, Procession, Progress }
@@ -8,7 +9,7 @@ import ./spacing { Gap }
 import ./state { State }
 import ./validity { is_valid }
 
-pub data BoardStop { key id: Text, name: Text, is_mine: Bool }
+pub data BoardStop { key id: Text, name: Text, is_mine: Bool, walk: Walk, stay: Stay }
 
 pub data BoardTroupe {
   key id: Text,
@@ -56,6 +57,8 @@ export query get(user: User, db: State, id: Text) -> Board {
       id: stop.id,
       name: stop.name,
       is_mine: access.is_host(user, stop),
+      walk: stop.walk,
+      stay: stop.stay,
     }),
     troupes: troupes_on_board(user, db, procession),
   }

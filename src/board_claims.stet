@@ -12,11 +12,18 @@ pub spec fn shows_saved_rows(board: Board, db: State, user: User, id: Text) -> B
   board.summary.phase == procession.phase
     and board.may_coordinate == (user.role >= Role.coordinator.rank())
     and board.summary.settings.allowed_gap == procession.allowed_gap
+    and board.summary.settings.day == procession.day
+    and board.summary.settings.start == procession.start
+    and board.summary.settings.spacing == procession.spacing
     and board.stops.size == procession.stops.size
     and board.troupes.size == procession.lineup.size
     and (every index, stop in board.stops {
       saved = procession.stops[index]
-      stop.id == saved.id and stop.name == saved.name and stop.is_mine == (saved.host_id == user.id)
+      stop.id == saved.id
+        and stop.name == saved.name
+        and stop.is_mine == (saved.host_id == user.id)
+        and stop.walk == saved.walk
+        and stop.stay == saved.stay
     })
     and (every place, troupe in board.troupes {
       db.troupes.row(procession.lineup[place]) is some(saved)

@@ -1,5 +1,6 @@
 // The rows that the server saves. A form shows the message that follows each `where`.
 import time
+import ../share/minutes { Spacing, Stay, Walk, default_spacing, default_stay, default_walk }
 import ../share/position { Position, StopIndex }
 
 pub const max_troupes = 100
@@ -19,12 +20,20 @@ pub table Phase | label: Str {
 }
 
 // A host temple. One that's visited twice is two stops.
-pub data Stop { id: Text, name: Name, host_id: Text? = none }
+pub data Stop {
+  id: Text,
+  name: Name,
+  host_id: Text? = none,
+  walk: Walk = default_walk,
+  stay: Stay = default_stay,
+}
 
 pub data Procession {
   name: Name,
   day: time.Date,
   allowed_gap: AllowedGap,
+  start: time.TimeOfDay? = none,  // when the head leaves the first stop, in Taiwan time
+  spacing: Spacing = default_spacing,
   phase: Phase = :planning,
   stops: List<Stop> = [],   // in the order that they're visited
   lineup: List<Text> = [],  // the troupes' ids, in marching order

@@ -2,17 +2,25 @@
 import calls { Edit, Seen }
 import time
 import server/backend { Staff, Tx, User }
+import ../share/minutes { Spacing, default_spacing }
 import ./access
 import ./model { AllowedGap, Name, Phase, Procession, Troupe }
 import ./state { State }
 import ./validity { is_valid }
 
-pub data Settings { name: Name, day: time.Date, allowed_gap: AllowedGap }
+pub data Settings {
+  name: Name,
+  day: time.Date,
+  allowed_gap: AllowedGap,
+  start: time.TimeOfDay? = none,
+  spacing: Spacing = default_spacing,
+}
+
 pub data Summary { key id: Text, settings: Settings, phase: Phase }
 
 pub fn Summary.new(id: Str, procession: Procession) -> Summary {
-  Procession { name, day, allowed_gap, phase, .. } = procession
-  Summary { id, settings: Settings { name, day, allowed_gap }, phase }
+  Procession { name, day, allowed_gap, start, spacing, phase, .. } = procession
+  Summary { id, settings: Settings { name, day, allowed_gap, start, spacing }, phase }
 }
 
 // Those that are under way come first, and then the latest.
@@ -37,17 +45,18 @@ export query list(user: User, db: State) -> List<Summary> {
 }
 
 export mutation create(_: Staff, edit db: State, edit tx: Tx, settings: Settings) -> Text {
-  Settings { name, day, allowed_gap } = settings
+  Settings { name, day, allowed_gap, start, spacing } = settings
   id = tx.new_id()
-  db.processions.insert(id, Procession { name, day, allowed_gap })
+  db.processions.insert(id, Procession { name, day, allowed_gap, start, spacing })
   id
 }
 
 export mutation update(staff: Staff, edit db: State, id: Text, change: Edit<Settings>) -> Settings {
   procession = access.to_plan(db, staff, id)
-  Settings { name, day, allowed_gap } = change.over(Summary(id, procession).settings)
-  db.processions.put(id, Procession { ..procession, name, day, allowed_gap })
-  Settings { name, day, allowed_gap }
+  Settings { name, day, allowed_gap, start, spacing } =
+    change.over(Summary(id, procession).settings)
+  db.processions.put(id, Procession { ..procession, name, day, allowed_gap, start, spacing })
+  Settings { name, day, allowed_gap, start, spacing }
 }
 
 // Starts, finishes or reopens a procession.

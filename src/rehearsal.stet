@@ -1,13 +1,11 @@
 // A made-up procession that's halfway through its day, for a coordinator to practice on. They're
 // the marshal of every troupe in it, and one of its hosts, so they can try each screen.
-import time
 import server/backend { Staff, Tx }
 import ../share/position { Position }
+import ../share/taiwan
 import ./model { Kind, Name, Procession, Progress, Stop, Troupe }
 import ./state { State }
 import ./stops
-
-const tainan_offset = 8h
 
 const temples: List<Name> = [
   "Grand Mazu Temple",
@@ -49,7 +47,7 @@ export mutation create(_: Staff, edit db: State, edit tx: Tx) -> Text {
   id = tx.new_id()
   var procession = Procession {
     name: "Rehearsal: Mazu's Spring Tour",
-    day: time.date(tx.now + tainan_offset),
+    day: taiwan.date(tx.now),
     allowed_gap: 1,
     phase: :under_way,
   }

@@ -1,6 +1,7 @@
 // Planning a procession's route.
 import calls { Edit, Seen }
 import server/backend { Staff, Tx }
+import ../share/minutes { Stay, Walk, default_stay, default_walk }
 import ../share/ordering
 import ../share/position { StopIndex, max_stops }
 import ./access
@@ -9,12 +10,24 @@ import ./model { Name, Procession, Stop }
 import ./state { State }
 import ./validity { starts_alike, walked_count }
 
-pub data StopDetails { name: Name, host_id: Text? = none }
+pub data StopDetails {
+  name: Name,
+  host_id: Text? = none,
+  walk: Walk = default_walk,
+  stay: Stay = default_stay,
+}
+
 pub data PlannedStop { key id: Text, details: StopDetails }
 
 fn PlannedStop.new(db: State, stop: Stop) -> PlannedStop {
+  Stop { id, name, walk, stay, .. } = stop
   host_id = account.if_existing(db, stop.host_id)
-  PlannedStop { id: stop.id, details: StopDetails { name: stop.name, host_id } }
+  PlannedStop { id, details: StopDetails { name, host_id, walk, stay } }
+}
+
+fn stop_with(id: Str, details: StopDetails) -> Stop {
+  StopDetails { name, host_id, walk, stay } = details
+  Stop { id, name, host_id, walk, stay }
 }
 
 pub fn index_of(procession: Procession, stop_id: Str) -> StopIndex {
@@ -53,7 +66,7 @@ export mutation add(
   }
 
   stop_id = new_id(edit tx, procession.stops)
-  procession.stops.push(Stop { id: stop_id, name: details.name, host_id: details.host_id })
+  procession.stops.push(stop_with(stop_id, details))
   db.processions.put(id, procession)
   stop_id
 }
@@ -69,7 +82,7 @@ export mutation update(
   index = index_of(procession, stop_id)
   details = change.over(PlannedStop(db, procession.stops[index]).details)
   account.check_exists(db, details.host_id)
-  procession.stops[index] = Stop { id: stop_id, name: details.name, host_id: details.host_id }
+  procession.stops[index] = stop_with(stop_id, details)
   db.processions.put(id, procession)
   details
 }

@@ -2,6 +2,7 @@
 import widgets/relative_time { RelativeTime }
 import ../../src/board { Board, BoardTroupe }
 import ./layout { ProcessionLayout }
+import ./time_views { PlannedTime }
 import ./troupe_views { Emblem, Flags }
 import ./wording
 
@@ -16,6 +17,7 @@ view HostScreen(id: Text, edit stop: Text = "") at "/processions/{id}/temple" in
       <hgroup>
         <h1>{shown.name}</h1>
         <p>"Stop {@index + 1} of {@stops.size} · {@current.summary.phase.label}"</p>
+        <PlannedTime board={@current} stop={@index}/>
       </hgroup>
       <select aria-label="Temple" value={shown.id} on.change={@stop = value}>
         for i, choice in @stops {

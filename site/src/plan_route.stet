@@ -6,12 +6,15 @@ import extra/sortable { Sortable }
 import widgets/dialog
 import widgets/menus
 import ../../share/ordering
+import ../../src/board { Board }
 import ../../src/people { Person }
 import ../../src/stops { PlannedStop, StopDetails }
 import ./layout { Field }
 import ./person_field { DisabledWarning, PersonField, person_among }
+import ./time_views { PlannedTime }
 
-pub view Route(id: Text, route: List<PlannedStop>, everyone: List<Person>) {
+pub view Route(board: Board, route: List<PlannedStop>, everyone: List<Person>) {
+  live id = board.summary.id
   var draft = Draft<StopDetails>.blank()
   live pending = Server.stops.move.pending.map(call => (call.args.stop_id, call.args.before))
 
@@ -27,16 +30,18 @@ pub view Route(id: Text, route: List<PlannedStop>, everyone: List<Person>) {
       name={stop => stop.details.name}
       label="Stops"
       class="route"
-      on.move={Server.stops.move(id, value.id, value.before)}
+      on.move={Server.stops.move(@id, value.id, value.before)}
     >
-      view row(stop) { <StopRow id={id} stop={stop} everyone={everyone}/> }
+      view row(stop) {
+        <StopRow board={board} stop={stop} everyone={everyone}/>
+      }
     </Sortable>
     <form
       class="card"
       edits={edit @draft}
-      key={id}
+      key={@id}
       on.submit={
-        _ = await Server.stops.add(id, form)
+        _ = await Server.stops.add(@id, form)
         form.reset()
       }
     >
@@ -47,12 +52,15 @@ pub view Route(id: Text, route: List<PlannedStop>, everyone: List<Person>) {
         saved_id={none}
         chosen={edit @draft.host_id}
       />
+      <MinuteFields draft={edit @draft}/>
       <button><Icon name={icons.plus}/>"Add stop"</button>
     </form>
   </section>
 }
 
-view StopRow(id: Text, stop: PlannedStop, everyone: List<Person>) {
+view StopRow(board: Board, stop: PlannedStop, everyone: List<Person>) {
+  live id = board.summary.id
+  live index = board.stops.find_where(it => it.id == stop.id)
   live host = person_among(everyone, stop.details.host_id)
   live decision = calls.deciding_on(stop)
   var is_editing = false
@@ -63,7 +71,7 @@ view StopRow(id: Text, stop: PlannedStop, everyone: List<Person>) {
       accept: "Remove it",
       is_destructive: true,
     ) {
-      await Server.stops.remove(id, @decision.seen)
+      await Server.stops.remove(@id, @decision.seen)
     }
   }
 
@@ -74,6 +82,12 @@ view StopRow(id: Text, stop: PlannedStop, everyone: List<Person>) {
         {@host?.name else "No host"}
         if @host?.is_disabled == true { <DisabledWarning/> }
       </small>
+      if @index is some(index) {
+        if index > 0 {
+          <span class="minutes">"Walk {stop.details.walk} min · Stay {stop.details.stay} min"</span>
+        }
+        <PlannedTime board={board} stop={index}/>
+      }
     </div>
     <menus.Menu class="ghost icon" aria-label="Change {stop.details.name}">
       view label() { <Icon name={icons.ellipsis}/> }
@@ -82,7 +96,7 @@ view StopRow(id: Text, stop: PlannedStop, everyone: List<Person>) {
     </menus.Menu>
   </div>
   if @is_editing {
-    <StopEditor id={id} stop={stop} everyone={everyone} on.close={@is_editing = false}/>
+    <StopEditor id={@id} stop={stop} everyone={everyone} on.close={@is_editing = false}/>
   }
 }
 
@@ -106,10 +120,22 @@ view StopEditor(id: Text, stop: PlannedStop, everyone: List<Person>, on.close) {
         saved_id={stop.details.host_id}
         chosen={edit @draft.host_id}
       />
+      <MinuteFields draft={edit @draft}/>
       <footer>
         <button type="button" on.click={on.close()}>"Cancel"</button>
         <button class="primary">"Save"</button>
       </footer>
     </form>
   </dialog.Dialog>
+}
+
+view MinuteFields(edit draft: Draft<StopDetails>) {
+  <Field
+    label="Walk from the stop before, in minutes"
+    type="number"
+    value={edit @draft.walk}
+    required
+  />
+  <Field label="Stay, in minutes" type="number" value={edit @draft.stay} required/>
+  <p class="muted">"Neither counts at the first stop."</p>
 }

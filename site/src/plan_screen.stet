@@ -27,6 +27,7 @@ view PlanScreen(id: Text) at "/processions/{id}/plan" in ProcessionLayout {
       <p>
         "{locale.date(@settings.day, :full)} · Allowed gap: {@settings.allowed_gap.with_noun("stop", "stops")}"
       </p>
+      <p>"Spacing: {@settings.spacing.with_noun("minute", "minutes")} between troupes"</p>
     </hgroup>
     <Controls
       summary={@current.summary}
@@ -37,7 +38,7 @@ view PlanScreen(id: Text) at "/processions/{id}/plan" in ProcessionLayout {
     <p class="empty">"This procession has finished. Reopen it to change the plan."</p>
   } else {
     <div class="columns plan">
-      <Route id={id} route={@route} everyone={@everyone}/>
+      <Route board={@current} route={@route} everyone={@everyone}/>
       <Lineup id={id} lineup={@lineup} everyone={@everyone}/>
     </div>
   }
@@ -110,6 +111,14 @@ pub view SettingsEditor(summary: Summary, on.close) {
       <p class="muted">
         "A wait is suggested when the following troupe is more stops behind than this."
       </p>
+      <Field label="Start time (optional)" type="time" value={edit @draft.start}/>
+      <p class="muted">"When the head leaves the first stop, in Taiwan time."</p>
+      <Field
+        label="Spacing between troupes, in minutes"
+        type="number"
+        value={edit @draft.spacing}
+        required
+      />
       <footer>
         <button type="button" on.click={on.close()}>"Cancel"</button>
         <button class="primary">"Save"</button>

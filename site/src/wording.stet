@@ -1,9 +1,12 @@
 // Puts what's on the board into words.
 import ../../share/position { Position }
+import ../../share/taiwan
 import ../../src/board { Board, BoardTroupe }
 import ../../src/spacing { Gap }
 
 pub fn stops(count: Int) -> Text { count.with_noun("stop", "stops") }
+
+pub fn clock(board: Board, at: Moment) -> Text { taiwan.clock_text(at, board.summary.settings.day) }
 
 // A route can visit a temple twice, so its name alone isn't enough to choose a stop by.
 pub fn numbered_stop(board: Board, stop: Int) -> Text {

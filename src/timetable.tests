@@ -1,0 +1,194 @@
+// Walks, stays, the start time and the spacing, and the head's planned arrivals.
+import calls { Edit }
+import test_tabs { BrowserTab, css, open_blank_tab }
+import time
+import server/scenarios { wait }
+import ../share/minutes { Stay, Walk }
+import ./festival { Festival, planned }
+import ./main { play }
+import ./processions { Settings }
+import ./stops { StopDetails }
+import ./account { sign_in_by_form }
+import ./board
+
+pub fn time_of(clock: Str) -> time.TimeOfDay {
+  time.TimeOfDay.parse(clock) else panic("not a time")
+}
+
+pub fn set_minutes(spring: Festival, stop: Str, walk: Walk, stay: Stay) {
+  listed =
+    copy spring.admin.send(Server.stops.list(spring.id)).filter(it => it.details.name == stop)[0]
+  change = Edit.of(listed.details, StopDetails { ..listed.details, walk, stay })
+  _ = spring.admin.send(Server.stops.update(spring.id, listed.id, change))
+}
+
+// The festival, still being planned, with a start at 09:00 and minutes of its own.
+pub fn timetabled() -> Festival {
+  spring = planned()
+  set_minutes(spring, "South", 20, 10)
+  set_minutes(spring, "West", 5, 5)
+  set_minutes(spring, "North", 15, 5)
+  was = spring.summary().settings
+  starting = Edit.of(was, Settings { ..was, start: time_of("09:00") })
+  _ = spring.admin.send(Server.processions.update(spring.id, starting))
+  spring
+}
+
+// The planned times on a screen, without the words before them.
+fn planned_times(tab: BrowserTab) -> List<Text> {
+  tab.texts(css(".planned-time")).map(line => Text(line.cut_text(" at ").1 else line))
+}
+
+test "the plan gives the head's arrivals, and the first stop's minutes don't count"
+    with scenarios, test_tabs {
+  play(() => {
+    spring = timetabled()
+    set_minutes(spring, "Gate", 240, 240)
+    tab = spring.admin.open_tab("/processions/{spring.id}/plan")
+    expect planned_times(tab) == ["09:00", "09:10", "09:35", "09:50", "10:10", "10:25"]
+    expect tab.is_visible("Head planned to leave at 09:00")
+    expect tab.texts(css(".minutes"))[..2]
+      == ["Walk 10 min · Stay 5 min", "Walk 20 min · Stay 10 min"]
+    expect tab.is_visible("Spacing: 2 minutes between troupes")
+  })
+}
+
+test "minutes move with their stop, and a host's planned time follows the start"
+    with scenarios, test_tabs {
+  play(() => {
+    spring = timetabled()
+    spring.admin.send(Server.stops.move(spring.id, spring.stop_id("North"), spring.stop_id("West")))
+    plan = spring.admin.open_tab("/processions/{spring.id}/plan")
+    expect plan.texts(css(".route b"))[3..] == ["North", "West", "Home"]
+    expect planned_times(plan)[3..] == ["10:00", "10:10", "10:25"]
+
+    phone = open_blank_tab(browser: "phone")
+    phone.set_time_zone("Europe/London")
+    phone.visit("/processions/{spring.id}/temple")
+    sign_in_by_form(phone, "hui", "a-password")
+    expect phone.is_visible("Head planned to arrive at 09:35")
+    plan.click("Settings")
+    plan.type("Start time (optional)", "23:30")
+    plan.click("Save")
+    wait(5s)
+    expect phone.is_visible("Head planned to arrive at 00:05 on 2 March")
+
+    plan.click("Settings")
+    plan.type("Start time (optional)", "")
+    plan.click("Save")
+    wait(5s)
+    expect planned_times(plan) == [] and planned_times(phone) == []
+  })
+}
+
+test "a new stop has the default minutes, unless it's given others" with scenarios, test_tabs {
+  play(() => {
+    spring = timetabled()
+    tab = spring.admin.open_tab("/processions/{spring.id}/plan")
+    tab.type("Temple", "Harbor")
+    tab.type("Walk from the stop before, in minutes", "240")
+    tab.type("Stay, in minutes", "0")
+    tab.click("Add stop")
+    tab.type("Temple", "Hill")
+    tab.click("Add stop")
+    expect tab.texts(css(".minutes"))[5..]
+      == ["Walk 240 min · Stay 0 min", "Walk 10 min · Stay 5 min"]
+    expect planned_times(tab)[6..] == ["14:30", "14:40"]
+  })
+}
+
+test "the forms refuse minutes that are out of range" with scenarios, test_tabs {
+  play(() => {
+    spring = timetabled()
+    before = spring.admin.send(Server.board.get(spring.id))
+    tab = spring.admin.open_tab("/processions/{spring.id}/plan")
+    tab.click("Change East")
+    tab.click("Edit")
+    for (walk, stay, refusal) in [
+      ("0", "5", "Choose from 1 to 240 minutes."),
+      ("241", "5", "Choose from 1 to 240 minutes."),
+      ("1.5", "5", "Enter a whole number."),
+      ("10", "-1", "Choose from 0 to 240 minutes."),
+      ("10", "241", "Choose from 0 to 240 minutes."),
+    ] {
+      tab.type("Walk from the stop before, in minutes", walk)
+      tab.type("Stay, in minutes", stay)
+      tab.click("Save")
+      expect tab.is_visible(refusal)
+    }
+
+    tab.click("Cancel")
+    tab.click("Settings")
+    tab.type("Spacing between troupes, in minutes", "61")
+    tab.click("Save")
+    expect tab.is_visible("Choose from 0 to 60 minutes.")
+    expect spring.admin.send(Server.board.get(spring.id)) == before
+  })
+}
+
+test "so does the server, whatever a page sends" with scenarios {
+  (field, value, status) = each(
+    ("walk", "0", 400),
+    ("walk", "241", 400),
+    ("walk", "1.5", 400),
+    ("walk", "1", 200),
+    ("stay", "-1", 400),
+    ("stay", "240", 200),
+    ("spacing", "61", 400),
+    ("spacing", "60", 200),
+  )
+  play(() => {
+    spring = planned()
+    call = if field == "spacing" {
+      spring.admin.new_call(Server.processions.create(Settings {
+        ..spring.summary().settings,
+        spacing: 37,
+      }))
+    } else {
+      spring.admin.new_call(Server.stops.add(spring.id, StopDetails {
+        name: "Hill",
+        walk: 37,
+        stay: 37,
+      }))
+    }
+
+    body = call.body.replace("\"{field}\":37", "\"{field}\":{value}")
+    expect scenarios.Call { ..call, body }.send().status() == status
+  })
+}
+
+test "only a coordinator changes the timetable, even where it's been walked, until the finish"
+    with scenarios {
+  play(() => {
+    spring = timetabled()
+    spring.set_phase(:under_way)
+    spring.arrive(spring.drums, "West")
+    south = copy spring.admin.send(Server.stops.list(spring.id))[2]
+    slowing = Server.stops.update(spring.id, south.id, Edit.of(south.details, StopDetails {
+      ..south.details,
+      walk: 30,
+    }))
+
+    was = spring.summary().settings
+    delaying = Server.processions.update(spring.id, Edit.of(was, Settings {
+      ..was,
+      start: time_of("10:00"),
+      spacing: 0,
+    }))
+
+    for member in [spring.drums.marshal, spring.host] {
+      expect member.send(slowing) fails e and e.kind is :forbidden
+      expect member.send(delaying) fails e and e.kind is :forbidden
+    }
+
+    spring.set_phase(:finished)
+    expect spring.admin.send(slowing) fails e and e.message == "This procession has finished."
+    expect spring.admin.send(delaying) fails e and e.message == "This procession has finished."
+
+    spring.set_phase(:under_way)
+    _ = (spring.admin.send(slowing), spring.admin.send(delaying))
+    shown = spring.host.send(Server.board.get(spring.id))
+    expect shown.stops[2].walk == 30 and shown.stops[2].stay == 10
+    expect shown.summary.settings == Settings { ..was, start: time_of("10:00"), spacing: 0 }
+  })
+}
