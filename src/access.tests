@@ -6,6 +6,7 @@ import ./account { joined, signed_in }
 import ./board
 import ./festival { under_way }
 import ./holds { hold_at }
+import ./logs
 import ./main { play }
 import ./model { Name }
 import ./people { id_of, invited }
@@ -56,6 +57,11 @@ test "a stranger can't tell that a troupe has moved" with scenarios {
       outsiders: [stranger, anonymous()],
       () => spring.drums.marshal.post_call(arriving),
     )
+
+    for outsider in [stranger, anonymous()] {
+      _ = outsider.post_call(Server.logs.of_troupe(spring.id, spring.drums.id))
+      _ = outsider.post_call(Server.logs.at_stop(spring.id, spring.stop_id("South")))
+    }
   })
 }
 
@@ -115,6 +121,8 @@ fn pry(outsider: TestClient, shown: board.Board) {
   (hold_id, stop_id) = (hold.id, shown.stops[hold.stop].id)
   renaming = Edit.of(summary.settings, settings("Mine"))
   _ = outsider.post_call(Server.processions.update(summary.id, renaming))
+  _ = outsider.post_call(Server.logs.of_troupe(summary.id, troupe.id))
+  _ = outsider.post_call(Server.logs.at_stop(summary.id, stop_id))
   for call in [
     Server.reports.check_in(troupe.id, :left(stop_id), hold_id),
     Server.reports.mark_rites(troupe.id, Seen.of(troupe.progress), true),
@@ -191,4 +199,6 @@ fn give_procession(admin: TestClient, marshal: TestClient, user_name: Str, host_
   troupe = copy marshal.send(Server.board.get(id)).troupes[0]
   marshal.send(Server.holds.acknowledge(troupe_id, troupe.hold?.id else panic("it's held")))
   marshal.send(Server.reports.mark_rites(troupe_id, Seen.of(troupe.progress), false))
+  _ = marshal.send(Server.logs.of_troupe(id, troupe_id))
+  _ = marshal.send(Server.logs.at_stop(id, route[1]))
 }

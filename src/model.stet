@@ -61,6 +61,9 @@ pub data Hold {
   is_acknowledged: Bool = false,
 }
 
+// A check-in that moved a troupe to `position`, and the server's time when it came.
+pub data LogEntry { position: Position, at: Moment }
+
 pub data Troupe {
   procession_id: Text,
   name: Name,
@@ -69,4 +72,10 @@ pub data Troupe {
   is_withdrawn: Bool = false,
   progress: Progress = Progress {},
   hold: Hold? = none,
+  log: List<LogEntry> = [],  // oldest first
+}
+
+// It's none if the marshal skipped that check-in, or sent it before there was a log.
+pub fn Troupe.logged_at(self, position: Position) -> Moment? {
+  @log.first_where(entry => entry.position == position)?.at
 }

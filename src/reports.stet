@@ -3,7 +3,7 @@ import calls { Seen }
 import server/backend { Tx, User }
 import ../share/position { Position }
 import ./access
-import ./model { Procession, Progress, Stop }
+import ./model { LogEntry, Procession, Progress, Stop }
 import ./state { State }
 import ./stops
 import ./validity { changes_only_troupe, is_at_or_heading_for, is_valid }
@@ -80,6 +80,7 @@ export mutation check_in(
     and position is :at(stop)
     and stop == last + 1
   troupe.progress = Progress { position, is_performing_rites, reported_at: tx.now }
+  troupe.log.push(LogEntry { position, at: tx.now })
   db.troupes.put(troupe_id, troupe)
 }
 

@@ -5,6 +5,7 @@ import ./account
 import ./account_mail
 import ./board
 import ./holds
+import ./logs
 import ./processions
 import ./people
 import ./rehearsal
@@ -26,6 +27,7 @@ pub fn add(edit router: backend.Router) {
   account.add_routes(edit router)
   board.add_routes(edit router)
   holds.add_routes(edit router)
+  logs.add_routes(edit router)
   people.add_routes(edit router)
   processions.add_routes(edit router)
   rehearsal.add_routes(edit router)

@@ -1,6 +1,6 @@
 // The tests that `State.rules` makes of each change. state.tests breaks each one on purpose.
 import server/saved_state { Tx }
-import ./model { Hold, Procession, Progress, Troupe }
+import ./model { Hold, LogEntry, Procession, Progress, Troupe }
 import ./roles { Role }
 import ./state { State }
 import ./validity { holds_fit, is_one_change, lineups_match, lists_nothing_twice, positions_fit }
@@ -171,6 +171,28 @@ fn all_affected_troupes(before: State, after: State, test: fn(Text) -> Bool) -> 
     and after.processions.all_changes(before.processions, (_, _, new_row) => {
       new_row is not some(now) or now.lineup.all(id => test(id))
     })
+}
+
+// ## The log
+
+// A log can only gain the move that this change makes, at the server's time.
+pub fn logs_only_gain_moves(before: State, after: State, tx: Tx) -> Bool {
+  after.troupes.all_changes(before.troupes, (_, old_troupe, new_troupe) => {
+    was = old_troupe else return new_troupe is not some(added) or added.log.is_empty()
+    now = new_troupe else return was.log.is_empty() or not after.processions.has(was.procession_id)
+    position = now.progress.position
+    now.log == was.log
+      or (position != was.progress.position
+        and now.log == was.log + [LogEntry { position, at: tx.now }])
+  })
+}
+
+// So each logged time is on the part of the route that never changes.
+pub fn logs_are_behind_troupes(before: State, after: State) -> Bool {
+  after.troupes.all_changes(before.troupes, (_, _, new_troupe) => {
+    now = new_troupe else return true
+    now.log.all(entry => 0 < entry.position.step() <= now.progress.position.step())
+  })
 }
 
 // ## Holds

@@ -69,6 +69,9 @@ pub State is saved_state.Stored {
       can_wait,
     )
 
+    are_behind = rules.logs_are_behind_troupes(before, after)
+    checks.guard_rule("a log only has places that its troupe has got to", are_behind)
+
     // The guards above are enough, so a server that starts has valid rows.
     proved require if checks.have_passed() { lineups_agree and are_on_route and can_wait }
     proved require if is_valid(before) and checks.have_passed() { is_valid(after) }
@@ -124,6 +127,11 @@ pub State is saved_state.Stored {
       rules.rites_outlast_arrival(before, after),
     )
     proved require kept_rites
+
+    tx.guard_rule(
+      "a logged time is never changed, invented or lost",
+      rules.logs_only_gain_moves(before, after, tx),
+    )
 
     kept_holds = tx.keeps_rule(
       "only a coordinator issues or releases a hold",

@@ -2,7 +2,7 @@
 // would notice if a rule were weakened or removed.
 import time
 import ../share/position { Position }
-import ./model { Hold, Phase, Progress, Stop }
+import ./model { Hold, LogEntry, Phase, Progress, Stop }
 
 // Cho is a coordinator, and everyone else is a member.
 fn is_allowed(user_id: Str, before: State, make_edit: fn(edit State)) -> Bool {
@@ -144,6 +144,54 @@ test "no troupe or stop is listed twice, though two stops may have one name" {
   id = each("gate", "east", "west", "home", "another")
   expect may_edit_procession("cho", spring(), it => it.stops.push(Stop { id, name: "A temple" }))
     == (id == "another")
+}
+
+const arrival = LogEntry { position: :at(1), at: Moment.epoch() - 5m }
+
+fn with_arrival_logged() -> State {
+  var db = spring()
+  _ = db.troupes.update("drums", row => row.log.push(arrival))
+  db
+}
+
+test "a logged time is never changed or lost, short of deleting its procession" {
+  user_id = each("ann", "cho")
+  var before = with_arrival_logged()
+  expect not may_edit_troupe(user_id, before, it => { it.log[0].at = Moment.epoch() })
+  expect not may_edit_troupe(user_id, before, it => { it.log[0].position = :at(0) })
+  expect not may_edit_troupe(user_id, before, it => it.log.clear())
+
+  _ = before.processions.update("spring", row => { row.phase = :finished })
+  expect is_allowed("cho", before, db => {
+    db.processions.remove("spring")
+    db.troupes.remove("drums")
+  })
+}
+
+test "a log only gains the move that's being made, at the server's time" {
+  (position, at) = (each(Position.at(0), :left(1), :at(2)), Moment.epoch() + each(-1s, 0s))
+  expect may_edit_troupe("ann", with_arrival_logged(), it => {
+    it.progress.position = :left(1)
+    it.log.push(LogEntry { position, at })
+  }) == (position == :left(1) and at == Moment.epoch())
+}
+
+test "no time is made up for a troupe that hasn't moved, or for a new one" {
+  made_up = LogEntry { position: :at(1), at: Moment.epoch() }
+  expect not may_edit_troupe("ann", spring(), it => it.log.push(made_up))
+  log = each<List<LogEntry>>([], [made_up])
+  drums = spring().troupes.get("drums") else panic("it was just added")
+  expect is_allowed("cho", spring(), db => {
+    db.troupes.put("lions", Troupe { ..drums, marshal_id: "cho", log })
+    _ = db.processions.update("spring", row => row.lineup.push("lions"))
+  }) == log.is_empty()
+}
+
+test "a log only has places that its troupe has got to" {
+  position = each(Position.gathering, :at(0), :at(1), :left(1))
+  var db = spring()
+  _ = db.troupes.update("drums", row => row.log.push(LogEntry { ..arrival, position }))
+  expect rules.logs_are_behind_troupes(State {}, db) == (position is :at(_))
 }
 
 const hold_at_east = Hold { id: "1", stop: 1, note: "", issued_at: Moment.epoch() }

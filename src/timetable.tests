@@ -2,12 +2,13 @@
 import calls { Edit }
 import test_tabs { BrowserTab, css, open_blank_tab }
 import time
-import server/scenarios { wait }
+import server/scenarios { checkpoint, move_clock, wait }
 import ../share/minutes { Stay, Walk }
 import ./festival { Festival, planned }
 import ./main { play }
 import ./processions { Settings }
 import ./stops { StopDetails }
+import ../share/taiwan
 import ./account { sign_in_by_form }
 import ./board
 
@@ -31,6 +32,24 @@ pub fn timetabled() -> Festival {
   was = spring.summary().settings
   starting = Edit.of(was, Settings { ..was, start: time_of("09:00") })
   _ = spring.admin.send(Server.processions.update(spring.id, starting))
+  spring
+}
+
+// Sets the server's clock to that time on 1 March in Taiwan, and gives the screens time to follow.
+// The browsers' clocks stay hours away from it.
+pub fn set_clock(clock: Str) {
+  day = time.Date { year: 2027, month: 3, day: 1 }
+  move_clock(taiwan.moment(day, time_of(clock)) - Moment.from_ms(checkpoint().at))
+  wait(3s)
+}
+
+// The timetabled festival under way, with all three troupes at Gate since 08:30.
+pub fn gathered() -> Festival {
+  set_clock("08:00")
+  spring = timetabled()
+  spring.set_phase(:under_way)
+  set_clock("08:30")
+  for troupe in [spring.drums, spring.lions, spring.chair] { spring.arrive(troupe, "Gate") }
   spring
 }
 
