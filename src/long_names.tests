@@ -45,7 +45,7 @@ test "no screen scrolls sideways, however long the names are" with scenarios, te
     var too_wide: List<(Text, Int)> = []
     for width in [390, 1280] {
       tab.resize(width, 800)
-      for screen in ["home", "people", "board", "marshal", "temple", "plan"] {
+      for screen in ["home", "people", "board", "marshal", "temple", "log", "plan"] {
         tab.visit(match screen {
           "home" => "/"
           "people" => "/people"

@@ -7,6 +7,7 @@ import ./host_screen
 import ./layout { Layout }
 import ./account_screen
 import ./home_screen
+import ./log_screen
 import ./marshal_screen
 import ./people_screen
 import ./plan_screen

@@ -1,6 +1,7 @@
 // The procession as one temple sees it: who is here, who is coming next, and who has yet to pass.
 import widgets/relative_time { RelativeTime }
 import ../../src/board { Board, BoardTroupe }
+import ../../src/logs { Visit }
 import ./layout { ProcessionLayout }
 import ./time_views { PlannedTime }
 import ./troupe_views { Emblem, Flags }
@@ -69,6 +70,7 @@ view Arrivals(board: Board, stop: Int) {
   live passed = @troupes.filter(troupe => has_passed(troupe, stop))
   live here = @troupes.filter(troupe => troupe.progress.position is :at(at) and at == stop)
   live coming = coming_to(board, stop)
+  live visits = Server.logs.at_stop(board.summary.id, board.stops[stop].id)
 
   <div class="columns">
     <section class="card stack next">
@@ -82,7 +84,13 @@ view Arrivals(board: Board, stop: Int) {
     </section>
     <section class="card stack here">
       <h2>"Here now"</h2>
-      <TroupeList board={board} stop={stop} troupes={@here} empty="Nobody is here just now."/>
+      <TroupeList
+        board={board}
+        stop={stop}
+        troupes={@here}
+        visits={@visits else []}
+        empty="Nobody is here just now."
+      />
     </section>
   </div>
 
@@ -99,7 +107,13 @@ view Arrivals(board: Board, stop: Int) {
     </section>
     <section class="stack passed">
       <h2>"Passed ({@passed.size} of {@troupes.size})"</h2>
-      <TroupeList board={board} stop={stop} troupes={@passed} empty="Nobody has passed yet."/>
+      <TroupeList
+        board={board}
+        stop={stop}
+        troupes={@passed}
+        visits={@visits else []}
+        empty="Nobody has passed yet."
+      />
     </section>
   </div>
 }
@@ -117,23 +131,29 @@ view AlsoComing(board: Board, stop: Int) {
   }
 }
 
-view TroupeList(board: Board, stop: Int, troupes: [BoardTroupe], empty: Str) {
+view TroupeList(board: Board, stop: Int, troupes: [BoardTroupe], empty: Str, visits: [Visit] = []) {
   if troupes.is_empty() {
     <p class="muted">{empty}</p>
   } else {
     <ul class="list">
       for troupe in troupes {
-        <TroupeRow board={board} troupe={troupe} away={stops_away(troupe, stop)}/>
+        <TroupeRow
+          board={board}
+          troupe={troupe}
+          away={stops_away(troupe, stop)}
+          visit={visits.first_where(it => it.id == troupe.id)}
+        />
       }
     </ul>
   }
 }
 
-view TroupeRow(board: Board, troupe: BoardTroupe, away: Int) {
+view TroupeRow(board: Board, troupe: BoardTroupe, away: Int, visit: Visit? = none) {
   <li>
     <Emblem kind={troupe.kind}/>
     <div class="named">
       <b>{troupe.name}</b>
+      if visit is some(logged) { <span class="logged">{wording.visit(board, logged)}</span> }
       <small>
         {wording.place(board, troupe.progress.position)}
         if troupe.progress.reported_at is some(at) { " · " <RelativeTime at={at} is_past={true}/> }

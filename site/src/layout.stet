@@ -57,6 +57,7 @@ pub view ProcessionLayout(id: Text, children: view()) at "/processions/{id}" in 
         <Icon name={icons.landmark}/>
         if @current.stops.any(stop => stop.is_mine) { "My temple" } else { "Temples" }
       </NavLink>
+      <NavLink to="/processions/{id}/log"><Icon name={icons.history}/>"Log"</NavLink>
       if @current.may_coordinate {
         <NavLink to="/processions/{id}/plan"><Icon name={icons.list_ordered}/>"Plan"</NavLink>
       }

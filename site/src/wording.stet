@@ -2,11 +2,19 @@
 import ../../share/position { Position }
 import ../../share/taiwan
 import ../../src/board { Board, BoardTroupe }
+import ../../src/logs { Visit }
 import ../../src/spacing { Gap }
 
 pub fn stops(count: Int) -> Text { count.with_noun("stop", "stops") }
 
 pub fn clock(board: Board, at: Moment) -> Text { taiwan.clock_text(at, board.summary.settings.day) }
+
+// It's empty if neither time was logged.
+pub fn visit(board: Board, logged: Visit) -> Text {
+  [("Arrived", logged.arrived), ("Left", logged.left)]
+    .filter_map(((word, at)) => some("{word} {clock(board, try at)}"))
+    .join(" · ")
+}
 
 // A route can visit a temple twice, so its name alone isn't enough to choose a stop by.
 pub fn numbered_stop(board: Board, stop: Int) -> Text {
