@@ -28,6 +28,9 @@ h1, h2, h3, p { overflow-wrap: anywhere }
 .named b { font-weight: 600 }
 .named small:not(.warning) { color: var(--muted-foreground) }
 
+.expected, .logged { font-size: 1rem; overflow-wrap: anywhere }
+td .expected { flex-basis: 100%; color: var(--muted-foreground); font-size: .8125rem }
+.last-expected strong { color: var(--foreground) }
 .named .minutes { color: var(--muted-foreground); font-size: .8125rem }
 .named .planned-time { margin: 0; font-size: .8125rem }
 

@@ -20,6 +20,7 @@ pub data BoardTroupe {
   is_mine: Bool,
   is_withdrawn: Bool,
   progress: Progress,
+  moved_at: Moment?,  // the logged time of its position
   hold: Hold?,
   gap: Gap?,
   may_hold_at: Int?,  // the stop where this user could hold the troupe
@@ -83,6 +84,7 @@ fn troupes_on_board(user: User, db: State, procession: Procession) -> List<Board
       is_mine: access.is_marshal(user, troupe),
       is_withdrawn: troupe.is_withdrawn,
       progress: troupe.progress,
+      moved_at: troupe.logged_at(troupe.progress.position),
       // An earlier version left its holds in a procession that it finished.
       hold: if procession.phase is :finished { none } else { troupe.hold },
       may_hold_at: if may_hold and is_free {

@@ -4,6 +4,7 @@ import server/http
 import ./account
 import ./account_mail
 import ./board
+import ./clock
 import ./holds
 import ./logs
 import ./processions
@@ -26,6 +27,7 @@ pub fn config() -> http.Config {
 pub fn add(edit router: backend.Router) {
   account.add_routes(edit router)
   board.add_routes(edit router)
+  clock.add_routes(edit router)
   holds.add_routes(edit router)
   logs.add_routes(edit router)
   people.add_routes(edit router)

@@ -53,6 +53,17 @@ pub fn gathered() -> Festival {
   spring
 }
 
+// The same at 09:13, when Drums has left Gate at 09:00 and arrived at East at 09:12.
+pub fn drums_at_east() -> Festival {
+  spring = gathered()
+  set_clock("09:00")
+  spring.leave(spring.drums, "Gate")
+  set_clock("09:12")
+  spring.arrive(spring.drums, "East")
+  set_clock("09:13")
+  spring
+}
+
 // The planned times on a screen, without the words before them.
 fn planned_times(tab: BrowserTab) -> List<Text> {
   tab.texts(css(".planned-time")).map(line => Text(line.cut_text(" at ").1 else line))

@@ -1,16 +1,21 @@
 // The whole procession at a glance.
 import locale
 import ../../src/board { Board }
+import ../../src/clock
+import ./forecast
 import ./home_screen { PhaseBadge }
 import ./layout { ProcessionLayout }
 import ./plan_screen { SettingsEditor }
 import ./route_map { RouteMap }
+import ./time_views { LastExpected }
 import ./troupe_table { TroupeTable }
 import ./waits { Waits }
 import ./wording
 
 view BoardScreen(id: Text) at "/processions/{id}" in ProcessionLayout {
   live current = await Server.board.get(id)
+  live now = await Server.clock.now()
+  live outlooks = forecast.outlooks(@current, @now)
 
   <header>
     <hgroup>
@@ -19,6 +24,9 @@ view BoardScreen(id: Text) at "/processions/{id}" in ProcessionLayout {
         "{locale.date(@current.summary.settings.day, :full)} "
         <PhaseBadge phase={@current.summary.phase}/>
       </p>
+      if not @current.stops.is_empty() {
+        <LastExpected board={@current} outlooks={@outlooks} stop={@current.stops.size - 1}/>
+      }
     </hgroup>
     <Figures board={@current}/>
   </header>
@@ -28,7 +36,7 @@ view BoardScreen(id: Text) at "/processions/{id}" in ProcessionLayout {
   </div>
   <section>
     <h2>"Marching order"</h2>
-    <TroupeTable board={@current}/>
+    <TroupeTable board={@current} outlooks={@outlooks}/>
   </section>
 }
 

@@ -6,4 +6,3 @@ select { width: auto; max-width: 100% }
 .next { border-color: var(--gilt); box-shadow: inset 0 4px var(--gilt) }
 section { align-content: start }
 .named small { white-space: normal }
-.logged { font-size: 1rem }

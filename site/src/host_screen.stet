@@ -1,15 +1,19 @@
 // The procession as one temple sees it: who is here, who is coming next, and who has yet to pass.
 import widgets/relative_time { RelativeTime }
 import ../../src/board { Board, BoardTroupe }
+import ../../src/clock
 import ../../src/logs { Visit }
+import ./forecast { Outlook }
 import ./layout { ProcessionLayout }
-import ./time_views { PlannedTime }
+import ./time_views { ExpectedAt, LastExpected, PlannedTime }
 import ./troupe_views { Emblem, Flags }
 import ./wording
 
 // This opens at the host's own temple, and anyone on the board can look at any other.
 view HostScreen(id: Text, edit stop: Text = "") at "/processions/{id}/temple" in ProcessionLayout {
   live current = await Server.board.get(id)
+  live now = await Server.clock.now()
+  live outlooks = forecast.outlooks(@current, @now)
   live stops = @current.stops
   live index = @stops.find_where(it => it.id == @stop) else own_stop(@current)
 
@@ -19,6 +23,7 @@ view HostScreen(id: Text, edit stop: Text = "") at "/processions/{id}/temple" in
         <h1>{shown.name}</h1>
         <p>"Stop {@index + 1} of {@stops.size} · {@current.summary.phase.label}"</p>
         <PlannedTime board={@current} stop={@index}/>
+        <LastExpected board={@current} outlooks={@outlooks} stop={@index}/>
       </hgroup>
       <select aria-label="Temple" value={shown.id} on.change={@stop = value}>
         for i, choice in @stops {
@@ -28,7 +33,7 @@ view HostScreen(id: Text, edit stop: Text = "") at "/processions/{id}/temple" in
         }
       </select>
     </header>
-    <Arrivals board={@current} stop={@index}/>
+    <Arrivals board={@current} outlooks={@outlooks} stop={@index}/>
   } else {
     <p class="empty">"The route hasn't been planned yet."</p>
   }
@@ -65,7 +70,7 @@ fn own_stop(board: Board) -> Int {
   board.stops.find_last_where(stop => stop.is_mine) else 0
 }
 
-view Arrivals(board: Board, stop: Int) {
+view Arrivals(board: Board, outlooks: [Outlook], stop: Int) {
   live troupes = marching(board)
   live passed = @troupes.filter(troupe => has_passed(troupe, stop))
   live here = @troupes.filter(troupe => troupe.progress.position is :at(at) and at == stop)
@@ -77,6 +82,7 @@ view Arrivals(board: Board, stop: Int) {
       <h2>"Coming next"</h2>
       <TroupeList
         board={board}
+        outlooks={outlooks}
         stop={stop}
         troupes={@coming[..min(1, @coming.size)]}
         empty="Nobody else is coming."
@@ -86,6 +92,7 @@ view Arrivals(board: Board, stop: Int) {
       <h2>"Here now"</h2>
       <TroupeList
         board={board}
+        outlooks={outlooks}
         stop={stop}
         troupes={@here}
         visits={@visits else []}
@@ -97,18 +104,25 @@ view Arrivals(board: Board, stop: Int) {
   // The head of a long line can come back to a temple before its tail has passed.
   if board.stops[stop].is_mine {
     for index, other in board.stops if other.is_mine and index != stop {
-      <AlsoComing board={board} stop={index}/>
+      <AlsoComing board={board} outlooks={outlooks} stop={index}/>
     }
   }
   <div class="columns">
     <section class="stack coming">
       <h2>"Yet to pass ({@coming.size})"</h2>
-      <TroupeList board={board} stop={stop} troupes={@coming} empty="There's nobody left to come."/>
+      <TroupeList
+        board={board}
+        outlooks={outlooks}
+        stop={stop}
+        troupes={@coming}
+        empty="There's nobody left to come."
+      />
     </section>
     <section class="stack passed">
       <h2>"Passed ({@passed.size} of {@troupes.size})"</h2>
       <TroupeList
         board={board}
+        outlooks={outlooks}
         stop={stop}
         troupes={@passed}
         visits={@visits else []}
@@ -118,20 +132,32 @@ view Arrivals(board: Board, stop: Int) {
   </div>
 }
 
-view AlsoComing(board: Board, stop: Int) {
+view AlsoComing(board: Board, outlooks: [Outlook], stop: Int) {
   live coming = coming_to(board, stop)
 
   if @coming.first() is some(nearest) {
     <section class="card stack next">
       <h2>"Coming next to {wording.numbered_stop(board, stop)}"</h2>
       <ul class="list">
-        <TroupeRow board={board} troupe={nearest} away={stops_away(nearest, stop)}/>
+        <TroupeRow
+          board={board}
+          troupe={nearest}
+          outlook={outlooks[nearest.number - 1]}
+          stop={stop}
+        />
       </ul>
     </section>
   }
 }
 
-view TroupeList(board: Board, stop: Int, troupes: [BoardTroupe], empty: Str, visits: [Visit] = []) {
+view TroupeList(
+  board: Board,
+  outlooks: [Outlook],
+  stop: Int,
+  troupes: [BoardTroupe],
+  empty: Str,
+  visits: [Visit] = [],
+) {
   if troupes.is_empty() {
     <p class="muted">{empty}</p>
   } else {
@@ -140,7 +166,8 @@ view TroupeList(board: Board, stop: Int, troupes: [BoardTroupe], empty: Str, vis
         <TroupeRow
           board={board}
           troupe={troupe}
-          away={stops_away(troupe, stop)}
+          outlook={outlooks[troupe.number - 1]}
+          stop={stop}
           visit={visits.first_where(it => it.id == troupe.id)}
         />
       }
@@ -148,11 +175,22 @@ view TroupeList(board: Board, stop: Int, troupes: [BoardTroupe], empty: Str, vis
   }
 }
 
-view TroupeRow(board: Board, troupe: BoardTroupe, away: Int, visit: Visit? = none) {
+view TroupeRow(
+  board: Board,
+  troupe: BoardTroupe,
+  outlook: Outlook,
+  stop: Int,
+  visit: Visit? = none,
+) {
+  live away = stops_away(troupe, stop)
+
   <li>
     <Emblem kind={troupe.kind}/>
     <div class="named">
       <b>{troupe.name}</b>
+      if @away > 0 {
+        <ExpectedAt board={board} troupe={troupe} outlook={outlook} stop={stop}/>
+      }
       if visit is some(logged) { <span class="logged">{wording.visit(board, logged)}</span> }
       <small>
         {wording.place(board, troupe.progress.position)}
@@ -160,8 +198,8 @@ view TroupeRow(board: Board, troupe: BoardTroupe, away: Int, visit: Visit? = non
       </small>
     </div>
     <Flags troupe={troupe}/>
-    if away > 0 and troupe.progress.position is not :gathering {
-      <span class="badge away">"{wording.stops(away)} away"</span>
+    if @away > 0 and troupe.progress.position is not :gathering {
+      <span class="badge away">"{wording.stops(@away)} away"</span>
     }
   </li>
 }

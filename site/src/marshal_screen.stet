@@ -4,15 +4,20 @@ import icons { Icon }
 import widgets/dialog
 import widgets/relative_time { RelativeTime }
 import ../../src/board { Board, BoardStop, BoardTroupe }
+import ../../src/clock
 import ../../src/holds
 import ../../src/model { Hold }
 import ../../src/reports { CheckIn }
+import ./forecast { Outlook }
 import ./layout { ProcessionLayout }
+import ./time_views { ExpectedNext }
 import ./troupe_views { Emblem, Flags }
 import ./wording
 
 view MarshalScreen(id: Text) at "/processions/{id}/marshal" in ProcessionLayout {
   live current = await Server.board.get(id)
+  live now = await Server.clock.now()
+  live outlooks = forecast.outlooks(@current, @now)
   live mine = @current.troupes.filter(troupe => troupe.is_mine)
 
   <h1 class="sr-only">"Check in"</h1>
@@ -20,11 +25,13 @@ view MarshalScreen(id: Text) at "/processions/{id}/marshal" in ProcessionLayout 
     <p class="empty">"You aren't the marshal of any troupe here."</p>
   }
   <div class="troupes">
-    for troupe in @mine { <TroupeCard board={@current} troupe={troupe}/> }
+    for troupe in @mine {
+      <TroupeCard board={@current} troupe={troupe} outlook={@outlooks[troupe.number - 1]}/>
+    }
   </div>
 }
 
-view TroupeCard(board: Board, troupe: BoardTroupe) {
+view TroupeCard(board: Board, troupe: BoardTroupe, outlook: Outlook) {
   <article class="card stack">
     <div class="planned">
       <Emblem kind={troupe.kind}/>
@@ -33,6 +40,7 @@ view TroupeCard(board: Board, troupe: BoardTroupe) {
     </div>
     <div>
       <p class="place" role="status">{wording.place(board, troupe.progress.position)}</p>
+      <ExpectedNext board={board} troupe={troupe} outlook={outlook}/>
       <p class="muted">
         if troupe.gap is some(gap) { "{wording.gap(board, gap)}. " }
         if troupe.progress.reported_at is some(at) {

@@ -6,8 +6,10 @@ import widgets/relative_time { RelativeTime }
 import ../../src/board { Board, BoardStop, BoardTroupe }
 import ../../src/holds
 import ../../src/troupes
+import ./forecast { Outlook }
 import ./layout { Field }
 import ./person_field { DisabledWarning }
+import ./time_views { ExpectedNext }
 import ./troupe_views { Emblem, Flags }
 import ./wording
 
@@ -21,17 +23,21 @@ data Line { id: Text, place: Int }
 Line is fields.Fields
 
 // Only a coordinator may ask whose account is disabled.
-pub view TroupeTable(board: Board) {
-  if board.may_coordinate { <CoordinatorTable board={board}/> } else { <Table board={board}/> }
+pub view TroupeTable(board: Board, outlooks: [Outlook]) {
+  if board.may_coordinate {
+    <CoordinatorTable board={board} outlooks={outlooks}/>
+  } else {
+    <Table board={board} outlooks={outlooks}/>
+  }
 }
 
-view CoordinatorTable(board: Board) {
+view CoordinatorTable(board: Board, outlooks: [Outlook]) {
   live ids = Server.troupes.with_disabled_marshal(board.summary.id)
 
-  <Table board={board} with_disabled_marshal={@ids else []}/>
+  <Table board={board} outlooks={outlooks} with_disabled_marshal={@ids else []}/>
 }
 
-view Table(board: Board, with_disabled_marshal: List<Text> = []) {
+view Table(board: Board, outlooks: [Outlook], with_disabled_marshal: List<Text> = []) {
   var holding: Holding? = none
   live columns = [
     data_table.column("name", "Troupe", cell_class: "wrap", has_data: false),
@@ -49,6 +55,7 @@ view Table(board: Board, with_disabled_marshal: List<Text> = []) {
       <Cell
         board={board}
         troupe={troupe}
+        outlook={outlooks[line.place]}
         field={field}
         is_marshal_disabled={with_disabled_marshal.has(troupe.id)}
         on.hold={@holding = Holding { troupe, stop: value }}
@@ -64,6 +71,7 @@ view Table(board: Board, with_disabled_marshal: List<Text> = []) {
 view Cell(
   board: Board,
   troupe: BoardTroupe,
+  outlook: Outlook,
   field: Str,
   is_marshal_disabled: Bool,
   on.hold: BoardStop,
@@ -82,6 +90,7 @@ view Cell(
     "where" => <div class="flagged">
       <span class="place">{wording.place(board, troupe.progress.position)}</span>
       <Flags troupe={troupe}/>
+      <ExpectedNext board={board} troupe={troupe} outlook={outlook}/>
     </div>
     "gap" => if troupe.gap is some(gap) {
       <span class="behind" class.danger={gap.is_too_wide} class.warning={gap.is_overtaken}>
