@@ -22,6 +22,7 @@ pub data BoardTroupe {
   progress: Progress,
   moved_at: Moment?,  // the logged time of its position
   hold: Hold?,
+  released_at: Moment?,
   gap: Gap?,
   may_hold_at: Int?,  // the stop where this user could hold the troupe
 }
@@ -87,6 +88,7 @@ fn troupes_on_board(user: User, db: State, procession: Procession) -> List<Board
       moved_at: troupe.logged_at(troupe.progress.position),
       // An earlier version left its holds in a procession that it finished.
       hold: if procession.phase is :finished { none } else { troupe.hold },
+      released_at: troupe.released_at,
       may_hold_at: if may_hold and is_free {
         spacing.waiting_place(troupe.progress, stop_count)
       } else {

@@ -69,7 +69,7 @@ export mutation accept_suggestion(
 }
 
 // This names the hold, so that a late release can't end a newer one.
-export mutation release(staff: Staff, edit db: State, troupe_id: Text, hold_id: Text) {
+export mutation release(staff: Staff, edit db: State, edit tx: Tx, troupe_id: Text, hold_id: Text) {
   claim if succeeds {
     (old db).troupes.row(troupe_id)?.hold?.id == hold_id and db.troupes.row(troupe_id)?.hold is none
   }
@@ -78,7 +78,7 @@ export mutation release(staff: Staff, edit db: State, troupe_id: Text, hold_id: 
 
   (troupe, _) = access.troupe_to_direct(db, staff, troupe_id)
   _ = current_hold(troupe, hold_id)
-  db.troupes.put(troupe_id, Troupe { ..troupe, hold: none })
+  db.troupes.put(troupe_id, Troupe { ..troupe, hold: none, released_at: tx.now })
 }
 
 export mutation acknowledge(user: User, edit db: State, troupe_id: Text, hold_id: Text) {

@@ -72,7 +72,8 @@ pub data Troupe {
   is_withdrawn: Bool = false,
   progress: Progress = Progress {},
   hold: Hold? = none,
-  log: List<LogEntry> = [],  // oldest first
+  released_at: Moment? = none,  // when a coordinator last released a hold on it
+  log: List<LogEntry> = [],     // oldest first
 }
 
 // It's none if the marshal skipped that check-in, or sent it before there was a log.

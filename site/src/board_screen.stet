@@ -7,7 +7,7 @@ import ./home_screen { PhaseBadge }
 import ./layout { ProcessionLayout }
 import ./plan_screen { SettingsEditor }
 import ./route_map { RouteMap }
-import ./time_views { LastExpected }
+import ./time_views { LastExpected, OverdueTroupes }
 import ./troupe_table { TroupeTable }
 import ./waits { Waits }
 import ./wording
@@ -30,6 +30,7 @@ view BoardScreen(id: Text) at "/processions/{id}" in ProcessionLayout {
     </hgroup>
     <Figures board={@current}/>
   </header>
+  <OverdueTroupes board={@current} outlooks={@outlooks}/>
   <div class="overview">
     if @current.summary.phase is :under_way { <Waits board={@current}/> }
     <RouteMap board={@current}/>

@@ -33,21 +33,38 @@ fn counted_from(troupe: BoardTroupe) -> Moment {
   troupe.moved_at else troupe.progress.reported_at else panic("a check-in is a report")
 }
 
+const grace = 15m
+
+fn is_overdue(board: Board, troupe: BoardTroupe, now: Moment) -> Bool {
+  progress = troupe.progress
+  is_excused = board.summary.phase is not :under_way
+    or troupe.is_withdrawn
+    or troupe.hold is not none
+    or progress.is_performing_rites
+    or (progress.position is :at(stop) and (stop == 0 or stop == board.stops.size - 1))
+  if is_excused { return false }
+
+  // Ending rites is a report, so the last report is no earlier than that.
+  due = due_time(board, troupe, now) else return false
+  now > max(due, max(progress.reported_at else due, troupe.released_at else due)) + grace
+}
+
 // What to expect of one troupe. `times` has a place for every stop of the route.
-pub data Outlook { times: List<Moment?> }
+pub data Outlook { times: List<Moment?>, is_overdue: Bool }
 
 // Gives one for each troupe, in marching order.
 pub fn outlooks(board: Board, now: Moment) -> List<Outlook> {
-  var found = List.filled(board.troupes.size, Outlook { times: [] })
+  var found = List.filled(board.troupes.size, Outlook { times: [], is_overdue: false })
   var ahead = List<Moment?>.filled(board.stops.size, none)
   places = List.filled_by(board.troupes.size, place => place)
   for place in places.sorted_by(it => -board.troupes[it].progress.position.step()) {
-    times = times_behind(board, board.troupes[place], ahead, now)
+    troupe = board.troupes[place]
+    times = times_behind(board, troupe, ahead, now)
     for stop, time in times {
       if time is not none { ahead[stop] = time }
     }
 
-    found[place] = Outlook { times }
+    found[place] = Outlook { times, is_overdue: is_overdue(board, troupe, now) }
   }
 
   found

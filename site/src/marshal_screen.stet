@@ -10,7 +10,7 @@ import ../../src/model { Hold }
 import ../../src/reports { CheckIn }
 import ./forecast { Outlook }
 import ./layout { ProcessionLayout }
-import ./time_views { ExpectedNext }
+import ./time_views { ExpectedNext, OverdueFlag }
 import ./troupe_views { Emblem, Flags }
 import ./wording
 
@@ -37,6 +37,7 @@ view TroupeCard(board: Board, troupe: BoardTroupe, outlook: Outlook) {
       <Emblem kind={troupe.kind}/>
       <h2 class="named">{troupe.name}</h2>
       <Flags troupe={troupe}/>
+      <OverdueFlag outlook={outlook}/>
     </div>
     <div>
       <p class="place" role="status">{wording.place(board, troupe.progress.position)}</p>

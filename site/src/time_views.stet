@@ -1,4 +1,6 @@
 // How times are shown, on whichever screen.
+import icons { Icon }
+import locale
 import ../../src/board { Board, BoardTroupe }
 import ./forecast { Outlook }
 import ./wording
@@ -48,4 +50,21 @@ pub view LastExpected(board: Board, outlooks: [Outlook], stop: Int) {
   <p class="last-expected">
     "Last troupe expected at {board.stops[stop].name}: " <strong>{time}</strong>
   </p>
+}
+
+pub view OverdueFlag(outlook: Outlook) {
+  if outlook.is_overdue {
+    <span class="badge danger overdue"><Icon name={icons.clock_alert}/>"Overdue"</span>
+  }
+}
+
+// The table only shows a page of troupes at a time, so the board also names them all at its top.
+pub view OverdueTroupes(board: Board, outlooks: [Outlook]) {
+  live names = board.troupes.filter(it => outlooks[it.number - 1].is_overdue).map(it => it.name)
+
+  if not @names.is_empty() {
+    <p class="alert danger overdue-troupes">
+      <Icon name={icons.clock_alert}/>"Overdue: {locale.list(@names)}"
+    </p>
+  }
 }

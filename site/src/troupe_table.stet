@@ -9,7 +9,7 @@ import ../../src/troupes
 import ./forecast { Outlook }
 import ./layout { Field }
 import ./person_field { DisabledWarning }
-import ./time_views { ExpectedNext }
+import ./time_views { ExpectedNext, OverdueFlag }
 import ./troupe_views { Emblem, Flags }
 import ./wording
 
@@ -90,6 +90,7 @@ view Cell(
     "where" => <div class="flagged">
       <span class="place">{wording.place(board, troupe.progress.position)}</span>
       <Flags troupe={troupe}/>
+      <OverdueFlag outlook={outlook}/>
       <ExpectedNext board={board} troupe={troupe} outlook={outlook}/>
     </div>
     "gap" => if troupe.gap is some(gap) {
