@@ -1,5 +1,6 @@
 // A plain model of one procession, written from NOTES.md. It goes by names where the server has
 // numbers, and uses none of the server's code. steps.tests compares the two.
+import ../share/minutes { Spacing, Stay, Walk }
 import ./model { AllowedGap }
 
 pub type Step =
@@ -14,6 +15,8 @@ pub type Step =
   | move_stop(stop: Text, before: Text?)
   | remove_stop(stop: Text)
   | allow(gap: AllowedGap)
+  | set_minutes(stop: Text, walk: Walk, stay: Stay)
+  | set_start(start: Int?, spacing: Spacing)
   | set_finished(is_finished: Bool)
 
 // What a board says of one troupe. `last_stop` is the last that it has arrived at.
@@ -29,12 +32,26 @@ pub data Row {
 
 pub data RowGap { follower: Text, stops: Int, is_too_wide: Bool, wait_at: Text? }
 
-// The counts tell a troupe's reports and holds from the ones on an old screen.
-pub data Marching { row: Row, reports: Int = 0, holds: Int = 0 }
+// The model's times are minutes since the procession's day began.
+pub data Logged { stop: Text, has_left: Bool, at: Int }
+
+// The counts tell a troupe's reports and holds from the ones on an old screen. `resumed_at` is when
+// it last ended its rites or was released.
+pub data Marching {
+  row: Row,
+  reports: Int = 0,
+  holds: Int = 0,
+  log: List<Logged> = [],
+  resumed_at: Int? = none,
+}
 
 pub data Plain {
   route: List<Text> = ["Gate", "East", "South", "West", "North", "Home"],
   allowed_gap: Int = 1,
+  start: Int? = none,
+  spacing: Int = 2,
+  minutes: Map<Text, (Int, Int)> = Map(),  // a stop's walk and stay, if they've been set
+  now: Int = 0,
   is_finished: Bool = false,
   line: List<Marching> = ["Drums", "Lions", "Chair"].map(name => Marching { row: Row { name } }),
 }
@@ -46,7 +63,11 @@ pub fn Plain.next_stop(self, row: Row) -> Int {
   if row.has_left { @reached(row) } else { max(@reached(row) - 1, 0) }
 }
 
-fn Plain.reached(self, row: Row) -> Int {
+pub fn Plain.minutes_of(self, stop: Str) -> (Int, Int) { @minutes.get(stop) else (10, 5) }
+
+pub fn Plain.settings(self) -> (Int, Int?, Int) { (@allowed_gap, @start, @spacing) }
+
+pub fn Plain.reached(self, row: Row) -> Int {
   last = row.last_stop else return 0
   1 + (@route.find(last) else panic("a stop that was reached has gone"))
 }
@@ -87,6 +108,7 @@ pub fn Plain.take_step(edit self, step: Step, seen: Plain) -> Bool {
     :release(name) => {
       if not @has_same_hold(name, seen) { return false }
       @line[@place_of(name)].row.held_at = none
+      @line[@place_of(name)].resumed_at = @now
     }
     :set_withdrawn(name, is_withdrawn) => {
       edit row = @line[@place_of(name)].row
@@ -104,13 +126,23 @@ pub fn Plain.take_step(edit self, step: Step, seen: Plain) -> Bool {
       route.insert(route.find_where(it => it == before) else route.size, stop)
       return @reroute(route)
     }
-    :remove_stop(stop) => return @route.has(stop) and @reroute(@route.filter(it => it != stop))
+    :remove_stop(stop) => {
+      return @has_same_stop(stop, seen) and @reroute(@route.filter(it => it != stop))
+    }
+    :set_minutes(stop, walk, stay) => {
+      if not @has_same_stop(stop, seen) { return false }
+      @minutes[stop] = (walk, stay)
+    }
+    :set_start(start, spacing) => {
+      if seen.settings() != @settings() { return false }
+      (@start, @spacing) = (start, spacing)
+    }
     :allow(gap) => {
-      if seen.allowed_gap != @allowed_gap { return false }
+      if seen.settings() != @settings() { return false }
       @allowed_gap = gap
     }
     :set_finished(is_finished) => {
-      is_current = seen.is_finished == @is_finished and seen.allowed_gap == @allowed_gap
+      is_current = seen.is_finished == @is_finished and seen.settings() == @settings()
       if not is_current or is_finished == @is_finished { return false }
       @is_finished = is_finished
       if is_finished {
@@ -120,6 +152,10 @@ pub fn Plain.take_step(edit self, step: Step, seen: Plain) -> Bool {
   }
 
   true
+}
+
+fn Plain.has_same_stop(self, stop: Text, seen: Plain) -> Bool {
+  @route.has(stop) and @minutes_of(stop) == seen.minutes_of(stop)
 }
 
 fn Plain.has_same_hold(self, name: Str, seen: Plain) -> Bool {
@@ -147,6 +183,7 @@ fn Plain.check_in(edit self, name: Str, stop: Text, has_left: Bool, knows_of_hol
 
   @line[place].row = now
   @line[place].reports += 1
+  @line[place].log.push(Logged { stop, has_left, at: @now })
   true
 }
 
@@ -155,6 +192,7 @@ fn Plain.mark_rites(edit self, name: Str, is_performing: Bool, seen: Plain) -> B
   is_current = seen.line[seen.place_of(name)].reports == troupe.reports
   if not is_current or troupe.row.is_withdrawn or troupe.row.last_stop is none { return false }
   if troupe.row.is_performing != is_performing { troupe.reports += 1 }
+  if troupe.row.is_performing and not is_performing { troupe.resumed_at = @now }
   troupe.row.is_performing = is_performing
   true
 }

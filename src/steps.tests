@@ -2,15 +2,18 @@
 import calls { Edit, Seen }
 import random
 import sim
+import time
 import server/scenarios { kill, start, wait }
 import ./board { Board, BoardTroupe }
 import ./festival { Festival, under_way }
 import ./holds
+import ./logs
 import ./main { play }
-import ./plain { Plain, Row, RowGap, Step }
+import ./plain { Logged, Plain, Row, RowGap, Step }
 import ./processions { Settings }
 import ./reports
-import ./stops { PlannedStop }
+import ./stops { PlannedStop, StopDetails }
+import ./timetable { midnight, set_clock, set_clock_to }
 import ./troupes
 
 // What someone was last shown, and the model as it was then. `route` keeps the removed stops.
@@ -22,7 +25,9 @@ pub fn Screen.new(spring: Festival) -> Screen {
 }
 
 pub fn Screen.refreshed(self, plain: Plain) -> Screen {
-  Screen { ..self, shown: @spring.admin.send(Server.board.get(@spring.id)), plain }
+  listed = @spring.admin.send(Server.stops.list(@spring.id))
+  route = @route.map(stop => listed.first_where(it => it.id == stop.id) else stop)
+  Screen { ..self, route, shown: @spring.admin.send(Server.board.get(@spring.id)), plain }
 }
 
 fn Screen.stop(self, name: Str) -> PlannedStop {
@@ -66,6 +71,21 @@ fn Screen.post(self, step: Step) -> scenarios.Reply {
         allowed_gap,
       }))
     )
+    :set_minutes(stop, walk, stay) => {
+      was = @stop(stop).details
+      admin.post_call(Server.stops.update(id, @stop(stop).id, Edit.of(was, StopDetails {
+        ..was,
+        walk,
+        stay,
+      })))
+    }
+    :set_start(minute, spacing) => admin.post_call(
+      Server.processions.update(id, Edit.of(summary.settings, Settings {
+        ..summary.settings,
+        start: minute.map(it => time.TimeOfDay.from_ms_since_midnight(60_000 * it)),
+        spacing,
+      }))
+    )
     :set_finished(is_finished) => admin.post_call(
       Server.processions.set_phase(
         Seen.of(summary),
@@ -91,11 +111,17 @@ fn Screen.check_in(
   @marshal(name).post_call(Server.reports.check_in(troupe.id, report, despite_hold))
 }
 
-// All that's compared: the route, the troupes, the allowed gap, and whether it has finished.
-pub type Sight = (List<Text>, List<Row>, Int, Bool)
+// What's compared of a board: the route with its minutes, the troupes, the settings, and whether it
+// has finished.
+pub type Sight = (List<(Text, (Int, Int))>, List<Row>, (Int, Int?, Int), Bool)
 
 pub fn expected(plain: Plain) -> Sight {
-  (plain.route, plain.rows(), plain.allowed_gap, plain.is_finished)
+  (
+    plain.route.map(stop => (stop, plain.minutes_of(stop))),
+    plain.rows(),
+    plain.settings(),
+    plain.is_finished,
+  )
 }
 
 pub fn actual(shown: Board) -> Sight {
@@ -115,7 +141,23 @@ pub fn actual(shown: Board) -> Sight {
     }),
   })
 
-  (route, rows, shown.summary.settings.allowed_gap, shown.summary.phase is :finished)
+  Settings { allowed_gap, start: starts_at, spacing, .. } = shown.summary.settings
+  (
+    shown.stops.map(stop => (stop.name, (Int(stop.walk), Int(stop.stay)))),
+    rows,
+    (allowed_gap, starts_at.map(it => it.ms_since_midnight() / 60_000), spacing),
+    shown.summary.phase is :finished,
+  )
+}
+
+fn Screen.logs(self) -> List<List<Logged>> {
+  @shown.troupes.map(troupe => {
+    @spring.admin.send(Server.logs.of_troupe(@spring.id, troupe.id)).flat_map(visit => {
+      [(false, visit.arrived), (true, visit.left)].filter_map(((has_left, at)) => {
+        some(Logged { stop: visit.name, has_left, at: ((try at) - midnight) / 1m })
+      })
+    })
+  })
 }
 
 // Most steps name the stop that their troupe is at or heading for, so that many are accepted.
@@ -125,7 +167,7 @@ pub fn random_step(edit rng: random.Rng, seen: Plain) -> Step {
   (row, other) = (rows[rng.below(3)], rows.get(rng.below(4))?.name)
   (name, any_stop) = (row.name, all_stops[rng.below(6)])
   stop = if rng.below(6) == 0 { any_stop } else { seen.route[seen.next_stop(row)] }
-  match rng.below(30) {
+  match rng.below(33) {
     0..=4 => :arrive(name, stop, rng.below(2) == 0)
     5..=9 => :leave(name, stop, rng.below(2) == 0)
     10..=12 => :mark_rites(name, not row.is_performing)
@@ -137,6 +179,8 @@ pub fn random_step(edit rng: random.Rng, seen: Plain) -> Step {
     25 => :move_stop(any_stop, all_stops.get(rng.below(7)))
     26 | 27 => :remove_stop(any_stop)
     28 => :allow(rng.below(3))
+    29 | 30 => :set_minutes(any_stop, 1 + rng.below(30), rng.below(20))
+    31 => :set_start(if rng.below(4) == 0 { none } else { rng.below(1440) }, rng.below(20))
     else => :set_finished(not seen.is_finished)
   }
 }
@@ -144,8 +188,11 @@ pub fn random_step(edit rng: random.Rng, seen: Plain) -> Step {
 test "the server agrees with a plain model, however old the screens are" (seed: sim.Seed)
     with scenarios {
   play(() => {
-    var rng = random.new(seed), plain = Plain {}, screen = Screen(under_way())
+    set_clock("08:00")
+    var rng = random.new(seed), plain = Plain { now: 8 * 60 }, screen = Screen(under_way())
     for _ in 0..80 {
+      plain.now += 1 + rng.below(20)
+      set_clock_to(midnight + 1m * plain.now)
       step = random_step(edit rng, screen.plain)
       expect (step, screen.send(step)) == (step, plain.take_step(step, screen.plain))
       if rng.below(80) == 0 {
@@ -156,6 +203,7 @@ test "the server agrees with a plain model, however old the screens are" (seed: 
       wait(1s)
       latest = screen.refreshed(plain)
       expect actual(latest.shown) == expected(plain)
+      expect latest.logs() == plain.line.map(troupe => troupe.log)
       if rng.below(3) > 0 { screen = latest }
     }
   })

@@ -8,7 +8,6 @@ import ./festival { Festival, planned }
 import ./main { play }
 import ./processions { Settings }
 import ./stops { StopDetails }
-import ../share/taiwan
 import ./account { sign_in_by_form }
 import ./board
 
@@ -35,11 +34,15 @@ pub fn timetabled() -> Festival {
   spring
 }
 
-// Sets the server's clock to that time on 1 March in Taiwan, and gives the screens time to follow.
-// The browsers' clocks stay hours away from it.
+// When 1 March 2027 begins in Taiwan.
+pub const midnight = time.parse("2027-03-01T00:00:00+08:00") else panic("not a time")
+
+// Sets the server's clock. The browsers' clocks stay hours away from it.
+pub fn set_clock_to(at: Moment) { move_clock(at - Moment.from_ms(checkpoint().at)) }
+
+// The same for a time on that day, after which the screens get a moment to follow.
 pub fn set_clock(clock: Str) {
-  day = time.Date { year: 2027, month: 3, day: 1 }
-  move_clock(taiwan.moment(day, time_of(clock)) - Moment.from_ms(checkpoint().at))
+  set_clock_to(midnight + 1ms * time_of(clock).ms_since_midnight())
   wait(3s)
 }
 
