@@ -5,7 +5,7 @@ import ./board { Board }
 import ./roles { Role }
 import ./spacing { last_stop }
 import ./state { State }
-import ./validity { is_at_or_heading_for }
+import ./validity { is_at_or_heading_for, is_logged_time }
 
 pub spec fn shows_saved_rows(board: Board, db: State, user: User, id: Text) -> Bool {
   procession = db.processions.row(id) else return false
@@ -33,6 +33,8 @@ pub spec fn shows_saved_rows(board: Board, db: State, user: User, id: Text) -> B
         and troupe.is_mine == (saved.marshal_id == user.id)
         and troupe.is_withdrawn == saved.is_withdrawn
         and troupe.progress == saved.progress
+        and is_logged_time(troupe.moved_at, saved, saved.progress.position)
+        and troupe.released_at == saved.released_at
         and (procession.phase is :finished or troupe.hold == saved.hold)
     })
 }

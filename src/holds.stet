@@ -74,6 +74,7 @@ export mutation release(staff: Staff, edit db: State, edit tx: Tx, troupe_id: Te
     (old db).troupes.row(troupe_id)?.hold?.id == hold_id and db.troupes.row(troupe_id)?.hold is none
   }
 
+  claim if succeeds { db.troupes.row(troupe_id)?.released_at == tx.now }
   claim changes_only_troupe(old db, db, troupe_id)
 
   (troupe, _) = access.troupe_to_direct(db, staff, troupe_id)

@@ -7,6 +7,7 @@ import server/backend { Tx, User }
 import ./access { has_part_in }
 import ./board
 import ./holds
+import ./logs
 import ./model { Progress }
 import ./reports { CheckIn }
 import ./state { State }
@@ -31,6 +32,22 @@ pub fn board_hides_procession(db: State, user: User, id: Text) -> ProofOnly<Bool
 
   actual = outcome(() => board.get(user, db, id))
   if_absent = outcome(() => board.get(user, State {}, id))
+  proof_only(identical(actual, if_absent))
+}
+
+// So does asking for its log, by troupe or by stop.
+pub fn logs_hide_procession(db: State, user: User, id: Text, part_id: Text) -> ProofOnly<Bool>
+    fails nothing {
+  claim if is_valid(db) and not has_part_in(db, user, id) { result }
+
+  actual = (
+    outcome(() => logs.of_troupe(user, db, id, part_id)),
+    outcome(() => logs.at_stop(user, db, id, part_id)),
+  )
+  if_absent = (
+    outcome(() => logs.of_troupe(user, State {}, id, part_id)),
+    outcome(() => logs.at_stop(user, State {}, id, part_id)),
+  )
   proof_only(identical(actual, if_absent))
 }
 

@@ -31,6 +31,16 @@ export mutation check_in(
 
   claim changes_only_troupe(old db, db, troupe_id)
 
+  // It's logged with the server's time if it moves the troupe, and not otherwise.
+  claim if succeeds and (old db).troupes.row(troupe_id) is some(was) {
+    db.troupes.row(troupe_id) is some(now)
+      and if now.progress.position == was.progress.position {
+        now.log == was.log
+      } else {
+        now.log == was.log + [LogEntry { position: now.progress.position, at: tx.now }]
+      }
+  }
+
   // It only ends a hold that the marshal knows of.
   claim if succeeds and (old db).troupes.row(troupe_id)?.hold is some(hold) {
     db.troupes.row(troupe_id)?.hold == hold or despite_hold == hold.id

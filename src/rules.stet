@@ -3,7 +3,9 @@ import server/saved_state { Tx }
 import ./model { Hold, LogEntry, Procession, Progress, Troupe }
 import ./roles { Role }
 import ./state { State }
-import ./validity { holds_fit, is_one_change, lineups_match, lists_nothing_twice, positions_fit }
+import ./validity {
+  holds_fit, is_one_change, lineups_match, lists_nothing_twice, logs_fit, positions_fit,
+}
 
 fn is_by_coordinator(tx: Tx) -> Bool { tx.role >= Role.coordinator.rank() }
 
@@ -189,6 +191,8 @@ pub fn logs_only_gain_moves(before: State, after: State, tx: Tx) -> Bool {
 
 // So each logged time is on the part of the route that never changes.
 pub fn logs_are_behind_troupes(before: State, after: State) -> Bool {
+  claim if result and is_one_change(before, after) and logs_fit(before) { logs_fit(after) }
+
   after.troupes.all_changes(before.troupes, (_, _, new_troupe) => {
     now = new_troupe else return true
     now.log.all(entry => 0 < entry.position.step() <= now.progress.position.step())

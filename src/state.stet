@@ -73,7 +73,10 @@ pub State is saved_state.Stored {
     checks.guard_rule("a log only has places that its troupe has got to", are_behind)
 
     // The guards above are enough, so a server that starts has valid rows.
-    proved require if checks.have_passed() { lineups_agree and are_on_route and can_wait }
+    proved require if checks.have_passed() {
+      lineups_agree and are_on_route and can_wait and are_behind
+    }
+
     proved require if is_valid(before) and checks.have_passed() { is_valid(after) }
   }
 
@@ -128,10 +131,8 @@ pub State is saved_state.Stored {
     )
     proved require kept_rites
 
-    tx.guard_rule(
-      "a logged time is never changed, invented or lost",
-      rules.logs_only_gain_moves(before, after, tx),
-    )
+    keeps_logs = rules.logs_only_gain_moves(before, after, tx)
+    tx.guard_rule("a logged time is never changed, invented or lost", keeps_logs)
 
     kept_holds = tx.keeps_rule(
       "only a coordinator issues or releases a hold",
@@ -164,6 +165,7 @@ pub State is saved_state.Stored {
       proved require if is_valid(before) { validity.keeps_walked_routes(before, after) }
       proved require if is_valid(before) { validity.holds_nobody_at_the_end(before, after) }
       proved require if is_valid(before) { validity.holds_nobody_past_the_finish(before, after) }
+      proved require if is_valid(before) { keeps_logs }
     }
   }
 }

@@ -1,11 +1,15 @@
 // What's true of all the saved rows at once. `State.invariants` proves that its guards are enough
 // to keep this true, so the proofs of the other rules can rest on it.
 import ../share/position { Position }
-import ./model { Stop }
+import ./model { Stop, Troupe }
 import ./state { State }
 
 pub spec fn is_valid(db: State) -> Bool {
-  lineups_match(db) and lists_nothing_twice(db) and positions_fit(db) and holds_fit(db)
+  lineups_match(db)
+    and lists_nothing_twice(db)
+    and positions_fit(db)
+    and holds_fit(db)
+    and logs_fit(db)
 }
 
 pub proof fn new_state_is_valid() { claim is_valid(State {}) }
@@ -75,6 +79,25 @@ pub spec fn is_at_or_heading_for(position: Position, stop: Int) -> Bool {
     :gathering => false
     :at(current) => stop == current
     :left(last) => stop == last + 1
+  }
+}
+
+// ## Logs
+
+// A log only has places that its troupe has got to, so their stops keep their numbers.
+pub spec fn logs_fit(db: State) -> Bool {
+  every id: Text {
+    if db.troupes.row(id) is some(troupe) {
+      every entry in troupe.log { 0 < entry.position.step() <= troupe.progress.position.step() }
+    }
+  }
+}
+
+// `time` is the first that's logged for the position, or none if there isn't one.
+pub spec fn is_logged_time(time: Moment?, troupe: Troupe, position: Position) -> Bool {
+  match troupe.log.find_where(entry => entry.position == position) {
+    some(index) => time == troupe.log[index].at
+    none => time is none
   }
 }
 
