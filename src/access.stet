@@ -5,7 +5,7 @@ import server/backend { Staff, User }
 import ./model { Procession, Stop, Troupe }
 import ./roles { Role }
 import ./state { State }
-import ./validity { is_valid }
+import ./validity { lineups_match }
 
 // A stranger is told the same whether or not the procession exists.
 const no_procession = "That procession doesn't exist, or you have no part in it."
@@ -38,7 +38,7 @@ fn may_see(db: State, user: User, procession: Procession) -> Bool {
 // The processions that the user may see, with their ids.
 pub fn processions(db: State, user: User) -> List<(Text, Procession)> {
   claim every entry in result { identical(db.processions.row(entry.0), some(entry.1)) }
-  claim if is_valid(db) {
+  claim if lineups_match(db) {
     every id: Text {
       result.any(entry => entry.0 == id) == has_part_in(db, user, id)
     }

@@ -2,6 +2,9 @@
 // suggested wait, a hold or a check-in.
 import ../../share/taiwan
 import ../../src/board { Board, BoardTroupe }
+import ./forecast_claims {
+  are_sound, is_coming, is_covered, is_taken_before, keeps_behind, should_be_overdue,
+}
 
 fn start_of(board: Board) -> Moment? {
   settings = board.summary.settings
@@ -30,12 +33,15 @@ fn due_time(board: Board, troupe: BoardTroupe, now: Moment) -> Moment? {
 }
 
 fn counted_from(troupe: BoardTroupe) -> Moment {
-  troupe.moved_at else troupe.progress.reported_at else panic("a check-in is a report")
+  reported_at = troupe.progress.reported_at else panic("a check-in is a report")
+  troupe.moved_at else reported_at
 }
 
 const grace = 15m
 
 fn is_overdue(board: Board, troupe: BoardTroupe, now: Moment) -> Bool {
+  claim result == should_be_overdue(board, troupe, now)
+
   progress = troupe.progress
   is_excused = board.summary.phase is not :under_way
     or troupe.is_withdrawn
@@ -54,15 +60,45 @@ pub data Outlook { times: List<Moment?>, is_overdue: Bool }
 
 // Gives one for each troupe, in marching order.
 pub fn outlooks(board: Board, now: Moment) -> List<Outlook> {
+  claim result.size == board.troupes.size
+  claim every place, troupe in board.troupes { are_sound(result[place].times, board, troupe, now) }
+
+  claim every place, troupe in board.troupes {
+    result[place].is_overdue == should_be_overdue(board, troupe, now)
+  }
+
+  claim every first in 0..result.size {
+    every second in 0..result.size {
+      if is_taken_before(board, first, second) {
+        keeps_behind(result[second].times, result[first].times, board)
+      }
+    }
+  }
+
   var found = List.filled(board.troupes.size, Outlook { times: [], is_overdue: false })
   var ahead = List<Moment?>.filled(board.stops.size, none)
-  places = List.filled_by(board.troupes.size, place => place)
-  for place in places.sorted_by(it => -board.troupes[it].progress.position.step()) {
+  order = farthest_first(board)
+  for done, place in order {
+    invariant found.size == board.troupes.size and ahead.size == board.stops.size
+    invariant every taken in order[..done] {
+      are_sound(found[taken].times, board, board.troupes[taken], now)
+        and found[taken].is_overdue == should_be_overdue(board, board.troupes[taken], now)
+    }
+
+    invariant every taken in order[..done] { is_covered(found[taken].times, ahead) }
+    invariant every later in 0..done {
+      every earlier in 0..later {
+        keeps_behind(found[order[later]].times, found[order[earlier]].times, board)
+      }
+    }
+
     troupe = board.troupes[place]
     times = times_behind(board, troupe, ahead, now)
-    for stop, time in times {
-      if time is not none { ahead[stop] = time }
-    }
+    ahead = List.filled_by(ahead.size, stop => if times[stop] is none {
+      ahead[stop]
+    } else {
+      times[stop]
+    })
 
     found[place] = Outlook { times, is_overdue: is_overdue(board, troupe, now) }
   }
@@ -70,8 +106,23 @@ pub fn outlooks(board: Board, now: Moment) -> List<Outlook> {
   found
 }
 
+// The troupes' places in the marching order.
+fn farthest_first(board: Board) -> List<Size> {
+  claim result.size == board.troupes.size
+  claim every place in result { place < board.troupes.size }
+  claim every place in 0..board.troupes.size { result.has(place) }
+  claim every later in 0..result.size {
+    every earlier in 0..later { is_taken_before(board, result[earlier], result[later]) }
+  }
+
+  places = List<Size>.filled_by(board.troupes.size, place => place)
+  places.sorted_by(place => (-board.troupes[place].progress.position.step(), place))
+}
+
 // `ahead` has the time at each stop of the last troupe before this one that's expected there.
 fn times_behind(board: Board, troupe: BoardTroupe, ahead: [Moment?], now: Moment) -> List<Moment?> {
+  claim are_sound(result, board, troupe, now) and keeps_behind(result, ahead, board)
+
   var times = List<Moment?>.filled(board.stops.size, none)
   if board.summary.phase is not :under_way or troupe.is_withdrawn { return times }
   var at = max(due_time(board, troupe, now) else return times, now)
@@ -93,10 +144,40 @@ fn times_behind(board: Board, troupe: BoardTroupe, ahead: [Moment?], now: Moment
 
 pub type LastArrival = nobody_coming | not_known | at(Moment)
 
-pub fn last_arrival(board: Board, expected: [Outlook], stop: Int) -> LastArrival {
+pub fn last_arrival(board: Board, expected: [Outlook], stop: Size) -> LastArrival {
+  require expected.size == board.troupes.size and expected.all(it => stop < it.times.size)
+  claim (result is :nobody_coming)
+    == (board.summary.phase is :finished
+      or every troupe in board.troupes { not is_coming(troupe, stop) })
+  claim if result is :not_known {
+    any place, troupe in board.troupes {
+      is_coming(troupe, stop) and expected[place].times[stop] is none
+    }
+  }
+
+  claim if result is :at(last) {
+    (any place, troupe in board.troupes {
+      is_coming(troupe, stop) and expected[place].times[stop] == last
+    })
+      and every place, troupe in board.troupes {
+        if is_coming(troupe, stop) { expected[place].times[stop] is some(time) and time <= last }
+      }
+  }
+
   if board.summary.phase is :finished { return :nobody_coming }
   var last = LastArrival.nobody_coming
   for place, troupe in board.troupes {
+    invariant every earlier in 0..place {
+      if is_coming(board.troupes[earlier], stop) {
+        expected[earlier].times[stop] is some(time) and last is :at(latest) and time <= latest
+      }
+    }
+
+    invariant last is :nobody_coming
+      or last is :at(latest) and any earlier in 0..place {
+        is_coming(board.troupes[earlier], stop) and expected[earlier].times[stop] == latest
+      }
+
     if troupe.is_withdrawn or troupe.progress.position.stops_reached() > stop { continue }
     time = expected[place].times[stop] else return :not_known
     last = :at(if last is :at(latest) { max(latest, time) } else { time })
