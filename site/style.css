@@ -68,6 +68,11 @@ td .expected { flex-basis: 100%; color: var(--muted-foreground); font-size: .812
   .figures { display: grid; grid-template-columns: 1fr 1fr; width: 100% }
 }
 
+/* The log's columns share a phone's width, so that no time is off to the side. */
+.log table { width: 100%; min-width: 0; table-layout: fixed }
+.log th:first-child { width: 44% }
+.log td { min-width: 0; overflow-wrap: anywhere; font-variant-numeric: tabular-nums }
+
 .plan { align-items: start }
 .plan form { max-width: none }
 input[role=combobox] { width: 100% }

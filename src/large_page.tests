@@ -4,11 +4,13 @@ import test_tabs { css }
 import server/scenarios { wait }
 import ./festival { Festival, planned }
 import ./board
+import ./log_page { log_rows }
 import ./main { play }
 import ./model { Name }
 import ./people { id_of }
 import ./reports
 import ./stops { StopDetails }
+import ./timetable { midnight, set_clock, set_clock_to }
 import ./troupes { TroupeDetails }
 
 fn numbered(word: Str, number: Int) -> Name { Name.of("{word} {number}") else panic("not a name") }
@@ -131,5 +133,39 @@ test "turning the page doesn't leave its first troupe under the bar" with scenar
     wait(1s)
     bar = tab.bounding_box(css(".shell > header"))
     expect tab.bounding_box(css("td b", text: "26. Troupe 26")).y >= bar.y + bar.height
+  })
+}
+
+// test/largest.py fills the whole log, in the built server.
+test "a phone shows one troupe's times, or one temple's, in the largest procession"
+    with scenarios, test_tabs {
+  set_time_limit(2m)
+  play(() => {
+    set_clock("22:00")
+    spring = largest()
+    route = spring.admin.send(Server.stops.list(spring.id))
+    for index in 59..90 {
+      set_clock_to(midnight + 22h + 5m * (index - 58))
+      spring.drums.marshal.send(spring.drums.check_in(:left(route[index].id)))
+      spring.drums.marshal.send(spring.drums.check_in(:arrived(route[index + 1].id)))
+    }
+
+    tab = spring.drums.marshal.open_tab("/processions/{spring.id}")
+    tab.resize(390, 800)
+    expect tab.texts(css("td .expected"))[0] == "Expected at Temple 92 at 00:50 on 2 March"
+    expect tab.has_text(css(".overdue-troupes"), "Troupe 10, Troupe 11, and 89 more")
+
+    // It's 00:35, and the 70 at Temple 56 have 44 walks and 43 stays to go, 2 minutes apart.
+    expect tab.is_visible("Last troupe expected at Temple 100: 13:48 on 2 March")
+
+    tab.click("Log")
+    rows = log_rows(tab)
+    expect rows.size == 100 and rows[59] == "60. Temple 60|22:00|22:05"
+    expect rows[89] == "90. Temple 90|00:30 on 2 March|00:35 on 2 March"
+    expect not tab.overflows_horizontally(css("html"))
+      and not tab.overflows_horizontally(css(".log"))
+
+    tab.type("Temple", "56. Temple 56")
+    expect log_rows(tab)[30..] == List.filled_by(70, i => "{31 + i}. Troupe {31 + i}|22:00|")
   })
 }

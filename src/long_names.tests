@@ -1,16 +1,18 @@
 // Every screen, with names and messages that are as long as is allowed and have nowhere to break.
-import calls { Seen }
+import calls { Edit, Seen }
 import test_tabs { css }
-import server/scenarios
+import time
+import server/scenarios { move_clock }
 import ./account { UserName, signed_in }
 import ./board
 import ./holds
 import ./main { play }
 import ./model { Name, Note }
 import ./people { id_of }
-import ./processions { settings }
-import ./reports
+import ./processions { Settings, settings }
+import ./reports { CheckIn }
 import ./stops { StopDetails }
+import ./timetable { time_of }
 import ./troupes { TroupeDetails }
 
 const name: Name = "W".repeat(60)
@@ -34,16 +36,29 @@ test "no screen scrolls sideways, however long the names are" with scenarios, te
     admin.send(Server.processions.set_phase(Seen.of(summary), :under_way))
 
     // The first troupe is held, and a wait is suggested for the second.
-    admin.send(Server.reports.check_in(line[0], :arrived(route[4])))
+    for report in [CheckIn.arrived(route[0]), :left(route[0]), :arrived(route[4])] {
+      admin.send(Server.reports.check_in(line[0], report))
+    }
+
     admin.send(Server.reports.check_in(line[1], :arrived(route[1])))
     admin.send(Server.holds.issue(line[0], route[4], note))
+
+    // Times are longest on another day, and by then the second troupe is overdue.
+    starting = Edit.of(summary.settings, Settings {
+      ..summary.settings,
+      day: time.Date { year: 2026, month: 9, day: 30 },
+      start: time_of("23:59"),
+    })
+
+    _ = admin.send(Server.processions.update(id, starting))
+    move_clock(1h)
 
     // The longest name gets a warning beside it.
     admin.send(Server.people.set_disabled(ann_id, true))
 
     tab = admin.open_tab("/")
     var too_wide: List<(Text, Int)> = []
-    for width in [390, 1280] {
+    for width in [390, 800, 1280] {
       tab.resize(width, 800)
       for screen in ["home", "people", "board", "marshal", "temple", "log", "plan"] {
         tab.visit(match screen {
@@ -55,6 +70,9 @@ test "no screen scrolls sideways, however long the names are" with scenarios, te
 
         if screen == "marshal" { tab.click(css("article:first-child summary")) }
         if tab.overflows_horizontally(css("html")) { too_wide.push((screen, width)) }
+        if screen == "log" and tab.overflows_horizontally(css(".log")) {
+          too_wide.push(("the log's table", width))
+        }
       }
     }
 

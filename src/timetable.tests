@@ -37,10 +37,9 @@ pub fn timetabled() -> Festival {
 // When 1 March 2027 begins in Taiwan.
 pub const midnight = time.parse("2027-03-01T00:00:00+08:00") else panic("not a time")
 
-// Sets the server's clock. The browsers' clocks stay hours away from it.
 pub fn set_clock_to(at: Moment) { move_clock(at - Moment.from_ms(checkpoint().at)) }
 
-// The same for a time on that day, after which the screens get a moment to follow.
+// Sets the clock to a time on that day, and gives the screens a moment to follow.
 pub fn set_clock(clock: Str) {
   set_clock_to(midnight + 1ms * time_of(clock).ms_since_midnight())
   wait(3s)

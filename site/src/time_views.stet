@@ -58,13 +58,21 @@ pub view OverdueFlag(outlook: Outlook) {
   }
 }
 
-// The table only shows a page of troupes at a time, so the board also names them all at its top.
+const most_named = 10
+
+// The table only shows a page of troupes at a time, so the board also names them at its top. A long
+// list would push the waits off a phone's screen.
 pub view OverdueTroupes(board: Board, outlooks: [Outlook]) {
   live names = board.troupes.filter(it => outlooks[it.number - 1].is_overdue).map(it => it.name)
+  live shown = if @names.size > most_named {
+    @names[..most_named] + ["{@names.size - most_named} more"]
+  } else {
+    @names
+  }
 
   if not @names.is_empty() {
     <p class="alert danger overdue-troupes">
-      <Icon name={icons.clock_alert}/>"Overdue: {locale.list(@names)}"
+      <Icon name={icons.clock_alert}/>"Overdue: {locale.list(@shown)}"
     </p>
   }
 }
