@@ -62,7 +62,7 @@
 
 ### The log
 - Each check-in that moves a troupe is logged with the server's time. Whatever a marshal skipped stays blank, as do check-ins from before there was a log, and a rehearsal's made-up positions.
-- It can be read by troupe or by temple. A host's "Here now" and "Passed" show that stop's times.
+- It can be read by troupe or by temple, and opens at the person's own troupe, or else their own temple. A host's "Here now" and "Passed" show that stop's times.
 
 ### Expected arrivals
 - While the procession is under way, a troupe that has checked in and hasn't withdrawn has an expected time at each stop that it has yet to reach.
@@ -77,3 +77,4 @@
 - While the procession is under way, the board and its marshal's screen mark a troupe "Overdue" once it's more than 15 minutes past due.
 - That's never before checking in, at the first or last stop, or while it's held, performing rites or withdrawn. It can be on the road from the first stop, or to the last.
 - Ending rites or releasing a hold gives it at least another 15 minutes.
+- The top of the board names the first ten that are overdue, and counts the rest.

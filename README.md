@@ -2,9 +2,13 @@
 
 A board for a temple procession. It draws the troupes along their route, shows where gaps are opening, and suggests who should wait.
 
-- **Coordinators** plan the route and the marching order, set the allowed gap, and issue and release holds.
+- **Coordinators** plan the route, its timetable and the marching order, set the allowed gap, and issue and release holds.
 - **Marshals** check in from a phone on arriving and leaving, mark rites, and acknowledge holds.
-- **Hosts** see who is at their temple, who is coming next, and who has yet to pass.
+- **Hosts** see who is at their temple, who is coming next and when, and who has yet to pass.
+
+All of them can read the **Log** of arrivals and departures, one troupe or one temple at a time. The board and a marshal's screen mark a troupe **Overdue** once it's more than 15 minutes past due.
+
+Expected times come from the planned minutes, and don't learn the day's pace. If the procession is running slow, a coordinator can lengthen the walks and stays in the plan. Times are shown in Taiwan time and go by the server's clock, so a screen that has lost its connection keeps the last ones that it had.
 
 Rites that are marked on the road stay marked when the troupe arrives at the stop that it was heading for. The app can't tell those from a roadside rite that the marshal forgot to end, so it keeps both, and suggests no wait until the marshal ends them or the troupe moves on.
 
@@ -29,10 +33,12 @@ Anyone can join, with a code that's mailed to them (`stet run` prints the mail),
 - No hold is issued during rites, and no change puts one at the last stop, whether by issuing it or by shortening the route.
 - Finishing a procession ends all of its holds, none is issued while it's finished, and reopening it holds nobody, whichever version finished it.
 - A marching order lists each of its procession's troupes once, and no others. A route lists each stop once. That a new troupe's or stop's id is unused is checked on every call.
+- A logged time is never changed or lost, short of deleting its procession, and its stop keeps its place in the route. A log only gains the move that's being made, at the server's time.
 - A procession that's under way isn't deleted, and none goes back to being planned.
 
 **For check-ins and holds** (src/reports.stet, src/holds.stet and `set_phase` in src/processions.stet):
 - A check-in is saved at the stop that it names, rites as they're marked, and a hold at the stop that it names. None of them touches another troupe.
+- A check-in is logged if it moves its troupe, and not otherwise. A release saves its time.
 - A check-in keeps a troupe's rites if it's a repeat, or an arrival at the stop that the troupe was heading for. Any other ends them.
 - A marching troupe's marshal can check it in anywhere ahead on the route while the procession is under way, short of passing a hold that they haven't seen. A check-in only ends a hold that it names.
 - While the procession is under way, a hold is accepted for any troupe that can wait and isn't already held.
@@ -41,17 +47,29 @@ Anyone can join, with a code that's mailed to them (`stet run` prints the mail),
 
 **For the board that people are sent** (src/board.stet and src/board_claims.stet):
 - It has the saved route and marching order, and each troupe's position and rites. It has each saved hold, unless the procession has finished, when it has none.
+- It has the saved timetable, the logged time of each troupe's position, and when it was last released.
 - The plan's two lists have the same stops and troupes, in the same order (`list` in src/stops.stet and src/troupes.stet).
 - While the procession is under way, each gap is to the next troupe still marching, has the right number of stops, and is marked too wide exactly when that's more than is allowed, whichever of the two is in front. So wherever the line has come apart by more than that, a gap is marked.
 - A wait is suggested exactly when the following troupe is more stops behind than is allowed, and the troupe isn't performing rites and has a stop left before the last. It's for the stop that the troupe is at or heading for.
 
+None of the conditions above for suggesting a wait, accepting a hold or accepting a check-in involves a time.
+
+**For the log that people are sent** (src/logs.stet):
+- A troupe's has every stop in order, and a stop's has every troupe, each with the times that were logged and no others.
+
+**For the times that the page works out from a board** (site/src/forecast.stet and site/src/forecast_claims.stet):
+- While the procession is under way, a troupe that has checked in and hasn't withdrawn has an expected time at each stop that it has yet to reach, up to its hold. There are no others.
+- None is before the server's time as the page last heard it, or before that troupe's at an earlier stop. Each is at least the spacing after that of any troupe that's farther along, or level and ahead in the marching order. The exact minute is only tested.
+- The last time at a stop is the latest of those who are coming. It's "Not known" just when one of them has none, and absent just when nobody is coming or the procession has finished.
+- A troupe is overdue exactly when it's more than 15 minutes past due, past its last report and past its last release, and isn't excused as NOTES.md says. That ending rites counts as a report is only tested.
+
 **For who can see a procession** (src/access.stet, src/privacy.stet and `list` in src/processions.stet):
-- Coordinators, its marshals and its hosts get its board and find it in their list, and nobody else does.
-- Anyone else who asks for its board, or reports for one of its troupes, gets the very same refusal as if it didn't exist. No board depends on another procession's rows.
+- Coordinators, its marshals and its hosts get its board and its log, and find it in their list, and nobody else does.
+- Anyone else who asks for its board or its log, or reports for one of its troupes, gets the very same refusal as if it didn't exist. No board depends on another procession's rows.
 
 ### Where the proofs stop
 - They cover calls that return, and trust Stet's libraries to store rows, to say who is calling and in what role, and to turn away anyone but a coordinator from an export that takes `Staff`.
-- They end at the server's reply, so nothing that the page draws is proved. Nor are a board's kinds of troupe, its marshals' names and who it says has overtaken, or the order and wording of the list of processions.
+- They end at the server's reply, or at the times that the page works out, so nothing that the page draws is proved. Nor are a board's kinds of troupe, its marshals' names and who it says has overtaken, the names in a log, or the order and wording of the list of processions.
 - They share the roles' ranks (src/roles.stet) with the code, so those are only tested.
 - The proofs of who can see what cover the exports that they name, and not one that's added later. They say nothing of how long a reply takes.
 - Several rest on the rows that the server starts with being valid (src/validity.stet). That's checked at a new build's first start, and it's proved that the check is enough.
@@ -61,14 +79,16 @@ The rules in the first list are also checked on every change, which saves nothin
 
 ## What's only tested
 - The screens, including the drawing, the figures and the hosts' lists, with up to 100 troupes and 100 stops, with troupes scattered in any order (src/scattered.tests), and with the longest names.
+- Planned arrivals, the exact expected times, how a time is written, and that screens keep up with the clock. Besides examples that were worked out by hand, expected times and "Overdue" are compared with a plain model on random steps (src/times_agree.tests).
+- That a check-in, a board and a log each take the built server under a tenth of a second, with 100 troupes logged up to stop 90 of 100 (test/largest.py).
 - That marking rites, acknowledging or releasing a hold, and taking a suggestion are accepted when they should be. The proofs only limit what those do.
 - That finishing and reopening are accepted, and the count of holds in the question before finishing.
-- That a coordinator's other changes do what was asked and are accepted, the limits of 100, the refusals' words, and accounts.
+- That a coordinator's other changes do what was asked and are accepted, the limits of 100, the ranges of the minutes, the refusals' words, and accounts.
 - That every route, including a new one, keeps users apart, and hides a procession from strangers and from the marshals and hosts of another (src/access.tests).
 - The warnings beside disabled accounts (src/disabled.tests), and that no route tells a marshal or a host who is disabled, short of signing in with that person's password (src/access.tests).
 - That the server agrees with a plain model on random steps, some from old screens, with restarts between them (src/steps.tests).
 - Races. Four sets of clashing calls are tried in every order, and random calls that overlap have to act as if they came in some order (src/races.tests). The ways in which calls can overlap inside the server are only sampled.
-- That the server starts on data in which an earlier version left a finished procession's hold (src/finishing.tests).
+- That the server starts on data in which an earlier version left a finished procession's hold (src/finishing.tests), and on data from before the timetable (src/expected.tests).
 - Lost, repeated and late calls from a page.
 
 Run it all with `stet prove --thorough` and `stet test --thorough --scripts`.
@@ -76,7 +96,7 @@ Run it all with `stet prove --thorough` and `stet test --thorough --scripts`.
 ## Reading the code
 Start with src/model.stet, src/state.stet and src/access.stet. The screens are in site/src/, and src/festival.tests sets up the procession that most tests use. After changing a saved type, run `stet accept`.
 
-The page uses Stet's look, data_table, sortable, dialog, menus, combobox and icons. It leaves out tabs, since each screen has its own address, zoomable, since the drawing rearranges itself for a phone, and tooltips, panes and shortcuts, since it's mostly used by touch.
+The page uses Stet's look, data_table, sortable, dialog, menus, combobox and icons. It leaves out tabs, since each screen has its own address, zoomable, since the drawing rearranges itself for a phone, and tooltips, panes and shortcuts, since it's mostly used by touch. A temple or a troupe is chosen with the browser's own select and not a combobox, so that a phone needs no typing.
 
 ## Putting it online
 Stet's pages are experimental, and `stet doc KNOWN.pages` lists their known bugs.
