@@ -8,7 +8,7 @@ A board for a temple procession. It draws the troupes along their route, shows w
 
 All of them can read the **Log** of arrivals and departures, one troupe or one temple at a time. The board and a marshal's screen mark a troupe **Overdue** once it's more than 15 minutes past due.
 
-Expected times come from the planned minutes, and don't learn the day's pace. If the procession is running slow, a coordinator can lengthen the walks and stays in the plan. Times are shown in Taiwan time and go by the server's clock, so a screen that has lost its connection keeps the last ones that it had.
+Expected times come from the planned minutes, and don't learn the day's pace. If the procession is running slow, a coordinator can lengthen the walks and stays in the plan. Times are shown in Taiwan time and go by the server's clock. A screen that has lost its connection says so, and counts on from the last reports that it had.
 
 Rites that are marked on the road stay marked when the troupe arrives at the stop that it was heading for. The app can't tell those from a roadside rite that the marshal forgot to end, so it keeps both, and suggests no wait until the marshal ends them or the troupe moves on.
 
@@ -59,7 +59,7 @@ None of the conditions above for suggesting a wait, accepting a hold or acceptin
 
 **For the times that the page works out from a board** (site/src/forecast.stet and site/src/forecast_claims.stet):
 - While the procession is under way, a troupe that has checked in and hasn't withdrawn has an expected time at each stop that it has yet to reach, up to its hold. There are no others.
-- None is before the server's time as the page last heard it, or before that troupe's at an earlier stop. Each is at least the spacing after that of any troupe that's farther along, or level and ahead in the marching order. The exact minute is only tested.
+- None is before the time that the page takes for now, or before that troupe's at an earlier stop. Each is at least the spacing after that of any troupe that's farther along, or level and ahead in the marching order. The exact minute is only tested.
 - The last time at a stop is the latest of those who are coming. It's "Not known" just when one of them has none, and absent just when nobody is coming or the procession has finished.
 - A troupe is overdue exactly when it's more than 15 minutes past due, past its last report and past its last release, and isn't excused as NOTES.md says. That ending rites counts as a report is only tested.
 
@@ -79,7 +79,7 @@ The rules in the first list are also checked on every change, which saves nothin
 
 ## What's only tested
 - The screens, including the drawing, the figures and the hosts' lists, with up to 100 troupes and 100 stops, with troupes scattered in any order (src/scattered.tests), and with the longest names.
-- Planned arrivals, the exact expected times, how a time is written, and that screens keep up with the clock. Besides examples that were worked out by hand, expected times and "Overdue" are compared with a plain model on random steps (src/times_agree.tests).
+- Planned arrivals, the exact expected times, how a time is written, and that screens keep up with the server's clock, even offline. Besides examples that were worked out by hand, expected times and "Overdue" are compared with a plain model on random steps (src/times_agree.tests).
 - That a check-in, a board and a log each take the built server under a tenth of a second, with 100 troupes logged up to stop 90 of 100 (test/largest.py).
 - That marking rites, acknowledging or releasing a hold, and taking a suggestion are accepted when they should be. The proofs only limit what those do.
 - That finishing and reopening are accepted, and the count of holds in the question before finishing.

@@ -38,14 +38,20 @@ test "a host expects each troupe a spacing after the last, and the board expects
   })
 }
 
-test "expected times keep up with the clock, with no report or reload" with scenarios, test_tabs {
+test "expected times keep up with the clock, with no report or reload, or even a signal"
+    with scenarios, test_tabs {
+  is_offline = each(false, true)
   play(() => {
     spring = drums_at_east()
     temple = spring.host.open_tab("/processions/{spring.id}/temple")
     office = spring.admin.open_tab("/processions/{spring.id}")
     phone = spring.drums.marshal.open_tab("/processions/{spring.id}/marshal")
     expect coming(temple) == ["Drums: 09:37", "Lions: 09:48", "Chair: 09:50"]
-    wait(17m)
+    if is_offline {
+      for tab in [temple, office, phone] { tab.set_network(:offline) }
+    }
+
+    wait(17m + 30s)
     expect coming(temple) == ["Drums: 09:50", "Lions: 10:05", "Chair: 10:07"]
     expect last(temple) == "10:07" and last(office) == "10:57"
     expect phone.is_visible("Expected at South at 09:50")

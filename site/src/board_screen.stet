@@ -7,6 +7,7 @@ import ./home_screen { PhaseBadge }
 import ./layout { ProcessionLayout }
 import ./plan_screen { SettingsEditor }
 import ./route_map { RouteMap }
+import ./server_time { server_time }
 import ./time_views { LastExpected, OverdueTroupes }
 import ./troupe_table { TroupeTable }
 import ./waits { Waits }
@@ -14,8 +15,9 @@ import ./wording
 
 view BoardScreen(id: Text) at "/processions/{id}" in ProcessionLayout {
   live current = await Server.board.get(id)
-  live now = await Server.clock.now()
-  live outlooks = forecast.outlooks(@current, @now)
+  live heard = await Server.clock.now()
+  live time = server_time(@heard)
+  live outlooks = forecast.outlooks(@current, @time.now)
 
   <header>
     <hgroup>

@@ -5,6 +5,7 @@ import ../../src/clock
 import ../../src/logs { Visit }
 import ./forecast { Outlook }
 import ./layout { ProcessionLayout }
+import ./server_time { server_time }
 import ./time_views { ExpectedAt, LastExpected, PlannedTime }
 import ./troupe_views { Emblem, Flags }
 import ./wording
@@ -12,8 +13,9 @@ import ./wording
 // This opens at the host's own temple, and anyone on the board can look at any other.
 view HostScreen(id: Text, edit stop: Text = "") at "/processions/{id}/temple" in ProcessionLayout {
   live current = await Server.board.get(id)
-  live now = await Server.clock.now()
-  live outlooks = forecast.outlooks(@current, @now)
+  live heard = await Server.clock.now()
+  live time = server_time(@heard)
+  live outlooks = forecast.outlooks(@current, @time.now)
   live stops = @current.stops
   live index = @stops.find_where(it => it.id == @stop) else own_stop(@current)
 

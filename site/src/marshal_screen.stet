@@ -10,14 +10,16 @@ import ../../src/model { Hold }
 import ../../src/reports { CheckIn }
 import ./forecast { Outlook }
 import ./layout { ProcessionLayout }
+import ./server_time { server_time }
 import ./time_views { ExpectedNext, OverdueFlag }
 import ./troupe_views { Emblem, Flags }
 import ./wording
 
 view MarshalScreen(id: Text) at "/processions/{id}/marshal" in ProcessionLayout {
   live current = await Server.board.get(id)
-  live now = await Server.clock.now()
-  live outlooks = forecast.outlooks(@current, @now)
+  live heard = await Server.clock.now()
+  live time = server_time(@heard)
+  live outlooks = forecast.outlooks(@current, @time.now)
   live mine = @current.troupes.filter(troupe => troupe.is_mine)
 
   <h1 class="sr-only">"Check in"</h1>
