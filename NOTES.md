@@ -1,8 +1,7 @@
 # Notes
 
 ## Open questions
-- Should a troupe that rejoins, or whose procession is reopened, get another 15 minutes before it's overdue? Today it doesn't, even if that ended its hold, since only ending rites and a release are said to.
-- A troupe with no logged time where it is counts from its last report, and marking or ending rites is a report. So until its next check-in, rites do move its expected times. Should they?
+- Should "Hold everyone" also stop a troupe that's performing rites, hasn't checked in, or is on the road to the last stop? Today it passes over them, since the rules below say that none of them is ever issued a hold. Their marshals get no message, and they aren't held later, when their rites end or they check in. The coordinator is told how many couldn't be held.
 
 ## Rules that always hold
 ### Who may see and do what
@@ -29,6 +28,11 @@
 - Troupes report only while their procession is under way.
 - The part of the route that a troupe has reached, or is walking toward, never changes.
 
+### Holding and releasing everyone
+- Only a coordinator holds or releases everyone, and only in that one procession.
+- Neither changes a troupe's position, rites or log.
+- "Release everyone" never ends a hold that its question didn't count.
+
 ### Times
 - A logged time is never changed, invented or lost, short of deleting its procession.
 - No expected time is in the past, earlier than that troupe's at a previous stop, or beyond its hold.
@@ -53,6 +57,13 @@
 - A procession has at most 100 stops and 100 troupes.
 - A host's "coming next" is the nearest troupe that hasn't arrived, even if it's out of order. A host of several stops is shown one for each.
 
+### Everyone at once
+- While the procession is under way, a coordinator's board has "Hold everyone" above its waits and holds, and "Release everyone" if any hold stands. Each asks once. A question that was left open at the finish changes nothing.
+- "Hold everyone" takes an optional message of up to 200 characters. It gives an ordinary hold to each troupe that could be held singly, where it is when the server gets the confirmation. One that's already held keeps its hold, message and acknowledgement.
+- The coordinator is told how many were newly held, even if none. If any troupe that hasn't withdrawn couldn't be held, the notice counts those too, and stays until it's dismissed.
+- "Release everyone" gives the number of holds when its question opens, and releases those that still stand, just as single releases would. The coordinator is told how many that was.
+- While any hold stands, everyone's board says how many are acknowledged, as in "1 of 3 holds acknowledged".
+
 ### The timetable
 - A stop has a walk from the stop before (1 to 240 whole minutes, 10 by default) and a stay (0 to 240, 5 by default). Both move with the stop, and neither counts at the first.
 - A procession may have a start time on its date, when the head leaves the first stop. It has a spacing between troupes (0 to 60 minutes, 2 by default).
@@ -66,8 +77,8 @@
 
 ### Expected arrivals
 - While the procession is under way, a troupe that has checked in and hasn't withdrawn has an expected time at each stop that it has yet to reach.
-- At a stop, it's due to leave at its arrival plus the stay. At the first stop, it's due to leave at the start time, or now if there's none. On the road, it's due at its departure plus the walk. With no logged time, that counts from its last report.
-- Its times begin from when it's due, or now if that's later, and add the walks and stays from there. Rites change nothing. "Now" is by the server's clock, and screens keep up with it within a minute.
+- At a stop, it's due to leave at its arrival plus the stay. At the first stop, it's due to leave at the start time, or now if there's none. On the road, it's due at its departure plus the walk. With no logged time, that counts from its last report of any kind, including marking or ending rites.
+- Its times begin from when it's due, or now if that's later, and add the walks and stays from there. Rites change nothing else. "Now" is by the server's clock, and screens keep up with it within a minute.
 - Troupes are taken farthest along first, with ties in marching order. At each stop, a troupe is expected at least the spacing after the previous one that has an expected time there, and its later stops count on from that.
 - A held troupe has no expected time beyond its hold's stop. Screens say where it's held instead.
 - A host sees the time of each troupe that's coming, and of the last. The board has the last at the final stop. The board and a marshal's screen have a troupe's time at its next stop.
@@ -76,5 +87,5 @@
 ### Overdue
 - While the procession is under way, the board and its marshal's screen mark a troupe "Overdue" once it's more than 15 minutes past due.
 - That's never before checking in, at the first or last stop, or while it's held, performing rites or withdrawn. It can be on the road from the first stop, or to the last.
-- Ending rites or releasing a hold gives it at least another 15 minutes.
+- Ending rites or releasing a hold gives it at least another 15 minutes. Rejoining or reopening doesn't, since the mark asks for a new report.
 - The top of the board names the first ten that are overdue, and counts the rest.
