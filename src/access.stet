@@ -90,6 +90,12 @@ pub fn to_plan(db: State, staff: Staff, id: Str) -> Procession {
   procession
 }
 
+pub fn to_direct(db: State, staff: Staff, id: Str) -> Procession {
+  procession = to_plan(db, staff, id)
+  if procession.phase is :planning { fail calls.invalid("This procession hasn't started yet.") }
+  procession
+}
+
 pub fn troupe_to_direct(db: State, staff: Staff, id: Str) -> (Troupe, Procession) {
   troupe = db.troupes.get(id) else fail calls.not_found(no_troupe)
   (troupe, to_plan(db, staff, troupe.procession_id))

@@ -4,6 +4,7 @@ import server/scenarios { TestClient, anonymous }
 import server/two_worlds
 import ./account { joined, signed_in }
 import ./board
+import ./everyone
 import ./festival { under_way }
 import ./holds { hold_at }
 import ./logs
@@ -123,6 +124,7 @@ fn pry(outsider: TestClient, shown: board.Board) {
   _ = outsider.post_call(Server.processions.update(summary.id, renaming))
   _ = outsider.post_call(Server.logs.of_troupe(summary.id, troupe.id))
   _ = outsider.post_call(Server.logs.at_stop(summary.id, stop_id))
+  _ = outsider.post_call(Server.everyone.hold(summary.id, ""))
   for call in [
     Server.reports.check_in(troupe.id, :left(stop_id), hold_id),
     Server.reports.mark_rites(troupe.id, Seen.of(troupe.progress), true),
@@ -159,7 +161,7 @@ fn set_up_users(name: Str) -> Customer {
       "/_calls/people/*", "/_calls/processions/create", "/_calls/processions/update",
       "/_calls/processions/set_phase", "/_calls/processions/delete", "/_calls/rehearsal/*",
       "/_calls/holds/issue", "/_calls/holds/accept_suggestion", "/_calls/holds/release",
-      "/_calls/stops/*", "/_calls/troupes/*",
+      "/_calls/everyone/*", "/_calls/stops/*", "/_calls/troupes/*",
     ],
     refused: [(signed_out, "/_calls/account/my_name"), (clerk, only_for_admins)],
     leavers: [(leaver, admin.new_call(Server.people.set_disabled(leaver_id, true)))],

@@ -5,6 +5,7 @@ import ./account
 import ./account_mail
 import ./board
 import ./clock
+import ./everyone
 import ./holds
 import ./logs
 import ./processions
@@ -28,6 +29,7 @@ pub fn add(edit router: backend.Router) {
   account.add_routes(edit router)
   board.add_routes(edit router)
   clock.add_routes(edit router)
+  everyone.add_routes(edit router)
   holds.add_routes(edit router)
   logs.add_routes(edit router)
   people.add_routes(edit router)

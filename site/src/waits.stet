@@ -5,6 +5,7 @@ import ../../src/board { Board, BoardTroupe }
 import ../../src/holds
 import ../../src/model { Hold }
 import ../../src/spacing { Gap }
+import ./everyone_buttons { EveryoneButtons }
 import ./troupe_views { Emblem }
 import ./wording
 
@@ -13,6 +14,7 @@ pub view Waits(board: Board) {
     board.troupes.filter(troupe => troupe.hold is not none or troupe.gap?.is_too_wide == true)
 
   <section class="waits" aria-label="Waits and holds">
+    if board.may_coordinate { <EveryoneButtons board={board}/> }
     <h2>"Waits and holds"</h2>
     if @pressing.is_empty() {
       <p class="alert success">

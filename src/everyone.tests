@@ -1,0 +1,213 @@
+import calls { Seen }
+import test_tabs { BrowserTab, css }
+import server/scenarios { TestClient, kill, start, wait }
+import ./board { Board }
+import ./festival { Festival, planned }
+import ./holds { hold_at, hold_on }
+import ./logs { lines }
+import ./main { play }
+import ./people { invited }
+import ./processions
+import ./rehearsal
+import ./timetable { gathered, set_clock }
+import ./troupes
+
+const ambulance: Note = "Ambulance on the route."
+
+// It's 09:13. Drums arrived at East at 09:12, Lions left Gate at 09:05, and Chair is still there.
+fn strung_out() -> Festival {
+  spring = gathered()
+  set_clock("09:05")
+  spring.leave(spring.lions, "Gate")
+  set_clock("09:12")
+  spring.arrive(spring.drums, "East")
+  set_clock("09:13")
+  spring
+}
+
+fn open_board(person: TestClient, spring: Festival) -> BrowserTab {
+  person.open_tab("/processions/{spring.id}")
+}
+
+fn saved_board(spring: Festival) -> Board { spring.admin.send(Server.board.get(spring.id)) }
+
+// Each troupe's position, rites and log.
+fn reported(spring: Festival) -> List<(model.Progress, List<Text>)> {
+  saved_board(spring).troupes.map(troupe => {
+    (troupe.progress, lines(spring.admin.send(Server.logs.of_troupe(spring.id, troupe.id))))
+  })
+}
+
+fn held(tab: BrowserTab) -> List<Text> { tab.texts(css(".wait.held h3")) }
+
+const all_three_held: List<Text> = [
+  "Drums is held at East",
+  "Lions is held at East",
+  "Chair is held at Gate",
+]
+
+fn confirm_hold(tab: BrowserTab, message: Str) {
+  tab.type("Message for the marshals (optional)", message)
+  tab.click("Hold them")
+}
+
+test "holding everyone gives each troupe an ordinary hold, and changes nothing else"
+    with scenarios, test_tabs {
+  play(() => {
+    spring = strung_out()
+    getting_other = Server.board.get(spring.admin.send(Server.rehearsal.create()))
+    (other, before) = (spring.admin.send(getting_other), reported(spring))
+    phones = [spring.drums, spring.lions, spring.chair].map(
+      troupe => troupe.marshal.open_tab("/processions/{spring.id}/marshal")
+    )
+    temple = spring.host.open_tab("/processions/{spring.id}/temple")
+    office = open_board(spring.admin, spring)
+
+    office.click("Hold everyone")
+    confirm_hold(office, ambulance)
+    expect office.is_visible("3 troupes were newly held.") and held(office) == all_three_held
+    wait(5s)
+    expect phones.flat_map(phone => phone.texts(css(".hold h3")))
+      == ["Hold at East", "Hold at East", "Hold at Gate"]
+    expect phones.all(phone => phone.is_visible("“Ambulance on the route.”"))
+
+    phones[0].click("We'll wait")
+    wait(5s)
+    expect office.texts(css("td .expected"))
+      == ["Held at East", "Expected at East at 09:15", "Held at Gate"]
+    expect temple.is_visible("Last troupe expected at South: Not known")
+    expect reported(spring) == before
+    expect spring.admin.send(getting_other) == other and other.summary.phase is :under_way
+
+    shown = saved_board(spring)
+    expect shown.troupes.map(it => it.hold?.is_acknowledged) == [true, false, false]
+    kill()
+    start([])
+    expect saved_board(spring) == shown
+  })
+}
+
+test "a troupe that's already held keeps its hold, so a second coordinator holds none"
+    with scenarios, test_tabs {
+  play(() => {
+    (spring, (deputy, _)) = (strung_out(), invited("di", :coordinator))
+    drums = spring.drums
+    spring.admin.send(Server.holds.issue(drums.id, spring.stop_id("East"), "Wait for Lions."))
+    drums.marshal.open_tab("/processions/{spring.id}/marshal").click("We'll wait")
+    first = hold_on(spring, drums)
+    expect first?.note == "Wait for Lions." and first?.is_acknowledged == true
+
+    (office, annex) = (open_board(spring.admin, spring), open_board(deputy, spring))
+    for tab in [office, annex] { tab.click("Hold everyone") }
+    confirm_hold(office, "")
+    expect office.is_visible("2 troupes were newly held.")
+    expect hold_on(spring, drums) == first and hold_on(spring, spring.lions)?.note == ""
+
+    shown = saved_board(spring)
+    wait(5s)
+    confirm_hold(annex, "Rain.")
+    expect annex.is_visible("0 troupes were newly held.") and saved_board(spring) == shown
+  })
+}
+
+test "troupes are held where they are on confirming, and can be released singly"
+    with scenarios, test_tabs {
+  play(() => {
+    spring = strung_out()
+    office = open_board(spring.admin, spring)
+    office.click("Hold everyone")
+    office.click("Cancel")
+    expect saved_board(spring).troupes.all(troupe => troupe.hold is none)
+
+    office.click("Hold everyone")
+    spring.leave(spring.drums, "East")
+    confirm_hold(office, "")
+    expect held(office)
+      == ["Drums is held at South", "Lions is held at East", "Chair is held at Gate"]
+    office.click("Release Lions")
+    expect held(office) == ["Drums is held at South", "Chair is held at Gate"]
+  })
+}
+
+test "a troupe that can't be held is passed over, and the coordinator is warned"
+    with scenarios, test_tabs {
+  drums_is = each("not checked in", "performing rites", "heading Home", "Home")
+  play(() => {
+    spring = festival.followers_at_gate()
+    spring.admin.send(Server.troupes.set_withdrawn(spring.lions.id, true))
+    if drums_is != "not checked in" { spring.arrive(spring.drums, "North") }
+    if drums_is == "performing rites" { spring.mark_rites(spring.drums, true) }
+    if drums_is == "heading Home" { spring.leave(spring.drums, "North") }
+    if drums_is == "Home" { spring.arrive(spring.drums, "Home") }
+
+    (office, before) = (open_board(spring.admin, spring), reported(spring))
+    office.click("Hold everyone")
+    confirm_hold(office, ambulance)
+    wait(1m)
+    expect office.is_visible("1 troupe was newly held. 1 couldn't be held.")
+    expect held(office) == ["Chair is held at Gate"] and reported(spring) == before
+  })
+}
+
+test "a message of 201 characters holds nobody, and one of 200 is accepted"
+    with scenarios, test_tabs {
+  letter = each("a", "雨")
+  play(() => {
+    spring = strung_out()
+    office = open_board(spring.admin, spring)
+    office.click("Hold everyone")
+    confirm_hold(office, letter.repeat(201))
+    expect office.is_visible("Keep the message to 200 characters.")
+    unchecked = "\{\"id\": \"{spring.id}\", \"note\": \"{letter.repeat(201)}\"}"
+    refusal = spring.admin.post("/_calls/everyone/hold", unchecked)
+    expect refusal.status() == 400 and refusal.body.contains("200 characters")
+    expect saved_board(spring).troupes.all(troupe => troupe.hold is none)
+
+    confirm_hold(office, letter.repeat(200))
+    expect saved_board(spring).troupes.all(troupe => troupe.hold?.note == letter.repeat(200))
+  })
+}
+
+test "only a coordinator may hold everyone" with scenarios, test_tabs {
+  play(() => {
+    spring = strung_out()
+    _ = hold_at(spring, spring.drums, "East")
+    shown = saved_board(spring)
+    for person in [spring.drums.marshal, spring.host] {
+      expect not open_board(person, spring).screen().contains("everyone")
+      expect person.send(Server.everyone.hold(spring.id, "")) fails e and e.kind is :forbidden
+    }
+
+    expect saved_board(spring) == shown
+  })
+}
+
+test "everyone can only be held while the procession is under way" with scenarios, test_tabs {
+  play(() => {
+    spring = planned()
+    office = open_board(spring.admin, spring)
+    for refusal in ["This procession hasn't started yet.", "This procession has finished."] {
+      wait(5s)
+      expect not office.screen().contains("everyone")
+      expect spring.admin.send(Server.everyone.hold(spring.id, "")) fails e and e.message == refusal
+      spring.set_phase(:under_way)
+      spring.set_phase(:finished)
+    }
+  })
+}
+
+test "the question to hold everyone goes at the finish, and reopening doesn't bring it back"
+    with scenarios, test_tabs {
+  play(() => {
+    spring = strung_out()
+    office = open_board(spring.admin, spring)
+    office.click("Hold everyone")
+    for phase in [model.Phase.finished, :under_way] {
+      spring.set_phase(phase)
+      wait(5s)
+      expect not office.is_visible("Hold them")
+    }
+
+    expect saved_board(spring).troupes.all(troupe => troupe.hold is none)
+  })
+}
