@@ -125,6 +125,7 @@ fn pry(outsider: TestClient, shown: board.Board) {
   _ = outsider.post_call(Server.logs.of_troupe(summary.id, troupe.id))
   _ = outsider.post_call(Server.logs.at_stop(summary.id, stop_id))
   _ = outsider.post_call(Server.everyone.hold(summary.id, ""))
+  _ = outsider.post_call(Server.everyone.release(summary.id, [hold_id]))
   for call in [
     Server.reports.check_in(troupe.id, :left(stop_id), hold_id),
     Server.reports.mark_rites(troupe.id, Seen.of(troupe.progress), true),

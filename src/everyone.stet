@@ -1,4 +1,4 @@
-// A coordinator holds a whole procession at once. Each troupe gets an ordinary hold.
+// A coordinator holds or releases a whole procession at once. The holds are ordinary ones.
 import server/backend { Staff, Tx }
 import ./access
 import ./model { Hold, Note, Troupe }
@@ -32,4 +32,26 @@ export mutation hold(
   }
 
   counts
+}
+
+// `hold_ids` are the holds that the coordinator's question counted, so a newer one stays. Returns
+// how many of them still stood.
+export mutation release(
+  staff: Staff,
+  edit db: State,
+  edit tx: Tx,
+  id: Text,
+  hold_ids: List<Text>,
+) -> Int {
+  procession = access.to_direct(db, staff, id)
+  var released = 0
+  for troupe_id in procession.lineup {
+    troupe = db.troupes.get(troupe_id) else panic("a lineup's troupes exist")
+    if troupe.hold is some(standing) and hold_ids.has(standing.id) {
+      db.troupes.put(troupe_id, troupe.released(tx.now))
+      released += 1
+    }
+  }
+
+  released
 }

@@ -1,7 +1,7 @@
-import calls { Seen }
-import test_tabs { BrowserTab, css }
+import test_tabs { BrowserTab, becomes_true, css }
 import server/scenarios { TestClient, kill, start, wait }
 import ./board { Board }
+import ./expected { coming }
 import ./festival { Festival, planned }
 import ./holds { hold_at, hold_on }
 import ./logs { lines }
@@ -9,6 +9,7 @@ import ./main { play }
 import ./people { invited }
 import ./processions
 import ./rehearsal
+import ./reports
 import ./timetable { gathered, set_clock }
 import ./troupes
 
@@ -62,6 +63,7 @@ test "holding everyone gives each troupe an ordinary hold, and changes nothing e
     )
     temple = spring.host.open_tab("/processions/{spring.id}/temple")
     office = open_board(spring.admin, spring)
+    expect not office.is_visible("Release everyone")
 
     office.click("Hold everyone")
     confirm_hold(office, ambulance)
@@ -107,6 +109,10 @@ test "a troupe that's already held keeps its hold, so a second coordinator holds
     wait(5s)
     confirm_hold(annex, "Rain.")
     expect annex.is_visible("0 troupes were newly held.") and saved_board(spring) == shown
+
+    office.click("Release everyone")
+    office.click("Release them")
+    expect office.is_visible("3 holds were released.") and held(office) == []
   })
 }
 
@@ -126,6 +132,11 @@ test "troupes are held where they are on confirming, and can be released singly"
       == ["Drums is held at South", "Lions is held at East", "Chair is held at Gate"]
     office.click("Release Lions")
     expect held(office) == ["Drums is held at South", "Chair is held at Gate"]
+
+    shown = saved_board(spring)
+    office.click("Release everyone")
+    office.click("Cancel")
+    expect saved_board(spring) == shown
   })
 }
 
@@ -168,21 +179,24 @@ test "a message of 201 characters holds nobody, and one of 200 is accepted"
   })
 }
 
-test "only a coordinator may hold everyone" with scenarios, test_tabs {
+test "only a coordinator may hold or release everyone" with scenarios, test_tabs {
   play(() => {
     spring = strung_out()
-    _ = hold_at(spring, spring.drums, "East")
+    hold_id = hold_at(spring, spring.drums, "East")
     shown = saved_board(spring)
     for person in [spring.drums.marshal, spring.host] {
       expect not open_board(person, spring).screen().contains("everyone")
       expect person.send(Server.everyone.hold(spring.id, "")) fails e and e.kind is :forbidden
+      expect person.send(Server.everyone.release(spring.id, [hold_id])) fails e
+        and e.kind is :forbidden
     }
 
     expect saved_board(spring) == shown
   })
 }
 
-test "everyone can only be held while the procession is under way" with scenarios, test_tabs {
+test "everyone can only be held or released while the procession is under way"
+    with scenarios, test_tabs {
   play(() => {
     spring = planned()
     office = open_board(spring.admin, spring)
@@ -190,24 +204,144 @@ test "everyone can only be held while the procession is under way" with scenario
       wait(5s)
       expect not office.screen().contains("everyone")
       expect spring.admin.send(Server.everyone.hold(spring.id, "")) fails e and e.message == refusal
+      expect spring.admin.send(Server.everyone.release(spring.id, [])) fails e
+        and e.message == refusal
       spring.set_phase(:under_way)
       spring.set_phase(:finished)
     }
   })
 }
 
-test "the question to hold everyone goes at the finish, and reopening doesn't bring it back"
+test "a question goes at the finish, and reopening doesn't bring it back"
+    with scenarios, test_tabs {
+  (asking, confirming) = each(("Hold everyone", "Hold them"), ("Release everyone", "Release them"))
+  play(() => {
+    spring = strung_out()
+    _ = hold_at(spring, spring.drums, "East")
+    office = open_board(spring.admin, spring)
+    office.click(asking)
+    expect office.is_visible(confirming)
+    for phase in [model.Phase.finished, :under_way] {
+      spring.set_phase(phase)
+      wait(5s)
+      expect not office.is_visible(confirming)
+    }
+
+    expect saved_board(spring).troupes
+      .all(troupe => troupe.hold is none and troupe.released_at is none)
+  })
+}
+
+// Everyone has been held, and Ann has acknowledged that.
+fn all_held() -> Festival {
+  spring = strung_out()
+  _ = spring.admin.send(Server.everyone.hold(spring.id, ambulance))
+  spring.drums.marshal.send(Server.holds.acknowledge(spring.drums.id, hold_ids(spring)[0]))
+  spring
+}
+
+fn hold_ids(spring: Festival) -> List<Text> {
+  saved_board(spring).troupes.filter_map(troupe => troupe.hold?.id)
+}
+
+test "releasing everyone restarts the expected times, and gives each troupe another 15 minutes"
+    with scenarios, test_tabs {
+  play(() => {
+    spring = all_held()
+    (office, before) = (open_board(spring.admin, spring), reported(spring))
+    temple = spring.host.open_tab("/processions/{spring.id}/temple")
+    set_clock("10:00")
+    office.click("Release everyone")
+    expect office.is_visible("3 holds will end.")
+    office.click("Release them")
+    expect office.is_visible("3 holds were released.") and held(office) == []
+    expect not office.is_visible("Release everyone") and reported(spring) == before
+    wait(5s)
+    expect coming(temple) == ["Drums: 10:20", "Lions: 10:25", "Chair: 10:35"]
+
+    set_clock("10:15")
+    expect office.count(css(".overdue, .overdue-troupes")) == 0
+    set_clock("10:16")
+    expect office.texts(css(".overdue-troupes")) == ["Overdue: Drums and Lions"]
+  })
+}
+
+test "a hold that's issued after the question opened stays, and one that has ended is passed over"
+    with scenarios, test_tabs {
+  play(() => {
+    (spring, (deputy, _)) = (all_held(), invited("di", :coordinator))
+    (drums, lions, east) = (spring.drums, spring.lions, spring.stop_id("East"))
+    (office, counted) = (open_board(spring.admin, spring), hold_ids(spring))
+    office.click("Release everyone")
+
+    deputy.send(Server.holds.release(drums.id, counted[0]))
+    deputy.send(Server.holds.issue(drums.id, east, "Wait for the chair."))
+    spring.arrive(lions, "East")
+    lions.marshal.send(Server.reports.check_in(lions.id, :left(east), counted[1]))
+    wait(5s)
+    expect office.is_visible("3 holds will end.")
+
+    before = saved_board(spring).troupes
+    office.click("Release them")
+    expect office.is_visible("1 hold was released.") and held(office) == ["Drums is held at East"]
+    expect hold_on(spring, drums)?.note == "Wait for the chair."
+    expect saved_board(spring).troupes[..2] == before[..2]
+  })
+}
+
+test "the coordinator is told if every hold that was counted has ended" with scenarios, test_tabs {
+  play(() => {
+    spring = all_held()
+    office = open_board(spring.admin, spring)
+    office.click("Release everyone")
+    expect spring.admin.send(Server.everyone.release(spring.id, hold_ids(spring))) == 3
+    wait(5s)
+    office.click("Release them")
+    expect office.is_visible("0 holds were released.")
+  })
+}
+
+test "releasing everyone leaves another procession's holds, even if it names them" with scenarios {
+  play(() => {
+    spring = all_held()
+    other_id = spring.admin.send(Server.rehearsal.create())
+    _ = spring.admin.send(Server.everyone.hold(other_id, ""))
+    other = spring.admin.send(Server.board.get(other_id))
+    theirs = other.troupes.filter_map(troupe => troupe.hold?.id)
+    expect spring.admin.send(Server.everyone.release(spring.id, hold_ids(spring) + theirs)) == 3
+    expect spring.admin.send(Server.board.get(other_id)) == other and not theirs.is_empty()
+  })
+}
+
+test "a lost reply doesn't change the numbers that the coordinator is told"
     with scenarios, test_tabs {
   play(() => {
     spring = strung_out()
     office = open_board(spring.admin, spring)
-    office.click("Hold everyone")
-    for phase in [model.Phase.finished, :under_way] {
-      spring.set_phase(phase)
-      wait(5s)
-      expect not office.is_visible("Hold them")
+    for (asking, confirming, notice) in [
+      ("Hold everyone", "Hold them", "3 troupes were newly held."),
+      ("Release everyone", "Release them", "3 holds were released."),
+    ] {
+      office.click(asking)
+      office.set_network(:lost_reply(1))
+      office.click(confirming)
+      expect becomes_true(45s, () => office.is_visible(notice))
     }
+  })
+}
 
-    expect saved_board(spring).troupes.all(troupe => troupe.hold is none)
+test "a screen that missed the finish is refused when it confirms" with scenarios, test_tabs {
+  (asking, confirming) = each(("Hold everyone", "Hold them"), ("Release everyone", "Release them"))
+  play(() => {
+    spring = all_held()
+    office = open_board(spring.admin, spring)
+    office.click(asking)
+    office.set_network(:offline)
+    spring.set_phase(:finished)
+    shown = saved_board(spring)
+    office.click(confirming)
+    office.set_network(:ok)
+    expect becomes_true(45s, () => office.screen().contains("This procession has finished."))
+    expect saved_board(spring) == shown
   })
 }

@@ -11,7 +11,7 @@ import ./timetable { drums_at_east, gathered, set_clock }
 import ./troupes { TroupeDetails }
 
 // A host's list of who is coming, as in "Drums: Expected at 09:35".
-fn coming(tab: BrowserTab) -> List<Text> {
+pub fn coming(tab: BrowserTab) -> List<Text> {
   (names, times) =
     (tab.texts(css(".coming .named:has(.expected) b")), tab.texts(css(".coming .expected")))
   List.filled_by(names.size, i => "{names[i]}: {times[i].replace("Expected at ", "")}")

@@ -79,7 +79,7 @@ export mutation release(staff: Staff, edit db: State, edit tx: Tx, troupe_id: Te
 
   (troupe, _) = access.troupe_to_direct(db, staff, troupe_id)
   _ = current_hold(troupe, hold_id)
-  db.troupes.put(troupe_id, Troupe { ..troupe, hold: none, released_at: tx.now })
+  db.troupes.put(troupe_id, troupe.released(tx.now))
 }
 
 export mutation acknowledge(user: User, edit db: State, troupe_id: Text, hold_id: Text) {

@@ -6,13 +6,27 @@ import ../../src/board { Board }
 import ../../src/everyone { HoldCounts }
 import ./layout { Field }
 
+// A release keeps the ids of the holds that stood when its question opened.
+type Question = hold | release(counted: List<Text>)
+
 pub view EveryoneButtons(board: Board) {
-  var is_asking = false
+  var asking: Question? = none
+  live standing = board.troupes.filter_map(troupe => troupe.hold?.id)
 
   <div class="row">
-    <button on.click={@is_asking = true}><Icon name={icons.hand}/>"Hold everyone"</button>
+    <button on.click={@asking = :hold}><Icon name={icons.hand}/>"Hold everyone"</button>
+    if not @standing.is_empty() {
+      <button on.click={@asking = :release(@standing)}>
+        <Icon name={icons.play}/>"Release everyone"
+      </button>
+    }
   </div>
-  if @is_asking { <HoldDialog id={board.summary.id} on.close={@is_asking = false}/> }
+  if @asking is some(question) {
+    match question {
+      :hold => <HoldDialog id={board.summary.id} on.close={@asking = none}/>
+      :release(counted) => <ReleaseDialog id={board.summary.id} counted={counted} on.close={@asking = none}/>
+    }
+  }
 }
 
 view HoldDialog(id: Text, on.close) {
@@ -46,4 +60,24 @@ fn announce_held(counts: HoldCounts) {
     // This one stays, so that the coordinator doesn't take it that everyone has been told to stop.
     toasts.show("{held} {counts.passed_over} couldn't be held.", kind: :warning, duration: 0s)
   }
+}
+
+// `dialog.confirm` would take its question away with the button, when the last hold ends.
+view ReleaseDialog(id: Text, counted: List<Text>, on.close) {
+  <dialog.Dialog aria-label="Release everyone?" on.close={on.close()}>
+    <h2>"Release everyone?"</h2>
+    <p>"{counted.size.with_noun("hold", "holds")} will end."</p>
+    <form
+      on.submit={
+        released = await Server.everyone.release(id, counted)
+        toasts.show("{released.with_noun("hold was", "holds were")} released.")
+        on.close()
+      }
+    >
+      <footer>
+        <button type="button" on.click={on.close()}>"Cancel"</button>
+        <button class="primary">"Release them"</button>
+      </footer>
+    </form>
+  </dialog.Dialog>
 }
