@@ -75,6 +75,7 @@ test "holding everyone gives each troupe an ordinary hold, and changes nothing e
 
     phones[0].click("We'll wait")
     wait(5s)
+    expect office.is_visible("1 of 3 holds acknowledged")
     expect office.texts(css("td .expected"))
       == ["Held at East", "Expected at East at 09:15", "Held at Gate"]
     expect temple.is_visible("Last troupe expected at South: Not known")
@@ -343,5 +344,26 @@ test "a screen that missed the finish is refused when it confirms" with scenario
     office.set_network(:ok)
     expect becomes_true(45s, () => office.screen().contains("This procession has finished."))
     expect saved_board(spring) == shown
+  })
+}
+
+test "the board counts the acknowledgements of the holds that stand" with scenarios, test_tabs {
+  play(() => {
+    spring = all_held()
+    (tab, ids) = (open_board(spring.host, spring), hold_ids(spring))
+    expect tab.texts(css(".acknowledged.warning")) == ["1 of 3 holds acknowledged"]
+
+    spring.admin.send(Server.holds.release(spring.drums.id, ids[0]))
+    wait(5s)
+    expect tab.texts(css(".acknowledged.warning")) == ["0 of 2 holds acknowledged"]
+
+    spring.lions.marshal.send(Server.holds.acknowledge(spring.lions.id, ids[1]))
+    spring.admin.send(Server.holds.release(spring.chair.id, ids[2]))
+    wait(5s)
+    expect tab.texts(css(".acknowledged:not(.warning)")) == ["1 of 1 hold acknowledged"]
+
+    spring.admin.send(Server.holds.release(spring.lions.id, ids[1]))
+    wait(5s)
+    expect tab.count(css(".acknowledged")) == 0
   })
 }

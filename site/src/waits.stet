@@ -12,10 +12,17 @@ import ./wording
 pub view Waits(board: Board) {
   live pressing =
     board.troupes.filter(troupe => troupe.hold is not none or troupe.gap?.is_too_wide == true)
+  live standing = board.troupes.filter_map(troupe => troupe.hold)
+  live acknowledged = @standing.count(hold => hold.is_acknowledged)
 
   <section class="waits" aria-label="Waits and holds">
     if board.may_coordinate { <EveryoneButtons board={board}/> }
     <h2>"Waits and holds"</h2>
+    if not @standing.is_empty() {
+      <p class="acknowledged alert" class.warning={@acknowledged < @standing.size} role="status">
+        "{@acknowledged} of {@standing.size.with_noun("hold", "holds")} acknowledged"
+      </p>
+    }
     if @pressing.is_empty() {
       <p class="alert success">
         <Icon name={icons.check}/>"The line is together. Nobody needs to wait."
