@@ -10,6 +10,8 @@ pub type Step =
   | hold(troupe: Text, stop: Text)
   | accept_suggestion(troupe: Text, stop: Text)
   | release(troupe: Text)
+  | hold_everyone
+  | release_everyone
   | set_withdrawn(troupe: Text, is_withdrawn: Bool)
   | move_troupe(troupe: Text, before: Text?)
   | move_stop(stop: Text, before: Text?)
@@ -109,6 +111,12 @@ pub fn Plain.take_step(edit self, step: Step, seen: Plain) -> Bool {
       if not @has_same_hold(name, seen) { return false }
       @line[@place_of(name)].row.held_at = none
       @line[@place_of(name)].resumed_at = @now
+    }
+    :hold_everyone => for row in @rows() {
+      _ = @hold(row.name, @route[@next_stop(row)])
+    }
+    :release_everyone => for row in @rows() {
+      _ = @take_step(:release(row.name), seen)
     }
     :set_withdrawn(name, is_withdrawn) => {
       edit row = @line[@place_of(name)].row

@@ -54,6 +54,17 @@ const clashes: List<(List<Step>, List<Step>)> = [
       :remove_stop("South"),
     ],
   ),
+  (
+    [:arrive("Drums", "East", false), :arrive("Lions", "Gate", false)],
+    [
+      :hold_everyone, :leave("Drums", "East", false), :mark_rites("Lions", true),
+      :set_finished(true),
+    ],
+  ),
+  (
+    [:arrive("Drums", "East", false), :arrive("Lions", "Gate", false), :hold_everyone],
+    [:release_everyone, :hold_everyone, :release("Drums"), :leave("Lions", "Gate", true)],
+  ),
 ]
 
 // The store makes one change at a time, so these are all the ways in which four calls can land.

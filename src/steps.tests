@@ -5,6 +5,7 @@ import sim
 import time
 import server/scenarios { kill, start, wait }
 import ./board { Board, BoardTroupe }
+import ./everyone
 import ./festival { Festival, under_way }
 import ./holds
 import ./logs
@@ -58,6 +59,9 @@ fn Screen.post(self, step: Step) -> scenarios.Reply {
       admin.post_call(Server.holds.accept_suggestion(@troupe(name).id, @stop(stop).id))
     :release(name) =>
       admin.post_call(Server.holds.release(@troupe(name).id, @troupe(name).hold?.id else ""))
+    :hold_everyone => admin.post_call(Server.everyone.hold(id, ""))
+    :release_everyone =>
+      admin.post_call(Server.everyone.release(id, @shown.troupes.filter_map(it => it.hold?.id)))
     :set_withdrawn(name, is_withdrawn) =>
       admin.post_call(Server.troupes.set_withdrawn(@troupe(name).id, is_withdrawn))
     :move_troupe(name, before) =>
@@ -167,7 +171,7 @@ pub fn random_step(edit rng: random.Rng, seen: Plain) -> Step {
   (row, other) = (rows[rng.below(3)], rows.get(rng.below(4))?.name)
   (name, any_stop) = (row.name, all_stops[rng.below(6)])
   stop = if rng.below(6) == 0 { any_stop } else { seen.route[seen.next_stop(row)] }
-  match rng.below(33) {
+  match rng.below(36) {
     0..=4 => :arrive(name, stop, rng.below(2) == 0)
     5..=9 => :leave(name, stop, rng.below(2) == 0)
     10..=12 => :mark_rites(name, not row.is_performing)
@@ -181,6 +185,8 @@ pub fn random_step(edit rng: random.Rng, seen: Plain) -> Step {
     28 => :allow(rng.below(3))
     29 | 30 => :set_minutes(any_stop, 1 + rng.below(30), rng.below(20))
     31 => :set_start(if rng.below(4) == 0 { none } else { rng.below(1440) }, rng.below(20))
+    32 => :hold_everyone
+    33 | 34 => :release_everyone
     else => :set_finished(not seen.is_finished)
   }
 }
