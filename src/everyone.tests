@@ -7,7 +7,6 @@ import ./holds { hold_at, hold_on }
 import ./logs { lines }
 import ./main { play }
 import ./people { invited }
-import ./processions
 import ./rehearsal
 import ./reports
 import ./timetable { gathered, set_clock }

@@ -16,9 +16,8 @@ import ./troupes { TroupeDetails }
 fn numbered(word: Str, number: Int) -> Name { Name.of("{word} {number}") else panic("not a name") }
 
 // The festival, with Temples 7 to 100 after Home, and Troupes 4 to 100 after Chair. Cy is their
-// marshal too. The first 25 troupes are at Temple 60, the next 5 at Temple 57 and the rest at
-// Temple 56, so the only gap that's too wide is the one between the table's first two pages.
-fn largest() -> Festival {
+// marshal too. `stop_for` gives the index of the stop that each place in the line has arrived at.
+fn largest_at(stop_for: fn(Int) -> Int) -> Festival {
   spring = planned()
   for number in 7..=100 {
     _ = spring.admin.send(Server.stops.add(spring.id, StopDetails {
@@ -38,12 +37,18 @@ fn largest() -> Festival {
   spring.set_phase(:under_way)
   shown = spring.admin.send(Server.board.get(spring.id))
   for place, troupe in shown.troupes {
-    stop = shown.stops[if place < 25 { 59 } else if place < 30 { 56 } else { 55 }]
+    stop = shown.stops[stop_for(place)]
     marshal = [spring.drums, spring.lions, spring.chair][min(place, 2)].marshal
     marshal.send(Server.reports.check_in(troupe.id, :arrived(stop.id)))
   }
 
   spring
+}
+
+// The first 25 troupes are at Temple 60, the next 5 at Temple 57 and the rest at Temple 56, so the
+// only gap that's too wide is the one between the table's first two pages.
+fn largest() -> Festival {
+  largest_at(place => if place < 25 { 59 } else if place < 30 { 56 } else { 55 })
 }
 
 test "the board has every troupe of the largest procession, on four pages"
@@ -167,5 +172,34 @@ test "a phone shows one troupe's times, or one temple's, in the largest processi
 
     tab.type("Temple", "56. Temple 56")
     expect log_rows(tab)[30..] == List.filled_by(70, i => "{31 + i}. Troupe {31 + i}|22:00|")
+  })
+}
+
+test "a phone holds and releases 100 troupes, with the button and the count above the holds"
+    with scenarios, test_tabs {
+  set_time_limit(2m)
+  play(() => {
+    spring = largest_at(_ => 49)
+    tab = spring.admin.open_tab("/processions/{spring.id}")
+    tab.resize(390, 800)
+    tab.click("Hold everyone")
+    tab.type("Message for the marshals (optional)", "W".repeat(200))
+    tab.click("Hold them")
+    expect tab.is_visible("100 troupes were newly held.")
+    expect not tab.bounding_box(css(".toast")).overlaps(tab.bounding_box(css("header nav")))
+    holds = tab.texts(css(".wait.held h3"))
+    expect holds.size == 100 and holds.all(title => title.ends_with(" is held at Temple 50"))
+
+    first_hold = tab.bounding_boxes(css(".wait.held"))[0]
+    for above in ["Release everyone", css("p", text: "0 of 100 holds acknowledged")] {
+      box = tab.bounding_box(above)
+      expect box.y + box.height <= first_hold.y
+    }
+
+    expect not tab.overflows_horizontally(css("html"))
+    tab.click("Release everyone")
+    expect tab.is_visible("100 holds will end.")
+    tab.click("Release them")
+    expect tab.is_visible("100 holds were released.") and tab.count(css(".wait.held")) == 0
   })
 }

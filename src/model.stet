@@ -81,4 +81,6 @@ pub fn Troupe.logged_at(self, position: Position) -> Moment? {
   @log.first_where(entry => entry.position == position)?.at
 }
 
-pub fn Troupe.released(self, at: Moment) -> Troupe { Troupe { ..self, hold: none, released_at: at } }
+pub fn Troupe.released(self, at: Moment) -> Troupe {
+  Troupe { ..self, hold: none, released_at: at }
+}

@@ -112,12 +112,8 @@ pub fn Plain.take_step(edit self, step: Step, seen: Plain) -> Bool {
       @line[@place_of(name)].row.held_at = none
       @line[@place_of(name)].resumed_at = @now
     }
-    :hold_everyone => for row in @rows() {
-      _ = @hold(row.name, @route[@next_stop(row)])
-    }
-    :release_everyone => for row in @rows() {
-      _ = @take_step(:release(row.name), seen)
-    }
+    :hold_everyone => for row in @rows() { _ = @hold(row.name, @route[@next_stop(row)]) }
+    :release_everyone => for row in @rows() { _ = @take_step(:release(row.name), seen) }
     :set_withdrawn(name, is_withdrawn) => {
       edit row = @line[@place_of(name)].row
       row.is_withdrawn = is_withdrawn

@@ -24,7 +24,11 @@ pub view EveryoneButtons(board: Board) {
   if @asking is some(question) {
     match question {
       :hold => <HoldDialog id={board.summary.id} on.close={@asking = none}/>
-      :release(counted) => <ReleaseDialog id={board.summary.id} counted={counted} on.close={@asking = none}/>
+      :release(counted) => <ReleaseDialog
+        id={board.summary.id}
+        counted={counted}
+        on.close={@asking = none}
+      />
     }
   }
 }

@@ -17,7 +17,6 @@ pub view Layout(children: view()) {
   // An invisible screen keeps its typing and its scroll position.
   <div class.signed-out={Server.session_ended}>children()</div>
   <dialog.ConfirmDialog/>
-  <toasts.ToastList/>
 
   // The last title wins, and the screen's may be private.
   if Server.session_ended { <title>"Sign in again"</title> }
@@ -86,6 +85,9 @@ view Shell(title: Str, user_name: Str, links: view(), children: view()) {
       </div>
     </header>
     children()
+
+    // Inside the shell, toasts keep clear of a phone's bottom bar.
+    <toasts.ToastList/>
   </div>
 }
 
