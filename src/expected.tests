@@ -155,8 +155,11 @@ test "an earlier version's procession has the default minutes and a blank log"
 
     // This goes by the page. Every scene numbers its own calls alike, so the saved store would take
     // one for a repeat.
-    set_clock("09:50")
+    set_clock("09:45")
     office.click("Check in")
+    office.click("Performing rites")  // With no logged time, Drums counts from this report.
+    expect office.is_visible("Expected at West at 10:00")
+    set_clock("09:50")
     office.click("Leaving South")
     expect logs.flat_map(asking => lines(hui.send(asking))) == ["South -09:50"]
   })

@@ -77,6 +77,8 @@ test "nobody is overdue once they've withdrawn, or the procession has finished"
     expect screens.mark_drums_at("10:01")
     spring.set_phase(:finished)
     expect not screens.mark_drums_at("10:02")
+    spring.set_phase(:under_way)
+    expect screens.mark_drums_at("10:03")
   })
 }
 
