@@ -2,11 +2,13 @@
 
 A board for a temple procession. It draws the troupes along their route, shows where gaps are opening, and suggests who should wait.
 
-- **Coordinators** plan the route, its timetable and the marching order, set the allowed gap, and issue and release holds.
+- **Coordinators** plan the route, its timetable and the marching order, set the allowed gap, and issue and release holds, singly or for everyone at once.
 - **Marshals** check in from a phone on arriving and leaving, mark rites, and acknowledge holds.
 - **Hosts** see who is at their temple, who is coming next and when, and who has yet to pass.
 
 All of them can read the **Log** of arrivals and departures, one troupe or one temple at a time. The board and a marshal's screen mark a troupe **Overdue** once it's more than 15 minutes past due.
+
+**Hold everyone** stops the procession for an ambulance or a storm, and the board counts the marshals' acknowledgements. It passes over a troupe that's performing rites, hasn't checked in or has only the last stop left, and says how many those are. Their marshals have to be told another way. **Release everyone** ends the holds that stood when it was pressed.
 
 Expected times come from the planned minutes, and don't learn the day's pace. If the procession is running slow, a coordinator can lengthen the walks and stays in the plan. Times are shown in Taiwan time and go by the server's clock. A screen that has lost its connection says so, and counts on from the last reports that it had.
 
@@ -45,6 +47,12 @@ Anyone can join, with a code that's mailed to them (`stet run` prints the mail),
 - A suggestion can't be turned into a hold once its gap has closed, and a release only ends the hold that it names.
 - Starting, finishing or reopening a procession changes nothing of its troupes but their holds, and touches no other procession.
 
+**For holding and releasing everyone** (src/everyone.stet):
+- Each is accepted from a coordinator exactly while the procession is under way. Neither changes the plan, a troupe's position, rites or log, or anything in another procession.
+- Holding gives each troupe that can wait and isn't already held an unacknowledged hold with the message, at the stop that it's at or heading for. Every other troupe stays as it was.
+- Releasing ends just those of the procession's holds that it names, and saves the time. That the page names the ones that its question counted is only tested.
+- The replies have the right numbers of troupes newly held, passed over and released.
+
 **For the board that people are sent** (src/board.stet and src/board_claims.stet):
 - It has the saved route and marching order, and each troupe's position and rites. It has each saved hold, unless the procession has finished, when it has none.
 - It has the saved timetable, the logged time of each troupe's position, and when it was last released.
@@ -78,16 +86,16 @@ None of the conditions above for suggesting a wait, accepting a hold or acceptin
 The rules in the first list are also checked on every change, which saves nothing if one is broken.
 
 ## What's only tested
-- The screens, including the drawing, the figures and the hosts' lists, with up to 100 troupes and 100 stops, with troupes scattered in any order (src/scattered.tests), and with the longest names.
+- The screens, including the drawing, the figures, the count of acknowledgements and the hosts' lists, with up to 100 troupes and 100 stops, with troupes scattered in any order (src/scattered.tests), and with the longest names.
 - Planned arrivals, the exact expected times, how a time is written, and that screens keep up with the server's clock, even offline. Besides examples that were worked out by hand, expected times and "Overdue" are compared with a plain model on random steps (src/times_agree.tests).
-- That a check-in, a board and a log each take the built server under a tenth of a second, with 100 troupes logged up to stop 90 of 100 (test/largest.py).
+- That a check-in, a board, a log, and holding or releasing everyone each take the built server under a tenth of a second, with 100 troupes logged up to stop 90 of 100 (test/largest.py).
 - That marking rites, acknowledging or releasing a hold, and taking a suggestion are accepted when they should be. The proofs only limit what those do.
 - That finishing and reopening are accepted, and the count of holds in the question before finishing.
 - That a coordinator's other changes do what was asked and are accepted, the limits of 100, the ranges of the minutes, the refusals' words, and accounts.
 - That every route, including a new one, keeps users apart, and hides a procession from strangers and from the marshals and hosts of another (src/access.tests).
 - The warnings beside disabled accounts (src/disabled.tests), and that no route tells a marshal or a host who is disabled, short of signing in with that person's password (src/access.tests).
 - That the server agrees with a plain model on random steps, some from old screens, with restarts between them (src/steps.tests).
-- Races. Four sets of clashing calls are tried in every order, and random calls that overlap have to act as if they came in some order (src/races.tests). The ways in which calls can overlap inside the server are only sampled.
+- Races. Six sets of clashing calls are tried in every order, and random calls that overlap have to act as if they came in some order (src/races.tests). The ways in which calls can overlap inside the server are only sampled.
 - That the server starts on data in which an earlier version left a finished procession's hold (src/finishing.tests), and on data from before the timetable (src/expected.tests).
 - Lost, repeated and late calls from a page.
 
@@ -96,7 +104,7 @@ Run it all with `stet prove --thorough` and `stet test --thorough --scripts`.
 ## Reading the code
 Start with src/model.stet, src/state.stet and src/access.stet. The screens are in site/src/, and src/festival.tests sets up the procession that most tests use. After changing a saved type, run `stet accept`.
 
-The page uses Stet's look, data_table, sortable, dialog, menus, combobox and icons. It leaves out tabs, since each screen has its own address, zoomable, since the drawing rearranges itself for a phone, and tooltips, panes and shortcuts, since it's mostly used by touch. A temple or a troupe is chosen with the browser's own select and not a combobox, so that a phone needs no typing.
+The page uses Stet's look, data_table, sortable, dialog, toasts, menus, combobox and icons. It leaves out tabs, since each screen has its own address, zoomable, since the drawing rearranges itself for a phone, and tooltips, panes and shortcuts, since it's mostly used by touch. A temple or a troupe is chosen with the browser's own select and not a combobox, so that a phone needs no typing.
 
 ## Putting it online
 Stet's pages are experimental, and `stet doc KNOWN.pages` lists their known bugs.
