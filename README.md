@@ -25,32 +25,34 @@ That needs Node 22.15 or later. Open http://127.0.0.1:8081, sign in, and press *
 Anyone can join, with a code that's mailed to them (`stet run` prints the mail), but sees nothing until a coordinator names them as a marshal or a host. Coordinators can invite and disable members, and are warned where a disabled one is still a marshal or a host. Admins give roles, and can demote or disable each other.
 
 ## What's proved
-**For every mutation,** including any that's added later (src/state.stet, src/rules.stet and src/validity.stet):
+Below, a troupe *can wait* if it has checked in, hasn't withdrawn, isn't performing rites, and isn't at the last stop or on the road to it. The gaps that these rules share are under "Where the proofs stop".
+
+**For every change that's saved,** including any kind that's added later (src/state.stet, src/rules.stet and src/validity.stet):
 - Only a troupe's own marshal reports for it, and only while its procession is under way.
 - A troupe never moves backward or off its route. It stays in its procession, and the stops that it has reached or is walking toward keep their places. Their names and hosts can still change.
 - Arriving at the stop that a troupe was heading for never ends its rites.
-- Only a coordinator changes the plan, sets someone else's name, or issues or releases a hold. A marshal can only acknowledge their own troupe's hold, or end it by moving past it.
+- Only a coordinator changes the plan, sets someone else's name, or issues or releases a hold. All that a marshal can do to a hold is acknowledge it or move past it, and only for their own troupe.
 - A hold only counts as acknowledged if the troupe's present marshal did that.
 - For as long as a hold stands, its troupe has checked in, hasn't withdrawn, and is at that stop or on the road to it. So nobody is asked to wait at a temple that they've left.
 - No hold is issued during rites, and no change puts one at the last stop, whether by issuing it or by shortening the route.
-- Finishing a procession ends all of its holds, none is issued while it's finished, and reopening it holds nobody, whichever version finished it.
+- Finishing a procession ends all of its holds. None is issued while it's finished, and reopening it holds nobody.
 - A marching order lists each of its procession's troupes once, and no others. A route lists each stop once. That a new troupe's or stop's id is unused is checked on every call.
 - A logged time is never changed or lost, short of deleting its procession, and its stop keeps its place in the route. A log only gains the move that's being made, at the server's time.
 - A procession that's under way isn't deleted, and none goes back to being planned.
 
 **For check-ins and holds** (src/reports.stet, src/holds.stet and `set_phase` in src/processions.stet):
-- A check-in is saved at the stop that it names, rites as they're marked, and a hold at the stop that it names. None of them touches another troupe.
+- A check-in or a hold is saved at the stop that was asked for, and rites are saved as they're marked. None of these touches another troupe.
 - A check-in is logged if it moves its troupe, and not otherwise. A release saves its time.
 - A check-in keeps a troupe's rites if it's a repeat, or an arrival at the stop that the troupe was heading for. Any other ends them.
-- A marching troupe's marshal can check it in anywhere ahead on the route while the procession is under way, short of passing a hold that they haven't seen. A check-in only ends a hold that it names.
+- A marching troupe's marshal can check it in anywhere ahead on the route while the procession is under way, unless that would pass a hold. Passing one is accepted, and ends the hold, only if the check-in says that it's despite that hold.
 - While the procession is under way, a hold is accepted for any troupe that can wait and isn't already held.
-- A suggestion can't be turned into a hold once its gap has closed, and a release only ends the hold that it names.
+- A suggestion can't be turned into a hold once its gap has closed, and a release only ends the hold that was asked for.
 - Starting, finishing or reopening a procession changes nothing of its troupes but their holds, and touches no other procession.
 
 **For holding and releasing everyone** (src/everyone.stet):
-- Each is accepted from a coordinator exactly while the procession is under way. Neither changes the plan, a troupe's position, rites or log, or anything in another procession.
-- Holding gives each troupe that can wait and isn't already held an unacknowledged hold with the message, at the stop that it's at or heading for. Every other troupe stays as it was.
-- Releasing ends just those of the procession's holds that it names, and saves the time. That the page names the ones that its question counted is only tested.
+- Each is accepted from a coordinator exactly when the procession is under way, however long ago its question was opened. Neither changes the plan, a troupe's position, rites or log, or anything in another procession.
+- Holding gives each troupe that can wait and isn't already held an unacknowledged hold with the message, at the stop that it's at or heading for. Every other troupe stays as it was, so some may not be stopped.
+- Releasing ends just those of the procession's holds that the page asks for, and saves the time.
 - The replies have the right numbers of troupes newly held, passed over and released.
 
 **For the board that people are sent** (src/board.stet and src/board_claims.stet):
@@ -58,7 +60,7 @@ Anyone can join, with a code that's mailed to them (`stet run` prints the mail),
 - It has the saved timetable, the logged time of each troupe's position, and when it was last released.
 - The plan's two lists have the same stops and troupes, in the same order (`list` in src/stops.stet and src/troupes.stet).
 - While the procession is under way, each gap is to the next troupe still marching, has the right number of stops, and is marked too wide exactly when that's more than is allowed, whichever of the two is in front. So wherever the line has come apart by more than that, a gap is marked.
-- A wait is suggested exactly when the following troupe is more stops behind than is allowed, and the troupe isn't performing rites and has a stop left before the last. It's for the stop that the troupe is at or heading for.
+- A wait is suggested exactly when the following troupe is more stops behind than is allowed, and the one ahead can wait. It's for the stop that the troupe is at or heading for.
 
 None of the conditions above for suggesting a wait, accepting a hold or accepting a check-in involves a time.
 
@@ -67,9 +69,10 @@ None of the conditions above for suggesting a wait, accepting a hold or acceptin
 
 **For the times that the page works out from a board** (site/src/forecast.stet and site/src/forecast_claims.stet):
 - While the procession is under way, a troupe that has checked in and hasn't withdrawn has an expected time at each stop that it has yet to reach, up to its hold. There are no others.
-- None is before the time that the page takes for now, or before that troupe's at an earlier stop. Each is at least the spacing after that of any troupe that's farther along, or level and ahead in the marching order. The exact minute is only tested.
+- No expected time is in the past by the page's clock, or before the same troupe's time at an earlier stop.
+- A troupe is expected at least the spacing after any that's farther along, or that's level with it and ahead in the marching order. The exact minute is only tested.
 - The last time at a stop is the latest of those who are coming. It's "Not known" just when one of them has none, and absent just when nobody is coming or the procession has finished.
-- A troupe is overdue exactly when it's more than 15 minutes past due, past its last report and past its last release, and isn't excused as NOTES.md says. That ending rites counts as a report is only tested.
+- While the procession is under way, a troupe is overdue exactly when more than 15 minutes have passed since it was due, since its last report and since its last release. It's excused before checking in, at the first or last stop, and while it's held, performing rites or withdrawn. That ending rites counts as a report is only tested.
 
 **For who can see a procession** (src/access.stet, src/privacy.stet and `list` in src/processions.stet):
 - Coordinators, its marshals and its hosts get its board and its log, and find it in their list, and nobody else does.
@@ -77,7 +80,10 @@ None of the conditions above for suggesting a wait, accepting a hold or acceptin
 
 ### Where the proofs stop
 - They cover calls that return, and trust Stet's libraries to store rows, to say who is calling and in what role, and to turn away anyone but a coordinator from an export that takes `Staff`.
-- They end at the server's reply, or at the times that the page works out, so nothing that the page draws is proved. Nor are a board's kinds of troupe, its marshals' names and who it says has overtaken, the names in a log, or the order and wording of the list of processions.
+- Nothing that the page draws or sends is proved. So it's only tested that "Release everyone" asks for the holds that its question counted, and that a marshal is asked before passing a hold.
+- Expected times and "Overdue" are only as right as the page's clock, and it isn't proved that this keeps up with the server's. Today it falls behind if someone changes screens while offline (REVIEWS.md).
+- It's only tested that an old hold is told apart from a newer one on the same troupe, so that a late release, acknowledgement or check-in leaves the newer one alone.
+- The proofs leave out a single hold's message, a board's kinds of troupe, its marshals' names and who it says has overtaken, the names in a log, and the order and wording of the list of processions.
 - They share the roles' ranks (src/roles.stet) with the code, so those are only tested.
 - The proofs of who can see what cover the exports that they name, and not one that's added later. They say nothing of how long a reply takes.
 - Several rest on the rows that the server starts with being valid (src/validity.stet). That's checked at a new build's first start, and it's proved that the check is enough.
@@ -87,7 +93,7 @@ The rules in the first list are also checked on every change, which saves nothin
 
 ## What's only tested
 - The screens, including the drawing, the figures, the count of acknowledgements and the hosts' lists, with up to 100 troupes and 100 stops, with troupes scattered in any order (src/scattered.tests), and with the longest names.
-- Planned arrivals, the exact expected times, how a time is written, and that screens keep up with the server's clock, even offline. Besides examples that were worked out by hand, expected times and "Overdue" are compared with a plain model on random steps (src/times_agree.tests).
+- Planned arrivals, the exact expected times, how a time is written, and that a screen keeps up with the server's clock, even offline, for as long as it stays open. Besides examples that were worked out by hand, expected times and "Overdue" are compared with a plain model on random steps (src/times_agree.tests).
 - That a check-in, a board, a log, and holding or releasing everyone each take the built server under a tenth of a second, with 100 troupes logged up to stop 90 of 100 (test/largest.py).
 - That marking rites, acknowledging or releasing a hold, and taking a suggestion are accepted when they should be. The proofs only limit what those do.
 - That finishing and reopening are accepted, and the count of holds in the question before finishing.
