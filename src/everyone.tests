@@ -15,7 +15,7 @@ import ./troupes
 const ambulance: Note = "Ambulance on the route."
 
 // It's 09:13. Drums arrived at East at 09:12, Lions left Gate at 09:05, and Chair is still there.
-fn strung_out() -> Festival {
+pub fn strung_out() -> Festival {
   spring = gathered()
   set_clock("09:05")
   spring.leave(spring.lions, "Gate")
@@ -25,11 +25,11 @@ fn strung_out() -> Festival {
   spring
 }
 
-fn open_board(person: TestClient, spring: Festival) -> BrowserTab {
+pub fn open_board(person: TestClient, spring: Festival) -> BrowserTab {
   person.open_tab("/processions/{spring.id}")
 }
 
-fn saved_board(spring: Festival) -> Board { spring.admin.send(Server.board.get(spring.id)) }
+pub fn saved_board(spring: Festival) -> Board { spring.admin.send(Server.board.get(spring.id)) }
 
 // Each troupe's position, rites and log.
 fn reported(spring: Festival) -> List<(model.Progress, List<Text>)> {
@@ -38,15 +38,15 @@ fn reported(spring: Festival) -> List<(model.Progress, List<Text>)> {
   })
 }
 
-fn held(tab: BrowserTab) -> List<Text> { tab.texts(css(".wait.held h3")) }
+pub fn held(tab: BrowserTab) -> List<Text> { tab.texts(css(".wait.held h3")) }
 
-const all_three_held: List<Text> = [
+pub const all_three_held: List<Text> = [
   "Drums is held at East",
   "Lions is held at East",
   "Chair is held at Gate",
 ]
 
-fn confirm_hold(tab: BrowserTab, message: Str) {
+pub fn confirm_hold(tab: BrowserTab, message: Str) {
   tab.type("Message for the marshals (optional)", message)
   tab.click("Hold them")
 }
@@ -233,14 +233,14 @@ test "a question goes at the finish, and reopening doesn't bring it back"
 }
 
 // Everyone has been held, and Ann has acknowledged that.
-fn all_held() -> Festival {
+pub fn all_held() -> Festival {
   spring = strung_out()
   _ = spring.admin.send(Server.everyone.hold(spring.id, ambulance))
   spring.drums.marshal.send(Server.holds.acknowledge(spring.drums.id, hold_ids(spring)[0]))
   spring
 }
 
-fn hold_ids(spring: Festival) -> List<Text> {
+pub fn hold_ids(spring: Festival) -> List<Text> {
   saved_board(spring).troupes.filter_map(troupe => troupe.hold?.id)
 }
 
