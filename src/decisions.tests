@@ -1,12 +1,20 @@
 // A fresh decision takes effect, even after one just like it lost its replies. A retry of one
 // decision is saved only once.
+import calls { Edit }
 import test_server { every_time }
 import test_tabs { BrowserTab, css }
 import server/scenarios { wait }
-import ./everyone { all_three_held, confirm_hold, held, hold_ids, open_board, strung_out }
-import ./holds { hold_on }
+import ./everyone {
+  all_three_held, confirm_hold, held, hold_ids, open_board, saved_board, strung_out,
+}
+import ./festival { Festival }
+import ./holds { hold_at, hold_on }
 import ./main { play }
-import ./people { invited }
+import ./people { id_of, invited }
+import ./processions { Settings }
+import ./timetable { set_minutes }
+import ./troupes { TroupeDetails, lineup_names, planned_troupe }
+import ./stops
 
 pub const doubt = "This may or may not have been saved. Please check."
 
@@ -80,5 +88,167 @@ test "a retry of holding everyone doesn't hold a troupe that has since been rele
     wait(30s)
     expect not office.is_visible("Hold them")
     expect hold_on(spring, spring.lions) is none and hold_ids(spring) == [issued[0], issued[2]]
+  })
+}
+
+// Everything that can be undone, and then asked for again with the very same words.
+table Decision    | screen: Str {
+  hold_everyone   | "board"
+  hold_one        | "board"
+  take_suggestion | "board"
+  acknowledge     | "marshal"
+  finish          | "plan"
+  edit_settings   | "plan"
+  edit_stop       | "plan"
+  move_stop       | "plan"
+  edit_troupe     | "plan"
+  move_troupe     | "plan"
+  withdraw        | "plan"
+  promote         | "people"
+  disable         | "people"
+}
+
+fn Decision.open_screen(self, spring: Festival) -> BrowserTab {
+  spring.admin.open_tab(match @screen {
+    "board" => "/processions/{spring.id}"
+    "people" => "/people"
+    else => "/processions/{spring.id}/{@screen}"
+  })
+}
+
+fn Decision.make(self, tab: BrowserTab) {
+  match self {
+    :hold_everyone => click_each(tab, ["Hold everyone", "Hold them"])
+    :hold_one => click_each(tab, ["Hold Drums", "Issue the hold"])
+    :take_suggestion => tab.click("Issue hold for Drums")
+    :acknowledge => tab.click("We'll wait")
+    :finish => click_each(tab, ["Finish the procession", "Finish"])
+    :edit_settings => save(tab, ["Settings"], "Allowed gap, in stops", "3")
+    :edit_stop => save(tab, ["Change North", "Edit"], "Stay, in minutes", "30")
+    :move_stop => move_down(tab, "North")
+    :edit_troupe => save(tab, ["Change Chair", "Edit"], "Kind", "Musicians")
+    :move_troupe => move_down(tab, "Drums")
+    :withdraw => click_each(tab, ["Change Drums", "Withdraw"])
+    :promote => tab.click("Make bo@example.com coordinator")
+    :disable => tab.click("Disable bo@example.com")
+  }
+}
+
+fn click_each(tab: BrowserTab, targets: [Str]) {
+  for target in targets { tab.click(target) }
+}
+
+fn save(tab: BrowserTab, opening: [Str], field: Str, text: Str) {
+  click_each(tab, opening)
+  tab.type(field, text)
+  tab.click("Save")
+}
+
+fn move_down(tab: BrowserTab, name: Str) {
+  tab.click("Move {name}")
+  for key in ["down", "enter"] { tab.press(key) }
+}
+
+fn Decision.is_in_effect(self, spring: Festival) -> Bool {
+  shown = saved_board(spring)
+  bo = spring.admin.send(Server.people.list()).filter(it => it.name == "bo")[0]
+  match self {
+    :hold_everyone | :hold_one | :take_suggestion => hold_on(spring, spring.drums) is not none
+    :acknowledge => hold_on(spring, spring.chair)?.is_acknowledged == true
+    :finish => shown.summary.phase is :finished
+    :edit_settings => shown.summary.settings.allowed_gap == 3
+    :edit_stop => shown.stops[4].stay == 30
+    :move_stop => shown.stops[5].name == "North"
+    :edit_troupe => shown.troupes[2].kind is :musicians
+    :move_troupe => lineup_names(spring) == ["Lions", "Drums", "Chair"]
+    :withdraw => shown.troupes[0].is_withdrawn
+    :promote => bo.role is :coordinator
+    :disable => bo.is_disabled
+  }
+}
+
+// This is done from another device, so the page only sees its result.
+fn Decision.undo(self, spring: Festival) {
+  (admin, id) = (spring.admin, spring.id)
+  match self {
+    :hold_everyone | :hold_one | :take_suggestion =>
+      _ = admin.send(Server.everyone.release(id, hold_ids(spring)))
+    :acknowledge => for marshal_id in [none, some(id_of(admin, "admin"))] {
+      set_chair(spring, marshal_id)
+    }
+    :finish => spring.set_phase(:under_way)
+    :edit_settings => {
+      was = spring.summary().settings
+      _ = admin.send(Server.processions.update(id, Edit.of(was, Settings {
+        ..was,
+        allowed_gap: 1,
+      })))
+    }
+    :edit_stop => set_minutes(spring, "North", 15, 5)
+    :move_stop => admin.send(Server.stops.move(id, spring.stop_id("Home"), none))
+    :edit_troupe => set_chair(spring, id_of(admin, "admin"))
+    :move_troupe => admin.send(Server.troupes.move(spring.drums.id, spring.lions.id))
+    :withdraw => admin.send(Server.troupes.set_withdrawn(spring.drums.id, false))
+    :promote => admin.send(Server.people.set_role(id_of(admin, "bo"), :member))
+    :disable => admin.send(Server.people.set_disabled(id_of(admin, "bo"), false))
+  }
+}
+
+fn set_chair(spring: Festival, marshal_id: Text?) {
+  now = TroupeDetails { name: "Chair", kind: :sedan_chair, marshal_id }
+  change = Edit.of(planned_troupe(spring, 2).details, now)
+  _ = spring.admin.send(Server.troupes.update(spring.chair.id, change))
+}
+
+// A wait is suggested for Drums. Chair is held, and the coordinator is its marshal.
+fn ready_to_decide() -> Festival {
+  spring = strung_out()
+  spring.arrive(spring.drums, "West")
+  set_chair(spring, id_of(spring.admin, "admin"))
+  _ = hold_at(spring, spring.chair, "Gate")
+  spring
+}
+
+test "whatever was decided and undone, deciding it afresh takes effect" with scenarios, test_tabs {
+  set_time_limit(2m)
+  decision = each(Decision.all)
+  play(() => {
+    spring = ready_to_decide()
+    tab = decision.open_screen(spring)
+    lose_replies(tab, () => decision.make(tab))
+    if tab.is_visible("Cancel") { tab.click("Cancel") }
+    expect decision.is_in_effect(spring)
+    decision.undo(spring)
+    wait(1m)
+    expect not decision.is_in_effect(spring)
+
+    decision.make(tab)
+    if decision is :finish {
+      // The first press is stopped, to point out that someone else has reopened it.
+      expect tab.screen().contains("this has changed since you opened it")
+      decision.make(tab)
+    }
+
+    wait(5s)
+    expect decision.is_in_effect(spring) and not tab.screen().contains("earlier try")
+  })
+}
+
+test "whatever was decided and undone, the page's retries leave it undone"
+    with scenarios, test_tabs {
+  set_time_limit(2m)
+  decision = each(Decision.all)
+  play(() => {
+    spring = ready_to_decide()
+    tab = decision.open_screen(spring)
+    tab.set_network(:lost_reply(every_time))
+    decision.make(tab)
+    wait(10s)
+    expect decision.is_in_effect(spring)
+    decision.undo(spring)
+    wait(10s)
+    tab.set_network(:ok)
+    wait(30s)
+    expect not decision.is_in_effect(spring)
   })
 }
