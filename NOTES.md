@@ -32,6 +32,7 @@
 - Only a coordinator holds or releases everyone, and only in that one procession.
 - Neither changes a troupe's position, rites or log.
 - "Release everyone" never ends a hold that its question didn't count.
+- Nobody is told that a fresh hold or release was made when it wasn't.
 
 ### Times
 - A logged time is never changed, invented or lost, short of deleting its procession.
@@ -56,6 +57,10 @@
 - A procession starts when a coordinator says so, whatever its date, since many run past midnight. A finished one can be reopened, and one that's under way can't be deleted.
 - A procession has at most 100 stops and 100 troupes.
 - A host's "coming next" is the nearest troupe that hasn't arrived, even if it's out of order. A host of several stops is shown one for each.
+
+### On a weak signal
+- A fresh decision takes effect, even if one just like it ended in "This may or may not have been saved". Each press of a button is one, and so is each opening of a question.
+- Confirming again in a question that has stayed open is a retry, however much later. It's saved only once, and says so. So is adding the same stop, troupe, procession or person again without leaving the screen.
 
 ### Everyone at once
 - While the procession is under way, a coordinator's board has "Hold everyone" above its waits and holds, and "Release everyone" if any hold stands. Each asks once. A question that was left open at the finish changes nothing.

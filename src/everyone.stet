@@ -1,6 +1,7 @@
 // A coordinator holds or releases a whole procession at once. The holds are ordinary ones.
 import server/backend { Staff, Tx }
 import ./access
+import ./decisions { DecisionId }
 import ./model { Hold, Note, Troupe }
 import ./spacing
 import ./state { State }
@@ -16,6 +17,7 @@ export mutation hold(
   edit tx: Tx,
   id: Text,
   note: Note,
+  _decision_id: DecisionId = "",
 ) -> HoldCounts {
   claim succeeds == ((old db).processions.row(id)?.phase == :under_way)
   claim if is_valid(old db) { changes_only_holds_in(old db, db, id) }

@@ -3,6 +3,7 @@
 import calls
 import server/backend { Staff, Tx, User }
 import ./access
+import ./decisions { DecisionId }
 import ./model { Hold, Note, Troupe }
 import ./spacing { last_stop }
 import ./state { State }
@@ -18,6 +19,7 @@ export mutation issue(
   troupe_id: Text,
   stop_id: Text,
   note: Note,
+  _decision_id: DecisionId = "",
 ) {
   claim if succeeds { is_held_at(db, troupe_id, stop_id) }
   claim changes_only_troupe(old db, db, troupe_id)
@@ -50,6 +52,7 @@ export mutation accept_suggestion(
   edit tx: Tx,
   troupe_id: Text,
   stop_id: Text,
+  _decision_id: DecisionId = "",
 ) {
   claim if succeeds {
     is_too_far_ahead(old db, troupe_id) and is_held_at(db, troupe_id, stop_id)
@@ -82,7 +85,13 @@ export mutation release(staff: Staff, edit db: State, edit tx: Tx, troupe_id: Te
   db.troupes.put(troupe_id, troupe.released(tx.now))
 }
 
-export mutation acknowledge(user: User, edit db: State, troupe_id: Text, hold_id: Text) {
+export mutation acknowledge(
+  user: User,
+  edit db: State,
+  troupe_id: Text,
+  hold_id: Text,
+  _decision_id: DecisionId = "",
+) {
   var troupe = access.troupe_to_report(db, user, troupe_id)
   hold = current_hold(troupe, hold_id)
   if hold.is_acknowledged { return }

@@ -4,6 +4,7 @@ import time
 import server/backend { Staff, Tx, User }
 import ../share/minutes { Spacing, default_spacing }
 import ./access
+import ./decisions { DecisionId }
 import ./model { AllowedGap, Name, Phase, Procession, Troupe }
 import ./state { State }
 import ./validity { is_valid }
@@ -51,7 +52,13 @@ export mutation create(_: Staff, edit db: State, edit tx: Tx, settings: Settings
   id
 }
 
-export mutation update(staff: Staff, edit db: State, id: Text, change: Edit<Settings>) -> Settings {
+export mutation update(
+  staff: Staff,
+  edit db: State,
+  id: Text,
+  change: Edit<Settings>,
+  _decision_id: DecisionId = "",
+) -> Settings {
   procession = access.to_plan(db, staff, id)
   Settings { name, day, allowed_gap, start, spacing } =
     change.over(Summary(id, procession).settings)
@@ -60,7 +67,13 @@ export mutation update(staff: Staff, edit db: State, id: Text, change: Edit<Sett
 }
 
 // Starts, finishes or reopens a procession.
-export mutation set_phase(staff: Staff, edit db: State, seen: Seen<Summary>, phase: Phase) {
+export mutation set_phase(
+  staff: Staff,
+  edit db: State,
+  seen: Seen<Summary>,
+  phase: Phase,
+  _decision_id: DecisionId = "",
+) {
   claim if succeeds { db.processions.row(seen.value.id)?.phase == phase }
 
   // Its troupes lose nothing but their holds, and no other procession is touched.

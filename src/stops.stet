@@ -6,6 +6,7 @@ import ../share/ordering
 import ../share/position { StopIndex, max_stops }
 import ./access
 import ./account
+import ./decisions { DecisionId }
 import ./model { Name, Procession, Stop }
 import ./state { State }
 import ./validity { starts_alike, walked_count }
@@ -77,6 +78,7 @@ export mutation update(
   id: Text,
   stop_id: Text,
   change: Edit<StopDetails>,
+  _decision_id: DecisionId = "",
 ) -> StopDetails {
   var procession = access.to_plan(db, staff, id)
   index = index_of(procession, stop_id)

@@ -4,6 +4,7 @@ import server/backend { Staff, Tx }
 import ../share/ordering
 import ./access
 import ./account
+import ./decisions { DecisionId }
 import ./model { Kind, Name, Procession, Progress, Troupe, max_troupes }
 import ./state { database, State }
 
@@ -70,6 +71,7 @@ export mutation update(
   edit db: State,
   troupe_id: Text,
   change: Edit<TroupeDetails>,
+  _decision_id: DecisionId = "",
 ) -> TroupeDetails {
   (troupe, _) = access.troupe_to_direct(db, staff, troupe_id)
   details = change.over(PlannedTroupe(db, troupe_id, troupe).details)
@@ -98,7 +100,13 @@ pub fn place_of(procession: Procession, troupe_id: Str) -> Size {
 }
 
 // For a troupe that drops out on the day, so that nobody waits for it.
-export mutation set_withdrawn(staff: Staff, edit db: State, troupe_id: Text, is_withdrawn: Bool) {
+export mutation set_withdrawn(
+  staff: Staff,
+  edit db: State,
+  troupe_id: Text,
+  is_withdrawn: Bool,
+  _decision_id: DecisionId = "",
+) {
   (troupe, _) = access.troupe_to_direct(db, staff, troupe_id)
   if troupe.is_withdrawn == is_withdrawn { return }
   db.troupes.put(troupe_id, Troupe { ..troupe, is_withdrawn, hold: none })

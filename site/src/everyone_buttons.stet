@@ -4,6 +4,7 @@ import widgets/dialog
 import widgets/toasts
 import ../../src/board { Board }
 import ../../src/everyone { HoldCounts }
+import ./decisions
 import ./layout { Field }
 
 // A release keeps the ids of the holds that stood when its question opened.
@@ -34,6 +35,8 @@ pub view EveryoneButtons(board: Board) {
 }
 
 view HoldDialog(id: Text, on.close) {
+  live asked = decisions.question("hold-everyone")
+
   <dialog.Dialog aria-label="Hold everyone?" on.close={on.close()}>
     <h2>"Hold everyone?"</h2>
     <p>
@@ -41,8 +44,9 @@ view HoldDialog(id: Text, on.close) {
       "held during rites, before checking in, or at the last stop."
     </p>
     <form
+      id="hold-everyone"
       on.submit={
-        counts = await Server.everyone.hold(id, form)
+        counts = await Server.everyone.hold(id, form, _decision_id: @asked.id)
         announce_held(counts)
         on.close()
       }

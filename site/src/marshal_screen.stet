@@ -8,6 +8,7 @@ import ../../src/clock
 import ../../src/holds
 import ../../src/model { Hold }
 import ../../src/reports { CheckIn }
+import ./decisions
 import ./forecast { Outlook }
 import ./layout { ProcessionLayout }
 import ./server_time { server_time }
@@ -75,7 +76,9 @@ view HoldNotice(troupe_id: Text, hold: Hold, stop_name: Str) {
     if hold.is_acknowledged {
       <p>"The coordinator knows that you've seen this. Go on when it disappears."</p>
     } else {
-      <button on.click={await Server.holds.acknowledge(troupe_id, hold.id)}>"We'll wait"</button>
+      <button on.click={await Server.holds.acknowledge(troupe_id, hold.id, decisions.fresh())}>
+        "We'll wait"
+      </button>
     }
   </div>
 }

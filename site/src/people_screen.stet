@@ -2,6 +2,7 @@
 import ../../src/account
 import ../../src/people { Person }
 import ../../src/roles { Role }
+import ./decisions
 import ./layout { Field, HomeLayout }
 
 view PeopleScreen() at "/people" in HomeLayout {
@@ -38,6 +39,13 @@ view PeopleScreen() at "/people" in HomeLayout {
   </form>
 }
 
+// One button does both. If it awaited the call, a try that's in doubt would stop its next press.
+action set_disabled(person_id: Text, is_disabled: Bool) {
+  restart if running for person_id
+
+  await Server.people.set_disabled(person_id, is_disabled, decisions.fresh())
+}
+
 view PersonRow(person: Person, is_admin: Bool) {
   <li tabindex="-1">
     <div>
@@ -51,7 +59,7 @@ view PersonRow(person: Person, is_admin: Bool) {
       for role in Role.all.filter(it => is_admin and it != person.role) key role {
         <button
           aria-label="Make {person.email} {role.name}"
-          on.click={await Server.people.set_role(person.id, role)}
+          on.click={await Server.people.set_role(person.id, role, decisions.fresh())}
         >
           "Make {role.name}"
         </button>
@@ -59,7 +67,8 @@ view PersonRow(person: Person, is_admin: Bool) {
       verb = if person.is_disabled { "Enable" } else { "Disable" }
       <button
         aria-label="{verb} {person.email}"
-        on.click={await Server.people.set_disabled(person.id, not person.is_disabled)}
+        aria-busy={set_disabled.running_for(person.id)}
+        on.click={set_disabled(person.id, not person.is_disabled)}
       >
         {verb}
       </button>

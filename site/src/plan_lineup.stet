@@ -9,6 +9,7 @@ import ../../share/ordering
 import ../../src/model { Kind }
 import ../../src/people { Person }
 import ../../src/troupes { PlannedTroupe, TroupeDetails }
+import ./decisions
 import ./layout { Field }
 import ./person_field { DisabledWarning, PersonField, person_among }
 import ./troupe_views { Emblem }
@@ -81,7 +82,9 @@ view TroupeRow(troupe: PlannedTroupe, everyone: List<Person>) {
       view label() { <Icon name={icons.ellipsis}/> }
       <menus.MenuItem on.click={@is_editing = true}>"Edit"</menus.MenuItem>
       <menus.MenuItem
-        on.click={await Server.troupes.set_withdrawn(troupe.id, not troupe.is_withdrawn)}
+        on.click={
+          await Server.troupes.set_withdrawn(troupe.id, not troupe.is_withdrawn, decisions.fresh())
+        }
       >
         if troupe.is_withdrawn { "Rejoin" } else { "Withdraw" }
       </menus.MenuItem>
@@ -97,14 +100,16 @@ view TroupeRow(troupe: PlannedTroupe, everyone: List<Person>) {
 
 view TroupeEditor(troupe: PlannedTroupe, everyone: List<Person>, on.close) {
   var draft = Draft.of(troupe.details)
+  live asked = decisions.question("edit-{troupe.id}")
 
   <dialog.Dialog aria-label="Edit a troupe" on.close={on.close()}>
     <h2>"Edit a troupe"</h2>
     <form
+      id="edit-{troupe.id}"
       edits={edit @draft}
       key={troupe.id}
       on.submit={
-        await Server.troupes.update(troupe.id, form)
+        await Server.troupes.update(troupe.id, form, _decision_id: @asked.id)
         on.close()
       }
     >

@@ -9,6 +9,7 @@ import ../../share/ordering
 import ../../src/board { Board }
 import ../../src/people { Person }
 import ../../src/stops { PlannedStop, StopDetails }
+import ./decisions
 import ./layout { Field }
 import ./person_field { DisabledWarning, PersonField, person_among }
 import ./time_views { PlannedTime }
@@ -102,14 +103,16 @@ view StopRow(board: Board, stop: PlannedStop, everyone: List<Person>) {
 
 view StopEditor(id: Text, stop: PlannedStop, everyone: List<Person>, on.close) {
   var draft = Draft.of(stop.details)
+  live asked = decisions.question("edit-{stop.id}")
 
   <dialog.Dialog aria-label="Edit a stop" on.close={on.close()}>
     <h2>"Edit a stop"</h2>
     <form
+      id="edit-{stop.id}"
       edits={edit @draft}
       key={stop.id}
       on.submit={
-        await Server.stops.update(id, stop.id, form)
+        await Server.stops.update(id, stop.id, form, _decision_id: @asked.id)
         on.close()
       }
     >

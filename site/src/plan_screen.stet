@@ -10,6 +10,7 @@ import ../../src/processions { Summary }
 import ../../src/board
 import ../../src/stops
 import ../../src/troupes
+import ./decisions
 import ./layout { Field, ProcessionLayout }
 import ./plan_lineup { Lineup }
 import ./plan_route { Route }
@@ -48,7 +49,9 @@ view Controls(summary: Summary, hold_count: Int) {
   live decision = calls.deciding_on(summary)
   var is_editing = false
 
-  fn set_phase(phase: Phase) { await Server.processions.set_phase(@decision.seen, phase) }
+  fn set_phase(phase: Phase) {
+    await Server.processions.set_phase(@decision.seen, phase, decisions.fresh())
+  }
 
   fn finish() {
     var detail = "Marshals won't be able to check in any more."
@@ -94,14 +97,16 @@ view Controls(summary: Summary, hold_count: Int) {
 
 pub view SettingsEditor(summary: Summary, on.close) {
   var draft = Draft.of(summary.settings)
+  live asked = decisions.question("settings")
 
   <dialog.Dialog aria-label="Procession settings" on.close={on.close()}>
     <h2>"Settings"</h2>
     <form
+      id="settings"
       edits={edit @draft}
       key={summary.id}
       on.submit={
-        await Server.processions.update(summary.id, form)
+        await Server.processions.update(summary.id, form, _decision_id: @asked.id)
         on.close()
       }
     >

@@ -6,6 +6,7 @@ import widgets/relative_time { RelativeTime }
 import ../../src/board { Board, BoardStop, BoardTroupe }
 import ../../src/holds
 import ../../src/troupes
+import ./decisions
 import ./forecast { Outlook }
 import ./layout { Field }
 import ./person_field { DisabledWarning }
@@ -110,11 +111,14 @@ view Cell(
 }
 
 view HoldDialog(holding: Holding, on.close) {
+  live asked = decisions.question("hold-{holding.troupe.id}")
+
   <dialog.Dialog aria-label="Issue a hold" on.close={on.close()}>
     <h2>"Hold {holding.troupe.name} at {holding.stop.name}"</h2>
     <form
+      id="hold-{holding.troupe.id}"
       on.submit={
-        await Server.holds.issue(holding.troupe.id, holding.stop.id, form)
+        await Server.holds.issue(holding.troupe.id, holding.stop.id, form, _decision_id: @asked.id)
         on.close()
       }
     >

@@ -5,6 +5,7 @@ import ../../src/board { Board, BoardTroupe }
 import ../../src/holds
 import ../../src/model { Hold }
 import ../../src/spacing { Gap }
+import ./decisions
 import ./everyone_buttons { EveryoneButtons }
 import ./troupe_views { Emblem }
 import ./wording
@@ -38,6 +39,13 @@ pub view Waits(board: Board) {
   </section>
 }
 
+// This outlasts the troupe's card, so a new try ends the warning that an earlier one left.
+action accept_suggestion(troupe_id: Text, stop_id: Text) {
+  restart if running for troupe_id
+
+  await Server.holds.accept_suggestion(troupe_id, stop_id, decisions.fresh())
+}
+
 view GapCard(board: Board, troupe: BoardTroupe, gap: Gap) {
   <article class="card wait" class.suggested={gap.wait_at is not none}>
     <Emblem kind={troupe.kind}/>
@@ -49,7 +57,8 @@ view GapCard(board: Board, troupe: BoardTroupe, gap: Gap) {
         <button
           class="primary"
           aria-label="Issue hold for {troupe.name}"
-          on.click={await Server.holds.accept_suggestion(troupe.id, stop.id)}
+          disabled={accept_suggestion.running_for(troupe.id)}
+          on.click={accept_suggestion(troupe.id, stop.id)}
         >
           <Icon name={icons.hand}/>"Issue hold"
         </button>
