@@ -1,5 +1,5 @@
 // The screens, for a procession that's as large as is allowed.
-import calls { Edit }
+import calls { Edit, Seen }
 import test_tabs { css }
 import server/scenarios { wait }
 import ./festival { Festival, planned }
@@ -7,11 +7,13 @@ import ./board
 import ./log_page { log_rows }
 import ./main { play }
 import ./model { Name }
+import ./not_held { not_held }
 import ./people { id_of }
 import ./reports
 import ./stops { StopDetails }
 import ./timetable { midnight, set_clock, set_clock_to }
 import ./troupes { TroupeDetails }
+import ./everyone
 
 fn numbered(word: Str, number: Int) -> Name { Name.of("{word} {number}") else panic("not a name") }
 
@@ -201,5 +203,27 @@ test "a phone holds and releases 100 troupes, with the button and the count abov
     expect tab.is_visible("100 holds will end.")
     tab.click("Release them")
     expect tab.is_visible("100 holds were released.") and tab.count(css(".wait.held")) == 0
+  })
+}
+
+test "a phone names all 99 troupes that aren't held, below the button" with scenarios, test_tabs {
+  set_time_limit(2m)
+  play(() => {
+    spring = largest_at(_ => 49)
+    performing = copy spring.admin.send(Server.board.get(spring.id)).troupes[1..]
+    for troupe in performing {
+      marshal = if troupe.name == "Lions" { spring.lions.marshal } else { spring.chair.marshal }
+      marshal.send(Server.reports.mark_rites(troupe.id, Seen.of(troupe.progress), true))
+    }
+
+    expect spring.admin.send(Server.everyone.hold(spring.id, "")).newly_held == 1
+    tab = spring.admin.open_tab("/processions/{spring.id}")
+    tab.resize(390, 800)
+    between = List.filled_by(96, i => "Troupe {4 + i}").join(", ")
+    expect not_held(tab) == ["Not held: Lions, Chair, {between}, and Troupe 100"]
+
+    button = tab.bounding_box("Release everyone")
+    expect button.y + button.height <= tab.bounding_box(css(".not-held")).y
+    expect not tab.overflows_horizontally(css("html, .not-held"))
   })
 }

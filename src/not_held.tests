@@ -1,0 +1,92 @@
+// While a hold from "Hold everyone" stands, the board names whoever isn't held.
+import test_tabs { BrowserTab, css }
+import server/scenarios { kill, start, wait }
+import ./everyone { all_held, confirm_hold, held, hold_ids, open_board, strung_out }
+import ./holds { hold_at }
+import ./main { play }
+import ./people { invited }
+import ./reports
+import ./troupes
+
+// The line has to come just after the count of acknowledgements.
+pub fn not_held(tab: BrowserTab) -> List<Text> {
+  lines = tab.texts(css(".acknowledged + .not-held"))
+  expect tab.screen().contains("Not held") == not lines.is_empty()
+  lines
+}
+
+test "a troupe that was passed over is named on everyone's board until it's held"
+    with scenarios, test_tabs {
+  play(() => {
+    (spring, (deputy, _)) = (strung_out(), invited("di", :coordinator))
+    spring.mark_rites(spring.drums, true)
+    tabs = [spring.admin, spring.host, deputy].map(person => open_board(person, spring))
+    office = tabs[0]
+    office.click("Hold everyone")
+    confirm_hold(office, "")
+    for index, troupe in [spring.lions, spring.chair] {
+      troupe.marshal.send(Server.holds.acknowledge(troupe.id, hold_ids(spring)[index]))
+    }
+
+    for then in ["nothing", "a reload", "a restart", "Drums leaves"] {
+      if then == "a restart" {
+        kill()
+        start([])
+      } else if then == "Drums leaves" {
+        spring.mark_rites(spring.drums, false)
+        spring.leave(spring.drums, "East")
+      }
+
+      wait(5s)
+      for tab in tabs {
+        if then == "a reload" or then == "a restart" { tab.reload() }
+        expect tab.is_visible("2 of 2 holds acknowledged") and not_held(tab) == ["Not held: Drums"]
+      }
+    }
+
+    office.click("Hold everyone")
+    confirm_hold(office, "")
+    expect held(office)[0] == "Drums is held at South" and not_held(office) == []
+  })
+}
+
+test "a troupe that leaves or is released is named, until it withdraws or reaches the last stop"
+    with scenarios, test_tabs {
+  play(() => {
+    spring = all_held()
+    (office, drums) = (open_board(spring.admin, spring), spring.drums)
+    expect not_held(office) == []
+
+    leaving = Server.reports.check_in(drums.id, :left(spring.stop_id("East")), hold_ids(spring)[0])
+    drums.marshal.send(leaving)
+    wait(5s)
+    expect not_held(office) == ["Not held: Drums"]
+
+    office.click("Release Chair")
+    expect not_held(office) == ["Not held: Drums and Chair"]
+
+    spring.admin.send(Server.troupes.set_withdrawn(spring.chair.id, true))
+    spring.leave(drums, "North")
+    wait(5s)
+    expect not_held(office) == ["Not held: Drums"]
+
+    spring.arrive(drums, "Home")
+    wait(5s)
+    expect not_held(office) == [] and held(office) == ["Lions is held at East"]
+  })
+}
+
+test "nobody is named while the only holds are single ones" with scenarios, test_tabs {
+  play(() => {
+    spring = strung_out()
+    office = open_board(spring.admin, spring)
+    _ = hold_at(spring, spring.drums, "East")
+    wait(5s)
+    expect not_held(office) == []
+
+    _ = spring.admin.send(Server.everyone.hold(spring.id, ""))
+    _ = spring.admin.send(Server.everyone.release(spring.id, hold_ids(spring)[1..]))
+    wait(5s)
+    expect not_held(office) == [] and held(office) == ["Drums is held at East"]
+  })
+}
