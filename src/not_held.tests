@@ -1,11 +1,16 @@
 // While a hold from "Hold everyone" stands, the board names whoever isn't held.
+import random
+import sim
 import test_tabs { BrowserTab, css }
 import server/scenarios { kill, start, wait }
 import ./everyone { all_held, confirm_hold, held, hold_ids, open_board, strung_out }
+import ./festival { under_way }
 import ./holds { hold_at }
 import ./main { play }
 import ./people { invited }
+import ./plain { Plain, Step }
 import ./reports
+import ./steps { Screen, random_step }
 import ./troupes
 
 // The line has to come just after the count of acknowledgements.
@@ -88,5 +93,31 @@ test "nobody is named while the only holds are single ones" with scenarios, test
     _ = spring.admin.send(Server.everyone.release(spring.id, hold_ids(spring)[1..]))
     wait(5s)
     expect not_held(office) == [] and held(office) == ["Drums is held at East"]
+  })
+}
+
+fn line_for(names: [Text]) -> List<Text> {
+  match names {
+    [] => []
+    [only] => ["Not held: {only}"]
+    [first, second] => ["Not held: {first} and {second}"]
+    else => panic("one of the three is held")
+  }
+}
+
+test "whatever happens, the board names just those that a plain model does" (seed: sim.Seed)
+    with scenarios, test_tabs {
+  set_time_limit(2m)
+  play(() => {
+    spring = under_way()
+    tab = open_board(spring.chair.marshal, spring)
+    var rng = random.new(seed), plain = Plain {}, screen = Screen(spring)
+    for _ in 0..60 {
+      step = if rng.below(6) == 0 { Step.hold_everyone } else { random_step(edit rng, plain) }
+      expect (step, screen.send(step)) == (step, plain.take_step(step, screen.plain))
+      wait(3s)
+      screen = screen.refreshed(plain)
+      expect not_held(tab) == line_for(plain.not_held())
+    }
   })
 }

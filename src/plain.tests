@@ -43,6 +43,7 @@ pub data Marching {
   row: Row,
   reports: Int = 0,
   holds: Int = 0,
+  was_held_with_everyone: Bool = false,  // by its latest hold
   log: List<Logged> = [],
   resumed_at: Int? = none,
 }
@@ -72,6 +73,13 @@ pub fn Plain.settings(self) -> (Int, Int?, Int) { (@allowed_gap, @start, @spacin
 pub fn Plain.reached(self, row: Row) -> Int {
   last = row.last_stop else return 0
   1 + (@route.find(last) else panic("a stop that was reached has gone"))
+}
+
+pub fn Plain.not_held(self) -> List<Text> {
+  if not @line.any(it => it.row.held_at is not none and it.was_held_with_everyone) { return [] }
+  @rows()
+    .filter(row => row.held_at is none and not row.is_withdrawn and row.last_stop != @route.last())
+    .map(row => row.name)
 }
 
 fn Plain.place_of(self, name: Str) -> Size {
@@ -112,7 +120,7 @@ pub fn Plain.take_step(edit self, step: Step, seen: Plain) -> Bool {
       @line[@place_of(name)].row.held_at = none
       @line[@place_of(name)].resumed_at = @now
     }
-    :hold_everyone => for row in @rows() { _ = @hold(row.name, @route[@next_stop(row)]) }
+    :hold_everyone => for row in @rows() { _ = @hold(row.name, @route[@next_stop(row)], with_everyone: true) }
     :release_everyone => for row in @rows() { _ = @take_step(:release(row.name), seen) }
     :set_withdrawn(name, is_withdrawn) => {
       edit row = @line[@place_of(name)].row
@@ -201,7 +209,7 @@ fn Plain.mark_rites(edit self, name: Str, is_performing: Bool, seen: Plain) -> B
   true
 }
 
-fn Plain.hold(edit self, name: Str, stop: Text) -> Bool {
+fn Plain.hold(edit self, name: Str, stop: Text, with_everyone: Bool = false) -> Bool {
   place = @place_of(name)
   if @line[place].row.held_at is not none or @waiting_place(@line[place].row) != stop {
     return false
@@ -209,6 +217,7 @@ fn Plain.hold(edit self, name: Str, stop: Text) -> Bool {
 
   @line[place].row.held_at = stop
   @line[place].holds += 1
+  @line[place].was_held_with_everyone = with_everyone
   true
 }
 
