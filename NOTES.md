@@ -32,6 +32,7 @@
 - Only a coordinator holds or releases everyone, and only in that one procession.
 - Neither changes a troupe's position, rites or log.
 - "Release everyone" never ends a hold that its question didn't count.
+- While a hold from "Hold everyone" stands, each troupe is held, named as not held, withdrawn or at the last stop.
 - Nobody is told that a fresh hold or release was made when it wasn't.
 
 ### Times
@@ -68,6 +69,7 @@
 - The coordinator is told how many were newly held, even if none. If any troupe that hasn't withdrawn couldn't be held, the notice counts those too, and stays until it's dismissed.
 - "Release everyone" gives the number of holds when its question opens, and releases those that still stand, just as single releases would. The coordinator is told how many that was.
 - While any hold stands, everyone's board says how many are acknowledged, as in "1 of 3 holds acknowledged".
+- While any hold that "Hold everyone" issued stands, the next line names each troupe that has no hold, in marching order, as in "Not held: Drums and Chair". It leaves out those that have withdrawn or reached the last stop, and is absent if that leaves nobody. A hold that was saved before there was such a line counts as a single one.
 
 ### The timetable
 - A stop has a walk from the stop before (1 to 240 whole minutes, 10 by default) and a stay (0 to 240, 5 by default). Both move with the stop, and neither counts at the first.

@@ -50,7 +50,7 @@ td .expected { flex-basis: 100%; color: var(--muted-foreground); font-size: .812
 
 .overview { display: flex; align-items: start; gap: 1.5rem }
 .waits { display: grid; flex: 0 0 17.5rem; gap: .75rem; order: 1 }
-.waits > h2, .waits > .acknowledged { margin-block: 0 }
+.waits > h2, .waits > .acknowledged, .waits > .not-held { margin-block: 0 }
 .waits > .row { margin-bottom: .5rem }
 .waits > .row > button { flex: 1 0 auto }
 .wait { display: grid; grid-template-columns: auto 1fr; gap: .375rem .75rem; margin: 0; padding: 1rem }

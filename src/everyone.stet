@@ -1,4 +1,4 @@
-// A coordinator holds or releases a whole procession at once. The holds are ordinary ones.
+// A coordinator holds or releases a whole procession at once. The holds act as single ones do.
 import server/backend { Staff, Tx }
 import ./access
 import ./decisions { DecisionId }
@@ -40,7 +40,7 @@ export mutation hold(
     if troupe.is_withdrawn or troupe.hold is not none { continue }
 
     if spacing.waiting_place(troupe.progress, stop_count) is some(stop) {
-      issued = Hold { id: tx.new_id(), stop, note, issued_at: tx.now }
+      issued = Hold { id: tx.new_id(), stop, note, issued_at: tx.now, is_for_everyone: true }
       db.troupes.put(troupe_id, Troupe { ..troupe, hold: issued })
       counts.newly_held += 1
     } else {
@@ -126,6 +126,7 @@ spec fn holds_all_that_can_wait(
         and is_at_or_heading_for(was.progress.position, issued.stop)
         and issued.note == note
         and not issued.is_acknowledged
+        and issued.is_for_everyone
     } else {
       identical(after.troupes.row(id), before.troupes.row(id))
     }

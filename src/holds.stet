@@ -21,7 +21,7 @@ export mutation issue(
   note: Note,
   _decision_id: DecisionId = "",
 ) {
-  claim if succeeds { is_held_at(db, troupe_id, stop_id) }
+  claim if succeeds { is_held_singly_at(db, troupe_id, stop_id) }
   claim changes_only_troupe(old db, db, troupe_id)
 
   // The rules would all hold if every hold were refused.
@@ -55,7 +55,7 @@ export mutation accept_suggestion(
   _decision_id: DecisionId = "",
 ) {
   claim if succeeds {
-    is_too_far_ahead(old db, troupe_id) and is_held_at(db, troupe_id, stop_id)
+    is_too_far_ahead(old db, troupe_id) and is_held_singly_at(db, troupe_id, stop_id)
   }
 
   claim changes_only_troupe(old db, db, troupe_id)
@@ -106,9 +106,10 @@ fn current_hold(troupe: Troupe, hold_id: Str) -> Hold {
 
 // ## For the claims
 
-spec fn is_held_at(db: State, troupe_id: Text, stop_id: Text) -> Bool {
+spec fn is_held_singly_at(db: State, troupe_id: Text, stop_id: Text) -> Bool {
   db.troupes.row(troupe_id) is some(troupe)
     and troupe.hold is some(hold)
+    and not hold.is_for_everyone
     and db.processions.row(troupe.procession_id) is some(procession)
     and procession.stops.get(hold.stop)?.id == stop_id
 }

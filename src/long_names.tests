@@ -14,6 +14,7 @@ import ./reports { CheckIn }
 import ./stops { StopDetails }
 import ./timetable { time_of }
 import ./troupes { TroupeDetails }
+import ./everyone
 
 const name: Name = "W".repeat(60)
 const user_name: UserName = "W".repeat(100)
@@ -74,6 +75,15 @@ test "no screen scrolls sideways, however long the names are" with scenarios, te
           too_wide.push(("the log's table", width))
         }
       }
+    }
+
+    // The third troupe hasn't checked in, so it's named as not held.
+    _ = admin.send(Server.everyone.hold(id, note))
+    for width in [390, 800, 1280] {
+      tab.resize(width, 800)
+      tab.visit("/processions/{id}")
+      expect tab.is_visible("Not held: {name}")
+      if tab.overflows_horizontally(css("html, .not-held")) { too_wide.push(("not held", width)) }
     }
 
     expect too_wide == []

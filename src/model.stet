@@ -59,6 +59,7 @@ pub data Hold {
   note: Note,
   issued_at: Moment,
   is_acknowledged: Bool = false,
+  is_for_everyone: Bool = false,  // whether "Hold everyone" issued it
 }
 
 // A check-in that moved a troupe to `position`, and the server's time when it came.

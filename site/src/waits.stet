@@ -1,5 +1,6 @@
 // What needs the coordinator's attention: the gaps that are too wide, and the holds.
 import icons { Icon }
+import locale
 import widgets/relative_time { RelativeTime }
 import ../../src/board { Board, BoardTroupe }
 import ../../src/holds
@@ -15,6 +16,7 @@ pub view Waits(board: Board) {
     board.troupes.filter(troupe => troupe.hold is not none or troupe.gap?.is_too_wide == true)
   live standing = board.troupes.filter_map(troupe => troupe.hold)
   live acknowledged = @standing.count(hold => hold.is_acknowledged)
+  live to_call = not_held(board).map(troupe => troupe.name)
 
   <section class="waits" aria-label="Waits and holds">
     if board.may_coordinate { <EveryoneButtons board={board}/> }
@@ -23,6 +25,9 @@ pub view Waits(board: Board) {
       <p class="acknowledged alert" class.warning={@acknowledged < @standing.size} role="status">
         "{@acknowledged} of {@standing.size.with_noun("hold", "holds")} acknowledged"
       </p>
+    }
+    if not @to_call.is_empty() {
+      <p class="not-held alert danger" role="status">"Not held: {locale.list(@to_call)}"</p>
     }
     if @pressing.is_empty() {
       <p class="alert success">
@@ -37,6 +42,26 @@ pub view Waits(board: Board) {
       }
     }
   </section>
+}
+
+// Those who may still be walking while everyone is meant to have stopped, in marching order.
+fn not_held(board: Board) -> List<BoardTroupe> {
+  spec is_stopping = any troupe in board.troupes { troupe.hold?.is_for_everyone == true }
+  claim if not is_stopping { result.is_empty() }
+  claim if is_stopping {
+    every troupe in board.troupes {
+      result.has(troupe)
+        or troupe.hold is not none
+        or troupe.is_withdrawn
+        or (troupe.progress.position is :at(stop) and stop == board.stops.size - 1)
+    }
+  }
+
+  if not board.troupes.any(troupe => troupe.hold?.is_for_everyone == true) { return [] }
+  board.troupes.filter(troupe => {
+    is_home = troupe.progress.position is :at(stop) and stop + 1 == board.stops.size
+    troupe.hold is none and not troupe.is_withdrawn and not is_home
+  })
 }
 
 // This outlasts the troupe's card, so a new try ends the warning that an earlier one left.
