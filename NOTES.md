@@ -38,6 +38,7 @@
 ### Times
 - A logged time is never changed, invented or lost, short of deleting its procession.
 - No expected time is in the past, earlier than that troupe's at a previous stop, or beyond its hold.
+- Changing screens never sets the time back.
 - Times never cause or prevent a suggested wait, a hold or a check-in.
 
 ## Other rules
@@ -60,6 +61,8 @@
 - A host's "coming next" is the nearest troupe that hasn't arrived, even if it's out of order. A host of several stops is shown one for each.
 
 ### On a weak signal
+- Every screen says that it's out of date until it has caught up. That can't be dismissed, and no notice covers a phone's bottom bar.
+- Offline, the board, a marshal's screen and the temples can still be opened from any screen of their procession.
 - A fresh decision takes effect, even if one just like it ended in "This may or may not have been saved". Each press of a button is one, and so is each opening of a question.
 - Confirming again in a question that has stayed open is a retry, however much later. It's saved only once, and says so. So is adding the same stop, troupe, procession or person again without leaving the screen.
 

@@ -23,6 +23,17 @@ html { scroll-padding-top: 4rem }
 main.home { max-width: 58rem }
 h1, h2, h3, p { overflow-wrap: anywhere }
 
+/* Messages stack up from the foot of the window, above a phone's bottom bar. None moves the screen,
+   since a marshal may be about to press a button. */
+:root { --bottom-bar: 0px; --out-of-date: 0px }
+:root:has(.out-of-date) { --out-of-date: 2.75rem }
+.out-of-date { position: sticky; bottom: var(--bottom-bar); z-index: 5; display: flex; align-items: center; justify-content: center; min-height: var(--out-of-date); padding-inline: 1rem; background: var(--foreground); color: var(--background); font-size: .8125rem; line-height: 1.2 }
+#notices, .toasts { bottom: calc(var(--bottom-bar) + var(--out-of-date) + 1rem) }
+
+@media (width <= 48rem) {
+  :root:has(.shell) { --bottom-bar: calc(3.5rem + env(safe-area-inset-bottom)) }
+}
+
 /* A name, with a line of detail under it. */
 .named { display: grid; flex: 1; min-width: 0; overflow-wrap: anywhere }
 .named b { font-weight: 600 }

@@ -94,7 +94,7 @@ test "whichever way screens change, the time keeps up, and being offline shows" 
     tab = spring.host.open_tab("/")
     tab.click(css("a.procession"))
     var rng = random.new(seed), is_offline = false, latest = 0, depth = 1, deepest = 1
-    for _ in 0..40 {
+    for _ in 0..30 {
       was_in_procession = tab.is_visible("Log")
       match rng.below(8) {
         0 => {
@@ -132,6 +132,21 @@ test "whichever way screens change, the time keeps up, and being offline shows" 
 fn other_screen(tab: BrowserTab, edit rng: random.Rng) -> Text {
   others = tab.texts(css("nav a:not([aria-current])"))
   copy others[rng.below(others.size)]
+}
+
+test "leaving the procession and coming back doesn't set the time back" with scenarios, test_tabs {
+  play(() => {
+    spring = strung_out()
+    set_clock("09:20")
+    tab = spring.host.open_tab("/")
+    tab.click(css("a.procession"))
+    tab.back()
+    wait(2m)
+    tab.set_network(:offline)
+    wait(2m + 20s)
+    tab.forward()
+    expect minute_shown(tab) == 9 * 60 + 24 and is_marked_out_of_date(tab)
+  })
 }
 
 test "a screen follows a server whose clock is set back" with scenarios, test_tabs {

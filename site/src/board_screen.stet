@@ -16,8 +16,7 @@ import ./wording
 view BoardScreen(id: Text) at "/processions/{id}" in ProcessionLayout {
   live current = await Server.board.get(id)
   live heard = await Server.clock.now()
-  live time = server_time(@heard)
-  live outlooks = forecast.outlooks(@current, @time.now)
+  live outlooks = forecast.outlooks(@current, server_time(@heard))
 
   <header>
     <hgroup>

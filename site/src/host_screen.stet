@@ -14,8 +14,7 @@ import ./wording
 view HostScreen(id: Text, edit stop: Text = "") at "/processions/{id}/temple" in ProcessionLayout {
   live current = await Server.board.get(id)
   live heard = await Server.clock.now()
-  live time = server_time(@heard)
-  live outlooks = forecast.outlooks(@current, @time.now)
+  live outlooks = forecast.outlooks(@current, server_time(@heard))
   live stops = @current.stops
   live index = @stops.find_where(it => it.id == @stop) else own_stop(@current)
 

@@ -1,12 +1,15 @@
 // The frames that go around the screens.
 import avatar { Avatar }
 import icons { Icon }
+import notices { Notices }
 import router
 import widgets/dialog
 import widgets/menus
 import widgets/toasts
 import ../../src/account
 import ../../src/board
+import ../../src/clock
+import ./server_time { TimeKeeper }
 import ./sign_in { SignInAgain }
 
 // Goes around every screen.
@@ -16,10 +19,25 @@ pub view Layout(children: view()) {
 
   // An invisible screen keeps its typing and its scroll position.
   <div class.signed-out={Server.session_ended}>children()</div>
+  <OutOfDate/>
   <dialog.ConfirmDialog/>
 
   // The last title wins, and the screen's may be private.
   if Server.session_ended { <title>"Sign in again"</title> }
+}
+
+// Unlike Stet's own notice, this can't be dismissed, so it stays for as long as it's true.
+view OutOfDate() {
+  <Notices status class="out-of-date">
+    view show(notice) {
+      if notice.kind is :out_of_date | :saved_but_out_of_date {
+        {notice.text}
+        for offered in notice.choices if offered.choice is not :dismiss key offered.choice {
+          <notices.Button notice={notice} choice={offered.choice}>{offered.label}</notices.Button>
+        }
+      }
+    }
+  </Notices>
 }
 
 // Goes around the screens that need no account.
@@ -46,8 +64,10 @@ pub view HomeLayout(children: view()) in Layout {
 pub view ProcessionLayout(id: Text, children: view()) at "/processions/{id}" in Layout {
   live name = await Server.account.my_name()
   live current = await Server.board.get(id)
+  live heard = await Server.clock.now()
 
   <title>{@current.summary.settings.name}</title>
+  <TimeKeeper heard={@heard}/>
   <Shell title={@current.summary.settings.name} user_name={@name}>
     view links() {
       <NavLink to="/processions/{id}"><Icon name={icons.route}/>"Board"</NavLink>
@@ -85,8 +105,6 @@ view Shell(title: Str, user_name: Str, links: view(), children: view()) {
       </div>
     </header>
     children()
-
-    // Inside the shell, toasts keep clear of a phone's bottom bar.
     <toasts.ToastList/>
   </div>
 }

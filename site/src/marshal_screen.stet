@@ -19,8 +19,7 @@ import ./wording
 view MarshalScreen(id: Text) at "/processions/{id}/marshal" in ProcessionLayout {
   live current = await Server.board.get(id)
   live heard = await Server.clock.now()
-  live time = server_time(@heard)
-  live outlooks = forecast.outlooks(@current, @time.now)
+  live outlooks = forecast.outlooks(@current, server_time(@heard))
   live mine = @current.troupes.filter(troupe => troupe.is_mine)
 
   <h1 class="sr-only">"Check in"</h1>
