@@ -63,3 +63,60 @@ test "marshals and hosts are sent nobody's address" with scenarios, test_tabs {
     }
   })
 }
+
+// Each tries to hide what follows it, to turn it round, or to be taken for it.
+const misleading_names: List<UserName> = [
+  false_mei,
+  "Mei" + "\u{a0}".repeat(80) + "mei@example.com",
+  "Mei" + "\u{2800}".repeat(97),
+  "Mei\nmei@example.com\n\n\n",
+  "Mei \u{202e}moc.elpmaxe@iem",
+  "M" + "\u{329}".repeat(99),
+  "\u{fdfd}".repeat(100),
+  "W".repeat(100),
+  "mei@example.com",
+]
+
+const long_address = "mei.example.com.{"w".repeat(48)}@{"w".repeat(60)}.example.net"
+
+// `row` shows one account, whose address has an element and a line to itself.
+fn expect_set_apart(tab: BrowserTab, row: Str, email: Str, width: Int) {
+  expect addresses_in(tab, row, width) == [email]
+  (address, name) = (tab.bounding_box(css("{row} .address")), tab.bounding_box(css("{row} .name")))
+  expect name.y + name.height <= address.y
+}
+
+test "whatever an account is called, its whole address is set apart wherever it's picked out"
+    with scenarios, test_tabs {
+  set_time_limit(2m)
+  name = each(misleading_names)
+  play(() => {
+    spring = under_way()
+    join_as(name, long_address)
+    tab = spring.admin.open_tab("/")
+    for (width, row, field, adding) in [
+      (390, "Chair", "Marshal", "Its marshal"),
+      (1280, "South", "Host", "Its host"),
+    ] {
+      tab.resize(width, 800)
+      tab.visit("/processions/{spring.id}/plan")
+      tab.type(adding, "mei")
+      expect_set_apart(tab, "[role=listbox]", long_address, width)
+      tab.click(css("[role=option]"))
+      expect_set_apart(tab, "form.card:has(.address)", long_address, width)
+      tab.type(adding, "")
+
+      tab.click("Change {row}")
+      tab.click("Edit")
+      tab.type(field, "mei")
+      expect_set_apart(tab, "[role=listbox]", long_address, width)
+      tab.click(css("[role=option]"))
+      expect_set_apart(tab, "dialog", long_address, width)
+      tab.click("Save")
+      expect_set_apart(tab, ".planned:has([aria-label='Change {row}'])", long_address, width)
+
+      tab.visit("/people")
+      expect_set_apart(tab, "li:has([aria-label='Disable {long_address}'])", long_address, width)
+    }
+  })
+}
