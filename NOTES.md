@@ -55,6 +55,7 @@
 - A stop that has been reached can be renamed or given another host, so that a slip can be corrected on the day. It keeps its place in the route, and may be given an earlier temple's name.
 - A stop can't be removed if the route would then end where a troupe is held. The hold has to be released first.
 - A troupe that has checked in can be withdrawn but not removed. If it rejoins, it goes on from where it was.
+- Wherever the plan offers or shows a marshal or a host, and under People, the account's whole address is on a line of its own, marked as no name can be. Typing a whole address chooses that account, and typing a name only finds it. The board shows no addresses.
 - A marshal or a host whose account is disabled stays assigned. The plan says "Account disabled" beside them, as does a coordinator's board beside a marshal, until they're enabled or replaced.
 - A procession starts when a coordinator says so, whatever its date, since many run past midnight. A finished one can be reopened, and one that's under way can't be deleted.
 - A procession has at most 100 stops and 100 troupes.

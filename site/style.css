@@ -21,6 +21,7 @@ html { scroll-padding-top: 4rem }
 .brand img { width: 1.75rem }
 .brand span { overflow: hidden; text-overflow: ellipsis; white-space: nowrap }
 main.home { max-width: 58rem }
+main.home .identity small { color: inherit; font-size: inherit }
 h1, h2, h3, p { overflow-wrap: anywhere }
 
 /* Messages stack up from the foot of the window, above a phone's bottom bar. None moves the screen,
@@ -90,6 +91,9 @@ td .expected { flex-basis: 100%; color: var(--muted-foreground); font-size: .812
 .plan { align-items: start }
 .plan form { max-width: none }
 input[role=combobox] { width: 100% }
+/* It has to be plain which name goes with which address. */
+[role=option] { padding-block: .5rem }
+[role=option] + [role=option] { border-top: 1px solid var(--border); border-radius: 0 }
 .planned { display: flex; flex: 1; align-items: center; gap: .75rem; min-width: 0 }
 
 .welcome { display: grid; gap: .75rem; text-align: center }

@@ -4,6 +4,7 @@ import server/scenarios { anonymous, checkpoint }
 import ./account { UserName, mailed_code_at }
 import ./festival { under_way }
 import ./main { play }
+import ./troupes { planned_troupe }
 
 fn join_as(name: UserName, email: Text) {
   since = checkpoint()
@@ -118,5 +119,32 @@ test "whatever an account is called, its whole address is set apart wherever it'
       tab.visit("/people")
       expect_set_apart(tab, "li:has([aria-label='Disable {long_address}'])", long_address, width)
     }
+  })
+}
+
+test "only a pick or a whole address chooses someone, and Escape takes other words back"
+    with scenarios, test_tabs {
+  play(() => {
+    spring = under_way()
+    join_as("cy@example.com", "stranger@example.net")
+    tab = spring.admin.open_tab("/processions/{spring.id}/plan")
+    tab.click("Change Drums")
+    tab.click("Edit")
+    tab.type("Marshal", "bo")
+    tab.press_in("Name", "enter")
+    expect tab.is_visible("Choose one of the options.") and tab.count(css("dialog .address")) == 0
+    tab.press_in("Marshal", "escape")
+    expect tab.texts(css("dialog .address")) == ["ann@example.com"]
+
+    tab.type("Marshal", "cy@example.com")
+    tab.press_in("Name", "enter")
+    expect planned_troupe(spring, 0).details.marshal_id == spring.chair.marshal_id
+
+    tab.type("Troupe", "Flags")
+    tab.type("Its marshal", "bo")
+    for key in ["down", "enter"] { tab.press(key) }
+    tab.click("Add troupe")
+    expect planned_troupe(spring, 3).details.marshal_id == spring.lions.marshal_id
+    expect tab.value("Its marshal") == "" and tab.count(css("form .address")) == 0
   })
 }

@@ -120,7 +120,9 @@ pub fn Plain.take_step(edit self, step: Step, seen: Plain) -> Bool {
       @line[@place_of(name)].row.held_at = none
       @line[@place_of(name)].resumed_at = @now
     }
-    :hold_everyone => for row in @rows() { _ = @hold(row.name, @route[@next_stop(row)], with_everyone: true) }
+    :hold_everyone => for row in @rows() {
+      _ = @hold(row.name, @route[@next_stop(row)], with_everyone: true)
+    }
     :release_everyone => for row in @rows() { _ = @take_step(:release(row.name), seen) }
     :set_withdrawn(name, is_withdrawn) => {
       edit row = @line[@place_of(name)].row

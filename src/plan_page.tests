@@ -24,7 +24,7 @@ test "a coordinator plans a procession from nothing, and starts it" with scenari
     expect tab.is_visible("Add at least two stops and a troupe first.")
     tab.type("Troupe", "Drums")
     tab.type("Its marshal", "an")
-    tab.click("ann (ann@example.com)")
+    tab.click(css("[role=option]", showing: "ann@example.com"))
     tab.click("Add troupe")
     expect tab.texts(css(".route b")) == ["Gate", "大天后宮"]
     expect tab.texts(css(".lineup small")) == ["ann"]
@@ -43,7 +43,7 @@ test "a coordinator edits the route, the marching order and the allowed gap"
     tab.click("Remove it")
     tab.click("Change South")
     tab.click("Edit")
-    expect tab.value("Host") == "hui (hui@example.com)"
+    expect tab.value("Host") == "hui@example.com"
     tab.type("Name", "Harbor")
     tab.type("Host", "")
     tab.click("Save")

@@ -4,6 +4,7 @@ import ../../src/people { Person }
 import ../../src/roles { Role }
 import ./decisions
 import ./layout { Field, HomeLayout }
+import ./person_field { Identity }
 
 view PeopleScreen() at "/people" in HomeLayout {
   live everyone = await Server.people.list()
@@ -49,7 +50,7 @@ action set_disabled(person_id: Text, is_disabled: Bool) {
 view PersonRow(person: Person, is_admin: Bool) {
   <li tabindex="-1">
     <div>
-      "{person.name} ({person.email})"
+      <Identity person={person}/>
       <small>
         {person.role.name}
         if person.is_invited { ", invited" }

@@ -1,39 +1,63 @@
 import editing { Draft }
+import icons { Icon }
 import text_search
-import widgets/combobox { Option }
+import widgets/combobox
 import ../../src/people { Person }
 
-// Picks a marshal or a host. Anyone can join under any name, so each is shown with their address.
-// A blank field offers nobody, since the list would cover Save just after it's been cleared.
-pub view PersonField(
-  label: Str,
-  everyone: List<Person>,
-  saved_id: Text?,
-  edit chosen: Draft<Text?>,
-) {
-  var search = ""
-  live matches = everyone
-    .filter(person => not person.is_disabled)
-    .map(option_for)
-    .filter(option => text_search.contains(option.label, @search))
+// Picks a marshal or a host. The field then has just their address, since a name could fill it. A
+// blank field offers nobody, since the list would cover Save just after it's been cleared.
+pub view PersonField(label: Str, everyone: List<Person>, edit chosen: Draft<Text?>) {
+  live person = person_among(everyone, @chosen.value() else none)
+  live text = @person?.email else @chosen.text()
+  live is_searching = @person is none and not @text.is_blank()
+  live enabled = everyone.filter(it => not it.is_disabled)
+  live matches = @enabled.filter(it => text_search.contains("{it.name} {it.email}", @text))
+  var before_search: Text? = none
+
+  fn enter(typed: Str) {
+    if not @is_searching { @before_search = @person?.id }
+    if @enabled.first_where(it => it.email == typed) is some(named) {
+      @chosen.set(named.id)
+    } else if typed.is_blank() {
+      @chosen.set(none)
+    } else {
+      editing.enter_invalid(edit @chosen, typed)
+    }
+  }
 
   <div>
     <label>
       {label}
-      <combobox.SelectField
-        value={edit @chosen}
-        options={if @search.is_blank() { none } else { @matches }}
-        saved={everyone.first_where(person => person.id == saved_id).map(option_for)}
+      <combobox.Combobox
+        text={@text}
+        options={if @text.is_blank() { [] } else { @matches }}
+        form-part={edit @chosen}
+        form-problem={if @is_searching { "Choose one of the options." }}
         placeholder="Type a name, or leave blank"
         no_options="Nobody matches. They can join, or you can invite them under People."
-        on.search={@search = value}
-      />
+        on.input={enter(value)}
+        on.pick={@chosen.set(value.id)}
+        on.keydown.escape={
+          if @is_searching {
+            @chosen.set(@before_search)
+            event.prevent_default()
+          }
+        }
+      >
+        view row(option) { <Identity person={option}/> }
+      </combobox.Combobox>
     </label>
+    if @person is some(person) { <Identity person={person}/> }
   </div>
 }
 
-fn option_for(person: Person) -> Option {
-  Option { value: person.id, label: "{person.name} ({person.email})" }
+// Anyone can join under any name, so only the address says who this is. It has a line and a look of
+// its own, which no name can have.
+pub view Identity(person: Person, children: view()) {
+  <span class="identity">
+    <small><bdi class="name">{person.name}</bdi>children()</small>
+    <span class="address"><Icon name={icons.mail}/>{person.email}</span>
+  </span>
 }
 
 pub fn person_among(everyone: [Person], id: Text?) -> read Person? {

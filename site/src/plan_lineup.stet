@@ -11,7 +11,7 @@ import ../../src/people { Person }
 import ../../src/troupes { PlannedTroupe, TroupeDetails }
 import ./decisions
 import ./layout { Field }
-import ./person_field { DisabledWarning, PersonField, person_among }
+import ./person_field { DisabledWarning, Identity, PersonField, person_among }
 import ./troupe_views { Emblem }
 
 pub view Lineup(id: Text, lineup: List<PlannedTroupe>, everyone: List<Person>) {
@@ -45,12 +45,7 @@ pub view Lineup(id: Text, lineup: List<PlannedTroupe>, everyone: List<Person>) {
     >
       <Field label="Troupe" value={edit @draft.name} required autocomplete="off"/>
       <KindField kind={edit @draft.kind}/>
-      <PersonField
-        label="Its marshal"
-        everyone={everyone}
-        saved_id={none}
-        chosen={edit @draft.marshal_id}
-      />
+      <PersonField label="Its marshal" everyone={everyone} chosen={edit @draft.marshal_id}/>
       <button><Icon name={icons.plus}/>"Add troupe"</button>
     </form>
   </section>
@@ -72,10 +67,13 @@ view TroupeRow(troupe: PlannedTroupe, everyone: List<Person>) {
     <Emblem kind={@details.kind}/>
     <div class="named">
       <b>{@details.name}</b>
-      <small class.warning={@marshal is none}>
-        {@marshal?.name else "No marshal, so it can't check in"}
-        if @marshal?.is_disabled == true { <DisabledWarning/> }
-      </small>
+      if @marshal is some(marshal) {
+        <Identity person={marshal}>
+          if marshal.is_disabled { <DisabledWarning/> }
+        </Identity>
+      } else {
+        <small class="warning">"No marshal, so it can't check in"</small>
+      }
     </div>
     if troupe.is_withdrawn { <span class="badge">"Withdrawn"</span> }
     <menus.Menu class="ghost icon" aria-label="Change {@details.name}">
@@ -115,12 +113,7 @@ view TroupeEditor(troupe: PlannedTroupe, everyone: List<Person>, on.close) {
     >
       <Field label="Name" value={edit @draft.name} required/>
       <KindField kind={edit @draft.kind}/>
-      <PersonField
-        label="Marshal"
-        everyone={everyone}
-        saved_id={troupe.details.marshal_id}
-        chosen={edit @draft.marshal_id}
-      />
+      <PersonField label="Marshal" everyone={everyone} chosen={edit @draft.marshal_id}/>
       <footer>
         <button type="button" on.click={on.close()}>"Cancel"</button>
         <button class="primary">"Save"</button>

@@ -11,7 +11,7 @@ import ../../src/people { Person }
 import ../../src/stops { PlannedStop, StopDetails }
 import ./decisions
 import ./layout { Field }
-import ./person_field { DisabledWarning, PersonField, person_among }
+import ./person_field { DisabledWarning, Identity, PersonField, person_among }
 import ./time_views { PlannedTime }
 
 pub view Route(board: Board, route: List<PlannedStop>, everyone: List<Person>) {
@@ -47,12 +47,7 @@ pub view Route(board: Board, route: List<PlannedStop>, everyone: List<Person>) {
       }
     >
       <Field label="Temple" value={edit @draft.name} required autocomplete="off"/>
-      <PersonField
-        label="Its host"
-        everyone={everyone}
-        saved_id={none}
-        chosen={edit @draft.host_id}
-      />
+      <PersonField label="Its host" everyone={everyone} chosen={edit @draft.host_id}/>
       <MinuteFields draft={edit @draft}/>
       <button><Icon name={icons.plus}/>"Add stop"</button>
     </form>
@@ -79,10 +74,13 @@ view StopRow(board: Board, stop: PlannedStop, everyone: List<Person>) {
   <div class="planned">
     <div class="named">
       <b>{stop.details.name}</b>
-      <small>
-        {@host?.name else "No host"}
-        if @host?.is_disabled == true { <DisabledWarning/> }
-      </small>
+      if @host is some(host) {
+        <Identity person={host}>
+          if host.is_disabled { <DisabledWarning/> }
+        </Identity>
+      } else {
+        <small>"No host"</small>
+      }
       if @index is some(index) {
         if index > 0 {
           <span class="minutes">"Walk {stop.details.walk} min · Stay {stop.details.stay} min"</span>
@@ -117,12 +115,7 @@ view StopEditor(id: Text, stop: PlannedStop, everyone: List<Person>, on.close) {
       }
     >
       <Field label="Name" value={edit @draft.name} required/>
-      <PersonField
-        label="Host"
-        everyone={everyone}
-        saved_id={stop.details.host_id}
-        chosen={edit @draft.host_id}
-      />
+      <PersonField label="Host" everyone={everyone} chosen={edit @draft.host_id}/>
       <MinuteFields draft={edit @draft}/>
       <footer>
         <button type="button" on.click={on.close()}>"Cancel"</button>
