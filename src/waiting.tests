@@ -1,7 +1,10 @@
 // What's been sent can't be called back, so nothing offers to while it waits for the server.
-import test_tabs { BrowserTab, css }
+import test_server { every_time }
+import test_tabs { BrowserTab, css, open_tab }
 import server/scenarios { wait }
-import ./everyone { all_held, held, open_board, saved_board }
+import ./decisions { doubt }
+import ./everyone { all_held, held, open_board, saved_board, strung_out }
+import ./holds { hold_at }
 import ./main { play }
 
 const warning = "This has been sent, and can't be called back."
@@ -27,5 +30,147 @@ test "releasing everyone can be canceled until it's confirmed, and then says tha
     wait(3s)
     expect office.is_visible("3 holds were released.") and held(office) == []
     expect not office.is_visible(warning)
+  })
+}
+
+// How to fill in a form and send it. `way_out` is its button that leaves without sending.
+data Form {
+  screen: Text,
+  opening: List<Text> = [],
+  typing: List<(Text, Text)> = [],
+  sending: Text,
+  way_out: Text? = "Cancel",
+}
+
+const questions: List<Form> = [
+  Form { screen: "/processions/ID", opening: ["Hold everyone"], sending: "Hold them" },
+  Form { screen: "/processions/ID", opening: ["Release everyone"], sending: "Release them" },
+  Form { screen: "/processions/ID", opening: ["Hold Drums"], sending: "Issue the hold" },
+  Form { screen: "/processions/ID/plan", opening: ["Settings"], typing: renaming, sending: "Save" },
+  Form {
+    screen: "/processions/ID/plan",
+    opening: ["Change South", "Edit"],
+    typing: renaming,
+    sending: "Save",
+  },
+  Form {
+    screen: "/processions/ID/plan",
+    opening: ["Change Drums", "Edit"],
+    typing: renaming,
+    sending: "Save",
+  },
+  Form {
+    screen: "/",
+    opening: ["New procession"],
+    typing: [("Name", "Fall"), ("Date", "2027-10-01")],
+    sending: "Create",
+  },
+]
+
+const renaming: List<(Text, Text)> = [("Name", "Renamed")]
+
+fn Form.fill_in(self, tab: BrowserTab) {
+  for target in @opening { tab.click(target) }
+  for (field, text) in @typing { tab.type(field, text) }
+  expect not tab.is_visible(warning) and (@way_out is not some(button) or tab.is_enabled(button))
+}
+
+// Chair is held.
+fn Form.open(self) -> BrowserTab {
+  spring = strung_out()
+  _ = hold_at(spring, spring.chair, "Gate")
+  spring.admin.open_tab(@screen.replace("ID", spring.id))
+}
+
+test "no question can be closed while it waits, and each can once it has failed"
+    with scenarios, test_tabs {
+  set_time_limit(2m)
+  (question, is_offline) = (each(questions), each(true, false))
+  play(() => {
+    tab = question.open()
+    question.fill_in(tab)
+    tab.set_network(if is_offline { :offline } else { :lost_reply(every_time) })
+    tab.click(question.sending)
+    for _ in 0..60 {
+      if tab.count(css("form[aria-busy=true]")) == 0 { break }
+      tab.press("escape")
+      expect tab.is_disabled("Cancel") and tab.is_visible(warning)
+      wait(1s)
+    }
+
+    expect tab.has_text(css("dialog"), if is_offline { "can't be reached" } else { doubt })
+    expect not tab.is_visible(warning)
+    tab.click("Cancel")
+    expect tab.count(css("dialog")) == 0
+  })
+}
+
+const member_forms: List<Form> = [
+  Form {
+    screen: "/processions/ID/plan",
+    typing: [("Temple", "Pier")],
+    sending: "Add stop",
+    way_out: none,
+  },
+  Form {
+    screen: "/processions/ID/plan",
+    typing: [("Troupe", "Flags")],
+    sending: "Add troupe",
+    way_out: none,
+  },
+  Form {
+    screen: "/people",
+    typing: [("Their name", "Mei"), ("Their email", "mei@example.com")],
+    sending: "Invite",
+    way_out: none,
+  },
+  Form {
+    screen: "/account",
+    typing: [("Current password", "a-password"), ("New password", "another-password")],
+    sending: "Change password",
+    way_out: none,
+  },
+]
+
+const visitor_forms: List<Form> = [
+  Form {
+    screen: "/",
+    typing: [("Email", "admin@example.com"), ("Password", "a-password")],
+    sending: "Sign in",
+    way_out: "Create an account",
+  },
+  Form {
+    screen: "/",
+    opening: ["Create an account"],
+    typing: [("Email", "mei@example.com"), ("Name", "Mei"), ("Password", "a-password")],
+    sending: "Join",
+    way_out: "Back",
+  },
+  Form {
+    screen: "/forgot-password",
+    typing: [("Email", "admin@example.com")],
+    sending: "Send a link",
+    way_out: none,
+  },
+  Form {
+    screen: "/reset#code",
+    typing: [("Password", "a-password")],
+    sending: "Set password",
+    way_out: none,
+  },
+]
+
+test "every other form says that it can't be called back, for as long as it waits"
+    with scenarios, test_tabs {
+  set_time_limit(2m)
+  form = each(member_forms + visitor_forms)
+  play(() => {
+    tab = if member_forms.has(form) { form.open() } else { open_tab(form.screen) }
+    form.fill_in(tab)
+    tab.set_network(:late_request(1s))
+    tab.click(form.sending)
+    expect tab.is_visible(warning) and (form.way_out is not some(button) or tab.is_disabled(button))
+    wait(5s)
+    expect not tab.is_visible(warning)
   })
 }
