@@ -64,6 +64,7 @@
 ### On a weak signal
 - Every screen says that it's out of date until it has caught up. That can't be dismissed, and no notice covers a phone's bottom bar.
 - Offline, the board, a marshal's screen and the temples can still be opened from any screen of their procession.
+- A question or a form that's waiting for the server says that it can't be called back. Until it has an answer or gives up, its Cancel is disabled, and Escape or a click outside doesn't close it. If the call may have arrived, that can last as long as the outage.
 - A fresh decision takes effect, even if one just like it ended in "This may or may not have been saved". Each press of a button is one, and so is each opening of a question.
 - Confirming again in a question that has stayed open is a retry, however much later. It's saved only once, and says so. So is adding the same stop, troupe, procession or person again without leaving the screen.
 

@@ -1,13 +1,13 @@
 // What's been sent can't be called back, so nothing offers to while it waits for the server.
 import test_server { every_time }
-import test_tabs { BrowserTab, css, open_tab }
+import test_tabs { BrowserTab, becomes_true, css, open_tab }
 import server/scenarios { wait }
 import ./decisions { doubt }
 import ./everyone { all_held, held, open_board, saved_board, strung_out }
 import ./holds { hold_at }
 import ./main { play }
 
-const warning = "This has been sent, and can't be called back."
+const warning = "This is on its way, and can't be called back."
 
 test "releasing everyone can be canceled until it's confirmed, and then says that it can't"
     with scenarios, test_tabs {
@@ -172,5 +172,38 @@ test "every other form says that it can't be called back, for as long as it wait
     expect tab.is_visible(warning) and (form.way_out is not some(button) or tab.is_disabled(button))
     wait(5s)
     expect not tab.is_visible(warning)
+  })
+}
+
+// The page can't tell whether the call arrived, so it waits for as long as the outage lasts.
+test "a question stays open through a long outage, and then says what happened"
+    with scenarios, test_tabs {
+  play(() => {
+    spring = all_held()
+    office = open_board(spring.admin, spring)
+    office.click("Release everyone")
+    office.set_network(:lost_reply(1))
+    office.click("Release them")
+    office.set_network(:offline)
+    wait(2m)
+    office.press("escape")
+    expect office.is_disabled("Cancel") and office.is_visible(warning)
+
+    office.set_network(:ok)
+    expect becomes_true(30s, () => office.is_visible("3 holds were released."))
+  })
+}
+
+test "after a refusal, Cancel closes the question" with scenarios, test_tabs {
+  play(() => {
+    spring = strung_out()
+    office = open_board(spring.admin, spring)
+    office.click("Hold Drums")
+    spring.leave(spring.drums, "East")
+    office.click("Issue the hold")
+    expect office.is_visible("Drums can't wait at East from where it is now.")
+    expect not office.is_visible(warning)
+    office.click("Cancel")
+    expect office.count(css("dialog")) == 0
   })
 }

@@ -1,6 +1,7 @@
 // A user's own account.
 import ../../src/account
 import ./layout { Field, HomeLayout }
+import ./questions { SentNotice }
 
 view AccountScreen() at "/account" in HomeLayout {
   var is_changed = false
@@ -31,6 +32,7 @@ view AccountScreen() at "/account" in HomeLayout {
       autocomplete="new-password"
     />
     <button class="primary">"Change password"</button>
+    <SentNotice is_waiting={not Server.account.change_password.pending.is_empty()}/>
     <p role="status">
       if @is_changed { "Your password has been changed." }
     </p>

@@ -1,11 +1,11 @@
 // A coordinator's buttons for the whole procession at once.
 import icons { Icon }
-import widgets/dialog
 import widgets/toasts
 import ../../src/board { Board }
 import ../../src/everyone { HoldCounts }
 import ./decisions
 import ./layout { Field }
+import ./questions { QuestionDialog }
 
 // A release keeps the ids of the holds that stood when its question opened.
 type Question = hold | release(counted: List<Text>)
@@ -36,8 +36,9 @@ pub view EveryoneButtons(board: Board) {
 
 view HoldDialog(id: Text, on.close) {
   live asked = decisions.question("hold-everyone")
+  live is_waiting = not Server.everyone.hold.pending.is_empty()
 
-  <dialog.Dialog aria-label="Hold everyone?" on.close={on.close()}>
+  <QuestionDialog label="Hold everyone?" is_waiting={@is_waiting} on.close={on.close()}>
     <h2>"Hold everyone?"</h2>
     <p>
       "Each troupe will wait at its stop, or at the next if it's on the road. A troupe can't be "
@@ -53,11 +54,11 @@ view HoldDialog(id: Text, on.close) {
     >
       <Field label="Message for the marshals (optional)" name="note" autofocus autocomplete="off"/>
       <footer>
-        <button type="button" on.click={on.close()}>"Cancel"</button>
+        <button type="button" disabled={@is_waiting} on.click={on.close()}>"Cancel"</button>
         <button class="primary">"Hold them"</button>
       </footer>
     </form>
-  </dialog.Dialog>
+  </QuestionDialog>
 }
 
 fn announce_held(counts: HoldCounts) {
@@ -72,7 +73,9 @@ fn announce_held(counts: HoldCounts) {
 
 // `dialog.confirm` would take its question away with the button, when the last hold ends.
 view ReleaseDialog(id: Text, counted: List<Text>, on.close) {
-  <dialog.Dialog aria-label="Release everyone?" on.close={on.close()}>
+  live is_waiting = not Server.everyone.release.pending.is_empty()
+
+  <QuestionDialog label="Release everyone?" is_waiting={@is_waiting} on.close={on.close()}>
     <h2>"Release everyone?"</h2>
     <p>"{counted.size.with_noun("hold", "holds")} will end."</p>
     <form
@@ -83,9 +86,9 @@ view ReleaseDialog(id: Text, counted: List<Text>, on.close) {
       }
     >
       <footer>
-        <button type="button" on.click={on.close()}>"Cancel"</button>
+        <button type="button" disabled={@is_waiting} on.click={on.close()}>"Cancel"</button>
         <button class="primary">"Release them"</button>
       </footer>
     </form>
-  </dialog.Dialog>
+  </QuestionDialog>
 }

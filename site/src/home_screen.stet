@@ -2,12 +2,12 @@
 import icons { Icon }
 import locale
 import router
-import widgets/dialog
 import ../../src/account
 import ../../src/model { Phase }
 import ../../src/processions { Summary }
 import ../../src/rehearsal
 import ./layout { Field, HomeLayout }
+import ./questions { QuestionDialog }
 
 view HomeScreen() at "/" in HomeLayout {
   live summaries = await Server.processions.list()
@@ -61,7 +61,9 @@ pub view PhaseBadge(phase: Phase) {
 }
 
 view NewProcession(on.close) {
-  <dialog.Dialog aria-label="New procession" on.close={on.close()}>
+  live is_waiting = not Server.processions.create.pending.is_empty()
+
+  <QuestionDialog label="New procession" is_waiting={@is_waiting} on.close={on.close()}>
     <h2>"Plan a procession"</h2>
     <form
       on.submit={
@@ -73,9 +75,9 @@ view NewProcession(on.close) {
       <Field label="Date" name="day" type="date" required/>
       <Field label="Allowed gap, in stops" name="allowed_gap" type="number" value="1" required/>
       <footer>
-        <button type="button" on.click={on.close()}>"Cancel"</button>
+        <button type="button" disabled={@is_waiting} on.click={on.close()}>"Cancel"</button>
         <button class="primary">"Create"</button>
       </footer>
     </form>
-  </dialog.Dialog>
+  </QuestionDialog>
 }

@@ -5,6 +5,7 @@ import ../../src/roles { Role }
 import ./decisions
 import ./layout { Field, HomeLayout }
 import ./person_field { Identity }
+import ./questions { SentNotice }
 
 view PeopleScreen() at "/people" in HomeLayout {
   live everyone = await Server.people.list()
@@ -37,6 +38,7 @@ view PeopleScreen() at "/people" in HomeLayout {
       <p class="muted">"An admin can demote or disable any other admin, including you."</p>
     }
     <button class="primary">"Invite"</button>
+    <SentNotice is_waiting={not Server.people.invite.pending.is_empty()}/>
   </form>
 }
 

@@ -12,6 +12,7 @@ import ../../src/troupes { PlannedTroupe, TroupeDetails }
 import ./decisions
 import ./layout { Field }
 import ./person_field { DisabledWarning, Identity, PersonField, person_among }
+import ./questions { QuestionDialog, SentNotice }
 import ./troupe_views { Emblem }
 
 pub view Lineup(id: Text, lineup: List<PlannedTroupe>, everyone: List<Person>) {
@@ -47,6 +48,7 @@ pub view Lineup(id: Text, lineup: List<PlannedTroupe>, everyone: List<Person>) {
       <KindField kind={edit @draft.kind}/>
       <PersonField label="Its marshal" everyone={everyone} chosen={edit @draft.marshal_id}/>
       <button><Icon name={icons.plus}/>"Add troupe"</button>
+      <SentNotice is_waiting={not Server.troupes.add.pending.is_empty()}/>
     </form>
   </section>
 }
@@ -99,8 +101,9 @@ view TroupeRow(troupe: PlannedTroupe, everyone: List<Person>) {
 view TroupeEditor(troupe: PlannedTroupe, everyone: List<Person>, on.close) {
   var draft = Draft.of(troupe.details)
   live asked = decisions.question("edit-{troupe.id}")
+  live is_waiting = not Server.troupes.update.pending.is_empty()
 
-  <dialog.Dialog aria-label="Edit a troupe" on.close={on.close()}>
+  <QuestionDialog label="Edit a troupe" is_waiting={@is_waiting} on.close={on.close()}>
     <h2>"Edit a troupe"</h2>
     <form
       id="edit-{troupe.id}"
@@ -115,11 +118,11 @@ view TroupeEditor(troupe: PlannedTroupe, everyone: List<Person>, on.close) {
       <KindField kind={edit @draft.kind}/>
       <PersonField label="Marshal" everyone={everyone} chosen={edit @draft.marshal_id}/>
       <footer>
-        <button type="button" on.click={on.close()}>"Cancel"</button>
+        <button type="button" disabled={@is_waiting} on.click={on.close()}>"Cancel"</button>
         <button class="primary">"Save"</button>
       </footer>
     </form>
-  </dialog.Dialog>
+  </QuestionDialog>
 }
 
 view KindField(edit kind: Draft<Kind>) {

@@ -12,6 +12,7 @@ import ../../src/stops { PlannedStop, StopDetails }
 import ./decisions
 import ./layout { Field }
 import ./person_field { DisabledWarning, Identity, PersonField, person_among }
+import ./questions { QuestionDialog, SentNotice }
 import ./time_views { PlannedTime }
 
 pub view Route(board: Board, route: List<PlannedStop>, everyone: List<Person>) {
@@ -50,6 +51,7 @@ pub view Route(board: Board, route: List<PlannedStop>, everyone: List<Person>) {
       <PersonField label="Its host" everyone={everyone} chosen={edit @draft.host_id}/>
       <MinuteFields draft={edit @draft}/>
       <button><Icon name={icons.plus}/>"Add stop"</button>
+      <SentNotice is_waiting={not Server.stops.add.pending.is_empty()}/>
     </form>
   </section>
 }
@@ -102,8 +104,9 @@ view StopRow(board: Board, stop: PlannedStop, everyone: List<Person>) {
 view StopEditor(id: Text, stop: PlannedStop, everyone: List<Person>, on.close) {
   var draft = Draft.of(stop.details)
   live asked = decisions.question("edit-{stop.id}")
+  live is_waiting = not Server.stops.update.pending.is_empty()
 
-  <dialog.Dialog aria-label="Edit a stop" on.close={on.close()}>
+  <QuestionDialog label="Edit a stop" is_waiting={@is_waiting} on.close={on.close()}>
     <h2>"Edit a stop"</h2>
     <form
       id="edit-{stop.id}"
@@ -118,11 +121,11 @@ view StopEditor(id: Text, stop: PlannedStop, everyone: List<Person>, on.close) {
       <PersonField label="Host" everyone={everyone} chosen={edit @draft.host_id}/>
       <MinuteFields draft={edit @draft}/>
       <footer>
-        <button type="button" on.click={on.close()}>"Cancel"</button>
+        <button type="button" disabled={@is_waiting} on.click={on.close()}>"Cancel"</button>
         <button class="primary">"Save"</button>
       </footer>
     </form>
-  </dialog.Dialog>
+  </QuestionDialog>
 }
 
 view MinuteFields(edit draft: Draft<StopDetails>) {

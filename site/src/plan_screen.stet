@@ -14,6 +14,7 @@ import ./decisions
 import ./layout { Field, ProcessionLayout }
 import ./plan_lineup { Lineup }
 import ./plan_route { Route }
+import ./questions { QuestionDialog }
 
 view PlanScreen(id: Text) at "/processions/{id}/plan" in ProcessionLayout {
   live current = await Server.board.get(id)
@@ -98,8 +99,9 @@ view Controls(summary: Summary, hold_count: Int) {
 pub view SettingsEditor(summary: Summary, on.close) {
   var draft = Draft.of(summary.settings)
   live asked = decisions.question("settings")
+  live is_waiting = not Server.processions.update.pending.is_empty()
 
-  <dialog.Dialog aria-label="Procession settings" on.close={on.close()}>
+  <QuestionDialog label="Procession settings" is_waiting={@is_waiting} on.close={on.close()}>
     <h2>"Settings"</h2>
     <form
       id="settings"
@@ -125,9 +127,9 @@ pub view SettingsEditor(summary: Summary, on.close) {
         required
       />
       <footer>
-        <button type="button" on.click={on.close()}>"Cancel"</button>
+        <button type="button" disabled={@is_waiting} on.click={on.close()}>"Cancel"</button>
         <button class="primary">"Save"</button>
       </footer>
     </form>
-  </dialog.Dialog>
+  </QuestionDialog>
 }

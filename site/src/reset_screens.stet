@@ -2,6 +2,7 @@
 import router
 import ../../src/reset
 import ./layout { Field, VisitorLayout }
+import ./questions { SentNotice }
 
 view ForgotPassword() at "/forgot-password" in VisitorLayout {
   var is_sent = false
@@ -18,6 +19,7 @@ view ForgotPassword() at "/forgot-password" in VisitorLayout {
   >
     <Field label="Email" name="email" type="email" required autocomplete="email" autofocus/>
     <button class="primary">"Send a link"</button>
+    <SentNotice is_waiting={not Server.reset.send_link.pending.is_empty()}/>
     <p role="status">
       if @is_sent {
         "If that address has an account, a link is on its way. We send at most one every ten minutes. If your invitation has expired, ask to be invited again."
@@ -48,6 +50,7 @@ view ChoosePassword() at "/reset" in VisitorLayout {
     >
       <Field label="Password" name="password" type="password" required autocomplete="new-password"/>
       <button class="primary">"Set password"</button>
+      <SentNotice is_waiting={not Server.reset.set_password.pending.is_empty()}/>
       <a href="/forgot-password">"Get a new link"</a>
     </form>
   }

@@ -3,9 +3,12 @@ import calls
 import ../../share/joining { anyone_may_join }
 import ../../src/account
 import ./layout { Field }
+import ./questions { SentNotice }
 
 pub view SignInForm() {
   var is_joining = false
+  live is_waiting =
+    not (Server.account.sign_in.pending.is_empty() and Server.account.join.pending.is_empty())
 
   <div class="card stack sign-in">
     <h2>"Welcome"</h2>
@@ -27,10 +30,11 @@ pub view SignInForm() {
       </form>
     }
     if anyone_may_join {
-      <button on.click={@is_joining = not @is_joining}>
+      <button disabled={@is_waiting} on.click={@is_joining = not @is_joining}>
         if @is_joining { "Back" } else { "Create an account" }
       </button>
     }
+    <SentNotice is_waiting={@is_waiting}/>
   </div>
 }
 

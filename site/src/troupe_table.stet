@@ -1,7 +1,6 @@
 // The board's list of every troupe, from which a coordinator can hold any of them.
 import fields
 import extra/data_table
-import widgets/dialog
 import widgets/relative_time { RelativeTime }
 import ../../src/board { Board, BoardStop, BoardTroupe }
 import ../../src/holds
@@ -10,6 +9,7 @@ import ./decisions
 import ./forecast { Outlook }
 import ./layout { Field }
 import ./person_field { DisabledWarning }
+import ./questions { QuestionDialog }
 import ./time_views { ExpectedNext, OverdueFlag }
 import ./troupe_views { Emblem, Flags }
 import ./wording
@@ -112,8 +112,9 @@ view Cell(
 
 view HoldDialog(holding: Holding, on.close) {
   live asked = decisions.question("hold-{holding.troupe.id}")
+  live is_waiting = not Server.holds.issue.pending.is_empty()
 
-  <dialog.Dialog aria-label="Issue a hold" on.close={on.close()}>
+  <QuestionDialog label="Issue a hold" is_waiting={@is_waiting} on.close={on.close()}>
     <h2>"Hold {holding.troupe.name} at {holding.stop.name}"</h2>
     <form
       id="hold-{holding.troupe.id}"
@@ -124,9 +125,9 @@ view HoldDialog(holding: Holding, on.close) {
     >
       <Field label="Message for the marshal (optional)" name="note" autofocus autocomplete="off"/>
       <footer>
-        <button type="button" on.click={on.close()}>"Cancel"</button>
+        <button type="button" disabled={@is_waiting} on.click={on.close()}>"Cancel"</button>
         <button class="primary">"Issue the hold"</button>
       </footer>
     </form>
-  </dialog.Dialog>
+  </QuestionDialog>
 }
