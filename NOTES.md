@@ -1,7 +1,7 @@
 # Notes
 
 ## Open questions
-- Should "Hold everyone" also stop a troupe that's performing rites, hasn't checked in, or is on the road to the last stop? Today it passes over them, since the rules below say that none of them is ever issued a hold. Their marshals get no message, and they aren't held later, when their rites end or they check in. The coordinator is told how many couldn't be held.
+None.
 
 ## Rules that always hold
 ### Who may see and do what
@@ -69,8 +69,8 @@
 - Confirming again in a question that has stayed open is a retry, however much later. It's saved only once, and says so. So is adding the same stop, troupe, procession or person again without leaving the screen.
 
 ### Everyone at once
-- While the procession is under way, a coordinator's board has "Hold everyone" above its waits and holds, and "Release everyone" if any hold stands. Each asks once. A question that was left open at the finish changes nothing.
-- "Hold everyone" takes an optional message of up to 200 characters. It gives an ordinary hold to each troupe that could be held singly, where it is when the server gets the confirmation. One that's already held keeps its hold, message and acknowledgement.
+- While the procession is under way, a coordinator's board has "Hold everyone" above its waits and holds, and "Release everyone" if any hold stands. Each asks once. A question changes nothing while the procession is finished, but one that's still open after a reopening can be confirmed as usual.
+- "Hold everyone" takes an optional message of up to 200 characters. It gives an ordinary hold to each troupe that could be held singly, where it is when the server gets the confirmation. One that's already held keeps its hold, message and acknowledgement. One that's passed over isn't held later, and its marshal gets no message.
 - The coordinator is told how many were newly held, even if none. If any troupe that hasn't withdrawn couldn't be held, the notice counts those too, and stays until it's dismissed.
 - "Release everyone" gives the number of holds when its question opens, and releases those that still stand, just as single releases would. The coordinator is told how many that was.
 - While any hold stands, everyone's board says how many are acknowledged, as in "1 of 3 holds acknowledged".

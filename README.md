@@ -8,11 +8,17 @@ A board for a temple procession. It draws the troupes along their route, shows w
 
 All of them can read the **Log** of arrivals and departures, one troupe or one temple at a time. The board and a marshal's screen mark a troupe **Overdue** once it's more than 15 minutes past due.
 
-**Hold everyone** stops the procession for an ambulance or a storm, and the board counts the marshals' acknowledgements. It passes over a troupe that's performing rites, hasn't checked in or has only the last stop left, and says how many those are. Their marshals have to be told another way. **Release everyone** ends the holds that stood when it was pressed.
+**Hold everyone** stops the procession for an ambulance or a storm, and the board counts the marshals' acknowledgements. It passes over a troupe that's performing rites, hasn't checked in or has only the last stop left, and says how many those are. While any of its holds stands, the board names each troupe that's **Not held**, unless it has withdrawn or reached the last stop. Their marshals have to be told another way. **Release everyone** ends the holds that stood when it was pressed.
 
-Expected times come from the planned minutes, and don't learn the day's pace. If the procession is running slow, a coordinator can lengthen the walks and stays in the plan. Times are shown in Taiwan time and go by the server's clock. A screen that has lost its connection says so, and counts on from the last reports that it had.
+Expected times come from the planned minutes, and don't learn the day's pace. If the procession is running slow, a coordinator can lengthen the walks and stays in the plan. Times are shown in Taiwan time and go by the server's clock. A page that has lost its connection says so on every screen, and counts on from the last reports that it had.
 
 Rites that are marked on the road stay marked when the troupe arrives at the stop that it was heading for. The app can't tell those from a roadside rite that the marshal forgot to end, so it keeps both, and suggests no wait until the marshal ends them or the troupe moves on.
+
+Anyone can join under any name, so go by the address that the plan shows under each marshal and host.
+
+There are two known limits:
+- "Last report" and a hold's "issued" go by the device's clock, so they're wrong if that is.
+- If two coordinators change the same marshal or host at once, the second is shown the other's choice as an account's id, and not a name.
 
 NOTES.md has the rules.
 
@@ -52,6 +58,7 @@ Below, a troupe *can wait* if it has checked in, hasn't withdrawn, isn't perform
 **For holding and releasing everyone** (src/everyone.stet):
 - Each is accepted from a coordinator exactly when the procession is under way, however long ago its question was opened. Neither changes the plan, a troupe's position, rites or log, or anything in another procession.
 - Holding gives each troupe that can wait and isn't already held an unacknowledged hold with the message, at the stop that it's at or heading for. Every other troupe stays as it was, so some may not be stopped.
+- Those holds are marked as coming from "Hold everyone", and one that's issued singly isn't.
 - Releasing ends just those of the procession's holds that the page asks for, and saves the time.
 - The replies have the right numbers of troupes newly held, passed over and released.
 
@@ -74,6 +81,9 @@ None of the conditions above for suggesting a wait, accepting a hold or acceptin
 - The last time at a stop is the latest of those who are coming. It's "Not known" just when one of them has none, and absent just when nobody is coming or the procession has finished.
 - While the procession is under way, a troupe is overdue exactly when more than 15 minutes have passed since it was due, since its last report and since its last release. It's excused before checking in, at the first or last stop, and while it's held, performing rites or withdrawn. That ending rites counts as a report is only tested.
 
+**For the troupes that the page lists as not held** (`not_held` in site/src/waits.stet):
+- While a board has a hold from "Hold everyone", each of its troupes is held, listed, withdrawn or at the last stop. Otherwise nobody is listed. That nobody else is listed, their order and the line that names them are only tested.
+
 **For who can see a procession** (src/access.stet, src/privacy.stet and `list` in src/processions.stet):
 - Coordinators, its marshals and its hosts get its board and its log, and find it in their list, and nobody else does.
 - Anyone else who asks for its board or its log, or reports for one of its troupes, gets the very same refusal as if it didn't exist. No board depends on another procession's rows.
@@ -81,7 +91,7 @@ None of the conditions above for suggesting a wait, accepting a hold or acceptin
 ### Where the proofs stop
 - They cover calls that return, and trust Stet's libraries to store rows, to say who is calling and in what role, and to turn away anyone but a coordinator from an export that takes `Staff`.
 - Nothing that the page draws or sends is proved. So it's only tested that "Release everyone" asks for the holds that its question counted, and that a marshal is asked before passing a hold.
-- Expected times and "Overdue" are only as right as the page's clock, and it isn't proved that this keeps up with the server's. Today it falls behind if someone changes screens while offline (REVIEWS.md).
+- Expected times and "Overdue" are only as right as the page's clock, and it isn't proved that this keeps up with the server's.
 - It's only tested that an old hold is told apart from a newer one on the same troupe, so that a late release, acknowledgement or check-in leaves the newer one alone.
 - The proofs leave out a single hold's message, a board's kinds of troupe, its marshals' names and who it says has overtaken, the names in a log, and the order and wording of the list of processions.
 - They share the roles' ranks (src/roles.stet) with the code, so those are only tested.
@@ -93,7 +103,7 @@ The rules in the first list are also checked on every change, which saves nothin
 
 ## What's only tested
 - The screens, including the drawing, the figures, the count of acknowledgements and the hosts' lists, with up to 100 troupes and 100 stops, with troupes scattered in any order (src/scattered.tests), and with the longest names.
-- Planned arrivals, the exact expected times, how a time is written, and that a screen keeps up with the server's clock, even offline, for as long as it stays open. Besides examples that were worked out by hand, expected times and "Overdue" are compared with a plain model on random steps (src/times_agree.tests).
+- Planned arrivals, the exact expected times, how a time is written, and that a screen keeps up with the server's clock, even offline and across changes of screen (src/offline.tests). Besides examples that were worked out by hand, expected times and "Overdue" are compared with a plain model on random steps (src/times_agree.tests).
 - That a check-in, a board, a log, and holding or releasing everyone each take the built server under a tenth of a second, with 100 troupes logged up to stop 90 of 100 (test/largest.py).
 - That marking rites, acknowledging or releasing a hold, and taking a suggestion are accepted when they should be. The proofs only limit what those do.
 - That finishing and reopening are accepted, and the count of holds in the question before finishing.
@@ -103,14 +113,15 @@ The rules in the first list are also checked on every change, which saves nothin
 - That the server agrees with a plain model on random steps, some from old screens, with restarts between them (src/steps.tests).
 - Races. Six sets of clashing calls are tried in every order, and random calls that overlap have to act as if they came in some order (src/races.tests). The ways in which calls can overlap inside the server are only sampled.
 - That the server starts on data in which an earlier version left a finished procession's hold (src/finishing.tests), and on data from before the timetable (src/expected.tests).
-- Lost, repeated and late calls from a page.
+- Lost, repeated and late calls from a page. That includes that a fresh decision takes effect after one whose replies were lost, while a retry is saved only once (src/decisions.tests), and that no form offers to cancel what it has sent (src/waiting.tests).
+- That an account's whole address is in sight and set apart, whatever its name (src/addresses.tests).
 
 Run it all with `stet prove --thorough` and `stet test --thorough --scripts`.
 
 ## Reading the code
 Start with src/model.stet, src/state.stet and src/access.stet. The screens are in site/src/, and src/festival.tests sets up the procession that most tests use. After changing a saved type, run `stet accept`.
 
-The page uses Stet's look, data_table, sortable, dialog, toasts, menus, combobox and icons. It leaves out tabs, since each screen has its own address, zoomable, since the drawing rearranges itself for a phone, and tooltips, panes and shortcuts, since it's mostly used by touch. A temple or a troupe is chosen with the browser's own select and not a combobox, so that a phone needs no typing.
+The page uses Stet's look, data_table, sortable, dialog, toasts, menus, combobox and icons. It leaves out tabs, since each screen has its own address, zoomable, since the drawing rearranges itself for a phone, and tooltips, panes and shortcuts, since it's mostly used by touch. A temple or a troupe is chosen with the browser's own select and not a combobox, so that a phone needs no typing. A marshal or a host is chosen with a plain `Combobox`, since a `SelectField` can't set an address apart from a name.
 
 ## Putting it online
 Stet's pages are experimental, and `stet doc KNOWN.pages` lists their known bugs.

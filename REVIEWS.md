@@ -1,5 +1,7 @@
 # Reviews
 
+The owner's ticket "Five faults" has since fixed or settled all that these two reviews found. README.md gives the two limits that remain.
+
 ## 9 January 2027, at 8e60819
 
 I tried scenes, and the built server with Chromium at phone and laptop widths. That covered:

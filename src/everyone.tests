@@ -346,6 +346,20 @@ test "a screen that missed the finish is refused when it confirms" with scenario
   })
 }
 
+test "a question that's still open after a reopening can be confirmed" with scenarios, test_tabs {
+  play(() => {
+    spring = strung_out()
+    office = open_board(spring.admin, spring)
+    office.click("Hold everyone")
+    office.set_network(:offline)
+    for phase in [model.Phase.finished, :under_way] { spring.set_phase(phase) }
+    office.set_network(:ok)
+    wait(5s)
+    confirm_hold(office, "Rain.")
+    expect office.is_visible("3 troupes were newly held.") and held(office) == all_three_held
+  })
+}
+
 test "the board counts the acknowledgements of the holds that stand" with scenarios, test_tabs {
   play(() => {
     spring = all_held()
