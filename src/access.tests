@@ -5,17 +5,16 @@ import server/two_worlds
 import ./account { joined, signed_in }
 import ./board
 import ./everyone
-import ./festival { under_way }
-import ./holds { hold_at }
+import ./festival { settings, time_of, under_way }
+import ./holds
 import ./logs
 import ./main { play }
 import ./model { Name }
 import ./people { id_of, invited }
-import ./processions { Settings, settings }
+import ./processions { Settings }
 import ./rehearsal
 import ./reports
 import ./stops { StopDetails }
-import ./timetable { time_of }
 import ./troupes { TroupeDetails }
 
 // This fails if a user can see or change what's another's, or use what's only for staff. It finds
@@ -74,7 +73,7 @@ test "marshals and hosts can't tell that someone's account has been disabled" wi
   two_worlds.run(play, except: ["POST /_calls/account/sign_in"], worlds => {
     spring = under_way()
     spring.arrive(spring.drums, "Gate")
-    _ = hold_at(spring, spring.drums, "Gate")
+    _ = spring.hold_at(spring.drums, "Gate")
     shown = spring.admin.send(Server.board.get(spring.id))
     outsiders = [
       spring.chair.marshal,

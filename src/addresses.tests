@@ -4,7 +4,6 @@ import server/scenarios { anonymous, checkpoint }
 import ./account { UserName, mailed_code_at }
 import ./festival { under_way }
 import ./main { play }
-import ./troupes { planned_troupe }
 
 fn join_as(name: UserName, email: Text) {
   since = checkpoint()
@@ -138,13 +137,13 @@ test "only a pick or a whole address chooses someone, and Escape takes other wor
 
     tab.type("Marshal", "cy@example.com")
     tab.press_in("Name", "enter")
-    expect planned_troupe(spring, 0).details.marshal_id == spring.chair.marshal_id
+    expect spring.planned_troupe(0).details.marshal_id == spring.chair.marshal_id
 
     tab.type("Troupe", "Flags")
     tab.type("Its marshal", "bo")
     for key in ["down", "enter"] { tab.press(key) }
     tab.click("Add troupe")
-    expect planned_troupe(spring, 3).details.marshal_id == spring.lions.marshal_id
+    expect spring.planned_troupe(3).details.marshal_id == spring.lions.marshal_id
     expect tab.value("Its marshal") == "" and tab.count(css("form .address")) == 0
   })
 }

@@ -1,7 +1,6 @@
 import test_tabs { css }
 import server/scenarios { wait }
 import ./festival { under_way }
-import ./holds { hold_at, hold_on }
 import ./main { play }
 import ./troupes
 
@@ -68,7 +67,7 @@ test "a hold that's written while the troupe leaves is refused, and can be issue
     tab.click("Hold Chair")
     tab.type("Message for the marshal (optional)", "Firecrackers ahead")
     tab.click("Issue the hold")
-    expect hold_on(spring, spring.chair) is some(hold)
+    expect spring.hold_on(spring.chair) is some(hold)
       and hold.stop == 1
       and hold.note == "Firecrackers ahead"
   })
@@ -119,7 +118,7 @@ test "the line isn't called together when its first troupe has been left behind"
     expect tab.count(css(".onward.gap")) == 8 and not tab.is_visible("Issue hold for Drums")
 
     // Holding it there only makes that worse, so its release is still the button to press.
-    _ = hold_at(spring, spring.drums, "Gate")
+    _ = spring.hold_at(spring.drums, "Gate")
     wait(5s)
     expect tab.is_visible("Lions has overtaken it, and is 4 stops ahead.")
     expect tab.texts(css(".wait button.primary")) == ["Release"]

@@ -4,29 +4,16 @@ import calls { Edit }
 import test_server { every_time }
 import test_tabs { BrowserTab, css }
 import server/scenarios { wait }
-import ./everyone {
-  all_three_held, confirm_hold, held, hold_ids, open_board, saved_board, strung_out,
+import ./everyone
+import ./festival {
+  Festival, all_three_held, confirm_hold, doubt, held, lose_replies, open_board, strung_out,
 }
-import ./festival { Festival }
-import ./holds { hold_at, hold_on }
+import ./holds
 import ./main { play }
 import ./people { id_of, invited }
 import ./processions { Settings }
-import ./timetable { set_minutes }
-import ./troupes { TroupeDetails, lineup_names, planned_troupe }
+import ./troupes { TroupeDetails }
 import ./stops
-
-pub const doubt = "This may or may not have been saved. Please check."
-
-// The server saves what `press` sends, and the page gives up on hearing so.
-pub fn lose_replies(tab: BrowserTab, press: fn()) {
-  tab.set_network(:lost_reply(every_time))
-  press()
-  wait(1m)
-  tab.set_network(:ok)
-  wait(5s)
-  expect tab.screen().contains(doubt)
-}
 
 fn speaks_of_earlier_try(tab: BrowserTab) -> Bool {
   tab.screen().contains("earlier try") or tab.screen().contains(doubt)
@@ -80,14 +67,14 @@ test "a retry of holding everyone doesn't hold a troupe that has since been rele
     office.set_network(:lost_reply(every_time))
     confirm_hold(office, "")
     wait(10s)
-    issued = hold_ids(spring)
+    issued = spring.hold_ids()
     deputy.send(Server.holds.release(spring.lions.id, issued[1]))
     wait(if is_by_hand { 50s } else { 10s })
     office.set_network(:ok)
     if is_by_hand { office.click("Hold them") }
     wait(30s)
     expect not office.is_visible("Hold them")
-    expect hold_on(spring, spring.lions) is none and hold_ids(spring) == [issued[0], issued[2]]
+    expect spring.hold_on(spring.lions) is none and spring.hold_ids() == [issued[0], issued[2]]
   })
 }
 
@@ -150,17 +137,17 @@ fn move_down(tab: BrowserTab, name: Str) {
 }
 
 fn Decision.is_in_effect(self, spring: Festival) -> Bool {
-  shown = saved_board(spring)
+  shown = spring.saved_board()
   bo = spring.admin.send(Server.people.list()).filter(it => it.name == "bo")[0]
   match self {
-    :hold_everyone | :hold_one | :take_suggestion => hold_on(spring, spring.drums) is not none
-    :acknowledge => hold_on(spring, spring.chair)?.is_acknowledged == true
+    :hold_everyone | :hold_one | :take_suggestion => spring.hold_on(spring.drums) is not none
+    :acknowledge => spring.hold_on(spring.chair)?.is_acknowledged == true
     :finish => shown.summary.phase is :finished
     :edit_settings => shown.summary.settings.allowed_gap == 3
     :edit_stop => shown.stops[4].stay == 30
     :move_stop => shown.stops[5].name == "North"
     :edit_troupe => shown.troupes[2].kind is :musicians
-    :move_troupe => lineup_names(spring) == ["Lions", "Drums", "Chair"]
+    :move_troupe => spring.lineup_names() == ["Lions", "Drums", "Chair"]
     :withdraw => shown.troupes[0].is_withdrawn
     :promote => bo.role is :coordinator
     :disable => bo.is_disabled
@@ -172,7 +159,7 @@ fn Decision.undo(self, spring: Festival) {
   (admin, id) = (spring.admin, spring.id)
   match self {
     :hold_everyone | :hold_one | :take_suggestion =>
-      _ = admin.send(Server.everyone.release(id, hold_ids(spring)))
+      _ = admin.send(Server.everyone.release(id, spring.hold_ids()))
     :acknowledge => for marshal_id in [none, some(id_of(admin, "admin"))] {
       set_chair(spring, marshal_id)
     }
@@ -184,7 +171,7 @@ fn Decision.undo(self, spring: Festival) {
         allowed_gap: 1,
       })))
     }
-    :edit_stop => set_minutes(spring, "North", 15, 5)
+    :edit_stop => spring.set_minutes("North", 15, 5)
     :move_stop => admin.send(Server.stops.move(id, spring.stop_id("Home"), none))
     :edit_troupe => set_chair(spring, id_of(admin, "admin"))
     :move_troupe => admin.send(Server.troupes.move(spring.drums.id, spring.lions.id))
@@ -196,7 +183,7 @@ fn Decision.undo(self, spring: Festival) {
 
 fn set_chair(spring: Festival, marshal_id: Text?) {
   now = TroupeDetails { name: "Chair", kind: :sedan_chair, marshal_id }
-  change = Edit.of(planned_troupe(spring, 2).details, now)
+  change = Edit.of(spring.planned_troupe(2).details, now)
   _ = spring.admin.send(Server.troupes.update(spring.chair.id, change))
 }
 
@@ -205,7 +192,7 @@ fn ready_to_decide() -> Festival {
   spring = strung_out()
   spring.arrive(spring.drums, "West")
   set_chair(spring, id_of(spring.admin, "admin"))
-  _ = hold_at(spring, spring.chair, "Gate")
+  _ = spring.hold_at(spring.chair, "Gate")
   spring
 }
 

@@ -10,7 +10,7 @@ import ./festival { Festival, followers_at_gate }
 import ./main { play }
 import ./people { id_of }
 import ./stops { StopDetails }
-import ./troupes { TroupeDetails, planned_troupe }
+import ./troupes { TroupeDetails }
 
 fn set_disabled(spring: Festival, name: Str, is_disabled: Bool) {
   spring.admin.send(Server.people.set_disabled(id_of(spring.admin, name), is_disabled))
@@ -23,7 +23,7 @@ fn set_host(spring: Festival, index: Size, host_id: Text?) {
 }
 
 fn set_marshal(spring: Festival, place: Size, marshal_id: Text?) {
-  troupe = planned_troupe(spring, place)
+  troupe = spring.planned_troupe(place)
   change = Edit.of(troupe.details, TroupeDetails { ..troupe.details, marshal_id })
   _ = spring.admin.send(Server.troupes.update(troupe.id, change))
 }

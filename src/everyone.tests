@@ -1,54 +1,23 @@
-import test_tabs { BrowserTab, becomes_true, css }
-import server/scenarios { TestClient, kill, start, wait }
-import ./board { Board }
-import ./expected { coming }
-import ./festival { Festival, planned }
-import ./holds { hold_at, hold_on }
-import ./logs { lines }
+import test_tabs { becomes_true, css }
+import server/scenarios { kill, start, wait }
+import ./board
+import ./festival {
+  Festival, all_held, all_three_held, ambulance, coming, confirm_hold, held, log_lines, open_board,
+  planned, set_clock, strung_out,
+}
+import ./holds
+import ./logs
 import ./main { play }
 import ./people { invited }
 import ./rehearsal
 import ./reports
-import ./timetable { gathered, set_clock }
 import ./troupes
-
-const ambulance: Note = "Ambulance on the route."
-
-// It's 09:13. Drums arrived at East at 09:12, Lions left Gate at 09:05, and Chair is still there.
-pub fn strung_out() -> Festival {
-  spring = gathered()
-  set_clock("09:05")
-  spring.leave(spring.lions, "Gate")
-  set_clock("09:12")
-  spring.arrive(spring.drums, "East")
-  set_clock("09:13")
-  spring
-}
-
-pub fn open_board(person: TestClient, spring: Festival) -> BrowserTab {
-  person.open_tab("/processions/{spring.id}")
-}
-
-pub fn saved_board(spring: Festival) -> Board { spring.admin.send(Server.board.get(spring.id)) }
 
 // Each troupe's position, rites and log.
 fn reported(spring: Festival) -> List<(model.Progress, List<Text>)> {
-  saved_board(spring).troupes.map(troupe => {
-    (troupe.progress, lines(spring.admin.send(Server.logs.of_troupe(spring.id, troupe.id))))
+  spring.saved_board().troupes.map(troupe => {
+    (troupe.progress, log_lines(spring.admin.send(Server.logs.of_troupe(spring.id, troupe.id))))
   })
-}
-
-pub fn held(tab: BrowserTab) -> List<Text> { tab.texts(css(".wait.held h3")) }
-
-pub const all_three_held: List<Text> = [
-  "Drums is held at East",
-  "Lions is held at East",
-  "Chair is held at Gate",
-]
-
-pub fn confirm_hold(tab: BrowserTab, message: Str) {
-  tab.type("Message for the marshals (optional)", message)
-  tab.click("Hold them")
 }
 
 test "holding everyone gives each troupe an ordinary hold, and changes nothing else"
@@ -81,11 +50,11 @@ test "holding everyone gives each troupe an ordinary hold, and changes nothing e
     expect reported(spring) == before
     expect spring.admin.send(getting_other) == other and other.summary.phase is :under_way
 
-    shown = saved_board(spring)
+    shown = spring.saved_board()
     expect shown.troupes.map(it => it.hold?.is_acknowledged) == [true, false, false]
     kill()
     start([])
-    expect saved_board(spring) == shown
+    expect spring.saved_board() == shown
   })
 }
 
@@ -96,19 +65,19 @@ test "a troupe that's already held keeps its hold, so a second coordinator holds
     drums = spring.drums
     spring.admin.send(Server.holds.issue(drums.id, spring.stop_id("East"), "Wait for Lions."))
     drums.marshal.open_tab("/processions/{spring.id}/marshal").click("We'll wait")
-    first = hold_on(spring, drums)
+    first = spring.hold_on(drums)
     expect first?.note == "Wait for Lions." and first?.is_acknowledged == true
 
     (office, annex) = (open_board(spring.admin, spring), open_board(deputy, spring))
     for tab in [office, annex] { tab.click("Hold everyone") }
     confirm_hold(office, "")
     expect office.is_visible("2 troupes were newly held.")
-    expect hold_on(spring, drums) == first and hold_on(spring, spring.lions)?.note == ""
+    expect spring.hold_on(drums) == first and spring.hold_on(spring.lions)?.note == ""
 
-    shown = saved_board(spring)
+    shown = spring.saved_board()
     wait(5s)
     confirm_hold(annex, "Rain.")
-    expect annex.is_visible("0 troupes were newly held.") and saved_board(spring) == shown
+    expect annex.is_visible("0 troupes were newly held.") and spring.saved_board() == shown
 
     office.click("Release everyone")
     office.click("Release them")
@@ -123,7 +92,7 @@ test "troupes are held where they are on confirming, and can be released singly"
     office = open_board(spring.admin, spring)
     office.click("Hold everyone")
     office.click("Cancel")
-    expect saved_board(spring).troupes.all(troupe => troupe.hold is none)
+    expect spring.saved_board().troupes.all(troupe => troupe.hold is none)
 
     office.click("Hold everyone")
     spring.leave(spring.drums, "East")
@@ -133,10 +102,10 @@ test "troupes are held where they are on confirming, and can be released singly"
     office.click("Release Lions")
     expect held(office) == ["Drums is held at South", "Chair is held at Gate"]
 
-    shown = saved_board(spring)
+    shown = spring.saved_board()
     office.click("Release everyone")
     office.click("Cancel")
-    expect saved_board(spring) == shown
+    expect spring.saved_board() == shown
   })
 }
 
@@ -172,18 +141,18 @@ test "a message of 201 characters holds nobody, and one of 200 is accepted"
     unchecked = "\{\"id\": \"{spring.id}\", \"note\": \"{letter.repeat(201)}\"}"
     refusal = spring.admin.post("/_calls/everyone/hold", unchecked)
     expect refusal.status() == 400 and refusal.body.contains("200 characters")
-    expect saved_board(spring).troupes.all(troupe => troupe.hold is none)
+    expect spring.saved_board().troupes.all(troupe => troupe.hold is none)
 
     confirm_hold(office, letter.repeat(200))
-    expect saved_board(spring).troupes.all(troupe => troupe.hold?.note == letter.repeat(200))
+    expect spring.saved_board().troupes.all(troupe => troupe.hold?.note == letter.repeat(200))
   })
 }
 
 test "only a coordinator may hold or release everyone" with scenarios, test_tabs {
   play(() => {
     spring = strung_out()
-    hold_id = hold_at(spring, spring.drums, "East")
-    shown = saved_board(spring)
+    hold_id = spring.hold_at(spring.drums, "East")
+    shown = spring.saved_board()
     for person in [spring.drums.marshal, spring.host] {
       expect not open_board(person, spring).screen().contains("everyone")
       expect person.send(Server.everyone.hold(spring.id, "")) fails e and e.kind is :forbidden
@@ -191,7 +160,7 @@ test "only a coordinator may hold or release everyone" with scenarios, test_tabs
         and e.kind is :forbidden
     }
 
-    expect saved_board(spring) == shown
+    expect spring.saved_board() == shown
   })
 }
 
@@ -217,7 +186,7 @@ test "a question goes at the finish, and reopening doesn't bring it back"
   (asking, confirming) = each(("Hold everyone", "Hold them"), ("Release everyone", "Release them"))
   play(() => {
     spring = strung_out()
-    _ = hold_at(spring, spring.drums, "East")
+    _ = spring.hold_at(spring.drums, "East")
     office = open_board(spring.admin, spring)
     office.click(asking)
     expect office.is_visible(confirming)
@@ -227,21 +196,9 @@ test "a question goes at the finish, and reopening doesn't bring it back"
       expect not office.is_visible(confirming)
     }
 
-    expect saved_board(spring).troupes
+    expect spring.saved_board().troupes
       .all(troupe => troupe.hold is none and troupe.released_at is none)
   })
-}
-
-// Everyone has been held, and Ann has acknowledged that.
-pub fn all_held() -> Festival {
-  spring = strung_out()
-  _ = spring.admin.send(Server.everyone.hold(spring.id, ambulance))
-  spring.drums.marshal.send(Server.holds.acknowledge(spring.drums.id, hold_ids(spring)[0]))
-  spring
-}
-
-pub fn hold_ids(spring: Festival) -> List<Text> {
-  saved_board(spring).troupes.filter_map(troupe => troupe.hold?.id)
 }
 
 test "releasing everyone restarts the expected times, and gives each troupe another 15 minutes"
@@ -271,7 +228,7 @@ test "a hold that's issued after the question opened stays, and one that has end
   play(() => {
     (spring, (deputy, _)) = (all_held(), invited("di", :coordinator))
     (drums, lions, east) = (spring.drums, spring.lions, spring.stop_id("East"))
-    (office, counted) = (open_board(spring.admin, spring), hold_ids(spring))
+    (office, counted) = (open_board(spring.admin, spring), spring.hold_ids())
     office.click("Release everyone")
 
     deputy.send(Server.holds.release(drums.id, counted[0]))
@@ -281,11 +238,11 @@ test "a hold that's issued after the question opened stays, and one that has end
     wait(5s)
     expect office.is_visible("3 holds will end.")
 
-    before = saved_board(spring).troupes
+    before = spring.saved_board().troupes
     office.click("Release them")
     expect office.is_visible("1 hold was released.") and held(office) == ["Drums is held at East"]
-    expect hold_on(spring, drums)?.note == "Wait for the chair."
-    expect saved_board(spring).troupes[..2] == before[..2]
+    expect spring.hold_on(drums)?.note == "Wait for the chair."
+    expect spring.saved_board().troupes[..2] == before[..2]
   })
 }
 
@@ -294,7 +251,7 @@ test "the coordinator is told if every hold that was counted has ended" with sce
     spring = all_held()
     office = open_board(spring.admin, spring)
     office.click("Release everyone")
-    expect spring.admin.send(Server.everyone.release(spring.id, hold_ids(spring))) == 3
+    expect spring.admin.send(Server.everyone.release(spring.id, spring.hold_ids())) == 3
     wait(5s)
     office.click("Release them")
     expect office.is_visible("0 holds were released.")
@@ -308,7 +265,7 @@ test "releasing everyone leaves another procession's holds, even if it names the
     _ = spring.admin.send(Server.everyone.hold(other_id, ""))
     other = spring.admin.send(Server.board.get(other_id))
     theirs = other.troupes.filter_map(troupe => troupe.hold?.id)
-    expect spring.admin.send(Server.everyone.release(spring.id, hold_ids(spring) + theirs)) == 3
+    expect spring.admin.send(Server.everyone.release(spring.id, spring.hold_ids() + theirs)) == 3
     expect spring.admin.send(Server.board.get(other_id)) == other and not theirs.is_empty()
   })
 }
@@ -338,11 +295,11 @@ test "a screen that missed the finish is refused when it confirms" with scenario
     office.click(asking)
     office.set_network(:offline)
     spring.set_phase(:finished)
-    shown = saved_board(spring)
+    shown = spring.saved_board()
     office.click(confirming)
     office.set_network(:ok)
     expect becomes_true(45s, () => office.screen().contains("This procession has finished."))
-    expect saved_board(spring) == shown
+    expect spring.saved_board() == shown
   })
 }
 
@@ -363,7 +320,7 @@ test "a question that's still open after a reopening can be confirmed" with scen
 test "the board counts the acknowledgements of the holds that stand" with scenarios, test_tabs {
   play(() => {
     spring = all_held()
-    (tab, ids) = (open_board(spring.host, spring), hold_ids(spring))
+    (tab, ids) = (open_board(spring.host, spring), spring.hold_ids())
     expect tab.texts(css(".acknowledged.warning")) == ["1 of 3 holds acknowledged"]
 
     spring.admin.send(Server.holds.release(spring.drums.id, ids[0]))

@@ -2,20 +2,13 @@
 import test_tabs { BrowserTab, css }
 import server/scenarios { wait }
 import ./account { signed_in }
-import ./holds { hold_at }
-import ./logs { lines, skip_to_south }
+import ./festival { coming, drums_at_east, gathered, log_lines, set_clock }
+import ./holds
+import ./logs
 import ./main { play, play_on }
 import ./processions
 import ./board
-import ./timetable { drums_at_east, gathered, set_clock }
 import ./troupes { TroupeDetails }
-
-// A host's list of who is coming, as in "Drums: Expected at 09:35".
-pub fn coming(tab: BrowserTab) -> List<Text> {
-  (names, times) =
-    (tab.texts(css(".coming .named:has(.expected) b")), tab.texts(css(".coming .expected")))
-  List.filled_by(names.size, i => "{names[i]}: {times[i].replace("Expected at ", "")}")
-}
 
 fn last(tab: BrowserTab) -> Text? { tab.texts(css(".last-expected strong")).first() }
 
@@ -62,7 +55,7 @@ test "a held troupe isn't expected beyond its hold, and holds up nobody else's t
     with scenarios, test_tabs {
   play(() => {
     spring = drums_at_east()
-    hold_id = hold_at(spring, spring.drums, "East")
+    hold_id = spring.hold_at(spring.drums, "East")
     temple = spring.host.open_tab("/processions/{spring.id}/temple")
     office = spring.admin.open_tab("/processions/{spring.id}")
     expect coming(temple) == ["Drums: Held at East", "Lions: 09:48", "Chair: 09:50"]
@@ -76,7 +69,7 @@ test "a held troupe isn't expected beyond its hold, and holds up nobody else's t
 
     // One that's held on the road is still expected at the hold's stop.
     spring.leave(spring.drums, "East")
-    _ = hold_at(spring, spring.drums, "South")
+    _ = spring.hold_at(spring.drums, "South")
     wait(5s)
     expect coming(temple)[0] == "Drums: 10:20" and last(temple) == "10:37"
     temple.type("Temple", "4. West")
@@ -87,7 +80,7 @@ test "a held troupe isn't expected beyond its hold, and holds up nobody else's t
 test "rites don't move a time, and nobody is expected after the finish" with scenarios, test_tabs {
   play(() => {
     spring = gathered()
-    skip_to_south(spring)
+    spring.skip_to_south()
     set_clock("09:45")
     office = spring.admin.open_tab("/processions/{spring.id}")
     temple = spring.host.open_tab("/processions/{spring.id}/temple")
@@ -146,7 +139,7 @@ test "an earlier version's procession has the default minutes and a blank log"
     expect shown.stops.all(stop => stop.walk == 10 and stop.stay == 5)
     expect shown.summary.settings.start is none and shown.summary.settings.spacing == 2
     logs = shown.troupes.map(troupe => Server.logs.of_troupe(id, troupe.id))
-    expect logs.flat_map(asking => lines(hui.send(asking))) == []
+    expect logs.flat_map(asking => log_lines(hui.send(asking))) == []
 
     office = ann.open_tab("/processions/{id}")
     expect office.texts(css("td .expected"))[0] == "Expected at West at 09:55"
@@ -161,6 +154,6 @@ test "an earlier version's procession has the default minutes and a blank log"
     expect office.is_visible("Expected at West at 10:00")
     set_clock("09:50")
     office.click("Leaving South")
-    expect logs.flat_map(asking => lines(hui.send(asking))) == ["South -09:50"]
+    expect logs.flat_map(asking => log_lines(hui.send(asking))) == ["South -09:50"]
   })
 }

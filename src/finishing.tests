@@ -4,7 +4,7 @@ import server/scenarios { TestClient, stored_rows, wait }
 import ./account { signed_in }
 import ./board
 import ./festival { followers_at_gate }
-import ./holds { hold_at, hold_on }
+import ./holds
 import ./main { play, play_on }
 import ./processions
 import ./rehearsal
@@ -34,8 +34,8 @@ test "finishing ends a procession's holds, and reopening brings none back"
     spring = followers_at_gate()
     (admin, drums, lions) = (spring.admin, spring.drums, spring.lions)
     spring.arrive(drums, "South")
-    drums.marshal.send(Server.holds.acknowledge(drums.id, hold_at(spring, drums, "South")))
-    lions_hold = hold_at(spring, lions, "Gate")
+    drums.marshal.send(Server.holds.acknowledge(drums.id, spring.hold_at(drums, "South")))
+    lions_hold = spring.hold_at(lions, "Gate")
     spring.mark_rites(spring.chair, true)
     reported = [drums, lions, spring.chair].map(troupe => spring.progress(troupe))
 
@@ -48,8 +48,8 @@ test "finishing ends a procession's holds, and reopening brings none back"
     tab.click("Finish the procession")
     expect tab.is_visible("Marshals won't be able to check in any more. 2 holds will end.")
     tab.click("Cancel")
-    expect hold_on(spring, drums)?.is_acknowledged == true
-    expect hold_on(spring, lions)?.id == lions_hold
+    expect spring.hold_on(drums)?.is_acknowledged == true
+    expect spring.hold_on(lions)?.id == lions_hold
 
     tab.click("Finish the procession")
     tab.click("Finish")
@@ -70,7 +70,7 @@ test "the question before finishing says how many holds will end" with scenarios
   play(() => {
     spring = followers_at_gate()
     tab = spring.admin.open_tab("/processions/{spring.id}/plan")
-    for troupe in [spring.lions, spring.chair][..count] { _ = hold_at(spring, troupe, "Gate") }
+    for troupe in [spring.lions, spring.chair][..count] { _ = spring.hold_at(troupe, "Gate") }
     wait(5s)
     tab.click("Finish the procession")
     expect tab.is_visible("Marshals won't be able to check in any more.{warning}")

@@ -1,38 +1,26 @@
 import calls { Edit }
 import tasks
 import server/scenarios
-import ./festival { Festival, Marcher, under_way }
-import ./board
+import ./festival { under_way }
 import ./main { play }
 import ./people { invited }
 import ./shuffles { orders }
 import ./reports
-import ./troupes { TroupeDetails, planned_troupe }
-
-pub fn hold_on(spring: Festival, troupe: Marcher) -> Hold? {
-  copy spring.admin.send(Server.board.get(spring.id)).troupes
-    .filter(it => it.id == troupe.id)[0].hold
-}
-
-// Returns the hold's id.
-pub fn hold_at(spring: Festival, troupe: Marcher, stop: Str) -> Text {
-  spring.admin.send(Server.holds.issue(troupe.id, spring.stop_id(stop), "Let the road clear."))
-  hold_on(spring, troupe)?.id else panic("it has just been issued")
-}
+import ./troupes { TroupeDetails }
 
 test "a troupe is only held at the stop that it's at or heading for" with scenarios {
   play(() => {
     spring = under_way()
-    expect hold_at(spring, spring.drums, "Gate") fails e and e.kind is :invalid
+    expect spring.hold_at(spring.drums, "Gate") fails e and e.kind is :invalid
     spring.leave(spring.drums, "East")
-    expect hold_at(spring, spring.drums, "East") fails e
+    expect spring.hold_at(spring.drums, "East") fails e
       and e.message == "Drums can't wait at East from where it is now."
-    _ = hold_at(spring, spring.drums, "South")
+    _ = spring.hold_at(spring.drums, "South")
     spring.arrive(spring.drums, "South")
     spring.mark_rites(spring.drums, true)
-    expect hold_on(spring, spring.drums)?.stop == 2
+    expect spring.hold_on(spring.drums)?.stop == 2
     spring.admin.send(Server.troupes.set_withdrawn(spring.drums.id, true))
-    expect hold_on(spring, spring.drums) is none
+    expect spring.hold_on(spring.drums) is none
   })
 }
 
@@ -43,7 +31,7 @@ test "an old suggestion is refused once rites have begun or the gap has closed" 
     accepting = Server.holds.accept_suggestion(spring.drums.id, spring.stop_id("South"))
     spring.mark_rites(spring.drums, true)
     expect spring.admin.send(accepting) fails e and e.message.contains("no longer suggested")
-    expect hold_at(spring, spring.drums, "South") fails e and e.message.contains("performing rites")
+    expect spring.hold_at(spring.drums, "South") fails e and e.message.contains("performing rites")
     spring.mark_rites(spring.drums, false)
     spring.arrive(spring.lions, "East")
     expect spring.admin.send(accepting) fails e and e.message.contains("no longer suggested")
@@ -54,13 +42,13 @@ test "a held troupe only moves on if its marshal knows of the hold" with scenari
   play(() => {
     spring = under_way()
     spring.arrive(spring.drums, "South")
-    hold_id = hold_at(spring, spring.drums, "South")
+    hold_id = spring.hold_at(spring.drums, "South")
     expect spring.leave(spring.drums, "South") fails e
       and e.message == "The coordinator has asked Drums to wait at South, so that wasn't saved."
     expect spring.arrive(spring.drums, "North") fails e and e.message.contains("to wait at South")
     leaving = Server.reports.check_in(spring.drums.id, :left(spring.stop_id("South")), hold_id)
     spring.drums.marshal.send(leaving)
-    expect hold_on(spring, spring.drums) is none
+    expect spring.hold_on(spring.drums) is none
       and spring.progress(spring.drums).position == :left(2)
   })
 }
@@ -69,9 +57,9 @@ test "a late release or acknowledgment doesn't touch a newer hold" with scenario
   play(() => {
     spring = under_way()
     spring.arrive(spring.drums, "South")
-    first = hold_at(spring, spring.drums, "South")
+    first = spring.hold_at(spring.drums, "South")
     spring.admin.send(Server.holds.release(spring.drums.id, first))
-    _ = hold_at(spring, spring.drums, "South")
+    _ = spring.hold_at(spring.drums, "South")
     expect spring.admin.send(Server.holds.release(spring.drums.id, first)) fails e
       and e.message == "That hold on Drums has already ended."
     expect spring.drums.marshal.send(Server.holds.acknowledge(spring.drums.id, first)) fails e
@@ -84,7 +72,7 @@ test "marshals and hosts can't hold or release, or acknowledge another's hold" w
     spring = under_way()
     (drums, south) = (spring.drums.id, spring.stop_id("South"))
     spring.arrive(spring.drums, "South")
-    hold_id = hold_at(spring, spring.drums, "South")
+    hold_id = spring.hold_at(spring.drums, "South")
     for call in [
       Server.holds.issue(drums, south, ""),
       Server.holds.accept_suggestion(drums, south),
@@ -111,7 +99,7 @@ test "if two coordinators hold a troupe just as it leaves, exactly one of the th
     simulate(only: [], () => {
       replies = tasks.map_index(3, i => sent[order[i]].0.post_call(sent[order[i]].1))
       expect replies.count(reply => reply.status() == 200) == 1
-      is_held = hold_on(spring, spring.drums) is not none
+      is_held = spring.hold_on(spring.drums) is not none
       expect is_held == (spring.progress(spring.drums).position == :at(2))
     })
   })
@@ -121,18 +109,18 @@ test "a marshal who takes over a held troupe has yet to acknowledge the hold" wi
   play(() => {
     spring = under_way()
     spring.arrive(spring.drums, "South")
-    hold_id = hold_at(spring, spring.drums, "South")
+    hold_id = spring.hold_at(spring.drums, "South")
     acknowledging = Server.holds.acknowledge(spring.drums.id, hold_id)
     spring.drums.marshal.send(acknowledging)
 
-    was = planned_troupe(spring, 0).details
+    was = spring.planned_troupe(0).details
     renamed = TroupeDetails { ..was, name: "Great Drums" }
     _ = spring.admin.send(Server.troupes.update(spring.drums.id, Edit.of(was, renamed)))
-    expect hold_on(spring, spring.drums)?.is_acknowledged == true
+    expect spring.hold_on(spring.drums)?.is_acknowledged == true
 
     handed_over = TroupeDetails { ..renamed, marshal_id: each(some(spring.lions.marshal_id), none) }
     _ = spring.admin.send(Server.troupes.update(spring.drums.id, Edit.of(renamed, handed_over)))
-    expect hold_on(spring, spring.drums) is some(hold)
+    expect spring.hold_on(spring.drums) is some(hold)
       and hold.id == hold_id
       and not hold.is_acknowledged
   })

@@ -2,16 +2,13 @@
 import calls { Edit, Seen }
 import test_tabs { css }
 import server/scenarios { wait }
-import ./festival { Festival, planned }
+import ./festival { Festival, log_rows, midnight, not_held, planned, set_clock, set_clock_to }
 import ./board
-import ./log_page { log_rows }
 import ./main { play }
 import ./model { Name }
-import ./not_held { not_held }
 import ./people { id_of }
 import ./reports
 import ./stops { StopDetails }
-import ./timetable { midnight, set_clock, set_clock_to }
 import ./troupes { TroupeDetails }
 import ./everyone
 

@@ -1,16 +1,10 @@
-import test_tabs { BrowserTab, css }
+import test_tabs { css }
 import server/scenarios { wait }
 import ./account { signed_in }
-import ./logs { skip_to_south }
+import ./festival { gathered, log_rows, set_clock, settings }
 import ./main { play }
-import ./processions { settings }
-import ./timetable { gathered, set_clock }
+import ./processions
 import ./troupes
-
-// Each row of the log screen, as in "1. Gate|08:30|09:00".
-pub fn log_rows(tab: BrowserTab) -> List<Text> {
-  tab.texts(css(".log td")).chunks(3).map(cells => cells.join("|"))
-}
 
 test "the log screen has a troupe's times and a temple's, also after a withdrawal and the finish"
     with scenarios, test_tabs {
@@ -18,7 +12,7 @@ test "the log screen has a troupe's times and a temple's, also after a withdrawa
     spring = gathered()
     tab = spring.drums.marshal.open_tab("/processions/{spring.id}")
     tab.click("Log")
-    skip_to_south(spring)
+    spring.skip_to_south()
     drums_log: List<Text> = [
       "1. Gate|08:30|09:00",
       "2. East||",

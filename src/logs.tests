@@ -1,43 +1,15 @@
 import calls { Edit, Seen }
-import time
 import server/scenarios { kill, start }
-import ../share/taiwan
 import ./account { joined }
 import ./board
-import ./festival { Festival, Marcher }
+import ./festival { Festival, Marcher, gathered, log_lines, set_clock }
 import ./main { play }
 import ./rehearsal
-import ./timetable { gathered, set_clock }
 import ./troupes { TroupeDetails }
 import ./processions
 
-fn clock(at: Moment?) -> Text {
-  at.map(it => taiwan.clock_text(it, time.Date { year: 2027, month: 3, day: 1 })) else ""
-}
-
-// A line such as "Gate 08:30-09:00" for each visit that isn't blank.
-pub fn lines(visits: [Visit]) -> List<Text> {
-  visits
-    .filter(visit => visit.arrived is not none or visit.left is not none)
-    .map(visit => "{visit.name} {clock(visit.arrived)}-{clock(visit.left)}")
-}
-
 fn log_of(spring: Festival, troupe: Marcher) -> List<Visit> {
   spring.host.send(Server.logs.of_troupe(spring.id, troupe.id))
-}
-
-// Drums leaves Gate at 09:00, skips to South at 09:40 and marks rites, among reports that don't
-// move it.
-pub fn skip_to_south(spring: Festival) {
-  set_clock("09:00")
-  spring.leave(spring.drums, "Gate")
-  set_clock("09:03")
-  spring.leave(spring.drums, "Gate")
-  set_clock("09:40")
-  spring.arrive(spring.drums, "South")
-  expect spring.arrive(spring.drums, "East") fails e and e.kind is :invalid
-  set_clock("09:44")
-  spring.mark_rites(spring.drums, true)
 }
 
 test "a log has just the check-ins that moved its troupe, and outlasts all but a deletion"
@@ -45,9 +17,9 @@ test "a log has just the check-ins that moved its troupe, and outlasts all but a
   play(() => {
     spring = gathered()
     (admin, drums) = (spring.admin, spring.drums)
-    skip_to_south(spring)
+    spring.skip_to_south()
     logged = log_of(spring, drums)
-    expect lines(logged) == ["Gate 08:30-09:00", "South 09:40-"] and logged.size == 6
+    expect log_lines(logged) == ["Gate 08:30-09:00", "South 09:40-"] and logged.size == 6
 
     was = copy admin.send(Server.troupes.list(spring.id))[0].details
     handing_over = Edit.of(was, TroupeDetails { ..was, marshal_id: spring.lions.marshal_id })
@@ -62,7 +34,7 @@ test "a log has just the check-ins that moved its troupe, and outlasts all but a
     expect log_of(spring, drums) == logged
 
     at_gate = spring.chair.marshal.send(Server.logs.at_stop(spring.id, spring.stop_id("Gate")))
-    expect lines(at_gate) == ["Drums 08:30-09:00", "Lions 08:30-", "Chair 08:30-"]
+    expect log_lines(at_gate) == ["Drums 08:30-09:00", "Lions 08:30-", "Chair 08:30-"]
     admin.send(Server.processions.delete(Seen.of(spring.summary())))
     expect admin.send(Server.logs.of_troupe(spring.id, drums.id)) fails e and e.kind is :not_found
   })
@@ -73,7 +45,7 @@ test "a departure is logged without the arrival that was skipped" with scenarios
     spring = gathered()
     set_clock("09:20")
     spring.leave(spring.lions, "East")
-    expect lines(log_of(spring, spring.lions)) == ["Gate 08:30-", "East -09:20"]
+    expect log_lines(log_of(spring, spring.lions)) == ["Gate 08:30-", "East -09:20"]
   })
 }
 
@@ -96,7 +68,7 @@ test "a rehearsal's log is blank, and can't be read through another procession" 
     id = spring.admin.send(Server.rehearsal.create())
     shown = spring.admin.send(Server.board.get(id))
     visits = spring.admin.send(Server.logs.of_troupe(id, shown.troupes[0].id))
-    expect visits.size == 9 and lines(visits) == []
+    expect visits.size == 9 and log_lines(visits) == []
     expect spring.host.send(Server.logs.of_troupe(spring.id, shown.troupes[0].id)) == []
     expect spring.host.send(Server.logs.at_stop(spring.id, shown.stops[0].id)) == []
   })

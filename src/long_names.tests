@@ -5,14 +5,14 @@ import time
 import server/scenarios { move_clock }
 import ./account { UserName, signed_in }
 import ./board
+import ./festival { settings, time_of }
 import ./holds
 import ./main { play }
 import ./model { Name, Note }
 import ./people { id_of }
-import ./processions { Settings, settings }
+import ./processions { Settings }
 import ./reports { CheckIn }
 import ./stops { StopDetails }
-import ./timetable { time_of }
 import ./troupes { TroupeDetails }
 import ./everyone
 

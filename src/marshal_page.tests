@@ -3,7 +3,6 @@ import sim
 import test_tabs { css, role }
 import server/scenarios { wait }
 import ./festival { planned, under_way }
-import ./holds { hold_at, hold_on }
 import ./main { play }
 import ./model { Name }
 import ./stops { StopDetails }
@@ -38,14 +37,14 @@ test "a marshal acknowledges a hold, and is asked before breaking it" with scena
     spring = under_way()
     spring.leave(spring.drums, "Gate")
     tab = spring.drums.marshal.open_tab("/processions/{spring.id}/marshal")
-    _ = hold_at(spring, spring.drums, "East")
+    _ = spring.hold_at(spring.drums, "East")
     wait(5s)
     expect tab.is_visible("Hold at East") and tab.is_visible("“Let the road clear.”")
     tab.click("We'll wait")
     tab.click("Arrived at East")
     tab.click("Leaving East")
     tab.click("Cancel")
-    expect hold_on(spring, spring.drums)?.is_acknowledged == true
+    expect spring.hold_on(spring.drums)?.is_acknowledged == true
     tab.click("Leaving East")
     tab.click("We had to leave")
     expect tab.is_visible("On the way to South") and not tab.is_visible("Hold at East")

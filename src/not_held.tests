@@ -1,24 +1,17 @@
 // While a hold from "Hold everyone" stands, the board names whoever isn't held.
 import random
 import sim
-import test_tabs { BrowserTab, css }
+import test_tabs
 import server/scenarios { kill, start, wait }
-import ./everyone { all_held, confirm_hold, held, hold_ids, open_board, strung_out }
-import ./festival { under_way }
-import ./holds { hold_at }
+import ./everyone
+import ./festival { all_held, confirm_hold, held, not_held, open_board, strung_out, under_way }
+import ./holds
 import ./main { play }
 import ./people { invited }
 import ./plain { Plain, Step }
 import ./reports
 import ./steps { Screen, random_step }
 import ./troupes
-
-// The line has to come just after the count of acknowledgements.
-pub fn not_held(tab: BrowserTab) -> List<Text> {
-  lines = tab.texts(css(".acknowledged + .not-held"))
-  expect tab.screen().contains("Not held") == not lines.is_empty()
-  lines
-}
 
 test "a troupe that was passed over is named on everyone's board until it's held"
     with scenarios, test_tabs {
@@ -30,7 +23,7 @@ test "a troupe that was passed over is named on everyone's board until it's held
     office.click("Hold everyone")
     confirm_hold(office, "")
     for index, troupe in [spring.lions, spring.chair] {
-      troupe.marshal.send(Server.holds.acknowledge(troupe.id, hold_ids(spring)[index]))
+      troupe.marshal.send(Server.holds.acknowledge(troupe.id, spring.hold_ids()[index]))
     }
 
     for then in ["nothing", "a reload", "a restart", "Drums leaves"] {
@@ -62,7 +55,7 @@ test "a troupe that leaves or is released is named, until it withdraws or reache
     (office, drums) = (open_board(spring.admin, spring), spring.drums)
     expect not_held(office) == []
 
-    leaving = Server.reports.check_in(drums.id, :left(spring.stop_id("East")), hold_ids(spring)[0])
+    leaving = Server.reports.check_in(drums.id, :left(spring.stop_id("East")), spring.hold_ids()[0])
     drums.marshal.send(leaving)
     wait(5s)
     expect not_held(office) == ["Not held: Drums"]
@@ -85,12 +78,12 @@ test "nobody is named while the only holds are single ones" with scenarios, test
   play(() => {
     spring = strung_out()
     office = open_board(spring.admin, spring)
-    _ = hold_at(spring, spring.drums, "East")
+    _ = spring.hold_at(spring.drums, "East")
     wait(5s)
     expect not_held(office) == []
 
     _ = spring.admin.send(Server.everyone.hold(spring.id, ""))
-    _ = spring.admin.send(Server.everyone.release(spring.id, hold_ids(spring)[1..]))
+    _ = spring.admin.send(Server.everyone.release(spring.id, spring.hold_ids()[1..]))
     wait(5s)
     expect not_held(office) == [] and held(office) == ["Drums is held at East"]
   })

@@ -3,10 +3,8 @@ import random
 import sim
 import test_tabs { BrowserTab, css }
 import server/scenarios { checkpoint, wait }
-import ./everyone { strung_out }
-import ./expected { coming }
+import ./festival { coming, midnight, set_clock, strung_out, time_of }
 import ./main { play }
-import ./timetable { midnight, set_clock, time_of }
 
 fn is_marked_out_of_date(tab: BrowserTab) -> Bool {
   tab.screen().contains("couldn't be brought up to date")

@@ -1,10 +1,9 @@
 // Drums is at East since 09:12 in most of these, so it's due to leave at 09:17.
 import test_tabs { BrowserTab, css }
 import server/scenarios { kill, start, wait }
-import ./festival { Festival }
-import ./holds { hold_at }
+import ./festival { Festival, drums_at_east, gathered, set_clock }
+import ./holds
 import ./main { play }
-import ./timetable { drums_at_east, gathered, set_clock }
 import ./troupes
 
 data Screens { office: BrowserTab, drums_phone: BrowserTab }
@@ -49,7 +48,7 @@ test "a hold or rites excuse a troupe, and their end gives it another 15 minutes
   play(() => {
     spring = drums_at_east()
     if is_held {
-      hold_id = hold_at(spring, spring.drums, "East")
+      hold_id = spring.hold_at(spring.drums, "East")
       expect not Screens(spring).mark_drums_at("10:00")
       spring.admin.send(Server.holds.release(spring.drums.id, hold_id))
     } else {

@@ -5,7 +5,6 @@ import ./festival { planned, under_way }
 import ./main { play }
 import ./people { invited }
 import ./processions
-import ./troupes { lineup_names }
 
 test "a coordinator plans a procession from nothing, and starts it" with scenarios, test_tabs {
   play(() => {
@@ -53,7 +52,7 @@ test "a coordinator edits the route, the marching order and the allowed gap"
     tab.click("Move Drums")
     tab.press("down")
     tab.press("enter")
-    expect lineup_names(spring) == ["Lions", "Drums", "Chair"]
+    expect spring.lineup_names() == ["Lions", "Drums", "Chair"]
 
     tab.click("Settings")
     tab.type("Allowed gap, in stops", "-1")

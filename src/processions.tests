@@ -1,12 +1,8 @@
 import test_tabs { css }
 import server/scenarios
 import ./account { joined, signed_in }
-import ./festival { under_way }
+import ./festival { settings, under_way }
 import ./main { play }
-
-pub fn settings(name: Name, day: Str = "2027-03-01", allowed_gap: AllowedGap = 1) -> Settings {
-  Settings { name, day: time.Date.parse(day) else panic("not a date"), allowed_gap }
-}
 
 test "a coordinator creates processions, and the latest is listed first" with scenarios, test_tabs {
   play(() => {

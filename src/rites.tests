@@ -2,7 +2,6 @@
 import test_tabs { css }
 import server/scenarios { wait }
 import ./festival { followers_at_gate }
-import ./holds { hold_at, hold_on }
 import ./main { play }
 
 test "rites that were marked on the road go on when the troupe arrives" with scenarios, test_tabs {
@@ -18,7 +17,7 @@ test "rites that were marked on the road go on when the troupe arrives" with sce
     office = spring.admin.open_tab("/processions/{spring.id}")
     expect office.texts(css("td .behind.danger")) == ["Lions is 2 stops behind"]
     expect office.texts(css(".wait h3")) == ["A gap is open behind Drums"]
-    expect hold_at(spring, spring.drums, "South") fails e
+    expect spring.hold_at(spring.drums, "South") fails e
       and e.message == "Drums is performing rites, and can't be held until they end."
 
     wait(5s)
@@ -62,11 +61,11 @@ test "a troupe that was held before its rites arrives both held and performing"
   play(() => {
     spring = followers_at_gate()
     spring.leave(spring.drums, "East")
-    hold_id = hold_at(spring, spring.drums, "South")
+    hold_id = spring.hold_at(spring.drums, "South")
     spring.mark_rites(spring.drums, true)
     spring.arrive(spring.drums, "South")
     expect spring.leave(spring.drums, "South") fails e and e.message.contains("to wait at South")
-    expect hold_on(spring, spring.drums)?.id == hold_id
+    expect spring.hold_on(spring.drums)?.id == hold_id
     expect spring.admin.open_tab("/processions/{spring.id}").texts(css("td .badge"))
       == ["Rites", "Held"]
   })

@@ -6,7 +6,7 @@ import time
 import server/scenarios { kill, start, wait }
 import ./board { Board, BoardTroupe }
 import ./everyone
-import ./festival { Festival, under_way }
+import ./festival { Festival, midnight, set_clock, set_clock_to, under_way }
 import ./holds
 import ./logs
 import ./main { play }
@@ -14,7 +14,6 @@ import ./plain { Logged, Plain, Row, RowGap, Step }
 import ./processions { Settings }
 import ./reports
 import ./stops { PlannedStop, StopDetails }
-import ./timetable { midnight, set_clock, set_clock_to }
 import ./troupes
 
 // What someone was last shown, and the model as it was then. `route` keeps the removed stops.

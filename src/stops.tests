@@ -1,14 +1,10 @@
-import server/scenarios { TestClient }
+import server/scenarios
 import ./account { signed_in }
-import ./festival { under_way }
-import ./holds { hold_at, hold_on }
+import ./festival { route_names, settings, under_way }
+import ./holds
 import ./main { play }
 import ./people
-import ./processions { settings }
-
-pub fn route_names(admin: TestClient, id: Str) -> List<Text> {
-  admin.send(Server.stops.list(id)).map(stop => Text(stop.details.name))
-}
+import ./processions
 
 test "a coordinator adds, moves, renames and removes stops" with scenarios {
   play(() => {
@@ -82,12 +78,12 @@ test "the route can't be cut short so that a troupe is held at its end" with sce
       spring.arrive(spring.drums, "North")
     }
 
-    hold_id = hold_at(spring, spring.drums, "North")
+    hold_id = spring.hold_at(spring.drums, "North")
     removing_home = Server.stops.remove(id, Seen.of(admin.send(Server.stops.list(id))[5]))
     expect admin.send(removing_home) fails e
       and e.message
         == "Drums is being held at North, so the route can't end there. Release it first."
-    expect hold_on(spring, spring.drums)?.id == hold_id
+    expect spring.hold_on(spring.drums)?.id == hold_id
 
     admin.send(Server.holds.release(spring.drums.id, hold_id))
     admin.send(removing_home)
@@ -100,10 +96,10 @@ test "a hold doesn't keep the stops beyond it from changing" with scenarios {
     spring = under_way()
     (admin, id) = (spring.admin, spring.id)
     spring.arrive(spring.drums, "West")
-    _ = hold_at(spring, spring.drums, "West")
+    _ = spring.hold_at(spring.drums, "West")
     admin.send(Server.stops.move(id, spring.stop_id("North"), none))
     admin.send(Server.stops.remove(id, Seen.of(admin.send(Server.stops.list(id))[5])))
     expect route_names(admin, id) == ["Gate", "East", "South", "West", "Home"]
-    expect hold_on(spring, spring.drums)?.stop == 3
+    expect spring.hold_on(spring.drums)?.stop == 3
   })
 }

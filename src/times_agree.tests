@@ -3,12 +3,11 @@ import random
 import sim
 import test_tabs { BrowserTab, css }
 import server/scenarios { wait }
-import ./festival { under_way }
+import ./festival { midnight, set_clock, set_clock_to, under_way }
 import ./main { play }
 import ./plain { Plain }
 import ./plain_times { expected, is_overdue }
 import ./steps { Screen, random_step }
-import ./timetable { midnight, set_clock, set_clock_to }
 
 fn clock(minute: Int) -> Text {
   date = if minute < 1440 { "" } else { " on {1 + minute / 1440} March" }

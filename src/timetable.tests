@@ -1,70 +1,13 @@
 // Walks, stays, the start time and the spacing, and the head's planned arrivals.
 import calls { Edit }
 import test_tabs { BrowserTab, css, open_blank_tab }
-import time
-import server/scenarios { checkpoint, move_clock, wait }
-import ../share/minutes { Stay, Walk }
-import ./festival { Festival, planned }
+import server/scenarios { wait }
+import ./festival { planned, time_of, timetabled }
 import ./main { play }
 import ./processions { Settings }
 import ./stops { StopDetails }
 import ./account { sign_in_by_form }
 import ./board
-
-pub fn time_of(clock: Str) -> time.TimeOfDay {
-  time.TimeOfDay.parse(clock) else panic("not a time")
-}
-
-pub fn set_minutes(spring: Festival, stop: Str, walk: Walk, stay: Stay) {
-  listed =
-    copy spring.admin.send(Server.stops.list(spring.id)).filter(it => it.details.name == stop)[0]
-  change = Edit.of(listed.details, StopDetails { ..listed.details, walk, stay })
-  _ = spring.admin.send(Server.stops.update(spring.id, listed.id, change))
-}
-
-// The festival, still being planned, with a start at 09:00 and minutes of its own.
-pub fn timetabled() -> Festival {
-  spring = planned()
-  set_minutes(spring, "South", 20, 10)
-  set_minutes(spring, "West", 5, 5)
-  set_minutes(spring, "North", 15, 5)
-  was = spring.summary().settings
-  starting = Edit.of(was, Settings { ..was, start: time_of("09:00") })
-  _ = spring.admin.send(Server.processions.update(spring.id, starting))
-  spring
-}
-
-// When 1 March 2027 begins in Taiwan.
-pub const midnight = time.parse("2027-03-01T00:00:00+08:00") else panic("not a time")
-
-pub fn set_clock_to(at: Moment) { move_clock(at - Moment.from_ms(checkpoint().at)) }
-
-// Sets the clock to a time on that day, and gives the screens a moment to follow.
-pub fn set_clock(clock: Str) {
-  set_clock_to(midnight + 1ms * time_of(clock).ms_since_midnight())
-  wait(3s)
-}
-
-// The timetabled festival under way, with all three troupes at Gate since 08:30.
-pub fn gathered() -> Festival {
-  set_clock("08:00")
-  spring = timetabled()
-  spring.set_phase(:under_way)
-  set_clock("08:30")
-  for troupe in [spring.drums, spring.lions, spring.chair] { spring.arrive(troupe, "Gate") }
-  spring
-}
-
-// The same at 09:13, when Drums has left Gate at 09:00 and arrived at East at 09:12.
-pub fn drums_at_east() -> Festival {
-  spring = gathered()
-  set_clock("09:00")
-  spring.leave(spring.drums, "Gate")
-  set_clock("09:12")
-  spring.arrive(spring.drums, "East")
-  set_clock("09:13")
-  spring
-}
 
 // The planned times on a screen, without the words before them.
 fn planned_times(tab: BrowserTab) -> List<Text> {
@@ -75,7 +18,7 @@ test "the plan gives the head's arrivals, and the first stop's minutes don't cou
     with scenarios, test_tabs {
   play(() => {
     spring = timetabled()
-    set_minutes(spring, "Gate", 240, 240)
+    spring.set_minutes("Gate", 240, 240)
     tab = spring.admin.open_tab("/processions/{spring.id}/plan")
     expect planned_times(tab) == ["09:00", "09:10", "09:35", "09:50", "10:10", "10:25"]
     expect tab.is_visible("Head planned to leave at 09:00")

@@ -1,25 +1,17 @@
 import server/scenarios
 import ./board
-import ./festival { Festival, followers_at_gate, planned }
+import ./festival { followers_at_gate, planned, route_names, settings }
 import ./main { play }
 import ./processions
-import ./stops { StopDetails, route_names }
-
-pub fn lineup_names(spring: Festival) -> List<Text> {
-  spring.admin.send(Server.troupes.list(spring.id)).map(troupe => Text(troupe.details.name))
-}
-
-pub fn planned_troupe(spring: Festival, place: Size) -> PlannedTroupe {
-  copy spring.admin.send(Server.troupes.list(spring.id))[place]
-}
+import ./stops { StopDetails }
 
 test "a coordinator sets the marching order, and removes a troupe" with scenarios {
   play(() => {
     spring = planned()
     spring.admin.send(Server.troupes.move(spring.drums.id, none))
-    expect lineup_names(spring) == ["Lions", "Chair", "Drums"]
-    spring.admin.send(Server.troupes.remove(Seen.of(planned_troupe(spring, 0))))
-    expect lineup_names(spring) == ["Chair", "Drums"]
+    expect spring.lineup_names() == ["Lions", "Chair", "Drums"]
+    spring.admin.send(Server.troupes.remove(Seen.of(spring.planned_troupe(0))))
+    expect spring.lineup_names() == ["Chair", "Drums"]
     expect spring.admin.send(Server.troupes.move(spring.drums.id, spring.lions.id)) fails e
       and e.kind is :not_found
   })
@@ -30,7 +22,7 @@ test "a troupe and a stop that are added on the day are each listed once" with s
     spring = followers_at_gate()
     _ = spring.admin.send(Server.troupes.add(spring.id, TroupeDetails { name: "Flags" }))
     _ = spring.admin.send(Server.stops.add(spring.id, StopDetails { name: "Gate" }))
-    expect lineup_names(spring) == ["Drums", "Lions", "Chair", "Flags"]
+    expect spring.lineup_names() == ["Drums", "Lions", "Chair", "Flags"]
     expect route_names(spring.admin, spring.id)
       == ["Gate", "East", "South", "West", "North", "Home", "Gate"]
     shown = spring.admin.send(Server.board.get(spring.id))
@@ -42,12 +34,12 @@ test "a troupe and a stop that are added on the day are each listed once" with s
 test "marshals and hosts see only the processions that they still have a part in" with scenarios {
   play(() => {
     spring = planned()
-    _ = spring.admin.send(Server.processions.create(processions.settings("Autumn")))
+    _ = spring.admin.send(Server.processions.create(settings("Autumn")))
     for person in [spring.host, spring.drums.marshal] {
       expect person.send(Server.processions.list()).map(summary => summary.id) == [spring.id]
     }
 
-    was = planned_troupe(spring, 0).details
+    was = spring.planned_troupe(0).details
     handing_over = Edit.of(was, TroupeDetails { ..was, marshal_id: spring.lions.marshal_id })
     _ = spring.admin.send(Server.troupes.update(spring.drums.id, handing_over))
     expect spring.drums.marshal.send(Server.processions.list()).is_empty()

@@ -2,9 +2,7 @@
 import test_server { every_time }
 import test_tabs { BrowserTab, becomes_true, css, open_tab }
 import server/scenarios { wait }
-import ./decisions { doubt }
-import ./everyone { all_held, held, open_board, saved_board, strung_out }
-import ./holds { hold_at }
+import ./festival { all_held, doubt, held, open_board, strung_out }
 import ./main { play }
 
 const warning = "This is on its way, and can't be called back."
@@ -13,11 +11,11 @@ test "releasing everyone can be canceled until it's confirmed, and then says tha
     with scenarios, test_tabs {
   play(() => {
     spring = all_held()
-    (office, before) = (open_board(spring.admin, spring), saved_board(spring))
+    (office, before) = (open_board(spring.admin, spring), spring.saved_board())
     office.click("Release everyone")
     expect not office.is_visible(warning)
     office.click("Cancel")
-    expect not office.is_visible("Release them") and saved_board(spring) == before
+    expect not office.is_visible("Release them") and spring.saved_board() == before
 
     office.click("Release everyone")
     office.set_network(:offline)
@@ -78,7 +76,7 @@ fn Form.fill_in(self, tab: BrowserTab) {
 // Chair is held.
 fn Form.open(self) -> BrowserTab {
   spring = strung_out()
-  _ = hold_at(spring, spring.chair, "Gate")
+  _ = spring.hold_at(spring.chair, "Gate")
   spring.admin.open_tab(@screen.replace("ID", spring.id))
 }
 
