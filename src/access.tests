@@ -74,7 +74,7 @@ test "marshals and hosts can't tell that someone's account has been disabled" wi
     spring = under_way()
     spring.arrive(spring.drums, "Gate")
     _ = spring.hold_at(spring.drums, "Gate")
-    shown = spring.admin.send(Server.board.get(spring.id))
+    shown = spring.saved_board()
     outsiders = [
       spring.chair.marshal,
       if name == "bo" { spring.host } else { spring.lions.marshal },

@@ -2,7 +2,7 @@
 import test_tabs { BrowserTab, css }
 import server/scenarios { anonymous, checkpoint }
 import ./account { UserName, mailed_code_at }
-import ./festival { under_way }
+import ./festival { Page, address, under_way }
 import ./main { play }
 
 fn join_as(name: UserName, email: Text) {
@@ -34,7 +34,7 @@ test "a stranger who is named like Mei is shown with their own address" with sce
     spring = under_way()
     join_as(false_mei, "stranger@example.net")
     join_as("Mei", "mei@example.com")
-    tab = spring.admin.open_tab("/processions/{spring.id}/plan")
+    tab = spring.open(spring.admin, :plan)
     tab.resize(width, 800)
     tab.click("Change {row}")
     tab.click("Edit")
@@ -53,9 +53,7 @@ test "marshals and hosts are sent nobody's address" with scenarios, test_tabs {
     spring = under_way()
     for person in [spring.drums.marshal, spring.host] {
       tab = person.open_tab("/")
-      for screen in ["", "/marshal", "/temple", "/log", "/plan"] {
-        tab.visit("/processions/{spring.id}{screen}")
-      }
+      for page in Page.all { tab.visit(address(spring.id, page)) }
 
       for name in ["admin", "bo", "cy"] {
         expect not tab.received_text().contains("{name}@example")
@@ -82,8 +80,8 @@ const long_address = "mei.example.com.{"w".repeat(48)}@{"w".repeat(60)}.example.
 // `row` shows one account, whose address has an element and a line to itself.
 fn expect_set_apart(tab: BrowserTab, row: Str, email: Str, width: Int) {
   expect addresses_in(tab, row, width) == [email]
-  (address, name) = (tab.bounding_box(css("{row} .address")), tab.bounding_box(css("{row} .name")))
-  expect name.y + name.height <= address.y
+  (below, name) = (tab.bounding_box(css("{row} .address")), tab.bounding_box(css("{row} .name")))
+  expect name.y + name.height <= below.y
 }
 
 test "whatever an account is called, its whole address is set apart wherever it's picked out"
@@ -99,7 +97,7 @@ test "whatever an account is called, its whole address is set apart wherever it'
       (1280, "South", "Host", "Its host"),
     ] {
       tab.resize(width, 800)
-      tab.visit("/processions/{spring.id}/plan")
+      tab.visit(address(spring.id, :plan))
       tab.type(adding, "mei")
       expect_set_apart(tab, "[role=listbox]", long_address, width)
       tab.click(css("[role=option]"))
@@ -126,7 +124,7 @@ test "only a pick or a whole address chooses someone, and Escape takes other wor
   play(() => {
     spring = under_way()
     join_as("cy@example.com", "stranger@example.net")
-    tab = spring.admin.open_tab("/processions/{spring.id}/plan")
+    tab = spring.open(spring.admin, :plan)
     tab.click("Change Drums")
     tab.click("Edit")
     tab.type("Marshal", "bo")

@@ -7,7 +7,7 @@ import ./troupes
 test "the board shows where each troupe is, and who should wait" with scenarios, test_tabs {
   play(() => {
     spring = under_way()
-    tab = spring.host.open_tab("/processions/{spring.id}")
+    tab = spring.open(spring.host, :board)
     expect tab.is_visible("The line is together. Nobody needs to wait.")
     spring.leave(spring.drums, "West")
     spring.arrive(spring.lions, "Gate")
@@ -37,7 +37,7 @@ test "a coordinator takes a suggestion, and releases the troupe when the gap clo
   play(() => {
     spring = under_way()
     spring.arrive(spring.drums, "East")
-    tab = spring.admin.open_tab("/processions/{spring.id}")
+    tab = spring.open(spring.admin, :board)
     tab.set_network(each(:ok, :lost_reply(1)))
     tab.click("Issue hold for Drums")
     wait(45s)
@@ -57,7 +57,7 @@ test "a hold that's written while the troupe leaves is refused, and can be issue
   play(() => {
     spring = under_way()
     spring.arrive(spring.chair, "Gate")
-    tab = spring.admin.open_tab("/processions/{spring.id}")
+    tab = spring.open(spring.admin, :board)
     tab.click("Hold Chair")
     spring.leave(spring.chair, "Gate")
     wait(5s)
@@ -77,7 +77,7 @@ test "the drawing puts each troupe at its spot, and marks just the wide gap"
     with scenarios, test_tabs {
   play(() => {
     spring = under_way()
-    tab = spring.host.open_tab("/processions/{spring.id}")
+    tab = spring.open(spring.host, :board)
     expect tab.texts(css(".temple")) == ["Gate", "East", "South", "West", "North", "Home"]
     expect tab.texts(css(".gathering .marker")) == ["Drums", "Lions", "Chair"]
     expect tab.count(css(".onward.clear")) == 11
@@ -110,7 +110,7 @@ test "the line isn't called together when its first troupe has been left behind"
     spring.arrive(spring.drums, "Gate")
     spring.arrive(spring.lions, "North")
     spring.arrive(spring.chair, "North")
-    tab = spring.admin.open_tab("/processions/{spring.id}")
+    tab = spring.open(spring.admin, :board)
     expect not tab.is_visible("The line is together. Nobody needs to wait.")
     expect tab.texts(css(".figures dd")) == ["4 stops", "1", "0 of 3", "1 stop"]
     expect tab.texts(css(".wait h3")) == ["Drums has been left behind"]
@@ -129,7 +129,7 @@ test "a troupe that leaves a temple before the one that it follows has overtaken
     with scenarios, test_tabs {
   play(() => {
     spring = under_way()
-    tab = spring.host.open_tab("/processions/{spring.id}")
+    tab = spring.open(spring.host, :board)
     at_the_start = tab.texts(css("td .behind"))
     spring.arrive(spring.drums, "East")
     spring.leave(spring.lions, "East")

@@ -6,7 +6,7 @@ import test_tabs { BrowserTab, css }
 import server/scenarios { wait }
 import ./everyone
 import ./festival {
-  Festival, all_three_held, confirm_hold, doubt, held, lose_replies, open_board, strung_out,
+  Festival, Page, all_three_held, confirm_hold, doubt, held, lose_replies, strung_out,
 }
 import ./holds
 import ./main { play }
@@ -23,7 +23,7 @@ test "holding everyone again works after a try whose replies were lost" with sce
   message = each("", "Rain.")
   play(() => {
     spring = strung_out()
-    office = open_board(spring.admin, spring)
+    office = spring.open(spring.admin, :board)
     office.click("Hold everyone")
     lose_replies(office, () => confirm_hold(office, message))
     office.click("Cancel")
@@ -45,7 +45,7 @@ test "taking a suggestion again works after a try whose replies were lost"
   play(() => {
     spring = strung_out()
     spring.arrive(spring.drums, "West")
-    office = open_board(spring.admin, spring)
+    office = spring.open(spring.admin, :board)
     lose_replies(office, () => office.click("Issue hold for Drums"))
     office.click("Release Drums")
     wait(20m)
@@ -62,7 +62,7 @@ test "a retry of holding everyone doesn't hold a troupe that has since been rele
   is_by_hand = each(false, true)
   play(() => {
     (spring, (deputy, _)) = (strung_out(), invited("di", :coordinator))
-    office = open_board(spring.admin, spring)
+    office = spring.open(spring.admin, :board)
     office.click("Hold everyone")
     office.set_network(:lost_reply(every_time))
     confirm_hold(office, "")
@@ -79,28 +79,29 @@ test "a retry of holding everyone doesn't hold a troupe that has since been rele
 }
 
 // Everything that can be undone, and then asked for again with the very same words.
-table Decision    | screen: Str {
-  hold_everyone   | "board"
-  hold_one        | "board"
-  take_suggestion | "board"
-  acknowledge     | "marshal"
-  finish          | "plan"
-  edit_settings   | "plan"
-  edit_stop       | "plan"
-  move_stop       | "plan"
-  edit_troupe     | "plan"
-  move_troupe     | "plan"
-  withdraw        | "plan"
-  promote         | "people"
-  disable         | "people"
+table Decision    | page: Page? {
+  hold_everyone   | :board
+  hold_one        | :board
+  take_suggestion | :board
+  acknowledge     | :marshal
+  finish          | :plan
+  edit_settings   | :plan
+  edit_stop       | :plan
+  move_stop       | :plan
+  edit_troupe     | :plan
+  move_troupe     | :plan
+  withdraw        | :plan
+  promote         | none
+  disable         | none
 }
 
+// Those with no page of the procession are made under People.
 fn Decision.open_screen(self, spring: Festival) -> BrowserTab {
-  spring.admin.open_tab(match @screen {
-    "board" => "/processions/{spring.id}"
-    "people" => "/people"
-    else => "/processions/{spring.id}/{@screen}"
-  })
+  if @page is some(page) {
+    spring.open(spring.admin, page)
+  } else {
+    spring.admin.open_tab("/people")
+  }
 }
 
 fn Decision.make(self, tab: BrowserTab) {

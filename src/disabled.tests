@@ -5,8 +5,7 @@ import sim
 import test_tabs { BrowserTab, css }
 import server/scenarios { wait }
 import ./account { signed_in }
-import ./board
-import ./festival { Festival, followers_at_gate }
+import ./festival { Festival, Page, followers_at_gate }
 import ./main { play }
 import ./people { id_of }
 import ./stops { StopDetails }
@@ -35,19 +34,20 @@ fn warnings(tab: BrowserTab) -> List<Text> {
 
 test "a coordinator is warned of a disabled marshal or host until they're enabled or replaced"
     with scenarios, test_tabs {
+  set_time_limit(2m)
   play(() => {
     spring = followers_at_gate()
     spring.arrive(spring.drums, "South")
-    plan = spring.admin.open_tab("/processions/{spring.id}/plan")
-    office = spring.admin.open_tab("/processions/{spring.id}")
-    board_before = spring.admin.send(Server.board.get(spring.id))
+    plan = spring.open(spring.admin, :plan)
+    office = spring.open(spring.admin, :board)
+    board_before = spring.saved_board()
     for name in ["bo", "hui"] { set_disabled(spring, name, true) }
     wait(5s)
     expect warnings(plan) == ["hui Account disabled", "bo Account disabled"]
     expect office.texts(css("td small")) == ["ann", "bo Account disabled", "cy"]
-    expect spring.admin.send(Server.board.get(spring.id)) == board_before
-    for screen in ["", "/marshal", "/temple", "/plan"] {
-      phone = spring.drums.marshal.open_tab("/processions/{spring.id}{screen}")
+    expect spring.saved_board() == board_before
+    for page in [Page.board, :marshal, :temple, :plan] {
+      phone = spring.open(spring.drums.marshal, page)
       wait(5s)
       expect not phone.screen().contains("Account disabled")
     }
@@ -82,9 +82,9 @@ test "whoever is disabled, enabled or replaced, just the right names have a warn
 ) with scenarios, test_tabs {
   play(() => {
     spring = followers_at_gate()
-    plan = spring.admin.open_tab("/processions/{spring.id}/plan")
-    office = spring.admin.open_tab("/processions/{spring.id}")
-    phone = spring.drums.marshal.open_tab("/processions/{spring.id}")
+    plan = spring.open(spring.admin, :plan)
+    office = spring.open(spring.admin, :board)
+    phone = spring.open(spring.drums.marshal, :board)
     others: List<Text> = ["bo", "cy", "hui"]
     var rng = random.new(seed), disabled = Set<Text>()
     var marshals: List<Text?> = ["ann", "bo", "cy"]

@@ -2,8 +2,8 @@ import test_tabs { becomes_true, css }
 import server/scenarios { kill, start, wait }
 import ./board
 import ./festival {
-  Festival, all_held, all_three_held, ambulance, coming, confirm_hold, held, log_lines, open_board,
-  planned, set_clock, strung_out,
+  Festival, all_held, all_three_held, ambulance, coming, confirm_hold, held, log_lines, planned,
+  set_clock, strung_out,
 }
 import ./holds
 import ./logs
@@ -27,10 +27,10 @@ test "holding everyone gives each troupe an ordinary hold, and changes nothing e
     getting_other = Server.board.get(spring.admin.send(Server.rehearsal.create()))
     (other, before) = (spring.admin.send(getting_other), reported(spring))
     phones = [spring.drums, spring.lions, spring.chair].map(
-      troupe => troupe.marshal.open_tab("/processions/{spring.id}/marshal")
+      troupe => spring.open(troupe.marshal, :marshal)
     )
-    temple = spring.host.open_tab("/processions/{spring.id}/temple")
-    office = open_board(spring.admin, spring)
+    temple = spring.open(spring.host, :temple)
+    office = spring.open(spring.admin, :board)
     expect not office.is_visible("Release everyone")
 
     office.click("Hold everyone")
@@ -64,11 +64,11 @@ test "a troupe that's already held keeps its hold, so a second coordinator holds
     (spring, (deputy, _)) = (strung_out(), invited("di", :coordinator))
     drums = spring.drums
     spring.admin.send(Server.holds.issue(drums.id, spring.stop_id("East"), "Wait for Lions."))
-    drums.marshal.open_tab("/processions/{spring.id}/marshal").click("We'll wait")
+    spring.open(drums.marshal, :marshal).click("We'll wait")
     first = spring.hold_on(drums)
     expect first?.note == "Wait for Lions." and first?.is_acknowledged == true
 
-    (office, annex) = (open_board(spring.admin, spring), open_board(deputy, spring))
+    (office, annex) = (spring.open(spring.admin, :board), spring.open(deputy, :board))
     for tab in [office, annex] { tab.click("Hold everyone") }
     confirm_hold(office, "")
     expect office.is_visible("2 troupes were newly held.")
@@ -89,7 +89,7 @@ test "troupes are held where they are on confirming, and can be released singly"
     with scenarios, test_tabs {
   play(() => {
     spring = strung_out()
-    office = open_board(spring.admin, spring)
+    office = spring.open(spring.admin, :board)
     office.click("Hold everyone")
     office.click("Cancel")
     expect spring.saved_board().troupes.all(troupe => troupe.hold is none)
@@ -120,7 +120,7 @@ test "a troupe that can't be held is passed over, and the coordinator is warned"
     if drums_is == "heading Home" { spring.leave(spring.drums, "North") }
     if drums_is == "Home" { spring.arrive(spring.drums, "Home") }
 
-    (office, before) = (open_board(spring.admin, spring), reported(spring))
+    (office, before) = (spring.open(spring.admin, :board), reported(spring))
     office.click("Hold everyone")
     confirm_hold(office, ambulance)
     wait(1m)
@@ -134,7 +134,7 @@ test "a message of 201 characters holds nobody, and one of 200 is accepted"
   letter = each("a", "雨")
   play(() => {
     spring = strung_out()
-    office = open_board(spring.admin, spring)
+    office = spring.open(spring.admin, :board)
     office.click("Hold everyone")
     confirm_hold(office, letter.repeat(201))
     expect office.is_visible("Keep the message to 200 characters.")
@@ -154,7 +154,7 @@ test "only a coordinator may hold or release everyone" with scenarios, test_tabs
     hold_id = spring.hold_at(spring.drums, "East")
     shown = spring.saved_board()
     for person in [spring.drums.marshal, spring.host] {
-      expect not open_board(person, spring).screen().contains("everyone")
+      expect not spring.open(person, :board).screen().contains("everyone")
       expect person.send(Server.everyone.hold(spring.id, "")) fails e and e.kind is :forbidden
       expect person.send(Server.everyone.release(spring.id, [hold_id])) fails e
         and e.kind is :forbidden
@@ -168,7 +168,7 @@ test "everyone can only be held or released while the procession is under way"
     with scenarios, test_tabs {
   play(() => {
     spring = planned()
-    office = open_board(spring.admin, spring)
+    office = spring.open(spring.admin, :board)
     for refusal in ["This procession hasn't started yet.", "This procession has finished."] {
       wait(5s)
       expect not office.screen().contains("everyone")
@@ -187,7 +187,7 @@ test "a question goes at the finish, and reopening doesn't bring it back"
   play(() => {
     spring = strung_out()
     _ = spring.hold_at(spring.drums, "East")
-    office = open_board(spring.admin, spring)
+    office = spring.open(spring.admin, :board)
     office.click(asking)
     expect office.is_visible(confirming)
     for phase in [model.Phase.finished, :under_way] {
@@ -205,8 +205,8 @@ test "releasing everyone restarts the expected times, and gives each troupe anot
     with scenarios, test_tabs {
   play(() => {
     spring = all_held()
-    (office, before) = (open_board(spring.admin, spring), reported(spring))
-    temple = spring.host.open_tab("/processions/{spring.id}/temple")
+    (office, before) = (spring.open(spring.admin, :board), reported(spring))
+    temple = spring.open(spring.host, :temple)
     set_clock("10:00")
     office.click("Release everyone")
     expect office.is_visible("3 holds will end.")
@@ -228,7 +228,7 @@ test "a hold that's issued after the question opened stays, and one that has end
   play(() => {
     (spring, (deputy, _)) = (all_held(), invited("di", :coordinator))
     (drums, lions, east) = (spring.drums, spring.lions, spring.stop_id("East"))
-    (office, counted) = (open_board(spring.admin, spring), spring.hold_ids())
+    (office, counted) = (spring.open(spring.admin, :board), spring.hold_ids())
     office.click("Release everyone")
 
     deputy.send(Server.holds.release(drums.id, counted[0]))
@@ -249,7 +249,7 @@ test "a hold that's issued after the question opened stays, and one that has end
 test "the coordinator is told if every hold that was counted has ended" with scenarios, test_tabs {
   play(() => {
     spring = all_held()
-    office = open_board(spring.admin, spring)
+    office = spring.open(spring.admin, :board)
     office.click("Release everyone")
     expect spring.admin.send(Server.everyone.release(spring.id, spring.hold_ids())) == 3
     wait(5s)
@@ -274,7 +274,7 @@ test "a lost reply doesn't change the numbers that the coordinator is told"
     with scenarios, test_tabs {
   play(() => {
     spring = strung_out()
-    office = open_board(spring.admin, spring)
+    office = spring.open(spring.admin, :board)
     for (asking, confirming, notice) in [
       ("Hold everyone", "Hold them", "3 troupes were newly held."),
       ("Release everyone", "Release them", "3 holds were released."),
@@ -291,7 +291,7 @@ test "a screen that missed the finish is refused when it confirms" with scenario
   (asking, confirming) = each(("Hold everyone", "Hold them"), ("Release everyone", "Release them"))
   play(() => {
     spring = all_held()
-    office = open_board(spring.admin, spring)
+    office = spring.open(spring.admin, :board)
     office.click(asking)
     office.set_network(:offline)
     spring.set_phase(:finished)
@@ -306,7 +306,7 @@ test "a screen that missed the finish is refused when it confirms" with scenario
 test "a question that's still open after a reopening can be confirmed" with scenarios, test_tabs {
   play(() => {
     spring = strung_out()
-    office = open_board(spring.admin, spring)
+    office = spring.open(spring.admin, :board)
     office.click("Hold everyone")
     office.set_network(:offline)
     for phase in [model.Phase.finished, :under_way] { spring.set_phase(phase) }
@@ -320,7 +320,7 @@ test "a question that's still open after a reopening can be confirmed" with scen
 test "the board counts the acknowledgements of the holds that stand" with scenarios, test_tabs {
   play(() => {
     spring = all_held()
-    (tab, ids) = (open_board(spring.host, spring), spring.hold_ids())
+    (tab, ids) = (spring.open(spring.host, :board), spring.hold_ids())
     expect tab.texts(css(".acknowledged.warning")) == ["1 of 3 holds acknowledged"]
 
     spring.admin.send(Server.holds.release(spring.drums.id, ids[0]))

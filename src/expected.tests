@@ -2,7 +2,7 @@
 import test_tabs { BrowserTab, css }
 import server/scenarios { wait }
 import ./account { signed_in }
-import ./festival { coming, drums_at_east, gathered, log_lines, set_clock }
+import ./festival { address, coming, drums_at_east, gathered, log_lines, set_clock }
 import ./holds
 import ./logs
 import ./main { play, play_on }
@@ -17,16 +17,16 @@ test "a host expects each troupe a spacing after the last, and the board expects
   play(() => {
     spring = gathered()
     set_clock("08:40")
-    temple = spring.host.open_tab("/processions/{spring.id}/temple")
+    temple = spring.open(spring.host, :temple)
     expect coming(temple) == ["Drums: 09:35", "Lions: 09:37", "Chair: 09:39"]
     expect temple.texts(css(".next .expected")) == ["Expected at 09:35"]
     expect temple.is_visible("Last troupe expected at South: 09:39")
 
-    office = spring.admin.open_tab("/processions/{spring.id}")
+    office = spring.open(spring.admin, :board)
     expect office.is_visible("Last troupe expected at Home: 10:29")
     expect office.texts(css("td .expected"))
       == ["09:10", "09:12", "09:14"].map(at => "Expected at East at {at}")
-    phone = spring.lions.marshal.open_tab("/processions/{spring.id}/marshal")
+    phone = spring.open(spring.lions.marshal, :marshal)
     expect phone.texts(css(".expected")) == ["Expected at East at 09:12"]
   })
 }
@@ -36,9 +36,9 @@ test "expected times keep up with the clock, with no report or reload, or even a
   is_offline = each(false, true)
   play(() => {
     spring = drums_at_east()
-    temple = spring.host.open_tab("/processions/{spring.id}/temple")
-    office = spring.admin.open_tab("/processions/{spring.id}")
-    phone = spring.drums.marshal.open_tab("/processions/{spring.id}/marshal")
+    temple = spring.open(spring.host, :temple)
+    office = spring.open(spring.admin, :board)
+    phone = spring.open(spring.drums.marshal, :marshal)
     expect coming(temple) == ["Drums: 09:37", "Lions: 09:48", "Chair: 09:50"]
     if is_offline {
       for tab in [temple, office, phone] { tab.set_network(:offline) }
@@ -56,8 +56,8 @@ test "a held troupe isn't expected beyond its hold, and holds up nobody else's t
   play(() => {
     spring = drums_at_east()
     hold_id = spring.hold_at(spring.drums, "East")
-    temple = spring.host.open_tab("/processions/{spring.id}/temple")
-    office = spring.admin.open_tab("/processions/{spring.id}")
+    temple = spring.open(spring.host, :temple)
+    office = spring.open(spring.admin, :board)
     expect coming(temple) == ["Drums: Held at East", "Lions: 09:48", "Chair: 09:50"]
     expect last(temple) == "Not known" and last(office) == "Not known"
     expect office.texts(css("td .expected"))[0] == "Held at East"
@@ -82,8 +82,8 @@ test "rites don't move a time, and nobody is expected after the finish" with sce
     spring = gathered()
     spring.skip_to_south()
     set_clock("09:45")
-    office = spring.admin.open_tab("/processions/{spring.id}")
-    temple = spring.host.open_tab("/processions/{spring.id}/temple")
+    office = spring.open(spring.admin, :board)
+    temple = spring.open(spring.host, :temple)
     expect office.texts(css("td .expected"))[0] == "Expected at West at 09:55"
     spring.set_phase(:finished)
     wait(5s)
@@ -96,8 +96,8 @@ test "the farthest along is taken first, and ties go by the marching order"
   play(() => {
     spring = gathered()
     spring.admin.send(Server.troupes.set_withdrawn(spring.chair.id, true))
-    office = spring.admin.open_tab("/processions/{spring.id}")
-    temple = spring.host.open_tab("/processions/{spring.id}/temple")
+    office = spring.open(spring.admin, :board)
+    temple = spring.open(spring.host, :temple)
     set_clock("09:00")
     spring.leave(spring.lions, "Gate")
     set_clock("09:01")
@@ -141,10 +141,10 @@ test "an earlier version's procession has the default minutes and a blank log"
     logs = shown.troupes.map(troupe => Server.logs.of_troupe(id, troupe.id))
     expect logs.flat_map(asking => log_lines(hui.send(asking))) == []
 
-    office = ann.open_tab("/processions/{id}")
+    office = ann.open_tab(address(id, :board))
     expect office.texts(css("td .expected"))[0] == "Expected at West at 09:55"
     expect office.texts(css(".wait h3")) == ["Drums should wait at South"]
-    expect coming(hui.open_tab("/processions/{id}/temple")) == ["Lions: 10:07", "Chair: 10:09"]
+    expect coming(hui.open_tab(address(id, :temple))) == ["Lions: 10:07", "Chair: 10:09"]
 
     // This goes by the page. Every scene numbers its own calls alike, so the saved store would take
     // one for a repeat.

@@ -243,8 +243,19 @@ fn logged_time(at: Moment?) -> Text {
 
 // ## Using a screen
 
-pub fn open_board(person: TestClient, spring: Festival) -> BrowserTab {
-  person.open_tab("/processions/{spring.id}")
+// A procession's screens, and how each one's address ends.
+pub table Page | ending: Str {
+  board        | ""
+  marshal      | "/marshal"
+  temple       | "/temple"
+  log          | "/log"
+  plan         | "/plan"
+}
+
+pub fn address(id: Str, page: Page) -> Text { "/processions/{id}{page.ending}" }
+
+pub fn Festival.open(self, person: TestClient, page: Page) -> BrowserTab {
+  person.open_tab(address(@id, page))
 }
 
 pub fn confirm_hold(tab: BrowserTab, message: Str) {

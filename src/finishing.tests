@@ -3,7 +3,7 @@ import test_tabs { css }
 import server/scenarios { TestClient, stored_rows, wait }
 import ./account { signed_in }
 import ./board
-import ./festival { followers_at_gate }
+import ./festival { Page, address, followers_at_gate }
 import ./holds
 import ./main { play, play_on }
 import ./processions
@@ -12,8 +12,8 @@ import ./rehearsal
 // Looks at each screen of the coordinator, the marshals of Drums and Lions, and the host.
 fn expect_no_screen_says_held(id: Str) {
   for person in ["admin", "ann", "bo", "hui"].map(name => signed_in(name)) {
-    for screen in ["", "/marshal", "/temple", "/plan"] {
-      tab = person.open_tab("/processions/{id}{screen}")
+    for page in [Page.board, :marshal, :temple, :plan] {
+      tab = person.open_tab(address(id, page))
       expect not tab.screen().lower_ascii().contains("held")
       expect tab.count(css(".held, .hold")) == 0
       tab.close()
@@ -23,7 +23,7 @@ fn expect_no_screen_says_held(id: Str) {
 
 fn expect_drums_free_at_south(admin: TestClient, id: Str) {
   expect admin.send(Server.board.get(id)).troupes.all(troupe => troupe.hold is none)
-  tab = admin.open_tab("/processions/{id}")
+  tab = admin.open_tab(address(id, :board))
   expect tab.texts(css("td .place")) == ["At South", "At Gate", "At Gate"]
   expect tab.texts(css(".wait h3")) == ["Drums should wait at South"]
 }
@@ -44,7 +44,7 @@ test "finishing ends a procession's holds, and reopening brings none back"
     admin.send(Server.holds.accept_suggestion(unheld.troupes[0].id, unheld.stops[7].id))
     other = admin.send(getting_other)
 
-    tab = admin.open_tab("/processions/{spring.id}/plan")
+    tab = spring.open(admin, :plan)
     tab.click("Finish the procession")
     expect tab.is_visible("Marshals won't be able to check in any more. 2 holds will end.")
     tab.click("Cancel")
@@ -69,7 +69,7 @@ test "the question before finishing says how many holds will end" with scenarios
   (count, warning) = each((0, ""), (1, " 1 hold will end."), (2, " 2 holds will end."))
   play(() => {
     spring = followers_at_gate()
-    tab = spring.admin.open_tab("/processions/{spring.id}/plan")
+    tab = spring.open(spring.admin, :plan)
     for troupe in [spring.lions, spring.chair][..count] { _ = spring.hold_at(troupe, "Gate") }
     wait(5s)
     tab.click("Finish the procession")
@@ -90,7 +90,7 @@ test "a procession that an earlier version finished shows no hold, and reopens w
     summary = copy admin.send(Server.processions.list())[0]
     expect summary.phase is :finished
     expect_no_screen_says_held(summary.id)
-    admin.open_tab("/processions/{summary.id}/plan").click("Reopen")
+    admin.open_tab(address(summary.id, :plan)).click("Reopen")
     expect_drums_free_at_south(admin, summary.id)
   })
 }

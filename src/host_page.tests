@@ -9,7 +9,7 @@ import ./troupes
 test "a host sees who is here, who is next, and who has yet to pass" with scenarios, test_tabs {
   play(() => {
     spring = under_way()
-    tab = spring.host.open_tab("/processions/{spring.id}")
+    tab = spring.open(spring.host, :board)
     tab.click("My temple")
     expect tab.texts(css("h1")) == ["South"]
     expect tab.texts(css(".coming b")) == ["Drums", "Lions", "Chair"]
@@ -45,7 +45,7 @@ test "a host whose temple is visited twice sees the head return before the tail 
     spring.leave(spring.drums, "Home")
     spring.arrive(spring.lions, "North")
     spring.arrive(spring.chair, "Gate")
-    tab = spring.host.open_tab("/processions/{spring.id}/temple")
+    tab = spring.open(spring.host, :temple)
     expect tab.texts(css(".next b")) == ["Chair", "Drums"]
     expect tab.texts(css(".next h2")) == ["Coming next", "Coming next to South (stop 7)"]
     expect tab.texts(css(".next .away")) == ["2 stops away", "1 stop away"]

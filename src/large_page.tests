@@ -3,7 +3,6 @@ import calls { Edit, Seen }
 import test_tabs { css }
 import server/scenarios { wait }
 import ./festival { Festival, log_rows, midnight, not_held, planned, set_clock, set_clock_to }
-import ./board
 import ./main { play }
 import ./model { Name }
 import ./people { id_of }
@@ -34,7 +33,7 @@ fn largest_at(stop_for: fn(Int) -> Int) -> Festival {
   }
 
   spring.set_phase(:under_way)
-  shown = spring.admin.send(Server.board.get(spring.id))
+  shown = spring.saved_board()
   for place, troupe in shown.troupes {
     stop = shown.stops[stop_for(place)]
     marshal = [spring.drums, spring.lions, spring.chair][min(place, 2)].marshal
@@ -55,7 +54,7 @@ test "the board has every troupe of the largest procession, on four pages"
   set_time_limit(2m)
   play(() => {
     spring = largest()
-    tab = spring.host.open_tab("/processions/{spring.id}")
+    tab = spring.open(spring.host, :board)
     expect tab.texts(css(".figures dd")) == ["4 stops", "1", "0 of 100", "1 stop"]
     expect tab.texts(css(".wait h3")) == ["Troupe 25 should wait at Temple 60"]
     expect tab.texts(css("td .behind.danger")) == ["Troupe 26 is 3 stops behind"]
@@ -78,13 +77,13 @@ test "a coordinator holds a troupe from the second page, which stays open as the
   set_time_limit(2m)
   play(() => {
     spring = largest()
-    tab = spring.admin.open_tab("/processions/{spring.id}")
+    tab = spring.open(spring.admin, :board)
     tab.click("Next page")
     expect tab.texts(css("td .place"))[4..6] == ["At Temple 57", "At Temple 56"]
     expect tab.texts(css("td .behind"))[4] == "Troupe 31 is 1 stop behind"
     tab.click("Hold Troupe 30")
     tab.click("Issue the hold")
-    held = spring.admin.send(Server.board.get(spring.id)).troupes.filter(it => it.hold is not none)
+    held = spring.saved_board().troupes.filter(it => it.hold is not none)
     expect held.map(it => (it.name, it.hold?.stop)) == [("Troupe 30", some(56))]
 
     // Everyone else moves up a place, so Troupe 26 goes to the first page.
@@ -99,7 +98,7 @@ test "a host's lists have every troupe of the largest procession" with scenarios
   set_time_limit(2m)
   play(() => {
     spring = largest()
-    tab = spring.host.open_tab("/processions/{spring.id}/temple")
+    tab = spring.open(spring.host, :temple)
     expect tab.is_visible("Passed (100 of 100)")
     tab.type("Temple", "57. Temple 57")
     expect tab.texts(css(".here b")) == List.filled_by(5, i => "Troupe {26 + i}")
@@ -117,7 +116,7 @@ test "the last troupe of the largest procession checks in at its last stop"
     was = last.details
     handing_over = Edit.of(was, TroupeDetails { ..was, marshal_id: id_of(spring.admin, "hui") })
     _ = spring.admin.send(Server.troupes.update(last.id, handing_over))
-    tab = spring.host.open_tab("/processions/{spring.id}/marshal")
+    tab = spring.open(spring.host, :marshal)
     tab.click("Missed a check-in?")
     tab.click("Skip to Temple 99 (stop 99)")
     tab.click("We're there")
@@ -132,7 +131,7 @@ test "turning the page doesn't leave its first troupe under the bar" with scenar
   set_time_limit(2m)
   play(() => {
     spring = largest()
-    tab = spring.host.open_tab("/processions/{spring.id}")
+    tab = spring.open(spring.host, :board)
     tab.click("Next page")
     wait(1s)
     bar = tab.bounding_box(css(".shell > header"))
@@ -154,7 +153,7 @@ test "a phone shows one troupe's times, or one temple's, in the largest processi
       spring.drums.marshal.send(spring.drums.check_in(:arrived(route[index + 1].id)))
     }
 
-    tab = spring.drums.marshal.open_tab("/processions/{spring.id}")
+    tab = spring.open(spring.drums.marshal, :board)
     tab.resize(390, 800)
     expect tab.texts(css("td .expected"))[0] == "Expected at Temple 92 at 00:50 on 2 March"
     expect tab.has_text(css(".overdue-troupes"), "Troupe 10, Troupe 11, and 89 more")
@@ -179,7 +178,7 @@ test "a phone holds and releases 100 troupes, with the button and the count abov
   set_time_limit(2m)
   play(() => {
     spring = largest_at(_ => 49)
-    tab = spring.admin.open_tab("/processions/{spring.id}")
+    tab = spring.open(spring.admin, :board)
     tab.resize(390, 800)
     tab.click("Hold everyone")
     tab.type("Message for the marshals (optional)", "W".repeat(200))
@@ -207,14 +206,14 @@ test "a phone names all 99 troupes that aren't held, below the button" with scen
   set_time_limit(2m)
   play(() => {
     spring = largest_at(_ => 49)
-    performing = copy spring.admin.send(Server.board.get(spring.id)).troupes[1..]
+    performing = copy spring.saved_board().troupes[1..]
     for troupe in performing {
       marshal = if troupe.name == "Lions" { spring.lions.marshal } else { spring.chair.marshal }
       marshal.send(Server.reports.mark_rites(troupe.id, Seen.of(troupe.progress), true))
     }
 
     expect spring.admin.send(Server.everyone.hold(spring.id, "")).newly_held == 1
-    tab = spring.admin.open_tab("/processions/{spring.id}")
+    tab = spring.open(spring.admin, :board)
     tab.resize(390, 800)
     between = List.filled_by(96, i => "Troupe {4 + i}").join(", ")
     expect not_held(tab) == ["Not held: Lions, Chair, {between}, and Troupe 100"]

@@ -1,7 +1,7 @@
 import test_tabs { css }
 import server/scenarios { wait }
 import ./account { signed_in }
-import ./festival { gathered, log_rows, set_clock, settings }
+import ./festival { address, gathered, log_rows, set_clock, settings }
 import ./main { play }
 import ./processions
 import ./troupes
@@ -10,7 +10,7 @@ test "the log screen has a troupe's times and a temple's, also after a withdrawa
     with scenarios, test_tabs {
   play(() => {
     spring = gathered()
-    tab = spring.drums.marshal.open_tab("/processions/{spring.id}")
+    tab = spring.open(spring.drums.marshal, :board)
     tab.click("Log")
     spring.skip_to_south()
     drums_log: List<Text> = [
@@ -31,7 +31,7 @@ test "the log screen has a troupe's times and a temple's, also after a withdrawa
     expect log_rows(tab) == drums_log
 
     // A host's opens at their own temple.
-    expect log_rows(spring.host.open_tab("/processions/{spring.id}/log"))
+    expect log_rows(spring.open(spring.host, :log))
       == ["1. Drums|09:40|", "2. Lions||", "3. Chair||"]
   })
 }
@@ -40,7 +40,7 @@ test "a host sees when those who are here arrived, and when those who have passe
     with scenarios, test_tabs {
   play(() => {
     spring = gathered()
-    tab = spring.host.open_tab("/processions/{spring.id}/temple")
+    tab = spring.open(spring.host, :temple)
     set_clock("09:35")
     spring.arrive(spring.drums, "South")
     set_clock("13:47")
@@ -63,6 +63,6 @@ test "the log of a procession that has no troupes says so" with scenarios, test_
   play(() => {
     admin = signed_in("admin")
     id = admin.send(Server.processions.create(settings("Spring")))
-    expect admin.open_tab("/processions/{id}/log").is_visible("There are no troupes yet.")
+    expect admin.open_tab(address(id, :log)).is_visible("There are no troupes yet.")
   })
 }

@@ -5,7 +5,7 @@ import time
 import server/scenarios { move_clock }
 import ./account { UserName, signed_in }
 import ./board
-import ./festival { settings, time_of }
+import ./festival { Page, address, settings, time_of }
 import ./holds
 import ./main { play }
 import ./model { Name, Note }
@@ -58,20 +58,15 @@ test "no screen scrolls sideways, however long the names are" with scenarios, te
     admin.send(Server.people.set_disabled(ann_id, true))
 
     tab = admin.open_tab("/")
+    screens: List<Text> = ["/", "/people"] + Page.all.map(page => address(id, page))
     var too_wide: List<(Text, Int)> = []
     for width in [390, 800, 1280] {
       tab.resize(width, 800)
-      for screen in ["home", "people", "board", "marshal", "temple", "log", "plan"] {
-        tab.visit(match screen {
-          "home" => "/"
-          "people" => "/people"
-          "board" => "/processions/{id}"
-          else => "/processions/{id}/{screen}"
-        })
-
-        if screen == "marshal" { tab.click(css("article:first-child summary")) }
+      for screen in screens {
+        tab.visit(screen)
+        if screen == address(id, :marshal) { tab.click(css("article:first-child summary")) }
         if tab.overflows_horizontally(css("html")) { too_wide.push((screen, width)) }
-        if screen == "log" and tab.overflows_horizontally(css(".log")) {
+        if screen == address(id, :log) and tab.overflows_horizontally(css(".log")) {
           too_wide.push(("the log's table", width))
         }
       }
@@ -81,7 +76,7 @@ test "no screen scrolls sideways, however long the names are" with scenarios, te
     _ = admin.send(Server.everyone.hold(id, note))
     for width in [390, 800, 1280] {
       tab.resize(width, 800)
-      tab.visit("/processions/{id}")
+      tab.visit(address(id, :board))
       expect tab.is_visible("Not held: {name}")
       if tab.overflows_horizontally(css("html, .not-held")) { too_wide.push(("not held", width)) }
     }

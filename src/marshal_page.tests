@@ -10,7 +10,7 @@ import ./stops { StopDetails }
 test "a marshal walks their troupe from the start to the finish" with scenarios, test_tabs {
   play(() => {
     spring = planned()
-    tab = spring.lions.marshal.open_tab("/processions/{spring.id}")
+    tab = spring.open(spring.lions.marshal, :board)
     tab.click("Check in")
     expect tab.texts(css("article h2")) == ["Lions"] and not tab.is_visible("Plan")
     expect tab.is_visible("You can check in once the coordinator starts the procession.")
@@ -36,7 +36,7 @@ test "a marshal acknowledges a hold, and is asked before breaking it" with scena
   play(() => {
     spring = under_way()
     spring.leave(spring.drums, "Gate")
-    tab = spring.drums.marshal.open_tab("/processions/{spring.id}/marshal")
+    tab = spring.open(spring.drums.marshal, :marshal)
     _ = spring.hold_at(spring.drums, "East")
     wait(5s)
     expect tab.is_visible("Hold at East") and tab.is_visible("“Let the road clear.”")
@@ -54,7 +54,7 @@ test "a marshal acknowledges a hold, and is asked before breaking it" with scena
 test "a check-in moves a troupe one step, whatever the network does" with scenarios, test_tabs {
   play(() => {
     spring = under_way()
-    tab = spring.drums.marshal.open_tab("/processions/{spring.id}/marshal")
+    tab = spring.open(spring.drums.marshal, :marshal)
     tab.set_network(each(:lost_request(1), :lost_reply(1), :repeat(5s)))
     tab.click("Arrived at Gate")
     wait(45s)
@@ -65,7 +65,7 @@ test "a check-in moves a troupe one step, whatever the network does" with scenar
 test "a tap that arrives late doesn't move the troupe back" with scenarios, test_tabs {
   play(() => {
     spring = under_way()
-    tab = spring.drums.marshal.open_tab("/processions/{spring.id}/marshal")
+    tab = spring.open(spring.drums.marshal, :marshal)
     tab.set_network(:late_request(3s))
     tab.click("Arrived at Gate")
     spring.arrive(spring.drums, "South")
@@ -80,7 +80,7 @@ test "a marshal who is at the start can tell that a skip leads to the finish"
   play(() => {
     spring = under_way()
     _ = spring.admin.send(Server.stops.add(spring.id, StopDetails { name: "Gate" }))
-    tab = spring.drums.marshal.open_tab("/processions/{spring.id}/marshal")
+    tab = spring.open(spring.drums.marshal, :marshal)
     tab.click("Missed a check-in?")
     expect tab.texts(css("details button")).last() == "Skip to Gate (stop 7)"
     tab.click("Skip to Gate (stop 7)")
@@ -100,7 +100,7 @@ test "whatever the temples are called, no two skips read alike, and each goes wh
       _ = spring.admin.send(Server.stops.add(spring.id, StopDetails { name: names[rng.below(3)] }))
     }
 
-    tab = spring.drums.marshal.open_tab("/processions/{spring.id}/marshal")
+    tab = spring.open(spring.drums.marshal, :marshal)
     tab.click("Missed a check-in?")
     labels = tab.texts(css("details button"))
     expect labels.size == 9 and Set.of(labels).size == 9
@@ -125,7 +125,7 @@ test "a temple's long name doesn't push a skip off a phone's screen" with scenar
     spring = under_way()
     name: Name = "Kaiji Tianhou Temple by the Great Eastern Gate"
     _ = spring.admin.send(Server.stops.add(spring.id, StopDetails { name }))
-    tab = spring.drums.marshal.open_tab("/processions/{spring.id}/marshal")
+    tab = spring.open(spring.drums.marshal, :marshal)
     tab.resize(390, 800)
     tab.click("Missed a check-in?")
     expect not tab.overflows_horizontally(css("html"))

@@ -4,7 +4,7 @@ import sim
 import test_tabs
 import server/scenarios { kill, start, wait }
 import ./everyone
-import ./festival { all_held, confirm_hold, held, not_held, open_board, strung_out, under_way }
+import ./festival { all_held, confirm_hold, held, not_held, strung_out, under_way }
 import ./holds
 import ./main { play }
 import ./people { invited }
@@ -18,7 +18,7 @@ test "a troupe that was passed over is named on everyone's board until it's held
   play(() => {
     (spring, (deputy, _)) = (strung_out(), invited("di", :coordinator))
     spring.mark_rites(spring.drums, true)
-    tabs = [spring.admin, spring.host, deputy].map(person => open_board(person, spring))
+    tabs = [spring.admin, spring.host, deputy].map(person => spring.open(person, :board))
     office = tabs[0]
     office.click("Hold everyone")
     confirm_hold(office, "")
@@ -52,7 +52,7 @@ test "a troupe that leaves or is released is named, until it withdraws or reache
     with scenarios, test_tabs {
   play(() => {
     spring = all_held()
-    (office, drums) = (open_board(spring.admin, spring), spring.drums)
+    (office, drums) = (spring.open(spring.admin, :board), spring.drums)
     expect not_held(office) == []
 
     leaving = Server.reports.check_in(drums.id, :left(spring.stop_id("East")), spring.hold_ids()[0])
@@ -77,7 +77,7 @@ test "a troupe that leaves or is released is named, until it withdraws or reache
 test "nobody is named while the only holds are single ones" with scenarios, test_tabs {
   play(() => {
     spring = strung_out()
-    office = open_board(spring.admin, spring)
+    office = spring.open(spring.admin, :board)
     _ = spring.hold_at(spring.drums, "East")
     wait(5s)
     expect not_held(office) == []
@@ -103,7 +103,7 @@ test "whatever happens, the board names just those that a plain model does" (see
   set_time_limit(2m)
   play(() => {
     spring = under_way()
-    tab = open_board(spring.chair.marshal, spring)
+    tab = spring.open(spring.chair.marshal, :board)
     var rng = random.new(seed), plain = Plain {}, screen = Screen(spring)
     for _ in 0..60 {
       step = if rng.below(6) == 0 { Step.hold_everyone } else { random_step(edit rng, plain) }

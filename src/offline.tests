@@ -19,7 +19,7 @@ test "times count on across screens, which say that they're out of date until th
   set_time_limit(2m)
   play(() => {
     spring = strung_out()
-    phone = spring.host.open_tab("/processions/{spring.id}/temple")
+    phone = spring.open(spring.host, :temple)
     phone.resize(390, 800)
     phone.set_network(:offline)
     wait(30m + 20s)
@@ -60,7 +60,7 @@ test "times count on across screens, which say that they're out of date until th
 test "no notice covers a phone's bottom bar" with scenarios, test_tabs {
   play(() => {
     spring = strung_out()
-    phone = spring.drums.marshal.open_tab("/processions/{spring.id}/marshal")
+    phone = spring.open(spring.drums.marshal, :marshal)
     phone.resize(390, 800)
     phone.set_network(:offline)
     wait(1m)
@@ -151,7 +151,7 @@ test "a screen follows a server whose clock is set back" with scenarios, test_ta
   play(() => {
     spring = strung_out()
     set_clock("11:00")
-    tab = spring.host.open_tab("/processions/{spring.id}")
+    tab = spring.open(spring.host, :board)
     expect minute_shown(tab) == 11 * 60
     set_clock("10:00")
     wait(30s)

@@ -10,8 +10,8 @@ data Screens { office: BrowserTab, drums_phone: BrowserTab }
 
 fn Screens.new(spring: Festival) -> Screens {
   Screens {
-    office: spring.admin.open_tab("/processions/{spring.id}"),
-    drums_phone: spring.drums.marshal.open_tab("/processions/{spring.id}/marshal"),
+    office: spring.open(spring.admin, :board),
+    drums_phone: spring.open(spring.drums.marshal, :marshal),
   }
 }
 
@@ -88,7 +88,7 @@ test "troupes that are overdue are still asked to wait, held and checked in as b
     spring.arrive(spring.drums, "South")
     spring.leave(spring.lions, "Gate")
     set_clock("12:00")
-    office = spring.admin.open_tab("/processions/{spring.id}")
+    office = spring.open(spring.admin, :board)
     expect office.is_visible("Overdue: Drums and Lions")
     office.click("Issue hold for Drums")
     expect office.texts(css(".wait h3")) == ["Drums is held at South"]

@@ -36,7 +36,7 @@ test "a coordinator edits the route, the marching order and the allowed gap"
     with scenarios, test_tabs {
   play(() => {
     spring = planned()
-    tab = spring.admin.open_tab("/processions/{spring.id}/plan")
+    tab = spring.open(spring.admin, :plan)
     tab.click("Change West")
     tab.click("Remove")
     tab.click("Remove it")
@@ -67,7 +67,7 @@ test "a coordinator edits the route, the marching order and the allowed gap"
 test "a coordinator finishes a procession and deletes it" with scenarios, test_tabs {
   play(() => {
     spring = under_way()
-    tab = spring.admin.open_tab("/processions/{spring.id}/plan")
+    tab = spring.open(spring.admin, :plan)
     tab.click("Finish the procession")
     tab.click("Finish")
     tab.click("Delete")

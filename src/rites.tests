@@ -8,13 +8,13 @@ test "rites that were marked on the road go on when the troupe arrives" with sce
   play(() => {
     spring = followers_at_gate()
     spring.leave(spring.drums, "East")
-    phone = spring.drums.marshal.open_tab("/processions/{spring.id}/marshal")
+    phone = spring.open(spring.drums.marshal, :marshal)
     phone.click("Performing rites")
     phone.click("Arrived at South")
     arrived = spring.progress(spring.drums)
     expect arrived.position == :at(2) and arrived.is_performing_rites
 
-    office = spring.admin.open_tab("/processions/{spring.id}")
+    office = spring.open(spring.admin, :board)
     expect office.texts(css("td .behind.danger")) == ["Lions is 2 stops behind"]
     expect office.texts(css(".wait h3")) == ["A gap is open behind Drums"]
     expect spring.hold_at(spring.drums, "South") fails e
@@ -51,7 +51,7 @@ test "leaving a stop, or skipping to a later one, ends the rites" with scenarios
 
     expect not spring.progress(drums).is_performing_rites
     stop = if way == "skips from a temple" { "South" } else { "West" }
-    expect spring.admin.open_tab("/processions/{spring.id}").texts(css(".wait h3"))
+    expect spring.open(spring.admin, :board).texts(css(".wait h3"))
       == ["Drums should wait at {stop}"]
   })
 }
@@ -66,7 +66,6 @@ test "a troupe that was held before its rites arrives both held and performing"
     spring.arrive(spring.drums, "South")
     expect spring.leave(spring.drums, "South") fails e and e.message.contains("to wait at South")
     expect spring.hold_on(spring.drums)?.id == hold_id
-    expect spring.admin.open_tab("/processions/{spring.id}").texts(css("td .badge"))
-      == ["Rites", "Held"]
+    expect spring.open(spring.admin, :board).texts(css("td .badge")) == ["Rites", "Held"]
   })
 }

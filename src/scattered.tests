@@ -33,7 +33,7 @@ test "an empty stretch that's wider than is allowed is drawn, and never called t
 ) with scenarios, test_tabs {
   play(() => {
     spring = under_way()
-    tab = spring.host.open_tab("/processions/{spring.id}")
+    tab = spring.open(spring.host, :board)
     var rng = random.new(seed), spots: List<Int> = [0, 0, 0]
     for _ in 0..10 {
       advance(spring, edit rng, edit spots)
@@ -61,7 +61,7 @@ test "a host is shown who comes next to each of their stops" (seed: sim.Seed)
       hosted.push(index)
     }
 
-    tab = spring.host.open_tab("/processions/{spring.id}/temple")
+    tab = spring.open(spring.host, :temple)
     for _ in 0..10 {
       advance(spring, edit rng, edit spots)
       expected = hosted.filter_map(stop => {
@@ -78,7 +78,7 @@ test "what's said of a following troupe fits where the two are" (seed: sim.Seed)
     with scenarios, test_tabs {
   play(() => {
     spring = under_way()
-    tab = spring.host.open_tab("/processions/{spring.id}")
+    tab = spring.open(spring.host, :board)
     var rng = random.new(seed), spots: List<Int> = [0, 0, 0]
     for _ in 0..10 {
       advance(spring, edit rng, edit spots)

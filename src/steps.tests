@@ -21,13 +21,13 @@ pub data Screen { spring: Festival, route: List<PlannedStop>, shown: Board, plai
 
 pub fn Screen.new(spring: Festival) -> Screen {
   route = spring.admin.send(Server.stops.list(spring.id))
-  Screen { spring, route, shown: spring.admin.send(Server.board.get(spring.id)), plain: Plain {} }
+  Screen { spring, route, shown: spring.saved_board(), plain: Plain {} }
 }
 
 pub fn Screen.refreshed(self, plain: Plain) -> Screen {
   listed = @spring.admin.send(Server.stops.list(@spring.id))
   route = @route.map(stop => listed.first_where(it => it.id == stop.id) else stop)
-  Screen { ..self, route, shown: @spring.admin.send(Server.board.get(@spring.id)), plain }
+  Screen { ..self, route, shown: @spring.saved_board(), plain }
 }
 
 fn Screen.stop(self, name: Str) -> PlannedStop {

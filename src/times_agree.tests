@@ -60,8 +60,8 @@ test "the screens' times agree with a plain model" (seed: sim.Seed) with scenari
   play(() => {
     set_clock("08:00")
     spring = under_way()
-    office = spring.admin.open_tab("/processions/{spring.id}")
-    temple = spring.admin.open_tab("/processions/{spring.id}/temple")
+    office = spring.open(spring.admin, :board)
+    temple = spring.open(spring.admin, :temple)
     var rng = random.new(seed), plain = Plain { now: 8 * 60 }, screen = Screen(spring)
     for _ in 0..50 {
       plain.now += 1 + rng.below(10)

@@ -2,7 +2,7 @@
 import calls { Edit }
 import test_tabs { BrowserTab, css, open_blank_tab }
 import server/scenarios { wait }
-import ./festival { planned, time_of, timetabled }
+import ./festival { address, planned, time_of, timetabled }
 import ./main { play }
 import ./processions { Settings }
 import ./stops { StopDetails }
@@ -19,7 +19,7 @@ test "the plan gives the head's arrivals, and the first stop's minutes don't cou
   play(() => {
     spring = timetabled()
     spring.set_minutes("Gate", 240, 240)
-    tab = spring.admin.open_tab("/processions/{spring.id}/plan")
+    tab = spring.open(spring.admin, :plan)
     expect planned_times(tab) == ["09:00", "09:10", "09:35", "09:50", "10:10", "10:25"]
     expect tab.is_visible("Head planned to leave at 09:00")
     expect tab.texts(css(".minutes"))[..2]
@@ -33,13 +33,13 @@ test "minutes move with their stop, and a host's planned time follows the start"
   play(() => {
     spring = timetabled()
     spring.admin.send(Server.stops.move(spring.id, spring.stop_id("North"), spring.stop_id("West")))
-    plan = spring.admin.open_tab("/processions/{spring.id}/plan")
+    plan = spring.open(spring.admin, :plan)
     expect plan.texts(css(".route b"))[3..] == ["North", "West", "Home"]
     expect planned_times(plan)[3..] == ["10:00", "10:10", "10:25"]
 
     phone = open_blank_tab(browser: "phone")
     phone.set_time_zone("Europe/London")
-    phone.visit("/processions/{spring.id}/temple")
+    phone.visit(address(spring.id, :temple))
     sign_in_by_form(phone, "hui", "a-password")
     expect phone.is_visible("Head planned to arrive at 09:35")
     plan.click("Settings")
@@ -59,7 +59,7 @@ test "minutes move with their stop, and a host's planned time follows the start"
 test "a new stop has the default minutes, unless it's given others" with scenarios, test_tabs {
   play(() => {
     spring = timetabled()
-    tab = spring.admin.open_tab("/processions/{spring.id}/plan")
+    tab = spring.open(spring.admin, :plan)
     tab.type("Temple", "Harbor")
     tab.type("Walk from the stop before, in minutes", "240")
     tab.type("Stay, in minutes", "0")
@@ -75,8 +75,8 @@ test "a new stop has the default minutes, unless it's given others" with scenari
 test "the forms refuse minutes that are out of range" with scenarios, test_tabs {
   play(() => {
     spring = timetabled()
-    before = spring.admin.send(Server.board.get(spring.id))
-    tab = spring.admin.open_tab("/processions/{spring.id}/plan")
+    before = spring.saved_board()
+    tab = spring.open(spring.admin, :plan)
     tab.click("Change East")
     tab.click("Edit")
     for (walk, stay, refusal) in [
@@ -97,7 +97,7 @@ test "the forms refuse minutes that are out of range" with scenarios, test_tabs 
     tab.type("Spacing between troupes, in minutes", "61")
     tab.click("Save")
     expect tab.is_visible("Choose from 0 to 60 minutes.")
-    expect spring.admin.send(Server.board.get(spring.id)) == before
+    expect spring.saved_board() == before
   })
 }
 

@@ -1,5 +1,4 @@
 import server/scenarios
-import ./board
 import ./festival { followers_at_gate, planned, route_names, settings }
 import ./main { play }
 import ./processions
@@ -25,7 +24,7 @@ test "a troupe and a stop that are added on the day are each listed once" with s
     expect spring.lineup_names() == ["Drums", "Lions", "Chair", "Flags"]
     expect route_names(spring.admin, spring.id)
       == ["Gate", "East", "South", "West", "North", "Home", "Gate"]
-    shown = spring.admin.send(Server.board.get(spring.id))
+    shown = spring.saved_board()
     expect shown.troupes.map(troupe => troupe.gap?.follower) == [some(1), some(2), some(3), none]
     expect Set.of(shown.stops.map(stop => stop.id)).size == 7
   })

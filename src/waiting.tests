@@ -2,7 +2,7 @@
 import test_server { every_time }
 import test_tabs { BrowserTab, becomes_true, css, open_tab }
 import server/scenarios { wait }
-import ./festival { all_held, doubt, held, open_board, strung_out }
+import ./festival { address, all_held, doubt, held, strung_out }
 import ./main { play }
 
 const warning = "This is on its way, and can't be called back."
@@ -11,7 +11,7 @@ test "releasing everyone can be canceled until it's confirmed, and then says tha
     with scenarios, test_tabs {
   play(() => {
     spring = all_held()
-    (office, before) = (open_board(spring.admin, spring), spring.saved_board())
+    (office, before) = (spring.open(spring.admin, :board), spring.saved_board())
     office.click("Release everyone")
     expect not office.is_visible(warning)
     office.click("Cancel")
@@ -41,18 +41,18 @@ data Form {
 }
 
 const questions: List<Form> = [
-  Form { screen: "/processions/ID", opening: ["Hold everyone"], sending: "Hold them" },
-  Form { screen: "/processions/ID", opening: ["Release everyone"], sending: "Release them" },
-  Form { screen: "/processions/ID", opening: ["Hold Drums"], sending: "Issue the hold" },
-  Form { screen: "/processions/ID/plan", opening: ["Settings"], typing: renaming, sending: "Save" },
+  Form { screen: address("ID", :board), opening: ["Hold everyone"], sending: "Hold them" },
+  Form { screen: address("ID", :board), opening: ["Release everyone"], sending: "Release them" },
+  Form { screen: address("ID", :board), opening: ["Hold Drums"], sending: "Issue the hold" },
+  Form { screen: address("ID", :plan), opening: ["Settings"], typing: renaming, sending: "Save" },
   Form {
-    screen: "/processions/ID/plan",
+    screen: address("ID", :plan),
     opening: ["Change South", "Edit"],
     typing: renaming,
     sending: "Save",
   },
   Form {
-    screen: "/processions/ID/plan",
+    screen: address("ID", :plan),
     opening: ["Change Drums", "Edit"],
     typing: renaming,
     sending: "Save",
@@ -105,13 +105,13 @@ test "no question can be closed while it waits, and each can once it has failed"
 
 const member_forms: List<Form> = [
   Form {
-    screen: "/processions/ID/plan",
+    screen: address("ID", :plan),
     typing: [("Temple", "Pier")],
     sending: "Add stop",
     way_out: none,
   },
   Form {
-    screen: "/processions/ID/plan",
+    screen: address("ID", :plan),
     typing: [("Troupe", "Flags")],
     sending: "Add troupe",
     way_out: none,
@@ -178,7 +178,7 @@ test "a question stays open through a long outage, and then says what happened"
     with scenarios, test_tabs {
   play(() => {
     spring = all_held()
-    office = open_board(spring.admin, spring)
+    office = spring.open(spring.admin, :board)
     office.click("Release everyone")
     office.set_network(:lost_reply(1))
     office.click("Release them")
@@ -195,7 +195,7 @@ test "a question stays open through a long outage, and then says what happened"
 test "after a refusal, Cancel closes the question" with scenarios, test_tabs {
   play(() => {
     spring = strung_out()
-    office = open_board(spring.admin, spring)
+    office = spring.open(spring.admin, :board)
     office.click("Hold Drums")
     spring.leave(spring.drums, "East")
     office.click("Issue the hold")
