@@ -1,11 +1,11 @@
-import calls { Edit, Seen }
+import calls { Seen }
 import server/access_test { Customer }
 import server/scenarios { TestClient, anonymous }
 import server/two_worlds
 import ./account { joined, signed_in }
 import ./board
 import ./everyone
-import ./festival { settings, time_of, under_way }
+import ./festival { edited, settings, time_of, under_way }
 import ./holds
 import ./logs
 import ./main { play }
@@ -119,7 +119,7 @@ fn pry(outsider: TestClient, shown: board.Board) {
   (summary, troupe) = (shown.summary, shown.troupes[0])
   hold = troupe.hold else panic("it's held")
   (hold_id, stop_id) = (hold.id, shown.stops[hold.stop].id)
-  renaming = Edit.of(summary.settings, settings("Mine"))
+  renaming = edited(summary.settings, it => { it.name = "Mine" })
   _ = outsider.post_call(Server.processions.update(summary.id, renaming))
   _ = outsider.post_call(Server.logs.of_troupe(summary.id, troupe.id))
   _ = outsider.post_call(Server.logs.at_stop(summary.id, stop_id))
@@ -180,8 +180,8 @@ fn give_procession(admin: TestClient, marshal: TestClient, user_name: Str, host_
   id = admin.send(Server.processions.create(settings(name)))
   route = List.filled_by(6, _ => admin.send(Server.stops.add(id, StopDetails { name, host_id })))
   admin.send(Server.stops.move(id, route[5], route[4]))
-  was = StopDetails { name, host_id }
-  _ = admin.send(Server.stops.update(id, route[5], Edit.of(was, StopDetails { name })))
+  unhosting = edited(StopDetails { name, host_id }, it => { it.host_id = none })
+  _ = admin.send(Server.stops.update(id, route[5], unhosting))
   details = TroupeDetails { name, marshal_id: id_of(admin, user_name) }
   troupe_id = admin.send(Server.troupes.add(id, details))
 

@@ -135,13 +135,13 @@ test "only a pick or a whole address chooses someone, and Escape takes other wor
 
     tab.type("Marshal", "cy@example.com")
     tab.press_in("Name", "enter")
-    expect spring.planned_troupe(0).details.marshal_id == spring.chair.marshal_id
+    expect spring.planned_troupe("Drums").details.marshal_id == spring.chair.marshal_id
 
     tab.type("Troupe", "Flags")
     tab.type("Its marshal", "bo")
     for key in ["down", "enter"] { tab.press(key) }
     tab.click("Add troupe")
-    expect spring.planned_troupe(3).details.marshal_id == spring.lions.marshal_id
+    expect spring.planned_troupe("Flags").details.marshal_id == spring.lions.marshal_id
     expect tab.value("Its marshal") == "" and tab.count(css("form .address")) == 0
   })
 }

@@ -1,4 +1,3 @@
-import calls { Edit }
 import server/scenarios
 import ./account { joined }
 import ./festival { Festival, under_way }
@@ -16,9 +15,7 @@ test "suggestions follow the check-ins, the rites and the allowed gap" with scen
     spring.leave(spring.lions, "East")
     expect waits(spring) == [some(4), some(2), none]
 
-    was = spring.summary().settings
-    widening = Edit.of(was, processions.Settings { ..was, allowed_gap: 2 })
-    _ = spring.admin.send(Server.processions.update(spring.id, widening))
+    spring.change_settings(it => { it.allowed_gap = 2 })
     expect waits(spring) == [some(4), none, none]
     spring.mark_rites(spring.drums, true)
     expect waits(spring).all(wait => wait is none)

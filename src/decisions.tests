@@ -11,8 +11,7 @@ import ./festival {
 import ./holds
 import ./main { play }
 import ./people { id_of, invited }
-import ./processions { Settings }
-import ./troupes { TroupeDetails }
+import ./troupes
 import ./stops
 
 fn speaks_of_earlier_try(tab: BrowserTab) -> Bool {
@@ -162,19 +161,13 @@ fn Decision.undo(self, spring: Festival) {
     :hold_everyone | :hold_one | :take_suggestion =>
       _ = admin.send(Server.everyone.release(id, spring.hold_ids()))
     :acknowledge => for marshal_id in [none, some(id_of(admin, "admin"))] {
-      set_chair(spring, marshal_id)
+      spring.change_troupe("Chair", it => { it.marshal_id = marshal_id })
     }
     :finish => spring.set_phase(:under_way)
-    :edit_settings => {
-      was = spring.summary().settings
-      _ = admin.send(Server.processions.update(id, Edit.of(was, Settings {
-        ..was,
-        allowed_gap: 1,
-      })))
-    }
-    :edit_stop => spring.set_minutes("North", 15, 5)
+    :edit_settings => spring.change_settings(it => { it.allowed_gap = 1 })
+    :edit_stop => spring.change_stop("North", it => { it.stay = 5 })
     :move_stop => admin.send(Server.stops.move(id, spring.stop_id("Home"), none))
-    :edit_troupe => set_chair(spring, id_of(admin, "admin"))
+    :edit_troupe => spring.change_troupe("Chair", it => { it.kind = :sedan_chair })
     :move_troupe => admin.send(Server.troupes.move(spring.drums.id, spring.lions.id))
     :withdraw => admin.send(Server.troupes.set_withdrawn(spring.drums.id, false))
     :promote => admin.send(Server.people.set_role(id_of(admin, "bo"), :member))
@@ -182,17 +175,11 @@ fn Decision.undo(self, spring: Festival) {
   }
 }
 
-fn set_chair(spring: Festival, marshal_id: Text?) {
-  now = TroupeDetails { name: "Chair", kind: :sedan_chair, marshal_id }
-  change = Edit.of(spring.planned_troupe(2).details, now)
-  _ = spring.admin.send(Server.troupes.update(spring.chair.id, change))
-}
-
 // A wait is suggested for Drums. Chair is held, and the coordinator is its marshal.
 fn ready_to_decide() -> Festival {
   spring = strung_out()
   spring.arrive(spring.drums, "West")
-  set_chair(spring, id_of(spring.admin, "admin"))
+  spring.change_troupe("Chair", it => { it.marshal_id = id_of(spring.admin, "admin") })
   _ = spring.hold_at(spring.chair, "Gate")
   spring
 }

@@ -5,26 +5,12 @@ import sim
 import test_tabs { BrowserTab, css }
 import server/scenarios { wait }
 import ./account { signed_in }
-import ./festival { Festival, Page, followers_at_gate }
+import ./festival { Festival, Page, followers_at_gate, route }
 import ./main { play }
 import ./people { id_of }
-import ./stops { StopDetails }
-import ./troupes { TroupeDetails }
 
 fn set_disabled(spring: Festival, name: Str, is_disabled: Bool) {
   spring.admin.send(Server.people.set_disabled(id_of(spring.admin, name), is_disabled))
-}
-
-fn set_host(spring: Festival, index: Size, host_id: Text?) {
-  stop = copy spring.admin.send(Server.stops.list(spring.id))[index]
-  change = Edit.of(stop.details, StopDetails { ..stop.details, host_id })
-  _ = spring.admin.send(Server.stops.update(spring.id, stop.id, change))
-}
-
-fn set_marshal(spring: Festival, place: Size, marshal_id: Text?) {
-  troupe = spring.planned_troupe(place)
-  change = Edit.of(troupe.details, TroupeDetails { ..troupe.details, marshal_id })
-  _ = spring.admin.send(Server.troupes.update(troupe.id, change))
 }
 
 // The line under each stop or troupe that has the warning.
@@ -64,7 +50,7 @@ test "a coordinator is warned of a disabled marshal or host until they're enable
     expect warnings(plan) == ["hui Account disabled"] and warnings(office) == []
     signed_in("bo").send(spring.lions.check_in(:arrived(spring.stop_id("East"))))
 
-    set_host(spring, 2, spring.chair.marshal_id)
+    spring.change_stop("South", it => { it.host_id = spring.chair.marshal_id })
     wait(5s)
     expect warnings(plan) == []
   })
@@ -95,12 +81,12 @@ test "whoever is disabled, enabled or replaced, just the right names have a warn
       match rng.below(4) {
         0 => {
           place = 1 + rng.below(2)
-          set_marshal(spring, place, chosen_id)
+          spring.change_troupe(spring.lineup_names()[place], it => { it.marshal_id = chosen_id })
           marshals[place] = chosen
         }
         1 => {
           index = rng.below(6)
-          set_host(spring, index, chosen_id)
+          spring.change_stop(route[index], it => { it.host_id = chosen_id })
           hosts[index] = chosen
         }
         else => if chosen is some(name) {

@@ -5,7 +5,6 @@ import test_server { every_time }
 import test_tabs { BrowserTab, css }
 import time
 import server/scenarios { TestClient, checkpoint, move_clock, wait }
-import ../share/minutes { Stay, Walk }
 import ../share/taiwan
 import ./account { signed_in }
 import ./board { Board }
@@ -16,7 +15,7 @@ import ./model { AllowedGap, Hold, Kind, Name, Note, Phase, Progress }
 import ./people { invited }
 import ./processions { Settings }
 import ./reports { CheckIn }
-import ./stops { StopDetails }
+import ./stops { PlannedStop, StopDetails }
 import ./troupes { PlannedTroupe, TroupeDetails }
 
 // A troupe's id, and its marshal.
@@ -35,7 +34,7 @@ pub data Festival {
 
 // ## Where a scene can start
 
-const route: List<Name> = ["Gate", "East", "South", "West", "North", "Home"]
+pub const route: List<Name> = ["Gate", "East", "South", "West", "North", "Home"]
 
 pub fn settings(name: Name, day: Str = "2027-03-01", allowed_gap: AllowedGap = 1) -> Settings {
   Settings { name, day: time.Date.parse(day) else panic("not a date"), allowed_gap }
@@ -77,12 +76,11 @@ pub fn followers_at_gate() -> Festival {
 // The festival, still being planned, with a start at 09:00 and minutes of its own.
 pub fn timetabled() -> Festival {
   spring = planned()
-  spring.set_minutes("South", 20, 10)
-  spring.set_minutes("West", 5, 5)
-  spring.set_minutes("North", 15, 5)
-  was = spring.summary().settings
-  starting = Edit.of(was, Settings { ..was, start: time_of("09:00") })
-  _ = spring.admin.send(Server.processions.update(spring.id, starting))
+  for (name, walk, stay) in [("South", 20, 10), ("West", 5, 5), ("North", 15, 5)] {
+    spring.change_stop(name, it => { (it.walk, it.stay) = (walk, stay) })
+  }
+
+  spring.change_settings(it => { it.start = time_of("09:00") })
   spring
 }
 
@@ -151,10 +149,25 @@ pub fn Festival.set_phase(self, phase: Phase) {
   @admin.send(Server.processions.set_phase(Seen.of(@summary()), phase))
 }
 
-pub fn Festival.set_minutes(self, stop: Str, walk: Walk, stay: Stay) {
-  listed = copy @admin.send(Server.stops.list(@id)).filter(it => it.details.name == stop)[0]
-  change = Edit.of(listed.details, StopDetails { ..listed.details, walk, stay })
-  _ = @admin.send(Server.stops.update(@id, listed.id, change))
+// What a form sends if it showed `was`, and someone then made the change.
+pub fn edited<T: Copy + Owned>(was: T, change: fn(edit T)) -> Edit<T> {
+  var now = copy was
+  change(edit now)
+  Edit.of(was, now)
+}
+
+pub fn Festival.change_settings(self, change: fn(edit Settings)) {
+  _ = @admin.send(Server.processions.update(@id, edited(@summary().settings, change)))
+}
+
+pub fn Festival.change_stop(self, name: Str, change: fn(edit StopDetails)) {
+  stop = @planned_stop(name)
+  _ = @admin.send(Server.stops.update(@id, stop.id, edited(stop.details, change)))
+}
+
+pub fn Festival.change_troupe(self, name: Str, change: fn(edit TroupeDetails)) {
+  troupe = @planned_troupe(name)
+  _ = @admin.send(Server.troupes.update(troupe.id, edited(troupe.details, change)))
 }
 
 pub fn Marcher.check_in(self, report: CheckIn) -> ExportCall<()> {
@@ -202,9 +215,11 @@ pub fn Festival.summary(self) -> processions.Summary {
   copy @admin.send(Server.processions.list()).filter(summary => summary.id == @id)[0]
 }
 
-pub fn Festival.stop_id(self, name: Str) -> Text {
-  copy @admin.send(Server.stops.list(@id)).filter(stop => stop.details.name == name)[0].id
+pub fn Festival.planned_stop(self, name: Str) -> PlannedStop {
+  copy @admin.send(Server.stops.list(@id)).filter(stop => stop.details.name == name)[0]
 }
+
+pub fn Festival.stop_id(self, name: Str) -> Text { copy @planned_stop(name).id }
 
 pub fn route_names(admin: TestClient, id: Str) -> List<Text> {
   admin.send(Server.stops.list(id)).map(stop => Text(stop.details.name))
@@ -214,8 +229,8 @@ pub fn Festival.lineup_names(self) -> List<Text> {
   @admin.send(Server.troupes.list(@id)).map(troupe => Text(troupe.details.name))
 }
 
-pub fn Festival.planned_troupe(self, place: Size) -> PlannedTroupe {
-  copy @admin.send(Server.troupes.list(@id))[place]
+pub fn Festival.planned_troupe(self, name: Str) -> PlannedTroupe {
+  copy @admin.send(Server.troupes.list(@id)).filter(troupe => troupe.details.name == name)[0]
 }
 
 pub fn Festival.progress(self, troupe: Marcher) -> Progress {

@@ -1,4 +1,3 @@
-import calls { Edit }
 import tasks
 import server/scenarios
 import ./festival { under_way }
@@ -6,7 +5,7 @@ import ./main { play }
 import ./people { invited }
 import ./shuffles { orders }
 import ./reports
-import ./troupes { TroupeDetails }
+import ./troupes
 
 test "a troupe is only held at the stop that it's at or heading for" with scenarios {
   play(() => {
@@ -113,13 +112,11 @@ test "a marshal who takes over a held troupe has yet to acknowledge the hold" wi
     acknowledging = Server.holds.acknowledge(spring.drums.id, hold_id)
     spring.drums.marshal.send(acknowledging)
 
-    was = spring.planned_troupe(0).details
-    renamed = TroupeDetails { ..was, name: "Great Drums" }
-    _ = spring.admin.send(Server.troupes.update(spring.drums.id, Edit.of(was, renamed)))
+    spring.change_troupe("Drums", it => { it.name = "Great Drums" })
     expect spring.hold_on(spring.drums)?.is_acknowledged == true
 
-    handed_over = TroupeDetails { ..renamed, marshal_id: each(some(spring.lions.marshal_id), none) }
-    _ = spring.admin.send(Server.troupes.update(spring.drums.id, Edit.of(renamed, handed_over)))
+    successor = each(some(spring.lions.marshal_id), none)
+    spring.change_troupe("Great Drums", it => { it.marshal_id = successor })
     expect spring.hold_on(spring.drums) is some(hold)
       and hold.id == hold_id
       and not hold.is_acknowledged

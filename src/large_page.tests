@@ -1,5 +1,5 @@
 // The screens, for a procession that's as large as is allowed.
-import calls { Edit, Seen }
+import calls { Seen }
 import test_tabs { css }
 import server/scenarios { wait }
 import ./festival { Festival, log_rows, midnight, not_held, planned, set_clock, set_clock_to }
@@ -112,10 +112,7 @@ test "the last troupe of the largest procession checks in at its last stop"
   set_time_limit(2m)
   play(() => {
     spring = largest()
-    last = copy spring.admin.send(Server.troupes.list(spring.id))[99]
-    was = last.details
-    handing_over = Edit.of(was, TroupeDetails { ..was, marshal_id: id_of(spring.admin, "hui") })
-    _ = spring.admin.send(Server.troupes.update(last.id, handing_over))
+    spring.change_troupe("Troupe 100", it => { it.marshal_id = id_of(spring.admin, "hui") })
     tab = spring.open(spring.host, :marshal)
     tab.click("Missed a check-in?")
     tab.click("Skip to Temple 99 (stop 99)")

@@ -1,11 +1,11 @@
-import calls { Edit, Seen }
+import calls { Seen }
 import server/scenarios { kill, start }
 import ./account { joined }
 import ./board
 import ./festival { Festival, Marcher, gathered, log_lines, set_clock }
 import ./main { play }
 import ./rehearsal
-import ./troupes { TroupeDetails }
+import ./troupes
 import ./processions
 
 fn log_of(spring: Festival, troupe: Marcher) -> List<Visit> {
@@ -21,9 +21,7 @@ test "a log has just the check-ins that moved its troupe, and outlasts all but a
     logged = log_of(spring, drums)
     expect log_lines(logged) == ["Gate 08:30-09:00", "South 09:40-"] and logged.size == 6
 
-    was = copy admin.send(Server.troupes.list(spring.id))[0].details
-    handing_over = Edit.of(was, TroupeDetails { ..was, marshal_id: spring.lions.marshal_id })
-    _ = admin.send(Server.troupes.update(drums.id, handing_over))
+    spring.change_troupe("Drums", it => { it.marshal_id = spring.lions.marshal_id })
     expect log_of(spring, drums) == logged
     admin.send(Server.troupes.set_withdrawn(drums.id, true))
     expect log_of(spring, drums) == logged

@@ -1,16 +1,16 @@
 // Every screen, with names and messages that are as long as is allowed and have nowhere to break.
-import calls { Edit, Seen }
+import calls { Seen }
 import test_tabs { css }
 import time
 import server/scenarios { move_clock }
 import ./account { UserName, signed_in }
 import ./board
-import ./festival { Page, address, settings, time_of }
+import ./festival { Page, address, edited, settings, time_of }
 import ./holds
 import ./main { play }
 import ./model { Name, Note }
 import ./people { id_of }
-import ./processions { Settings }
+import ./processions
 import ./reports { CheckIn }
 import ./stops { StopDetails }
 import ./troupes { TroupeDetails }
@@ -45,10 +45,9 @@ test "no screen scrolls sideways, however long the names are" with scenarios, te
     admin.send(Server.holds.issue(line[0], route[4], note))
 
     // Times are longest on another day, and by then the second troupe is overdue.
-    starting = Edit.of(summary.settings, Settings {
-      ..summary.settings,
-      day: time.Date { year: 2026, month: 9, day: 30 },
-      start: time_of("23:59"),
+    starting = edited(summary.settings, it => {
+      it.day = time.Date { year: 2026, month: 9, day: 30 }
+      it.start = time_of("23:59")
     })
 
     _ = admin.send(Server.processions.update(id, starting))

@@ -1,15 +1,12 @@
 // Scatters the troupes along the route, in any order, and compares the screens with where they are.
-import calls { Edit }
 import random
 import sim
 import test_tabs { css }
 import server/scenarios { wait }
-import ./festival { Festival, under_way }
+import ./festival { Festival, route, under_way }
 import ./main { play }
 import ./people { id_of }
-import ./stops { StopDetails }
-
-const route: List<Text> = ["Gate", "East", "South", "West", "North", "Home"]
+import ./stops
 
 const troupe_names: List<Text> = ["Drums", "Lions", "Chair"]
 
@@ -56,8 +53,7 @@ test "a host is shown who comes next to each of their stops" (seed: sim.Seed)
     var rng = random.new(seed), spots: List<Int> = [0, 0, 0], hosted: List<Int> = []
     for index, stop in spring.admin.send(Server.stops.list(spring.id)) {
       if stop.details.host_id is none and rng.below(2) == 0 { continue }
-      details = StopDetails { name: stop.details.name, host_id: id_of(spring.admin, "hui") }
-      _ = spring.admin.send(Server.stops.update(spring.id, stop.id, Edit.of(stop.details, details)))
+      spring.change_stop(stop.details.name, it => { it.host_id = id_of(spring.admin, "hui") })
       hosted.push(index)
     }
 

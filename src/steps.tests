@@ -1,19 +1,19 @@
 // Sends random steps to the server, some from old screens, and compares it with plain.tests.
-import calls { Edit, Seen }
+import calls { Seen }
 import random
 import sim
 import time
 import server/scenarios { kill, start, wait }
 import ./board { Board, BoardTroupe }
 import ./everyone
-import ./festival { Festival, midnight, set_clock, set_clock_to, under_way }
+import ./festival { Festival, edited, midnight, set_clock, set_clock_to, under_way }
 import ./holds
 import ./logs
 import ./main { play }
 import ./plain { Logged, Plain, Row, RowGap, Step }
 import ./processions { Settings }
 import ./reports
-import ./stops { PlannedStop, StopDetails }
+import ./stops { PlannedStop }
 import ./troupes
 
 // What someone was last shown, and the model as it was then. `route` keeps the removed stops.
@@ -68,27 +68,18 @@ fn Screen.post(self, step: Step) -> scenarios.Reply {
     :move_stop(stop, before) =>
       admin.post_call(Server.stops.move(id, @stop(stop).id, before.map(next => @stop(next).id)))
     :remove_stop(stop) => admin.post_call(Server.stops.remove(id, Seen.of(@stop(stop))))
-    :allow(allowed_gap) => admin.post_call(
-      Server.processions.update(id, Edit.of(summary.settings, Settings {
-        ..summary.settings,
-        allowed_gap,
-      }))
-    )
+    :allow(gap) => admin.post_call(Server.processions.update(id, edited(summary.settings, it => {
+      it.allowed_gap = gap
+    })))
     :set_minutes(stop, walk, stay) => {
-      was = @stop(stop).details
-      admin.post_call(Server.stops.update(id, @stop(stop).id, Edit.of(was, StopDetails {
-        ..was,
-        walk,
-        stay,
-      })))
+      change = edited(@stop(stop).details, it => { (it.walk, it.stay) = (walk, stay) })
+      admin.post_call(Server.stops.update(id, @stop(stop).id, change))
     }
-    :set_start(minute, spacing) => admin.post_call(
-      Server.processions.update(id, Edit.of(summary.settings, Settings {
-        ..summary.settings,
-        start: minute.map(it => time.TimeOfDay.from_ms_since_midnight(60_000 * it)),
-        spacing,
-      }))
-    )
+    :set_start(minute, spacing) => {
+      starts_at = minute.map(it => time.TimeOfDay.from_ms_since_midnight(60_000 * it))
+      change = edited(summary.settings, it => { (it.start, it.spacing) = (starts_at, spacing) })
+      admin.post_call(Server.processions.update(id, change))
+    }
     :set_finished(is_finished) => admin.post_call(
       Server.processions.set_phase(
         Seen.of(summary),

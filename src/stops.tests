@@ -1,6 +1,6 @@
 import server/scenarios
 import ./account { signed_in }
-import ./festival { route_names, settings, under_way }
+import ./festival { edited, route_names, settings, under_way }
 import ./holds
 import ./main { play }
 import ./people
@@ -17,7 +17,7 @@ test "a coordinator adds, moves, renames and removes stops" with scenarios {
     expect route_names(admin, id) == ["South", "East", "West"]
 
     as_it_was = copy admin.send(Server.stops.list(id))[1]
-    renaming = Edit.of(as_it_was.details, StopDetails { name: "North" })
+    renaming = edited(as_it_was.details, it => { it.name = "North" })
     _ = admin.send(Server.stops.update(id, east, renaming))
     expect admin.send(Server.stops.remove(id, Seen.of(as_it_was))) fails e
       and e.code == "changed_elsewhere"

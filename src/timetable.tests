@@ -2,7 +2,7 @@
 import calls { Edit }
 import test_tabs { BrowserTab, css, open_blank_tab }
 import server/scenarios { wait }
-import ./festival { address, planned, time_of, timetabled }
+import ./festival { address, edited, planned, time_of, timetabled }
 import ./main { play }
 import ./processions { Settings }
 import ./stops { StopDetails }
@@ -18,7 +18,7 @@ test "the plan gives the head's arrivals, and the first stop's minutes don't cou
     with scenarios, test_tabs {
   play(() => {
     spring = timetabled()
-    spring.set_minutes("Gate", 240, 240)
+    spring.change_stop("Gate", it => { (it.walk, it.stay) = (240, 240) })
     tab = spring.open(spring.admin, :plan)
     expect planned_times(tab) == ["09:00", "09:10", "09:35", "09:50", "10:10", "10:25"]
     expect tab.is_visible("Head planned to leave at 09:00")
@@ -138,18 +138,11 @@ test "only a coordinator changes the timetable, even where it's been walked, unt
     spring = timetabled()
     spring.set_phase(:under_way)
     spring.arrive(spring.drums, "West")
-    south = copy spring.admin.send(Server.stops.list(spring.id))[2]
-    slowing = Server.stops.update(spring.id, south.id, Edit.of(south.details, StopDetails {
-      ..south.details,
-      walk: 30,
-    }))
-
-    was = spring.summary().settings
-    delaying = Server.processions.update(spring.id, Edit.of(was, Settings {
-      ..was,
-      start: time_of("10:00"),
-      spacing: 0,
-    }))
+    (south, was) = (spring.planned_stop("South"), spring.summary().settings)
+    longer_walk = edited(south.details, it => { it.walk = 30 })
+    later_start = edited(was, it => { (it.start, it.spacing) = (time_of("10:00"), 0) })
+    slowing = Server.stops.update(spring.id, south.id, longer_walk)
+    delaying = Server.processions.update(spring.id, later_start)
 
     for member in [spring.drums.marshal, spring.host] {
       expect member.send(slowing) fails e and e.kind is :forbidden

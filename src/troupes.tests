@@ -9,7 +9,7 @@ test "a coordinator sets the marching order, and removes a troupe" with scenario
     spring = planned()
     spring.admin.send(Server.troupes.move(spring.drums.id, none))
     expect spring.lineup_names() == ["Lions", "Chair", "Drums"]
-    spring.admin.send(Server.troupes.remove(Seen.of(spring.planned_troupe(0))))
+    spring.admin.send(Server.troupes.remove(Seen.of(spring.planned_troupe("Lions"))))
     expect spring.lineup_names() == ["Chair", "Drums"]
     expect spring.admin.send(Server.troupes.move(spring.drums.id, spring.lions.id)) fails e
       and e.kind is :not_found
@@ -38,9 +38,7 @@ test "marshals and hosts see only the processions that they still have a part in
       expect person.send(Server.processions.list()).map(summary => summary.id) == [spring.id]
     }
 
-    was = spring.planned_troupe(0).details
-    handing_over = Edit.of(was, TroupeDetails { ..was, marshal_id: spring.lions.marshal_id })
-    _ = spring.admin.send(Server.troupes.update(spring.drums.id, handing_over))
+    spring.change_troupe("Drums", it => { it.marshal_id = spring.lions.marshal_id })
     expect spring.drums.marshal.send(Server.processions.list()).is_empty()
   })
 }
