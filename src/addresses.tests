@@ -1,15 +1,9 @@
 // Anyone can join under any name, so a coordinator has to be able to go by the address.
 import test_tabs { BrowserTab, css }
-import server/scenarios { anonymous, checkpoint }
-import ./account { UserName, mailed_code_at }
+import server/scenarios
+import ./account { UserName, joined_as }
 import ./festival { Page, address, under_way }
 import ./main { play }
-
-fn join_as(name: UserName, email: Text) {
-  since = checkpoint()
-  anonymous().send(Server.account.join(name, email, "a-password", none))
-  anonymous().send(Server.account.join(name, email, "a-password", mailed_code_at(email, since)))
-}
 
 const false_mei: UserName = "Mei (mei@example.com)" + "\u{3000}".repeat(79)
 
@@ -32,8 +26,8 @@ test "a stranger who is named like Mei is shown with their own address" with sce
   (row, field, list) = each(("Chair", "Marshal", ".lineup"), ("South", "Host", ".route"))
   play(() => {
     spring = under_way()
-    join_as(false_mei, "stranger@example.net")
-    join_as("Mei", "mei@example.com")
+    _ = joined_as(false_mei, "stranger@example.net")
+    _ = joined_as("Mei", "mei@example.com")
     tab = spring.open(spring.admin, :plan)
     tab.resize(width, 800)
     tab.click("Change {row}")
@@ -90,7 +84,7 @@ test "whatever an account is called, its whole address is set apart wherever it'
   name = each(misleading_names)
   play(() => {
     spring = under_way()
-    join_as(name, long_address)
+    _ = joined_as(name, long_address)
     tab = spring.admin.open_tab("/")
     for (width, row, field, adding) in [
       (390, "Chair", "Marshal", "Its marshal"),
@@ -123,7 +117,7 @@ test "only a pick or a whole address chooses someone, and Escape takes other wor
     with scenarios, test_tabs {
   play(() => {
     spring = under_way()
-    join_as("cy@example.com", "stranger@example.net")
+    _ = joined_as("cy@example.com", "stranger@example.net")
     tab = spring.open(spring.admin, :plan)
     tab.click("Change Drums")
     tab.click("Edit")

@@ -126,12 +126,11 @@ test "the farthest along is taken first, and ties go by the marching order"
 
 // The version before the timetable saved these files, in a scene in which Lions and Chair were at
 // Gate, and Drums arrived at South at 09:40.
-const untimed_data = embed "untimed_data/"
+const before_the_timetable = embed "old_data/before_the_timetable/"
 
 test "an earlier version's procession has the default minutes and a blank log"
     with scenarios, test_tabs {
-  paths = untimed_data.map(((name, _)) => "data/{name}")
-  play_on(List.filled_by(paths.size, i => (paths[i][..], untimed_data[i].1)), () => {
+  play_on(before_the_timetable, () => {
     set_clock("09:42")
     (ann, hui) = (signed_in("ann"), signed_in("hui"))
     id = copy hui.send(Server.processions.list())[0].id

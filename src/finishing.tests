@@ -79,12 +79,11 @@ test "the question before finishing says how many holds will end" with scenarios
 
 // An earlier version saved these files, in a scene that held Drums at South and then finished the
 // procession. Today's version can't make them again, since that one left the hold in the rows.
-const earlier_data = embed "earlier_data/"
+const finished_with_a_hold = embed "old_data/finished_with_a_hold/"
 
 test "a procession that an earlier version finished shows no hold, and reopens with none"
     with scenarios, test_tabs {
-  paths = earlier_data.map(((name, _)) => "data/{name}")
-  play_on(List.filled_by(paths.size, i => (paths[i][..], earlier_data[i].1)), () => {
+  play_on(finished_with_a_hold, () => {
     expect stored_rows("troupes").count(row => row.value.contains("Let the road clear.")) == 1
     admin = signed_in("admin")
     summary = copy admin.send(Server.processions.list())[0]
