@@ -1,6 +1,6 @@
 import test_tabs { css }
 import server/scenarios { wait }
-import ./festival { under_way }
+import ./festival { strung_out, under_way }
 import ./main { play }
 import ./troupes
 
@@ -138,5 +138,26 @@ test "a troupe that leaves a temple before the one that it follows has overtaken
     expect tab.texts(css("td .behind")) == ["Lions has overtaken it", "Chair is close by"]
     expect tab.texts(css("td .behind.warning")) == ["Lions has overtaken it"]
     expect at_the_start == ["Lions hasn't checked in either", "Chair hasn't checked in either"]
+  })
+}
+
+test "the figures and the last times leave out a troupe while it's withdrawn"
+    with scenarios, test_tabs {
+  play(() => {
+    spring = strung_out()
+    spring.arrive(spring.drums, "Home")
+    spring.arrive(spring.lions, "West")
+    spring.admin.send(Server.troupes.set_withdrawn(spring.chair.id, true))
+    (office, temple) = (spring.open(spring.admin, :board), spring.open(spring.host, :temple))
+    expect office.texts(css(".figures dd")) == ["2 stops", "1", "1 of 2", "1 stop"]
+    expect office.is_visible("Last troupe expected at Home: 09:48")
+    expect temple.is_visible("Passed (2 of 2)") and temple.count(css(".last-expected")) == 0
+
+    spring.admin.send(Server.troupes.set_withdrawn(spring.chair.id, false))
+    wait(5s)
+    expect office.texts(css(".figures dd")) == ["5 stops", "2", "1 of 3", "1 stop"]
+    expect office.is_visible("Lions should wait at West")
+    expect temple.is_visible("Last troupe expected at South: 09:48")
+    expect office.is_visible("Last troupe expected at Home: 10:38")
   })
 }

@@ -4,13 +4,16 @@ import calls { Edit }
 import test_server { every_time }
 import test_tabs { BrowserTab, css }
 import server/scenarios { wait }
+import ./account { signed_in }
 import ./everyone
 import ./festival {
-  Festival, Page, all_three_held, confirm_hold, doubt, held, lose_replies, strung_out,
+  Festival, Page, address, all_held, all_three_held, confirm_hold, doubt, held, lose_replies,
+  strung_out,
 }
 import ./holds
 import ./main { play }
 import ./people { id_of, invited }
+import ./processions
 import ./troupes
 import ./stops
 
@@ -75,6 +78,47 @@ test "a retry of holding everyone doesn't hold a troupe that has since been rele
     expect not office.is_visible("Hold them")
     expect spring.hold_on(spring.lions) is none and spring.hold_ids() == [issued[0], issued[2]]
   })
+}
+
+test "releasing everyone again works after a try whose replies were lost"
+    with scenarios, test_tabs {
+  play(() => {
+    spring = all_held()
+    office = spring.open(spring.admin, :board)
+    office.click("Release everyone")
+    lose_replies(office, () => office.click("Release them"))
+    office.click("Cancel")
+
+    click_each(office, ["Hold everyone", "Hold them", "Release everyone", "Release them"])
+    expect office.is_visible("3 holds were released.") and spring.hold_ids() == []
+  })
+}
+
+test "creating the same procession again, after a try whose replies were lost, makes only one"
+    with scenarios, test_tabs {
+  play(() => {
+    admin = signed_in("admin")
+    tab = admin.open_tab("/")
+    lose_replies(tab, () => create_fall(tab))
+    tab.click("Cancel")
+    create_fall(tab)
+    listed = admin.send(Server.processions.list())
+    expect listed.map(it => Text(it.settings.name)) == ["Fall"]
+    expect tab.address() == address(listed[0].id, :plan)
+
+    tab.type("Troupe", "Drums")
+    click_each(tab, ["Add troupe", "Board"])
+    expect tab.is_visible("The route hasn't been planned yet.")
+    expect tab.texts(css(".figures dd")) == ["0 stops", "0", "0 of 1", "1 stop"]
+    expect tab.count(css(".last-expected")) == 0
+  })
+}
+
+fn create_fall(tab: BrowserTab) {
+  tab.click("New procession")
+  tab.type("Name", "Fall")
+  tab.type("Date", "2027-10-01")
+  tab.click("Create")
 }
 
 // Everything that can be undone, and then asked for again with the very same words.

@@ -1,6 +1,7 @@
 import tasks
 import server/scenarios
-import ./festival { under_way }
+import ./everyone
+import ./festival { planned, under_way }
 import ./main { play }
 import ./people { invited }
 import ./shuffles { orders }
@@ -20,6 +21,21 @@ test "a troupe is only held at the stop that it's at or heading for" with scenar
     expect spring.hold_on(spring.drums)?.stop == 2
     spring.admin.send(Server.troupes.set_withdrawn(spring.drums.id, true))
     expect spring.hold_on(spring.drums) is none
+  })
+}
+
+test "before the start, a troupe can withdraw and rejoin, but nobody can be held" with scenarios {
+  play(() => {
+    spring = planned()
+    for is_withdrawn in [true, false] {
+      spring.admin.send(Server.troupes.set_withdrawn(spring.drums.id, is_withdrawn))
+      expect spring.planned_troupe("Drums").is_withdrawn == is_withdrawn
+    }
+
+    expect spring.hold_at(spring.drums, "Gate") fails e
+      and e.message == "Drums can't wait at Gate from where it is now."
+    expect spring.admin.send(Server.everyone.hold(spring.id, "")) fails e
+      and e.message == "This procession hasn't started yet."
   })
 }
 

@@ -11,7 +11,7 @@ import ./people { invited }
 import ./plain { Plain, Step }
 import ./reports
 import ./steps { Screen, random_step }
-import ./troupes
+import ./troupes { TroupeDetails }
 
 test "a troupe that was passed over is named on everyone's board until it's held"
     with scenarios, test_tabs {
@@ -71,6 +71,28 @@ test "a troupe that leaves or is released is named, until it withdraws or reache
     spring.arrive(drums, "Home")
     wait(5s)
     expect not_held(office) == [] and held(office) == ["Lions is held at East"]
+  })
+}
+
+test "a troupe that's added or rejoins after everyone was held is named" with scenarios, test_tabs {
+  play(() => {
+    spring = strung_out()
+    office = spring.open(spring.admin, :board)
+    office.click("Hold everyone")
+    confirm_hold(office, "")
+    _ = spring.admin.send(Server.troupes.add(spring.id, TroupeDetails { name: "Flags" }))
+    wait(5s)
+    expect office.is_visible("0 of 3 holds acknowledged")
+      and not_held(office) == ["Not held: Flags"]
+
+    spring.admin.send(Server.troupes.set_withdrawn(spring.lions.id, true))
+    wait(5s)
+    expect office.is_visible("0 of 2 holds acknowledged")
+      and not_held(office) == ["Not held: Flags"]
+
+    spring.admin.send(Server.troupes.set_withdrawn(spring.lions.id, false))
+    wait(5s)
+    expect not_held(office) == ["Not held: Lions and Flags"]
   })
 }
 

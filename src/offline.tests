@@ -57,6 +57,24 @@ test "times count on across screens, which say that they're out of date until th
   })
 }
 
+test "the time counts on under the log, which shows none that's expected"
+    with scenarios, test_tabs {
+  play(() => {
+    spring = strung_out()
+    phone = spring.open(spring.lions.marshal, :log)
+    phone.resize(390, 800)
+    phone.set_network(:offline)
+    wait(30m + 20s)
+    phone.click("Check in")
+    wait(10s)
+    for text in ["On the way to East", "Expected at East at 09:43", "Overdue"] {
+      expect phone.is_visible(text)
+    }
+
+    expect is_marked_out_of_date(phone)
+  })
+}
+
 test "no notice covers a phone's bottom bar" with scenarios, test_tabs {
   play(() => {
     spring = strung_out()

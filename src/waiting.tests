@@ -205,3 +205,27 @@ test "after a refusal, Cancel closes the question" with scenarios, test_tabs {
     expect office.count(css("dialog")) == 0
   })
 }
+
+test "the allowed gap is changed from the board, after a refusal and through a short outage"
+    with scenarios, test_tabs {
+  play(() => {
+    spring = strung_out()
+    spring.arrive(spring.drums, "West")
+    office = spring.open(spring.admin, :board)
+    expect office.is_visible("Drums should wait at West")
+    office.click("Change")
+    office.type("Allowed gap, in stops", "21")
+    office.click("Save")
+    expect office.is_visible("Choose from 0 to 20 stops.") and office.is_enabled("Cancel")
+
+    office.type("Allowed gap, in stops", "3")
+    office.set_network(:offline)
+    office.click("Save")
+    office.press("escape")
+    expect office.is_disabled("Cancel") and office.is_visible(warning)
+    wait(10s)
+    office.set_network(:ok)
+    expect becomes_true(10s, () => office.count(css("dialog")) == 0)
+    expect office.is_visible("The line is together. Nobody needs to wait.")
+  })
+}
