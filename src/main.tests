@@ -1,5 +1,5 @@
-// Scenes run the real main on a simulated network, disk and clock. board_page.tests has examples, and
-// festival.tests has their helpers.
+// Scenes run the real main on a simulated network, disk and clock. board_page.tests has examples,
+// and festival.tests has their helpers.
 import server/scenarios
 import ./account { joined }  // so that stet eval has it
 

@@ -1,7 +1,7 @@
 // A user's own account.
 import ../../src/account
-import ./layout { Field, HomeLayout }
-import ./questions { SentNotice }
+import ./form_views { Field, SentNotice }
+import ./layout { HomeLayout }
 
 view AccountScreen() at "/account" in HomeLayout {
   var is_changed = false

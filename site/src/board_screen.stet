@@ -3,9 +3,8 @@ import locale
 import ../../src/board { Board }
 import ../../src/clock
 import ./forecast
-import ./home_screen { PhaseBadge }
 import ./layout { ProcessionLayout }
-import ./plan_screen { SettingsEditor }
+import ./procession_views { PhaseBadge, SettingsEditor }
 import ./route_map { RouteMap }
 import ./server_time { server_time }
 import ./time_views { LastExpected, OverdueTroupes }

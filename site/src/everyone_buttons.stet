@@ -4,7 +4,7 @@ import widgets/toasts
 import ../../src/board { Board }
 import ../../src/everyone { HoldCounts }
 import ./decisions
-import ./layout { Field }
+import ./form_views { Field }
 import ./questions { QuestionDialog }
 
 // A release keeps the ids of the holds that stood when its question opened.

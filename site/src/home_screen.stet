@@ -3,10 +3,11 @@ import icons { Icon }
 import locale
 import router
 import ../../src/account
-import ../../src/model { Phase }
 import ../../src/processions { Summary }
 import ../../src/rehearsal
-import ./layout { Field, HomeLayout }
+import ./form_views { Field }
+import ./layout { HomeLayout }
+import ./procession_views { PhaseBadge }
 import ./questions { QuestionDialog }
 
 view HomeScreen() at "/" in HomeLayout {
@@ -54,10 +55,6 @@ view ProcessionCard(summary: Summary) {
     </hgroup>
     <PhaseBadge phase={summary.phase}/>
   </a>
-}
-
-pub view PhaseBadge(phase: Phase) {
-  <span class="badge" class.success={phase is :under_way}>{phase.label}</span>
 }
 
 view NewProcession(on.close) {

@@ -3,9 +3,9 @@ import ../../src/account
 import ../../src/people { Person }
 import ../../src/roles { Role }
 import ./decisions
-import ./layout { Field, HomeLayout }
-import ./person_field { Identity }
-import ./questions { SentNotice }
+import ./form_views { Field, SentNotice }
+import ./layout { HomeLayout }
+import ./person_views { Identity }
 
 view PeopleScreen() at "/people" in HomeLayout {
   live everyone = await Server.people.list()

@@ -1,8 +1,8 @@
 import editing { Draft }
-import icons { Icon }
 import text_search
 import widgets/combobox
 import ../../src/people { Person }
+import ./person_views { Identity, person_among }
 
 // Picks a marshal or a host. The field then has just their address, since a name could fill it. A
 // blank field offers nobody, since the list would cover Save just after it's been cleared.
@@ -49,22 +49,4 @@ pub view PersonField(label: Str, everyone: List<Person>, edit chosen: Draft<Text
     </label>
     if @person is some(person) { <Identity person={person}/> }
   </div>
-}
-
-// Anyone can join under any name, so only the address says who this is. It has a line and a look of
-// its own, which no name can have.
-pub view Identity(person: Person, children: view()) {
-  <span class="identity">
-    <small><bdi class="name">{person.name}</bdi>children()</small>
-    <span class="address"><Icon name={icons.mail}/>{person.email}</span>
-  </span>
-}
-
-pub fn person_among(everyone: [Person], id: Text?) -> read Person? {
-  everyone.first_where(person => person.id == id)
-}
-
-// Goes just after a marshal's or a host's name.
-pub view DisabledWarning() {
-  " " <span class="badge warning">"Account disabled"</span>
 }

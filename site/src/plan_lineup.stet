@@ -10,9 +10,10 @@ import ../../src/model { Kind }
 import ../../src/people { Person }
 import ../../src/troupes { PlannedTroupe, TroupeDetails }
 import ./decisions
-import ./layout { Field }
-import ./person_field { DisabledWarning, Identity, PersonField, person_among }
-import ./questions { QuestionDialog, SentNotice }
+import ./form_views { Field, SentNotice }
+import ./person_field { PersonField }
+import ./person_views { DisabledWarning, Identity, person_among }
+import ./questions { QuestionDialog }
 import ./troupe_views { Emblem }
 
 pub view Lineup(id: Text, lineup: List<PlannedTroupe>, everyone: List<Person>) {

@@ -10,9 +10,10 @@ import ../../src/board { Board }
 import ../../src/people { Person }
 import ../../src/stops { PlannedStop, StopDetails }
 import ./decisions
-import ./layout { Field }
-import ./person_field { DisabledWarning, Identity, PersonField, person_among }
-import ./questions { QuestionDialog, SentNotice }
+import ./form_views { Field, SentNotice }
+import ./person_field { PersonField }
+import ./person_views { DisabledWarning, Identity, person_among }
+import ./questions { QuestionDialog }
 import ./time_views { PlannedTime }
 
 pub view Route(board: Board, route: List<PlannedStop>, everyone: List<Person>) {

@@ -1,6 +1,5 @@
 // Where a coordinator sets a procession up, starts it and finishes it.
 import calls
-import editing { Draft }
 import locale
 import router
 import widgets/dialog
@@ -11,10 +10,10 @@ import ../../src/board
 import ../../src/stops
 import ../../src/troupes
 import ./decisions
-import ./layout { Field, ProcessionLayout }
+import ./layout { ProcessionLayout }
 import ./plan_lineup { Lineup }
 import ./plan_route { Route }
-import ./questions { QuestionDialog }
+import ./procession_views { SettingsEditor }
 
 view PlanScreen(id: Text) at "/processions/{id}/plan" in ProcessionLayout {
   live current = await Server.board.get(id)
@@ -94,42 +93,4 @@ view Controls(summary: Summary, hold_count: Int) {
   if @is_editing {
     <SettingsEditor summary={summary} on.close={@is_editing = false}/>
   }
-}
-
-pub view SettingsEditor(summary: Summary, on.close) {
-  var draft = Draft.of(summary.settings)
-  live asked = decisions.question("settings")
-  live is_waiting = not Server.processions.update.pending.is_empty()
-
-  <QuestionDialog label="Procession settings" is_waiting={@is_waiting} on.close={on.close()}>
-    <h2>"Settings"</h2>
-    <form
-      id="settings"
-      edits={edit @draft}
-      key={summary.id}
-      on.submit={
-        await Server.processions.update(summary.id, form, _decision_id: @asked.id)
-        on.close()
-      }
-    >
-      <Field label="Name" value={edit @draft.name} required/>
-      <Field label="Date" type="date" value={edit @draft.day} required/>
-      <Field label="Allowed gap, in stops" type="number" value={edit @draft.allowed_gap} required/>
-      <p class="muted">
-        "A wait is suggested when the following troupe is more stops behind than this."
-      </p>
-      <Field label="Start time (optional)" type="time" value={edit @draft.start}/>
-      <p class="muted">"When the head leaves the first stop, in Taiwan time."</p>
-      <Field
-        label="Spacing between troupes, in minutes"
-        type="number"
-        value={edit @draft.spacing}
-        required
-      />
-      <footer>
-        <button type="button" disabled={@is_waiting} on.click={on.close()}>"Cancel"</button>
-        <button class="primary">"Save"</button>
-      </footer>
-    </form>
-  </QuestionDialog>
 }

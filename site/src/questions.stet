@@ -1,5 +1,6 @@
 // What's been sent can't be called back, so nothing offers to while it waits for the server.
 import widgets/dialog
+import ./form_views { SentNotice }
 
 // A dialog whose form calls the server. That form has to disable its Cancel while it `is_waiting`.
 pub view QuestionDialog(label: Str, is_waiting: Bool, on.close, children: view()) {
@@ -7,10 +8,4 @@ pub view QuestionDialog(label: Str, is_waiting: Bool, on.close, children: view()
     children()
     <SentNotice is_waiting={is_waiting}/>
   </dialog.Dialog>
-}
-
-pub view SentNotice(is_waiting: Bool) {
-  if is_waiting {
-    <p class="alert warning">"This is on its way, and can't be called back."</p>
-  }
 }

@@ -2,8 +2,7 @@
 import calls
 import ../../share/joining { anyone_may_join }
 import ../../src/account
-import ./layout { Field }
-import ./questions { SentNotice }
+import ./form_views { Field, SentNotice }
 
 pub view SignInForm() {
   var is_joining = false

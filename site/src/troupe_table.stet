@@ -7,8 +7,8 @@ import ../../src/holds
 import ../../src/troupes
 import ./decisions
 import ./forecast { Outlook }
-import ./layout { Field }
-import ./person_field { DisabledWarning }
+import ./form_views { Field }
+import ./person_views { DisabledWarning }
 import ./questions { QuestionDialog }
 import ./time_views { ExpectedNext, OverdueFlag }
 import ./troupe_views { Emblem, Flags }
