@@ -5,13 +5,13 @@ import ../../src/board { Board }
 import ../../src/everyone { HoldCounts }
 import ./decisions
 import ./form_views { Field }
-import ./questions { QuestionDialog }
+import ./questions { Question }
 
 // A release keeps the ids of the holds that stood when its question opened.
-type Question = hold | release(counted: List<Text>)
+type Asking = hold | release(counted: List<Text>)
 
 pub view EveryoneButtons(board: Board) {
-  var asking: Question? = none
+  var asking: Asking? = none
   live standing = board.troupes.filter_map(troupe => troupe.hold?.id)
 
   <div class="row">
@@ -22,10 +22,10 @@ pub view EveryoneButtons(board: Board) {
       </button>
     }
   </div>
-  if @asking is some(question) {
-    match question {
-      :hold => <HoldDialog id={board.summary.id} on.close={@asking = none}/>
-      :release(counted) => <ReleaseDialog
+  if @asking is some(asking) {
+    match asking {
+      :hold => <HoldEveryone id={board.summary.id} on.close={@asking = none}/>
+      :release(counted) => <ReleaseEveryone
         id={board.summary.id}
         counted={counted}
         on.close={@asking = none}
@@ -34,31 +34,27 @@ pub view EveryoneButtons(board: Board) {
   }
 }
 
-view HoldDialog(id: Text, on.close) {
-  live asked = decisions.question("hold-everyone")
-  live is_waiting = not Server.everyone.hold.pending.is_empty()
+view HoldEveryone(id: Text, on.close) {
+  live decision = decisions.question("hold-everyone")
 
-  <QuestionDialog label="Hold everyone?" is_waiting={@is_waiting} on.close={on.close()}>
-    <h2>"Hold everyone?"</h2>
-    <p>
+  <Question
+    title="Hold everyone?"
+    detail={
       "Each troupe will wait at its stop, or at the next if it's on the road. A troupe can't be "
-      "held during rites, before checking in, or at the last stop."
-    </p>
-    <form
-      id="hold-everyone"
-      on.submit={
-        counts = await Server.everyone.hold(id, form, _decision_id: @asked.id)
-        announce_held(counts)
-        on.close()
-      }
-    >
-      <Field label="Message for the marshals (optional)" name="note" autofocus autocomplete="off"/>
-      <footer>
-        <button type="button" disabled={@is_waiting} on.click={on.close()}>"Cancel"</button>
-        <button class="primary">"Hold them"</button>
-      </footer>
-    </form>
-  </QuestionDialog>
+        + "held during rites, before checking in, or at the last stop."
+    }
+    accept="Hold them"
+    decision={@decision}
+    is_waiting={not Server.everyone.hold.pending.is_empty()}
+    on.submit={
+      counts = await Server.everyone.hold(id, form, _decision_id: @decision.id)
+      announce_held(counts)
+      on.close()
+    }
+    on.close={on.close()}
+  >
+    <Field label="Message for the marshals (optional)" name="note" autofocus autocomplete="off"/>
+  </Question>
 }
 
 fn announce_held(counts: HoldCounts) {
@@ -71,24 +67,19 @@ fn announce_held(counts: HoldCounts) {
   }
 }
 
-// `dialog.confirm` would take its question away with the button, when the last hold ends.
-view ReleaseDialog(id: Text, counted: List<Text>, on.close) {
-  live is_waiting = not Server.everyone.release.pending.is_empty()
-
-  <QuestionDialog label="Release everyone?" is_waiting={@is_waiting} on.close={on.close()}>
-    <h2>"Release everyone?"</h2>
-    <p>"{counted.size.with_noun("hold", "holds")} will end."</p>
-    <form
-      on.submit={
-        released = await Server.everyone.release(id, counted)
-        toasts.show("{released.with_noun("hold was", "holds were")} released.")
-        on.close()
-      }
-    >
-      <footer>
-        <button type="button" disabled={@is_waiting} on.click={on.close()}>"Cancel"</button>
-        <button class="primary">"Release them"</button>
-      </footer>
-    </form>
-  </QuestionDialog>
+// `dialog.confirm` would take its question away with the button, when the last hold ends. This
+// needs no decision id, since a later release names other holds.
+view ReleaseEveryone(id: Text, counted: List<Text>, on.close) {
+  <Question
+    title="Release everyone?"
+    detail="{counted.size.with_noun("hold", "holds")} will end."
+    accept="Release them"
+    is_waiting={not Server.everyone.release.pending.is_empty()}
+    on.submit={
+      released = await Server.everyone.release(id, counted)
+      toasts.show("{released.with_noun("hold was", "holds were")} released.")
+      on.close()
+    }
+    on.close={on.close()}
+  />
 }

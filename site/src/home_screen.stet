@@ -8,7 +8,7 @@ import ../../src/rehearsal
 import ./form_views { Field }
 import ./layout { HomeLayout }
 import ./procession_views { PhaseBadge }
-import ./questions { QuestionDialog }
+import ./questions { Question }
 
 view HomeScreen() at "/" in HomeLayout {
   live summaries = await Server.processions.list()
@@ -57,24 +57,21 @@ view ProcessionCard(summary: Summary) {
   </a>
 }
 
+// This has no decision id, so that trying again after a lost reply doesn't create a second one.
 view NewProcession(on.close) {
-  live is_waiting = not Server.processions.create.pending.is_empty()
-
-  <QuestionDialog label="New procession" is_waiting={@is_waiting} on.close={on.close()}>
-    <h2>"Plan a procession"</h2>
-    <form
-      on.submit={
-        id = await Server.processions.create(form)
-        router.push("/processions/{id}/plan")
-      }
-    >
-      <Field label="Name" name="name" required autofocus autocomplete="off"/>
-      <Field label="Date" name="day" type="date" required/>
-      <Field label="Allowed gap, in stops" name="allowed_gap" type="number" value="1" required/>
-      <footer>
-        <button type="button" disabled={@is_waiting} on.click={on.close()}>"Cancel"</button>
-        <button class="primary">"Create"</button>
-      </footer>
-    </form>
-  </QuestionDialog>
+  <Question
+    title="Plan a procession"
+    label="New procession"
+    accept="Create"
+    is_waiting={not Server.processions.create.pending.is_empty()}
+    on.submit={
+      id = await Server.processions.create(form)
+      router.push("/processions/{id}/plan")
+    }
+    on.close={on.close()}
+  >
+    <Field label="Name" name="name" required autofocus autocomplete="off"/>
+    <Field label="Date" name="day" type="date" required/>
+    <Field label="Allowed gap, in stops" name="allowed_gap" type="number" value="1" required/>
+  </Question>
 }

@@ -13,7 +13,7 @@ import ./decisions
 import ./form_views { Field, SentNotice }
 import ./person_field { PersonField }
 import ./person_views { DisabledWarning, Identity, person_among }
-import ./questions { QuestionDialog }
+import ./questions { Question }
 import ./troupe_views { Emblem }
 
 pub view Lineup(id: Text, lineup: List<PlannedTroupe>, everyone: List<Person>) {
@@ -101,29 +101,25 @@ view TroupeRow(troupe: PlannedTroupe, everyone: List<Person>) {
 
 view TroupeEditor(troupe: PlannedTroupe, everyone: List<Person>, on.close) {
   var draft = Draft.of(troupe.details)
-  live asked = decisions.question("edit-{troupe.id}")
-  live is_waiting = not Server.troupes.update.pending.is_empty()
+  live decision = decisions.question("edit-{troupe.id}")
 
-  <QuestionDialog label="Edit a troupe" is_waiting={@is_waiting} on.close={on.close()}>
-    <h2>"Edit a troupe"</h2>
-    <form
-      id="edit-{troupe.id}"
-      edits={edit @draft}
-      key={troupe.id}
-      on.submit={
-        await Server.troupes.update(troupe.id, form, _decision_id: @asked.id)
-        on.close()
-      }
-    >
-      <Field label="Name" value={edit @draft.name} required/>
-      <KindField kind={edit @draft.kind}/>
-      <PersonField label="Marshal" everyone={everyone} chosen={edit @draft.marshal_id}/>
-      <footer>
-        <button type="button" disabled={@is_waiting} on.click={on.close()}>"Cancel"</button>
-        <button class="primary">"Save"</button>
-      </footer>
-    </form>
-  </QuestionDialog>
+  <Question
+    title="Edit a troupe"
+    accept="Save"
+    decision={@decision}
+    is_waiting={not Server.troupes.update.pending.is_empty()}
+    edits={edit @draft}
+    key={troupe.id}
+    on.submit={
+      await Server.troupes.update(troupe.id, form, _decision_id: @decision.id)
+      on.close()
+    }
+    on.close={on.close()}
+  >
+    <Field label="Name" value={edit @draft.name} required/>
+    <KindField kind={edit @draft.kind}/>
+    <PersonField label="Marshal" everyone={everyone} chosen={edit @draft.marshal_id}/>
+  </Question>
 }
 
 view KindField(edit kind: Draft<Kind>) {

@@ -13,7 +13,7 @@ import ./decisions
 import ./form_views { Field, SentNotice }
 import ./person_field { PersonField }
 import ./person_views { DisabledWarning, Identity, person_among }
-import ./questions { QuestionDialog }
+import ./questions { Question }
 import ./time_views { PlannedTime }
 
 pub view Route(board: Board, route: List<PlannedStop>, everyone: List<Person>) {
@@ -104,29 +104,25 @@ view StopRow(board: Board, stop: PlannedStop, everyone: List<Person>) {
 
 view StopEditor(id: Text, stop: PlannedStop, everyone: List<Person>, on.close) {
   var draft = Draft.of(stop.details)
-  live asked = decisions.question("edit-{stop.id}")
-  live is_waiting = not Server.stops.update.pending.is_empty()
+  live decision = decisions.question("edit-{stop.id}")
 
-  <QuestionDialog label="Edit a stop" is_waiting={@is_waiting} on.close={on.close()}>
-    <h2>"Edit a stop"</h2>
-    <form
-      id="edit-{stop.id}"
-      edits={edit @draft}
-      key={stop.id}
-      on.submit={
-        await Server.stops.update(id, stop.id, form, _decision_id: @asked.id)
-        on.close()
-      }
-    >
-      <Field label="Name" value={edit @draft.name} required/>
-      <PersonField label="Host" everyone={everyone} chosen={edit @draft.host_id}/>
-      <MinuteFields draft={edit @draft}/>
-      <footer>
-        <button type="button" disabled={@is_waiting} on.click={on.close()}>"Cancel"</button>
-        <button class="primary">"Save"</button>
-      </footer>
-    </form>
-  </QuestionDialog>
+  <Question
+    title="Edit a stop"
+    accept="Save"
+    decision={@decision}
+    is_waiting={not Server.stops.update.pending.is_empty()}
+    edits={edit @draft}
+    key={stop.id}
+    on.submit={
+      await Server.stops.update(id, stop.id, form, _decision_id: @decision.id)
+      on.close()
+    }
+    on.close={on.close()}
+  >
+    <Field label="Name" value={edit @draft.name} required/>
+    <PersonField label="Host" everyone={everyone} chosen={edit @draft.host_id}/>
+    <MinuteFields draft={edit @draft}/>
+  </Question>
 }
 
 view MinuteFields(edit draft: Draft<StopDetails>) {

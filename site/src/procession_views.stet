@@ -4,7 +4,7 @@ import ../../src/model { Phase }
 import ../../src/processions { Summary }
 import ./decisions
 import ./form_views { Field }
-import ./questions { QuestionDialog }
+import ./questions { Question }
 
 pub view PhaseBadge(phase: Phase) {
   <span class="badge" class.success={phase is :under_way}>{phase.label}</span>
@@ -12,38 +12,35 @@ pub view PhaseBadge(phase: Phase) {
 
 pub view SettingsEditor(summary: Summary, on.close) {
   var draft = Draft.of(summary.settings)
-  live asked = decisions.question("settings")
-  live is_waiting = not Server.processions.update.pending.is_empty()
+  live decision = decisions.question("settings")
 
-  <QuestionDialog label="Procession settings" is_waiting={@is_waiting} on.close={on.close()}>
-    <h2>"Settings"</h2>
-    <form
-      id="settings"
-      edits={edit @draft}
-      key={summary.id}
-      on.submit={
-        await Server.processions.update(summary.id, form, _decision_id: @asked.id)
-        on.close()
-      }
-    >
-      <Field label="Name" value={edit @draft.name} required/>
-      <Field label="Date" type="date" value={edit @draft.day} required/>
-      <Field label="Allowed gap, in stops" type="number" value={edit @draft.allowed_gap} required/>
-      <p class="muted">
-        "A wait is suggested when the following troupe is more stops behind than this."
-      </p>
-      <Field label="Start time (optional)" type="time" value={edit @draft.start}/>
-      <p class="muted">"When the head leaves the first stop, in Taiwan time."</p>
-      <Field
-        label="Spacing between troupes, in minutes"
-        type="number"
-        value={edit @draft.spacing}
-        required
-      />
-      <footer>
-        <button type="button" disabled={@is_waiting} on.click={on.close()}>"Cancel"</button>
-        <button class="primary">"Save"</button>
-      </footer>
-    </form>
-  </QuestionDialog>
+  <Question
+    title="Settings"
+    label="Procession settings"
+    accept="Save"
+    decision={@decision}
+    is_waiting={not Server.processions.update.pending.is_empty()}
+    edits={edit @draft}
+    key={summary.id}
+    on.submit={
+      await Server.processions.update(summary.id, form, _decision_id: @decision.id)
+      on.close()
+    }
+    on.close={on.close()}
+  >
+    <Field label="Name" value={edit @draft.name} required/>
+    <Field label="Date" type="date" value={edit @draft.day} required/>
+    <Field label="Allowed gap, in stops" type="number" value={edit @draft.allowed_gap} required/>
+    <p class="muted">
+      "A wait is suggested when the following troupe is more stops behind than this."
+    </p>
+    <Field label="Start time (optional)" type="time" value={edit @draft.start}/>
+    <p class="muted">"When the head leaves the first stop, in Taiwan time."</p>
+    <Field
+      label="Spacing between troupes, in minutes"
+      type="number"
+      value={edit @draft.spacing}
+      required
+    />
+  </Question>
 }

@@ -9,7 +9,7 @@ import ./decisions
 import ./forecast { Outlook }
 import ./form_views { Field }
 import ./person_views { DisabledWarning }
-import ./questions { QuestionDialog }
+import ./questions { Question }
 import ./time_views { ExpectedNext, OverdueFlag }
 import ./troupe_views { Emblem, Flags }
 import ./wording
@@ -65,7 +65,7 @@ view Table(board: Board, outlooks: [Outlook], with_disabled_marshal: List<Text> 
   </data_table.Table>
   if @table.page_count > 1 { <data_table.Footer table={@table}/> }
   if @holding is some(holding) {
-    <HoldDialog holding={holding} on.close={@holding = none}/>
+    <HoldTroupe holding={holding} on.close={@holding = none}/>
   }
 }
 
@@ -110,24 +110,22 @@ view Cell(
   }
 }
 
-view HoldDialog(holding: Holding, on.close) {
-  live asked = decisions.question("hold-{holding.troupe.id}")
-  live is_waiting = not Server.holds.issue.pending.is_empty()
+view HoldTroupe(holding: Holding, on.close) {
+  live decision = decisions.question("hold-{holding.troupe.id}")
 
-  <QuestionDialog label="Issue a hold" is_waiting={@is_waiting} on.close={on.close()}>
-    <h2>"Hold {holding.troupe.name} at {holding.stop.name}"</h2>
-    <form
-      id="hold-{holding.troupe.id}"
-      on.submit={
-        await Server.holds.issue(holding.troupe.id, holding.stop.id, form, _decision_id: @asked.id)
-        on.close()
-      }
-    >
-      <Field label="Message for the marshal (optional)" name="note" autofocus autocomplete="off"/>
-      <footer>
-        <button type="button" disabled={@is_waiting} on.click={on.close()}>"Cancel"</button>
-        <button class="primary">"Issue the hold"</button>
-      </footer>
-    </form>
-  </QuestionDialog>
+  <Question
+    title="Hold {holding.troupe.name} at {holding.stop.name}"
+    label="Issue a hold"
+    accept="Issue the hold"
+    decision={@decision}
+    is_waiting={not Server.holds.issue.pending.is_empty()}
+    on.submit={
+      // allow(unchecked-edit): only the title shows saved values, and the message starts blank.
+      await Server.holds.issue(holding.troupe.id, holding.stop.id, form, _decision_id: @decision.id)
+      on.close()
+    }
+    on.close={on.close()}
+  >
+    <Field label="Message for the marshal (optional)" name="note" autofocus autocomplete="off"/>
+  </Question>
 }
