@@ -2,7 +2,7 @@
 import locale
 import ../../src/board { Board }
 import ../../src/clock
-import ./forecast
+import ./forecast { TimedBoard }
 import ./layout { ProcessionLayout }
 import ./procession_views { PhaseBadge, SettingsEditor }
 import ./route_map { RouteMap }
@@ -15,7 +15,7 @@ import ./wording
 view BoardScreen(id: Text) at "/processions/{id}" in ProcessionLayout {
   live current = await Server.board.get(id)
   live heard = await Server.clock.now()
-  live outlooks = forecast.outlooks(@current, server_time(@heard))
+  live timed = TimedBoard(@current, server_time(@heard))
 
   <header>
     <hgroup>
@@ -25,19 +25,19 @@ view BoardScreen(id: Text) at "/processions/{id}" in ProcessionLayout {
         <PhaseBadge phase={@current.summary.phase}/>
       </p>
       if not @current.stops.is_empty() {
-        <LastExpected board={@current} outlooks={@outlooks} stop={@current.stops.size - 1}/>
+        <LastExpected timed={@timed} stop={@current.stops.size - 1}/>
       }
     </hgroup>
     <Figures board={@current}/>
   </header>
-  <OverdueTroupes board={@current} outlooks={@outlooks}/>
+  <OverdueTroupes timed={@timed}/>
   <div class="overview">
     if @current.summary.phase is :under_way { <Waits board={@current}/> }
     <RouteMap board={@current}/>
   </div>
   <section>
     <h2>"Marching order"</h2>
-    <TroupeTable board={@current} outlooks={@outlooks}/>
+    <TroupeTable timed={@timed}/>
   </section>
 }
 

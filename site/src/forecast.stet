@@ -55,12 +55,21 @@ fn is_overdue(board: Board, troupe: BoardTroupe, now: Moment) -> Bool {
   now > max(due, max(progress.reported_at else due, troupe.released_at else due)) + grace
 }
 
-// What to expect of one troupe. `times` has a place for every stop of the route.
-pub data Outlook { times: List<Moment?>, is_overdue: Bool }
+// A troupe, and what to expect of it. `times` has a place for every stop of the route.
+pub data Outlook { troupe: BoardTroupe, times: List<Moment?>, is_overdue: Bool }
 
-// Gives one for each troupe, in marching order.
-pub fn outlooks(board: Board, now: Moment) -> List<Outlook> {
+// A board, with an outlook for each of its troupes in marching order.
+pub type TimedBoard { pub readonly board: Board, pub readonly outlooks: List<Outlook> }
+  claim @outlooks.size == @board.troupes.size
+  claim every place, outlook in @outlooks { outlook.troupe == @board.troupes[place] }
+
+pub fn TimedBoard.new(board: Board, now: Moment) -> TimedBoard {
+  TimedBoard { board, outlooks: outlooks(board, now) }
+}
+
+fn outlooks(board: Board, now: Moment) -> List<Outlook> {
   claim result.size == board.troupes.size
+  claim every place, troupe in board.troupes { result[place].troupe == troupe }
   claim every place, troupe in board.troupes { are_sound(result[place].times, board, troupe, now) }
 
   claim every place, troupe in board.troupes {
@@ -75,11 +84,12 @@ pub fn outlooks(board: Board, now: Moment) -> List<Outlook> {
     }
   }
 
-  var found = List.filled(board.troupes.size, Outlook { times: [], is_overdue: false })
+  var found = board.troupes.map(troupe => Outlook { troupe, times: [], is_overdue: false })
   var ahead = List<Moment?>.filled(board.stops.size, none)
   order = farthest_first(board)
   for done, place in order {
     invariant found.size == board.troupes.size and ahead.size == board.stops.size
+    invariant every other, outlook in found { outlook.troupe == board.troupes[other] }
     invariant every taken in order[..done] {
       are_sound(found[taken].times, board, board.troupes[taken], now)
         and found[taken].is_overdue == should_be_overdue(board, board.troupes[taken], now)
@@ -100,7 +110,7 @@ pub fn outlooks(board: Board, now: Moment) -> List<Outlook> {
       times[stop]
     })
 
-    found[place] = Outlook { times, is_overdue: is_overdue(board, troupe, now) }
+    found[place] = Outlook { troupe, times, is_overdue: is_overdue(board, troupe, now) }
   }
 
   found
@@ -144,42 +154,43 @@ fn times_behind(board: Board, troupe: BoardTroupe, ahead: [Moment?], now: Moment
 
 pub type LastArrival = nobody_coming | not_known | at(Moment)
 
-pub fn last_arrival(board: Board, expected: [Outlook], stop: Size) -> LastArrival {
-  require expected.size == board.troupes.size and expected.all(it => stop < it.times.size)
+pub fn TimedBoard.last_arrival(self, stop: Size) -> LastArrival {
+  require @outlooks.all(outlook => stop < outlook.times.size)
   claim (result is :nobody_coming)
-    == (board.summary.phase is :finished
-      or every troupe in board.troupes { not is_coming(troupe, stop) })
+    == (@board.summary.phase is :finished
+      or every troupe in @board.troupes { not is_coming(troupe, stop) })
   claim if result is :not_known {
-    any place, troupe in board.troupes {
-      is_coming(troupe, stop) and expected[place].times[stop] is none
+    any outlook in @outlooks {
+      is_coming(outlook.troupe, stop) and outlook.times[stop] is none
     }
   }
 
   claim if result is :at(last) {
-    (any place, troupe in board.troupes {
-      is_coming(troupe, stop) and expected[place].times[stop] == last
+    (any outlook in @outlooks {
+      is_coming(outlook.troupe, stop) and outlook.times[stop] == last
     })
-      and every place, troupe in board.troupes {
-        if is_coming(troupe, stop) { expected[place].times[stop] is some(time) and time <= last }
+      and every outlook in @outlooks {
+        if is_coming(outlook.troupe, stop) { outlook.times[stop] is some(time) and time <= last }
       }
   }
 
-  if board.summary.phase is :finished { return :nobody_coming }
+  if @board.summary.phase is :finished { return :nobody_coming }
   var last = LastArrival.nobody_coming
-  for place, troupe in board.troupes {
-    invariant every earlier in 0..place {
-      if is_coming(board.troupes[earlier], stop) {
-        expected[earlier].times[stop] is some(time) and last is :at(latest) and time <= latest
+  for place, outlook in @outlooks {
+    invariant every earlier in @outlooks[..place] {
+      if is_coming(earlier.troupe, stop) {
+        earlier.times[stop] is some(time) and last is :at(latest) and time <= latest
       }
     }
 
     invariant last is :nobody_coming
-      or last is :at(latest) and any earlier in 0..place {
-        is_coming(board.troupes[earlier], stop) and expected[earlier].times[stop] == latest
+      or last is :at(latest) and any earlier in @outlooks[..place] {
+        is_coming(earlier.troupe, stop) and earlier.times[stop] == latest
       }
 
+    troupe = outlook.troupe
     if troupe.is_withdrawn or troupe.progress.position.stops_reached() > stop { continue }
-    time = expected[place].times[stop] else return :not_known
+    time = outlook.times[stop] else return :not_known
     last = :at(if last is :at(latest) { max(latest, time) } else { time })
   }
 

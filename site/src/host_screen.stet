@@ -3,7 +3,7 @@ import widgets/relative_time { RelativeTime }
 import ../../src/board { Board, BoardTroupe }
 import ../../src/clock
 import ../../src/logs { Visit }
-import ./forecast { Outlook }
+import ./forecast { Outlook, TimedBoard }
 import ./layout { ProcessionLayout }
 import ./server_time { server_time }
 import ./time_views { ExpectedAt, LastExpected, PlannedTime }
@@ -14,7 +14,7 @@ import ./wording
 view HostScreen(id: Text, edit stop: Text = "") at "/processions/{id}/temple" in ProcessionLayout {
   live current = await Server.board.get(id)
   live heard = await Server.clock.now()
-  live outlooks = forecast.outlooks(@current, server_time(@heard))
+  live timed = TimedBoard(@current, server_time(@heard))
   live stops = @current.stops
   live index = @stops.find_where(it => it.id == @stop) else own_stop(@current)
 
@@ -24,7 +24,7 @@ view HostScreen(id: Text, edit stop: Text = "") at "/processions/{id}/temple" in
         <h1>{shown.name}</h1>
         <p>"Stop {@index + 1} of {@stops.size} · {@current.summary.phase.label}"</p>
         <PlannedTime board={@current} stop={@index}/>
-        <LastExpected board={@current} outlooks={@outlooks} stop={@index}/>
+        <LastExpected timed={@timed} stop={@index}/>
       </hgroup>
       <select aria-label="Temple" value={shown.id} on.change={@stop = value}>
         for i, choice in @stops {
@@ -34,7 +34,7 @@ view HostScreen(id: Text, edit stop: Text = "") at "/processions/{id}/temple" in
         }
       </select>
     </header>
-    <Arrivals board={@current} outlooks={@outlooks} stop={@index}/>
+    <Arrivals timed={@timed} stop={@index}/>
   } else {
     <p class="empty">"The route hasn't been planned yet."</p>
   }
@@ -53,10 +53,10 @@ fn stops_away(troupe: BoardTroupe, stop: Int) -> Int {
 }
 
 // The nearest comes first, and those that are level stay in marching order.
-fn coming_to(board: Board, stop: Int) -> List<BoardTroupe> {
-  marching(board)
-    .filter(troupe => stops_away(troupe, stop) > 0)
-    .sorted_by(troupe => -troupe.progress.position.step())
+fn coming_to(timed: TimedBoard, stop: Int) -> List<Outlook> {
+  timed.outlooks
+    .filter(it => not it.troupe.is_withdrawn and stops_away(it.troupe, stop) > 0)
+    .sorted_by(it => -it.troupe.progress.position.step())
 }
 
 // Someone may host several stops, as where a procession both starts and ends. They get the first
@@ -71,31 +71,30 @@ fn own_stop(board: Board) -> Int {
   board.stops.find_last_where(stop => stop.is_mine) else 0
 }
 
-view Arrivals(board: Board, outlooks: [Outlook], stop: Int) {
-  live troupes = marching(board)
-  live passed = @troupes.filter(troupe => has_passed(troupe, stop))
-  live here = @troupes.filter(troupe => troupe.progress.position is :at(at) and at == stop)
-  live coming = coming_to(board, stop)
-  live visits = Server.logs.at_stop(board.summary.id, board.stops[stop].id)
+view Arrivals(timed: TimedBoard, stop: Int) {
+  live board = timed.board
+  live line = timed.outlooks.filter(it => not it.troupe.is_withdrawn)
+  live passed = @line.filter(it => has_passed(it.troupe, stop))
+  live here = @line.filter(it => it.troupe.progress.position is :at(at) and at == stop)
+  live coming = coming_to(timed, stop)
+  live visits = Server.logs.at_stop(@board.summary.id, @board.stops[stop].id)
 
   <div class="columns">
     <section class="card stack next">
       <h2>"Coming next"</h2>
       <TroupeList
-        board={board}
-        outlooks={outlooks}
+        board={@board}
         stop={stop}
-        troupes={@coming[..min(1, @coming.size)]}
+        outlooks={@coming[..min(1, @coming.size)]}
         empty="Nobody else is coming."
       />
     </section>
     <section class="card stack here">
       <h2>"Here now"</h2>
       <TroupeList
-        board={board}
-        outlooks={outlooks}
+        board={@board}
         stop={stop}
-        troupes={@here}
+        outlooks={@here}
         visits={@visits else []}
         empty="Nobody is here just now."
       />
@@ -103,29 +102,27 @@ view Arrivals(board: Board, outlooks: [Outlook], stop: Int) {
   </div>
 
   // The head of a long line can come back to a temple before its tail has passed.
-  if board.stops[stop].is_mine {
-    for index, other in board.stops if other.is_mine and index != stop {
-      <AlsoComing board={board} outlooks={outlooks} stop={index}/>
+  if @board.stops[stop].is_mine {
+    for index, other in @board.stops if other.is_mine and index != stop {
+      <AlsoComing timed={timed} stop={index}/>
     }
   }
   <div class="columns">
     <section class="stack coming">
       <h2>"Yet to pass ({@coming.size})"</h2>
       <TroupeList
-        board={board}
-        outlooks={outlooks}
+        board={@board}
         stop={stop}
-        troupes={@coming}
+        outlooks={@coming}
         empty="There's nobody left to come."
       />
     </section>
     <section class="stack passed">
-      <h2>"Passed ({@passed.size} of {@troupes.size})"</h2>
+      <h2>"Passed ({@passed.size} of {@line.size})"</h2>
       <TroupeList
-        board={board}
-        outlooks={outlooks}
+        board={@board}
         stop={stop}
-        troupes={@passed}
+        outlooks={@passed}
         visits={@visits else []}
         empty="Nobody has passed yet."
       />
@@ -133,64 +130,45 @@ view Arrivals(board: Board, outlooks: [Outlook], stop: Int) {
   </div>
 }
 
-view AlsoComing(board: Board, outlooks: [Outlook], stop: Int) {
-  live coming = coming_to(board, stop)
+view AlsoComing(timed: TimedBoard, stop: Int) {
+  live coming = coming_to(timed, stop)
 
   if @coming.first() is some(nearest) {
     <section class="card stack next">
-      <h2>"Coming next to {wording.numbered_stop(board, stop)}"</h2>
-      <ul class="list">
-        <TroupeRow
-          board={board}
-          troupe={nearest}
-          outlook={outlooks[nearest.number - 1]}
-          stop={stop}
-        />
-      </ul>
+      <h2>"Coming next to {wording.numbered_stop(timed.board, stop)}"</h2>
+      <ul class="list"><TroupeRow board={timed.board} stop={stop} outlook={nearest}/></ul>
     </section>
   }
 }
 
-view TroupeList(
-  board: Board,
-  outlooks: [Outlook],
-  stop: Int,
-  troupes: [BoardTroupe],
-  empty: Str,
-  visits: [Visit] = [],
-) {
-  if troupes.is_empty() {
+view TroupeList(board: Board, stop: Int, outlooks: [Outlook], empty: Str, visits: [Visit] = []) {
+  if outlooks.is_empty() {
     <p class="muted">{empty}</p>
   } else {
     <ul class="list">
-      for troupe in troupes {
+      for outlook in outlooks key outlook.troupe.id {
         <TroupeRow
           board={board}
-          troupe={troupe}
-          outlook={outlooks[troupe.number - 1]}
           stop={stop}
-          visit={visits.first_where(it => it.id == troupe.id)}
+          outlook={outlook}
+          visit={visits.first_where(it => it.id == outlook.troupe.id)}
         />
       }
     </ul>
   }
 }
 
-view TroupeRow(
-  board: Board,
-  troupe: BoardTroupe,
-  outlook: Outlook,
-  stop: Int,
-  visit: Visit? = none,
-) {
-  live away = stops_away(troupe, stop)
+view TroupeRow(board: Board, stop: Int, outlook: Outlook, visit: Visit? = none) {
+  live away = stops_away(outlook.troupe, stop)
+
+  troupe = outlook.troupe
 
   <li>
     <Emblem kind={troupe.kind}/>
     <div class="named">
       <b>{troupe.name}</b>
       if @away > 0 {
-        <ExpectedAt board={board} troupe={troupe} outlook={outlook} stop={stop}/>
+        <ExpectedAt board={board} outlook={outlook} stop={stop}/>
       }
       if visit is some(logged) { <span class="logged">{wording.visit(board, logged)}</span> }
       <small>

@@ -9,7 +9,7 @@ import ../../src/holds
 import ../../src/model { Hold }
 import ../../src/reports { CheckIn }
 import ./decisions
-import ./forecast { Outlook }
+import ./forecast { Outlook, TimedBoard }
 import ./layout { ProcessionLayout }
 import ./server_time { server_time }
 import ./time_views { ExpectedNext, OverdueFlag }
@@ -19,21 +19,23 @@ import ./wording
 view MarshalScreen(id: Text) at "/processions/{id}/marshal" in ProcessionLayout {
   live current = await Server.board.get(id)
   live heard = await Server.clock.now()
-  live outlooks = forecast.outlooks(@current, server_time(@heard))
-  live mine = @current.troupes.filter(troupe => troupe.is_mine)
+  live timed = TimedBoard(@current, server_time(@heard))
+  live mine = @timed.outlooks.filter(outlook => outlook.troupe.is_mine)
 
   <h1 class="sr-only">"Check in"</h1>
   if @mine.is_empty() {
     <p class="empty">"You aren't the marshal of any troupe here."</p>
   }
   <div class="troupes">
-    for troupe in @mine {
-      <TroupeCard board={@current} troupe={troupe} outlook={@outlooks[troupe.number - 1]}/>
+    for outlook in @mine key outlook.troupe.id {
+      <TroupeCard board={@current} outlook={outlook}/>
     }
   </div>
 }
 
-view TroupeCard(board: Board, troupe: BoardTroupe, outlook: Outlook) {
+view TroupeCard(board: Board, outlook: Outlook) {
+  troupe = outlook.troupe
+
   <article class="card stack">
     <div class="planned">
       <Emblem kind={troupe.kind}/>
@@ -43,7 +45,7 @@ view TroupeCard(board: Board, troupe: BoardTroupe, outlook: Outlook) {
     </div>
     <div>
       <p class="place" role="status">{wording.place(board, troupe.progress.position)}</p>
-      <ExpectedNext board={board} troupe={troupe} outlook={outlook}/>
+      <ExpectedNext board={board} outlook={outlook}/>
       <p class="muted">
         if troupe.gap is some(gap) { "{wording.gap(board, gap)}. " }
         if troupe.progress.reported_at is some(at) {

@@ -1,8 +1,8 @@
 // How times are shown, on whichever screen.
 import icons { Icon }
 import locale
-import ../../src/board { Board, BoardTroupe }
-import ./forecast { Outlook }
+import ../../src/board { Board }
+import ./forecast { Outlook, TimedBoard }
 import ./wording
 
 pub view PlannedTime(board: Board, stop: Int) {
@@ -14,41 +14,35 @@ pub view PlannedTime(board: Board, stop: Int) {
 }
 
 // When a troupe that has yet to reach a stop is expected there, or else where it's held.
-pub view ExpectedAt(
-  board: Board,
-  troupe: BoardTroupe,
-  outlook: Outlook,
-  stop: Int,
-  names_stop: Bool = false,
-) {
+pub view ExpectedAt(board: Board, outlook: Outlook, stop: Int, names_stop: Bool = false) {
   if outlook.times[stop] is some(at) {
     <span class="expected">
       "Expected "
       if names_stop { "at {board.stops[stop].name} " }
       "at {wording.clock(board, at)}"
     </span>
-  } else if troupe.hold is some(hold) {
+  } else if outlook.troupe.hold is some(hold) {
     <span class="expected">"Held at {board.stops[hold.stop].name}"</span>
   }
 }
 
-pub view ExpectedNext(board: Board, troupe: BoardTroupe, outlook: Outlook) {
-  live next = troupe.progress.position.stops_reached()
+pub view ExpectedNext(board: Board, outlook: Outlook) {
+  live next = outlook.troupe.progress.position.stops_reached()
 
   if @next < board.stops.size {
-    <ExpectedAt board={board} troupe={troupe} outlook={outlook} stop={@next} names_stop/>
+    <ExpectedAt board={board} outlook={outlook} stop={@next} names_stop/>
   }
 }
 
-pub view LastExpected(board: Board, outlooks: [Outlook], stop: Int) {
-  time = match forecast.last_arrival(board, outlooks, stop) {
+pub view LastExpected(timed: TimedBoard, stop: Int) {
+  time = match timed.last_arrival(stop) {
     :nobody_coming => return
     :not_known => "Not known"
-    :at(last) => wording.clock(board, last)
+    :at(last) => wording.clock(timed.board, last)
   }
 
   <p class="last-expected">
-    "Last troupe expected at {board.stops[stop].name}: " <strong>{time}</strong>
+    "Last troupe expected at {timed.board.stops[stop].name}: " <strong>{time}</strong>
   </p>
 }
 
@@ -62,8 +56,9 @@ const most_named = 10
 
 // The table only shows a page of troupes at a time, so the board also names them at its top. A long
 // list would push the waits off a phone's screen.
-pub view OverdueTroupes(board: Board, outlooks: [Outlook]) {
-  live names = board.troupes.filter(it => outlooks[it.number - 1].is_overdue).map(it => it.name)
+pub view OverdueTroupes(timed: TimedBoard) {
+  live names =
+    timed.outlooks.filter_map(it => if it.is_overdue { some(it.troupe.name) } else { none })
   live shown = if @names.size > most_named {
     @names[..most_named] + ["{@names.size - most_named} more"]
   } else {

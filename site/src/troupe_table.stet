@@ -6,7 +6,7 @@ import ../../src/board { Board, BoardStop, BoardTroupe }
 import ../../src/holds
 import ../../src/troupes
 import ./decisions
-import ./forecast { Outlook }
+import ./forecast { Outlook, TimedBoard }
 import ./form_views { Field }
 import ./person_views { DisabledWarning }
 import ./questions { Question }
@@ -24,21 +24,21 @@ data Line { id: Text, place: Int }
 Line is fields.Fields
 
 // Only a coordinator may ask whose account is disabled.
-pub view TroupeTable(board: Board, outlooks: [Outlook]) {
-  if board.may_coordinate {
-    <CoordinatorTable board={board} outlooks={outlooks}/>
+pub view TroupeTable(timed: TimedBoard) {
+  if timed.board.may_coordinate {
+    <CoordinatorTable timed={timed}/>
   } else {
-    <Table board={board} outlooks={outlooks}/>
+    <Table timed={timed}/>
   }
 }
 
-view CoordinatorTable(board: Board, outlooks: [Outlook]) {
-  live ids = Server.troupes.with_disabled_marshal(board.summary.id)
+view CoordinatorTable(timed: TimedBoard) {
+  live ids = Server.troupes.with_disabled_marshal(timed.board.summary.id)
 
-  <Table board={board} outlooks={outlooks} with_disabled_marshal={@ids else []}/>
+  <Table timed={timed} with_disabled_marshal={@ids else []}/>
 }
 
-view Table(board: Board, outlooks: [Outlook], with_disabled_marshal: List<Text> = []) {
+view Table(timed: TimedBoard, with_disabled_marshal: List<Text> = []) {
   var holding: Holding? = none
   live columns = [
     data_table.column("name", "Troupe", cell_class: "wrap", has_data: false),
@@ -47,19 +47,22 @@ view Table(board: Board, outlooks: [Outlook], with_disabled_marshal: List<Text> 
     data_table.column("reported_at", "Last report", has_data: false),
     data_table.actions_column("Hold", width: 88),
   ]
-  live lines = board.troupes.map(troupe => Line { id: troupe.id, place: troupe.number - 1 })
+  live lines = List.filled_by(timed.outlooks.size, place => Line {
+    id: timed.outlooks[place].troupe.id,
+    place,
+  })
+
   live table = data_table.table(@lines, line => line.id, @columns)
 
   <data_table.Table table={@table} label="Troupes" empty="There are no troupes yet.">
     view cell(line, field) {
-      troupe = board.troupes.get(line.place) else return
+      outlook = timed.outlooks.get(line.place) else return
       <Cell
-        board={board}
-        troupe={troupe}
-        outlook={outlooks[line.place]}
+        board={timed.board}
+        outlook={outlook}
         field={field}
-        is_marshal_disabled={with_disabled_marshal.has(troupe.id)}
-        on.hold={@holding = Holding { troupe, stop: value }}
+        is_marshal_disabled={with_disabled_marshal.has(outlook.troupe.id)}
+        on.hold={@holding = Holding { troupe: outlook.troupe, stop: value }}
       />
     }
   </data_table.Table>
@@ -71,12 +74,13 @@ view Table(board: Board, outlooks: [Outlook], with_disabled_marshal: List<Text> 
 
 view Cell(
   board: Board,
-  troupe: BoardTroupe,
   outlook: Outlook,
   field: Str,
   is_marshal_disabled: Bool,
   on.hold: BoardStop,
 ) {
+  troupe = outlook.troupe
+
   match field {
     "name" => <div class="planned">
       <Emblem kind={troupe.kind}/>
@@ -92,7 +96,7 @@ view Cell(
       <span class="place">{wording.place(board, troupe.progress.position)}</span>
       <Flags troupe={troupe}/>
       <OverdueFlag outlook={outlook}/>
-      <ExpectedNext board={board} troupe={troupe} outlook={outlook}/>
+      <ExpectedNext board={board} outlook={outlook}/>
     </div>
     "gap" => if troupe.gap is some(gap) {
       <span class="behind" class.danger={gap.is_too_wide} class.warning={gap.is_overtaken}>
