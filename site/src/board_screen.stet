@@ -1,12 +1,11 @@
 // The whole procession at a glance.
 import locale
 import ../../src/board { Board }
-import ../../src/clock
 import ./forecast { TimedBoard }
 import ./layout { ProcessionLayout }
 import ./procession_views { PhaseBadge, SettingsEditor }
 import ./route_map { RouteMap }
-import ./server_time { server_time }
+import ./server_time
 import ./time_views { LastExpected, OverdueTroupes }
 import ./troupe_table { TroupeTable }
 import ./waits { Waits }
@@ -14,8 +13,7 @@ import ./wording
 
 view BoardScreen(id: Text) at "/processions/{id}" in ProcessionLayout {
   live current = await Server.board.get(id)
-  live heard = await Server.clock.now()
-  live timed = TimedBoard(@current, server_time(@heard))
+  live timed = TimedBoard(@current, server_time.now)
 
   <header>
     <hgroup>

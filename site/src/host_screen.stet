@@ -1,11 +1,10 @@
 // The procession as one temple sees it: who is here, who is coming next, and who has yet to pass.
 import widgets/relative_time { RelativeTime }
 import ../../src/board { Board, BoardTroupe }
-import ../../src/clock
 import ../../src/logs { Visit }
 import ./forecast { Outlook, TimedBoard }
 import ./layout { ProcessionLayout }
-import ./server_time { server_time }
+import ./server_time
 import ./time_views { ExpectedAt, LastExpected, PlannedTime }
 import ./troupe_views { Emblem, Flags }
 import ./wording
@@ -13,8 +12,7 @@ import ./wording
 // This opens at the host's own temple, and anyone on the board can look at any other.
 view HostScreen(id: Text, edit stop: Text = "") at "/processions/{id}/temple" in ProcessionLayout {
   live current = await Server.board.get(id)
-  live heard = await Server.clock.now()
-  live timed = TimedBoard(@current, server_time(@heard))
+  live timed = TimedBoard(@current, server_time.now)
   live stops = @current.stops
   live index = @stops.find_where(it => it.id == @stop) else own_stop(@current)
 

@@ -4,22 +4,20 @@ import icons { Icon }
 import widgets/dialog
 import widgets/relative_time { RelativeTime }
 import ../../src/board { Board, BoardStop, BoardTroupe }
-import ../../src/clock
 import ../../src/holds
 import ../../src/model { Hold }
 import ../../src/reports { CheckIn }
 import ./decisions
 import ./forecast { Outlook, TimedBoard }
 import ./layout { ProcessionLayout }
-import ./server_time { server_time }
+import ./server_time
 import ./time_views { ExpectedNext, OverdueFlag }
 import ./troupe_views { Emblem, Flags }
 import ./wording
 
 view MarshalScreen(id: Text) at "/processions/{id}/marshal" in ProcessionLayout {
   live current = await Server.board.get(id)
-  live heard = await Server.clock.now()
-  live timed = TimedBoard(@current, server_time(@heard))
+  live timed = TimedBoard(@current, server_time.now)
   live mine = @timed.outlooks.filter(outlook => outlook.troupe.is_mine)
 
   <h1 class="sr-only">"Check in"</h1>

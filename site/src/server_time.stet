@@ -1,33 +1,35 @@
-// The server's time, which goes on from where it was last heard if the connection is lost.
-// Otherwise a phone with no signal would soon be expecting troupes in the past. The count belongs
-// to the whole page, so that no change of screen starts it again.
-var last_heard: Moment? = none
-var counted_on: Moment? = none
+// The server's time, for every screen. `ProcessionLayout` hears it and tells `TimeKeeper`, which
+// counts on from there. So a phone with no signal doesn't come to expect troupes in the past, and no
+// change of screen starts the count again.
+import ../../share/ticks { latest_tick }
 
-task count_on {
-  restart on @last_heard
+// Only the server draws this first value, in a visit's first screen, and there the clock is its own.
+// In a browser, `TimeKeeper` has replaced it before any screen of a procession is drawn.
+pub var now = latest_tick(Clock.now())
 
-  from = @last_heard else return
+var last_heard = Moment.epoch()
+
+action count_on_from(heard: Moment) {
+  restart if running
+
+  @last_heard = heard
   began = Clock.monotonic()
   loop {
-    @counted_on = from + (Clock.monotonic() - began)
+    @now = heard + (Clock.monotonic() - began)
     await sleep(15s)
   }
 }
 
-// `heard` is the result of `clock.now`.
-pub fn server_time(heard: Moment) -> Moment { max(heard, @counted_on else heard) }
-
-// Draws nothing. It's for a layout, which goes on hearing the time under screens that show none.
+// Draws nothing. `heard` is the result of `clock.now`.
 pub view TimeKeeper(heard: Moment) {
-  var is_first = true
+  // Back and Forward can bring the layout back with an old result. Any that follows that one is
+  // news, even if the server's clock has been set back.
+  var may_be_old = true
 
-  // Back and Forward can bring the layout back with an old result. A later one is always news, even
-  // if the server's clock has been set back.
-  task hear {
+  task listen {
     restart on heard
 
-    if not @is_first or heard > (@last_heard else Moment.epoch()) { @last_heard = heard }
-    @is_first = false
+    if not @may_be_old or heard > @last_heard { count_on_from(heard) }
+    @may_be_old = false
   }
 }
