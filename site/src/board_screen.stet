@@ -1,6 +1,7 @@
 // The whole procession at a glance.
 import locale
 import ../../src/board { Board }
+import ./board_facts { is_at_last_stop, marching }
 import ./forecast { TimedBoard }
 import ./layout { ProcessionLayout }
 import ./procession_views { PhaseBadge, SettingsEditor }
@@ -40,9 +41,9 @@ view BoardScreen(id: Text) at "/processions/{id}" in ProcessionLayout {
 }
 
 view Figures(board: Board) {
-  live marching = board.troupes.filter(troupe => not troupe.is_withdrawn)
-  live reached = @marching.map(troupe => troupe.progress.position.stops_reached())
-  live arrived = @reached.count(count => count > 0 and count == board.stops.size)
+  live line = marching(board)
+  live reached = @line.map(troupe => troupe.progress.position.stops_reached())
+  live arrived = @line.count(troupe => is_at_last_stop(board, troupe))
   var is_editing = false
 
   <dl class="figures">
@@ -52,9 +53,9 @@ view Figures(board: Board) {
     </div>
     <div>
       <dt>"Gaps too wide"</dt>
-      <dd>"{@marching.count(troupe => troupe.gap?.is_too_wide == true)}"</dd>
+      <dd>"{@line.count(troupe => troupe.gap?.is_too_wide == true)}"</dd>
     </div>
-    <div><dt>"At the finish"</dt><dd>"{@arrived} of {@marching.size}"</dd></div>
+    <div><dt>"At the finish"</dt><dd>"{@arrived} of {@line.size}"</dd></div>
     <div>
       <dt>
         "Allowed gap "

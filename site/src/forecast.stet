@@ -2,6 +2,7 @@
 // suggested wait, a hold or a check-in.
 import ../../share/taiwan
 import ../../src/board { Board, BoardTroupe }
+import ./board_facts { is_at_last_stop, is_marching }
 import ./forecast_claims {
   are_sound, is_coming, is_covered, is_taken_before, keeps_behind, should_be_overdue,
 }
@@ -44,10 +45,11 @@ fn is_overdue(board: Board, troupe: BoardTroupe, now: Moment) -> Bool {
 
   progress = troupe.progress
   is_excused = board.summary.phase is not :under_way
-    or troupe.is_withdrawn
+    or not is_marching(troupe)
     or troupe.hold is not none
     or progress.is_performing_rites
-    or (progress.position is :at(stop) and (stop == 0 or stop == board.stops.size - 1))
+    or progress.position is :at(0)
+    or is_at_last_stop(board, troupe)
   if is_excused { return false }
 
   // Ending rites is a report, so the last report is no earlier than that.
@@ -134,7 +136,7 @@ fn times_behind(board: Board, troupe: BoardTroupe, ahead: [Moment?], now: Moment
   claim are_sound(result, board, troupe, now) and keeps_behind(result, ahead, board)
 
   var times = List<Moment?>.filled(board.stops.size, none)
-  if board.summary.phase is not :under_way or troupe.is_withdrawn { return times }
+  if board.summary.phase is not :under_way or not is_marching(troupe) { return times }
   var at = max(due_time(board, troupe, now) else return times, now)
 
   position = troupe.progress.position
@@ -189,7 +191,7 @@ pub fn TimedBoard.last_arrival(self, stop: Size) -> LastArrival {
       }
 
     troupe = outlook.troupe
-    if troupe.is_withdrawn or troupe.progress.position.stops_reached() > stop { continue }
+    if not is_marching(troupe) or troupe.progress.position.stops_reached() > stop { continue }
     time = outlook.times[stop] else return :not_known
     last = :at(if last is :at(latest) { max(latest, time) } else { time })
   }

@@ -2,6 +2,7 @@
 import widgets/relative_time { RelativeTime }
 import ../../src/board { Board, BoardTroupe }
 import ../../src/logs { Visit }
+import ./board_facts { is_marching, marching }
 import ./forecast { Outlook, TimedBoard }
 import ./layout { ProcessionLayout }
 import ./server_time
@@ -38,10 +39,6 @@ view HostScreen(id: Text, edit stop: Text = "") at "/processions/{id}/temple" in
   }
 }
 
-fn marching(board: Board) -> List<BoardTroupe> {
-  board.troupes.filter(troupe => not troupe.is_withdrawn)
-}
-
 fn has_passed(troupe: BoardTroupe, stop: Int) -> Bool {
   troupe.progress.position.nearest_stop() > stop
 }
@@ -53,7 +50,7 @@ fn stops_away(troupe: BoardTroupe, stop: Int) -> Int {
 // The nearest comes first, and those that are level stay in marching order.
 fn coming_to(timed: TimedBoard, stop: Int) -> List<Outlook> {
   timed.outlooks
-    .filter(it => not it.troupe.is_withdrawn and stops_away(it.troupe, stop) > 0)
+    .filter(it => is_marching(it.troupe) and stops_away(it.troupe, stop) > 0)
     .sorted_by(it => -it.troupe.progress.position.step())
 }
 
@@ -71,7 +68,7 @@ fn own_stop(board: Board) -> Int {
 
 view Arrivals(timed: TimedBoard, stop: Int) {
   live board = timed.board
-  live line = timed.outlooks.filter(it => not it.troupe.is_withdrawn)
+  live line = timed.outlooks.filter(it => is_marching(it.troupe))
   live passed = @line.filter(it => has_passed(it.troupe, stop))
   live here = @line.filter(it => it.troupe.progress.position is :at(at) and at == stop)
   live coming = coming_to(timed, stop)

@@ -7,6 +7,7 @@ import ../../src/board { Board, BoardStop, BoardTroupe }
 import ../../src/holds
 import ../../src/model { Hold }
 import ../../src/reports { CheckIn }
+import ./board_facts { is_at_last_stop, is_marching }
 import ./decisions
 import ./forecast { Outlook, TimedBoard }
 import ./layout { ProcessionLayout }
@@ -55,7 +56,7 @@ view TroupeCard(board: Board, outlook: Outlook) {
       <p class="alert">"You can check in once the coordinator starts the procession."</p>
     } else if board.summary.phase is :finished {
       <p class="alert">"This procession has finished."</p>
-    } else if not troupe.is_withdrawn {
+    } else if is_marching(troupe) {
       if troupe.hold is some(hold) {
         <HoldNotice troupe_id={troupe.id} hold={hold} stop_name={board.stops[hold.stop].name}/>
       } else if troupe.gap?.wait_at is some(stop) {
@@ -91,7 +92,7 @@ view Reporting(board: Board, troupe: BoardTroupe) {
 
   stop = board.stops.get(@index) else return
 
-  if @is_there and @index == board.stops.size - 1 {
+  if is_at_last_stop(board, troupe) {
     <p class="alert success">"You've reached the end of the route."</p>
   } else {
     <div class="moves">

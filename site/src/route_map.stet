@@ -3,6 +3,7 @@
 // one.
 import icons { Icon }
 import ../../src/board { Board, BoardTroupe }
+import ./board_facts { is_marching, marching }
 import ./troupe_views { Emblem }
 
 const spots_per_row = 6
@@ -13,10 +14,10 @@ type Stretch = clear | together | gap
 fn step_of(troupe: BoardTroupe) -> Int { troupe.progress.position.step() }
 
 fn stretch_after(board: Board, step: Int) -> Stretch {
-  marching = board.troupes.filter(troupe => not troupe.is_withdrawn)
-  ahead = marching.filter(troupe => step_of(troupe) > step)
-  if ahead.is_empty() or ahead.size == marching.size { return :clear }
-  is_in_gap = marching.any(troupe => {
+  line = marching(board)
+  ahead = line.filter(troupe => step_of(troupe) > step)
+  if ahead.is_empty() or ahead.size == line.size { return :clear }
+  is_in_gap = line.any(troupe => {
     gap = troupe.gap else return false
     gap.is_too_wide and (step_of(troupe) > step) != (step_of(board.troupes[gap.follower]) > step)
   })
@@ -25,7 +26,7 @@ fn stretch_after(board: Board, step: Int) -> Stretch {
 }
 
 fn troupes_at(board: Board, step: Int) -> List<BoardTroupe> {
-  board.troupes.filter(troupe => not troupe.is_withdrawn and step_of(troupe) == step)
+  board.troupes.filter(troupe => is_marching(troupe) and step_of(troupe) == step)
 }
 
 pub view RouteMap(board: Board) {

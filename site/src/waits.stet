@@ -6,6 +6,7 @@ import ../../src/board { Board, BoardTroupe }
 import ../../src/holds
 import ../../src/model { Hold }
 import ../../src/spacing { Gap }
+import ./board_facts { is_at_last_stop, marching }
 import ./decisions
 import ./everyone_buttons { EveryoneButtons }
 import ./troupe_views { Emblem }
@@ -58,10 +59,7 @@ fn not_held(board: Board) -> List<BoardTroupe> {
   }
 
   if not board.troupes.any(troupe => troupe.hold?.is_for_everyone == true) { return [] }
-  board.troupes.filter(troupe => {
-    is_home = troupe.progress.position is :at(stop) and stop + 1 == board.stops.size
-    troupe.hold is none and not troupe.is_withdrawn and not is_home
-  })
+  marching(board).filter(troupe => troupe.hold is none and not is_at_last_stop(board, troupe))
 }
 
 // This outlasts the troupe's card, so a new try ends the warning that an earlier one left.
