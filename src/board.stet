@@ -86,7 +86,7 @@ fn troupes_on_board(user: User, db: State, procession: Procession) -> List<Board
       is_withdrawn: troupe.is_withdrawn,
       progress: troupe.progress,
       moved_at: troupe.logged_at(troupe.progress.position),
-      // An earlier version left its holds in a procession that it finished.
+      // A finished procession may have leftover holds (hold_claims.stet).
       hold: if procession.phase is :finished { none } else { troupe.hold },
       released_at: troupe.released_at,
       may_hold_at: if may_hold and is_free {

@@ -2,10 +2,11 @@
 // fields, since those are what people see beside them, and without the code in spacing.stet.
 import server/backend { User }
 import ./board { Board }
+import ./hold_claims { can_wait_at }
 import ./roles { Role }
 import ./spacing { last_stop }
 import ./state { State }
-import ./validity { is_at_or_heading_for, is_logged_time }
+import ./validity { is_logged_time }
 
 pub spec fn shows_saved_rows(board: Board, db: State, user: User, id: Text) -> Bool {
   procession = db.processions.row(id) else return false
@@ -58,10 +59,12 @@ pub spec fn has_right_gap(board: Board, place: Size) -> Bool {
 // The brief's rule. A wait is suggested just where the follower is too far behind and the troupe
 // can wait.
 pub spec fn has_right_suggestion(board: Board, place: Size) -> Bool {
-  gap = board.troupes[place].gap else return true
+  troupe = board.troupes[place]
+  gap = troupe.gap else return true
   every stop: Int {
     (gap.wait_at == stop)
-      == (gap.stops > board.summary.settings.allowed_gap and can_wait(board, place, stop))
+      == (gap.stops > board.summary.settings.allowed_gap
+        and can_wait_at(stop, troupe.progress, troupe.is_withdrawn, board.stops.size))
   }
 }
 
@@ -69,16 +72,9 @@ pub spec fn offers_right_hold(board: Board, place: Size) -> Bool {
   troupe = board.troupes[place]
   may_hold = board.may_coordinate and board.summary.phase is :under_way and troupe.hold is none
   every stop: Int {
-    (troupe.may_hold_at == stop) == (may_hold and can_wait(board, place, stop))
+    (troupe.may_hold_at == stop)
+      == (may_hold and can_wait_at(stop, troupe.progress, troupe.is_withdrawn, board.stops.size))
   }
-}
-
-spec fn can_wait(board: Board, place: Size, stop: Int) -> Bool {
-  troupe = board.troupes[place]
-  not troupe.is_withdrawn
-    and not troupe.progress.is_performing_rites
-    and is_at_or_heading_for(troupe.progress.position, stop)
-    and stop < board.stops.size - 1
 }
 
 // ## Wherever the line has come apart, the board says so

@@ -2,10 +2,11 @@
 import server/backend { Staff, Tx }
 import ./access
 import ./decisions { DecisionId }
+import ./hold_claims { can_wait_at }
 import ./model { Hold, Note, Troupe }
 import ./spacing
 import ./state { State }
-import ./validity { is_at_or_heading_for, is_valid }
+import ./validity { is_valid }
 
 // Neither counts a troupe that was already held, or that has withdrawn.
 pub data HoldCounts { newly_held: Int = 0, passed_over: Int = 0 }
@@ -118,12 +119,12 @@ spec fn holds_all_that_can_wait(
   note: Note,
 ) -> Bool {
   every id: Text {
-    if lineup.has(id) and is_free(before, id) and can_wait(before, id, stop_count) {
+    if lineup.has(id) and is_free(before, id) and has_stop_to_wait_at(before, id, stop_count) {
       before.troupes.row(id) is some(was)
         and after.troupes.row(id) is some(now)
         and identical(now, Troupe { ..was, hold: now.hold })
         and now.hold is some(issued)
-        and is_at_or_heading_for(was.progress.position, issued.stop)
+        and can_wait_at(issued.stop, was.progress, was.is_withdrawn, stop_count)
         and issued.note == note
         and not issued.is_acknowledged
         and issued.is_for_everyone
@@ -134,21 +135,20 @@ spec fn holds_all_that_can_wait(
 }
 
 spec fn are_counted(counts: HoldCounts, db: State, lineup: [Text], stop_count: Int) -> Bool {
-  counts.newly_held == lineup.count(id => is_free(db, id) and can_wait(db, id, stop_count))
+  counts.newly_held
+      == lineup.count(id => is_free(db, id) and has_stop_to_wait_at(db, id, stop_count))
     and counts.passed_over
-      == lineup.count(id => is_free(db, id) and not can_wait(db, id, stop_count))
+      == lineup.count(id => is_free(db, id) and not has_stop_to_wait_at(db, id, stop_count))
 }
 
 spec fn is_free(db: State, id: Text) -> Bool {
   db.troupes.row(id) is some(troupe) and troupe.hold is none and not troupe.is_withdrawn
 }
 
-spec fn can_wait(db: State, id: Text, stop_count: Int) -> Bool {
+spec fn has_stop_to_wait_at(db: State, id: Text, stop_count: Int) -> Bool {
   troupe = db.troupes.row(id) else return false
-  not troupe.progress.is_performing_rites and match troupe.progress.position {
-    :gathering => false
-    :at(stop) => stop < stop_count - 1
-    :left(stop) => stop + 1 < stop_count - 1
+  any stop: Int {
+    can_wait_at(stop, troupe.progress, troupe.is_withdrawn, stop_count)
   }
 }
 

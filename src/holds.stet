@@ -4,12 +4,13 @@ import calls
 import server/backend { Staff, Tx, User }
 import ./access
 import ./decisions { DecisionId }
+import ./hold_claims { can_wait_at }
 import ./model { Hold, Note, Troupe }
 import ./spacing { last_stop }
 import ./state { State }
 import ./stops
 import ./troupes
-import ./validity { changes_only_troupe, is_at_or_heading_for }
+import ./validity { changes_only_troupe }
 
 // `stop_id` is where the coordinator's screen said that the troupe would wait.
 export mutation issue(
@@ -25,7 +26,7 @@ export mutation issue(
   claim changes_only_troupe(old db, db, troupe_id)
 
   // The rules would all hold if every hold were refused.
-  claim if can_be_held_at(old db, troupe_id, stop_id) { succeeds }
+  claim if should_accept_hold(old db, troupe_id, stop_id) { succeeds }
 
   (troupe, procession) = access.troupe_to_direct(db, staff, troupe_id)
   stop = stops.index_of(procession, stop_id)
@@ -114,16 +115,13 @@ spec fn is_held_singly_at(db: State, troupe_id: Text, stop_id: Text) -> Bool {
     and procession.stops.get(hold.stop)?.id == stop_id
 }
 
-spec fn can_be_held_at(db: State, troupe_id: Text, stop_id: Text) -> Bool {
+spec fn should_accept_hold(db: State, troupe_id: Text, stop_id: Text) -> Bool {
   troupe = db.troupes.row(troupe_id) else return false
   procession = db.processions.row(troupe.procession_id) else return false
   stop = procession.stops.find_where(it => it.id == stop_id) else return false
   procession.phase is :under_way
     and troupe.hold is none
-    and not troupe.is_withdrawn
-    and not troupe.progress.is_performing_rites
-    and is_at_or_heading_for(troupe.progress.position, stop)
-    and stop < procession.stops.size - 1
+    and can_wait_at(stop, troupe.progress, troupe.is_withdrawn, procession.stops.size)
 }
 
 // The next troupe that's still marching is more stops behind than is allowed.

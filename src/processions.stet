@@ -98,7 +98,7 @@ export mutation set_phase(
 
   db.processions.put(id, Procession { ..procession, phase })
 
-  // Reopening ends holds too, since an earlier version left them in a finished procession.
+  // Reopening does this too, for any leftover holds (hold_claims.stet).
   end_holds(edit db, procession.lineup)
 }
 

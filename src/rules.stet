@@ -200,6 +200,8 @@ pub fn logs_are_behind_troupes(before: State, after: State) -> Bool {
 }
 
 // ## Holds
+//
+// Some of these have to put up with leftover holds, which hold_claims.stet explains.
 
 pub fn only_coordinators_hold(before: State, after: State, tx: Tx) -> Bool {
   is_by_coordinator(tx)
@@ -226,7 +228,8 @@ pub fn only_marshals_acknowledge(before: State, after: State, tx: Tx) -> Bool {
   })
 }
 
-pub fn new_holds_can_be_kept(before: State, after: State) -> Bool {
+// A hold that was issued before the rites began stays.
+pub fn no_hold_begins_during_rites(before: State, after: State) -> Bool {
   after.troupes.all_changes(before.troupes, (_, old_troupe, new_troupe) => {
     now = new_troupe else return true
     hold = now.hold else return true
@@ -234,14 +237,13 @@ pub fn new_holds_can_be_kept(before: State, after: State) -> Bool {
       and was.hold is some(earlier)
       and earlier.id == hold.id
       and earlier.stop == hold.stop
-    is_old
-      or (not now.progress.is_performing_rites
-        and now.progress.position.nearest_stop() <= hold.stop)
+    is_old or not now.progress.is_performing_rites
   })
 }
 
-// Unlike the rule above, this also tests a hold that a change leaves as it was.
-pub fn held_troupes_can_wait(before: State, after: State) -> Bool {
+// A held troupe is marching, and is at its hold's stop or heading there. So no hold, new or old, is
+// for a stop that's been left.
+pub fn held_troupes_are_at_their_holds(before: State, after: State) -> Bool {
   claim if result and is_one_change(before, after) and holds_fit(before) { holds_fit(after) }
 
   after.troupes.all_changes(before.troupes, (_, _, new_troupe) => {
@@ -252,8 +254,6 @@ pub fn held_troupes_can_wait(before: State, after: State) -> Bool {
   })
 }
 
-// An earlier version left holds in finished processions, so this can't be an invariant. The board
-// doesn't show those, and this has them end at the procession's next change.
 pub fn holds_end_at_the_finish(before: State, after: State) -> Bool {
   all_affected_troupes(before, after, id => {
     troupe = after.troupes.get(id) else return true
@@ -265,8 +265,6 @@ fn has_finished(db: State, troupe: Troupe) -> Bool {
   db.processions.read(troupe.procession_id, procession => procession.phase) == :finished
 }
 
-// An earlier version could save such a hold. That one is let be until it's released, since an
-// invariant would keep the server from starting.
 pub fn nobody_is_held_at_the_end(before: State, after: State) -> Bool {
   all_affected_troupes(before, after, id => {
     not is_held_at_the_end(after, id) or is_held_at_the_end(before, id)

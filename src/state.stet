@@ -3,6 +3,7 @@
 import server/members
 import server/saved_state { Tx }
 import server/store
+import ./hold_claims
 import ./model { Procession, Troupe }
 import ./roles { Role }
 import ./rules
@@ -63,10 +64,10 @@ pub State is saved_state.Stored {
     are_on_route = rules.troupes_are_on_route(before, after)
     checks.guard_rule("every troupe is on its route", are_on_route)
 
-    can_wait = rules.held_troupes_can_wait(before, after)
+    are_at_holds = rules.held_troupes_are_at_their_holds(before, after)
     checks.guard_rule(
       "a held troupe is marching, and is at the hold's stop or heading there",
-      can_wait,
+      are_at_holds,
     )
 
     are_behind = rules.logs_are_behind_troupes(before, after)
@@ -74,7 +75,7 @@ pub State is saved_state.Stored {
 
     // The guards above are enough, so a server that starts has valid rows.
     proved require if checks.have_passed() {
-      lineups_agree and are_on_route and can_wait and are_behind
+      lineups_agree and are_on_route and are_at_holds and are_behind
     }
 
     proved require if is_valid(before) and checks.have_passed() { is_valid(after) }
@@ -147,8 +148,8 @@ pub State is saved_state.Stored {
     proved require kept_acknowledgments
 
     kept_new_holds = tx.keeps_rule(
-      "no hold is issued during rites, or for a stop that's been left",
-      rules.new_holds_can_be_kept(before, after),
+      "no hold is issued during rites",
+      rules.no_hold_begins_during_rites(before, after),
     )
     proved require kept_new_holds
 
@@ -163,8 +164,8 @@ pub State is saved_state.Stored {
     if not tx.skips_proof {
       proved require if is_valid(before) { is_valid(after) }
       proved require if is_valid(before) { validity.keeps_walked_routes(before, after) }
-      proved require if is_valid(before) { validity.holds_nobody_at_the_end(before, after) }
-      proved require if is_valid(before) { validity.holds_nobody_past_the_finish(before, after) }
+      proved require if is_valid(before) { hold_claims.holds_nobody_at_the_end(before, after) }
+      proved require if is_valid(before) { hold_claims.holds_nobody_past_the_finish(before, after) }
       proved require if is_valid(before) { keeps_logs }
     }
   }

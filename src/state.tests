@@ -292,7 +292,7 @@ test "no hold is issued in a finished procession" {
   expect not may_edit_troupe("cho", db, it => { it.hold = hold_at_east })
 }
 
-test "a hold that an earlier version left at the last stop doesn't block anything" {
+test "a leftover hold at the last stop doesn't block anything" {
   var db = held_at_east()
   _ = db.processions.update("spring", row => row.stops.truncate(2))
   expect may_edit_procession("cho", db, it => { it.allowed_gap = 5 })

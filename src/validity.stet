@@ -134,29 +134,3 @@ pub spec fn walked_count(position: Position) -> Int {
     :left(stop) => stop + 2
   }
 }
-
-// No troupe ends up held at its route's last stop, unless it already was.
-pub spec fn holds_nobody_at_the_end(before: State, after: State) -> Bool {
-  every id: Text {
-    if is_held_at_the_end(after, id) { is_held_at_the_end(before, id) }
-  }
-}
-
-spec fn is_held_at_the_end(db: State, id: Text) -> Bool {
-  db.troupes.row(id) is some(troupe)
-    and troupe.hold is some(hold)
-    and db.processions.row(troupe.procession_id) is some(procession)
-    and hold.stop >= procession.stops.size - 1
-}
-
-// Nobody is held in a procession that has been finished or reopened. One that stays finished can
-// only have a hold that was already there, which an earlier version left.
-pub spec fn holds_nobody_past_the_finish(before: State, after: State) -> Bool {
-  every id: Text {
-    if after.troupes.row(id) is some(troupe) and troupe.hold is some(hold) {
-      was_finished = before.processions.row(troupe.procession_id)?.phase == :finished
-      is_finished = after.processions.row(troupe.procession_id)?.phase == :finished
-      was_finished == is_finished and if is_finished { before.troupes.row(id)?.hold == hold }
-    }
-  }
-}

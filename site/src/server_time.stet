@@ -1,10 +1,10 @@
 // The server's time, for every screen. `ProcessionLayout` hears it and tells `TimeKeeper`, which
-// counts on from there. So a phone with no signal doesn't come to expect troupes in the past, and no
-// change of screen starts the count again.
+// counts on from there. So a phone with no signal doesn't come to expect troupes in the past, and
+// no change of screen starts the count again.
 import ../../share/ticks { latest_tick }
 
-// Only the server draws this first value, in a visit's first screen, and there the clock is its own.
-// In a browser, `TimeKeeper` has replaced it before any screen of a procession is drawn.
+// Only the server draws this first value, in a visit's first screen, and there the clock is its
+// own. In a browser, `TimeKeeper` has replaced it before any screen of a procession is drawn.
 pub var now = latest_tick(Clock.now())
 
 var last_heard = Moment.epoch()
