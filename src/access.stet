@@ -96,7 +96,8 @@ pub fn to_direct(db: State, staff: Staff, id: Str) -> Procession {
   procession
 }
 
-pub fn troupe_to_direct(db: State, staff: Staff, id: Str) -> (Troupe, Procession) {
+// Holds use this too. Before the start nobody has checked in, so they're refused for that.
+pub fn troupe_to_plan(db: State, staff: Staff, id: Str) -> (Troupe, Procession) {
   troupe = db.troupes.get(id) else fail calls.not_found(no_troupe)
   (troupe, to_plan(db, staff, troupe.procession_id))
 }

@@ -4,7 +4,7 @@ import server/backend { User }
 import ./board { Board }
 import ./hold_claims { can_wait_at }
 import ./roles { Role }
-import ./spacing { last_stop }
+import ./spacing { latest_stop }
 import ./state { State }
 import ./validity { is_logged_time }
 
@@ -52,7 +52,8 @@ pub spec fn has_right_gap(board: Board, place: Size) -> Bool {
     and not line[gap.follower].is_withdrawn
     and (every between in place + 1..gap.follower { line[between].is_withdrawn })
     and gap.stops
-      == last_stop(line[place].progress.position) - last_stop(line[gap.follower].progress.position)
+      == latest_stop(line[place].progress.position)
+        - latest_stop(line[gap.follower].progress.position)
     and gap.is_too_wide == (gap.stops.abs() > board.summary.settings.allowed_gap)
 }
 
@@ -107,7 +108,7 @@ spec fn is_split(board: Board, front: Size, back: Size) -> Bool {
 }
 
 spec fn stop_of(board: Board, place: Size) -> Int {
-  last_stop(board.troupes[place].progress.position)
+  latest_stop(board.troupes[place].progress.position)
 }
 
 spec fn is_beyond(board: Board, place: Size, stop: Int) -> Bool { stop_of(board, place) > stop }

@@ -6,7 +6,7 @@ import ./access
 import ./decisions { DecisionId }
 import ./hold_claims { can_wait_at }
 import ./model { Hold, Note, Troupe }
-import ./spacing { last_stop }
+import ./spacing { latest_stop }
 import ./state { State }
 import ./stops
 import ./troupes
@@ -28,7 +28,7 @@ export mutation issue(
   // The rules would all hold if every hold were refused.
   claim if should_accept_hold(old db, troupe_id, stop_id) { succeeds }
 
-  (troupe, procession) = access.troupe_to_direct(db, staff, troupe_id)
+  (troupe, procession) = access.troupe_to_plan(db, staff, troupe_id)
   stop = stops.index_of(procession, stop_id)
   if troupe.is_withdrawn { fail calls.invalid("{troupe.name} has been withdrawn.") }
   if troupe.hold is not none { fail calls.invalid("{troupe.name} is already being held.") }
@@ -61,7 +61,7 @@ export mutation accept_suggestion(
 
   claim changes_only_troupe(old db, db, troupe_id)
 
-  (troupe, procession) = access.troupe_to_direct(db, staff, troupe_id)
+  (troupe, procession) = access.troupe_to_plan(db, staff, troupe_id)
   line = db.line_of(procession)
   place = troupes.place_of(procession, troupe_id)
   behind = spacing.gap_behind(line, place, procession.allowed_gap, procession.stops.size)
@@ -81,7 +81,7 @@ export mutation release(staff: Staff, edit db: State, edit tx: Tx, troupe_id: Te
   claim if succeeds { db.troupes.row(troupe_id)?.released_at == tx.now }
   claim changes_only_troupe(old db, db, troupe_id)
 
-  (troupe, _) = access.troupe_to_direct(db, staff, troupe_id)
+  (troupe, _) = access.troupe_to_plan(db, staff, troupe_id)
   _ = current_hold(troupe, hold_id)
   db.troupes.put(troupe_id, troupe.released(tx.now))
 }
@@ -136,7 +136,7 @@ spec fn is_too_far_ahead(db: State, troupe_id: Text) -> Bool {
       and (every between in place + 1..next {
         db.troupes.row(lineup[between])?.is_withdrawn == true
       })
-      and last_stop(troupe.progress.position) - last_stop(follower.progress.position)
+      and latest_stop(troupe.progress.position) - latest_stop(follower.progress.position)
         > procession.allowed_gap
   }
 }

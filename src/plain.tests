@@ -21,10 +21,10 @@ pub type Step =
   | set_start(start: Int?, spacing: Spacing)
   | set_finished(is_finished: Bool)
 
-// What a board says of one troupe. `last_stop` is the last that it has arrived at.
+// What a board says of one troupe. `latest_stop` is the one that it most recently arrived at.
 pub data Row {
   name: Text,
-  last_stop: Text? = none,
+  latest_stop: Text? = none,
   has_left: Bool = false,
   is_performing: Bool = false,
   is_withdrawn: Bool = false,
@@ -71,14 +71,16 @@ pub fn Plain.minutes_of(self, stop: Str) -> (Int, Int) { @minutes.get(stop) else
 pub fn Plain.settings(self) -> (Int, Int?, Int) { (@allowed_gap, @start, @spacing) }
 
 pub fn Plain.reached(self, row: Row) -> Int {
-  last = row.last_stop else return 0
+  last = row.latest_stop else return 0
   1 + (@route.find(last) else panic("a stop that was reached has gone"))
 }
 
 pub fn Plain.not_held(self) -> List<Text> {
   if not @line.any(it => it.row.held_at is not none and it.was_held_with_everyone) { return [] }
   @rows()
-    .filter(row => row.held_at is none and not row.is_withdrawn and row.last_stop != @route.last())
+    .filter(
+      row => row.held_at is none and not row.is_withdrawn and row.latest_stop != @route.last()
+    )
     .map(row => row.name)
 }
 
@@ -87,7 +89,7 @@ fn Plain.place_of(self, name: Str) -> Size {
 }
 
 fn Plain.waiting_place(self, row: Row) -> Text? {
-  if row.last_stop is none or row.is_performing or row.is_withdrawn { return none }
+  if row.latest_stop is none or row.is_performing or row.is_withdrawn { return none }
   stop = @route[@next_stop(row)]
   if stop == @route.last() { none } else { stop }
 }
@@ -184,11 +186,11 @@ fn Plain.check_in(edit self, name: Str, stop: Text, has_left: Bool, knows_of_hol
     return false
   }
 
-  if was.last_stop == stop and was.has_left == has_left { return true }
+  if was.latest_stop == stop and was.has_left == has_left { return true }
 
   is_expected = was.has_left and not has_left and stop == @route[@next_stop(was)]
   is_performing = was.is_performing and is_expected
-  var now = Row { ..was, last_stop: stop, has_left, is_performing }
+  var now = Row { ..was, latest_stop: stop, has_left, is_performing }
   if (@reached(now), has_left) < (@reached(was), was.has_left) { return false }
   if was.held_at is some(held_at) and @route[@next_stop(now)] != held_at {
     if not knows_of_hold { return false }
@@ -204,7 +206,7 @@ fn Plain.check_in(edit self, name: Str, stop: Text, has_left: Bool, knows_of_hol
 fn Plain.mark_rites(edit self, name: Str, is_performing: Bool, seen: Plain) -> Bool {
   edit troupe = @line[@place_of(name)]
   is_current = seen.line[seen.place_of(name)].reports == troupe.reports
-  if not is_current or troupe.row.is_withdrawn or troupe.row.last_stop is none { return false }
+  if not is_current or troupe.row.is_withdrawn or troupe.row.latest_stop is none { return false }
   if troupe.row.is_performing != is_performing { troupe.reports += 1 }
   if troupe.row.is_performing and not is_performing { troupe.resumed_at = @now }
   troupe.row.is_performing = is_performing
@@ -226,7 +228,7 @@ fn Plain.hold(edit self, name: Str, stop: Text, with_everyone: Bool = false) -> 
 fn Plain.reroute(edit self, route: List<Text>) -> Bool {
   if route.size < 2 { return false }
   for troupe in @line {
-    walked = if troupe.row.last_stop is none { 0 } else { @next_stop(troupe.row) + 1 }
+    walked = if troupe.row.latest_stop is none { 0 } else { @next_stop(troupe.row) + 1 }
     if route.size < walked or route[..walked] != @route[..walked] { return false }
     if troupe.row.held_at is some(stop) and stop == route.last() { return false }
   }

@@ -52,7 +52,7 @@ pub fn is_overdue(plain: Plain, troupe: Marching) -> Bool {
   }
 
   if not row.has_left
-      and (row.last_stop == plain.route.first() or row.last_stop == plain.route.last()) {
+      and (row.latest_stop == plain.route.first() or row.latest_stop == plain.route.last()) {
     return false
   }
 

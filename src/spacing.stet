@@ -26,8 +26,8 @@ pub fn gap_behind(line: [Troupe], place: Size, allowed: AllowedGap, stop_count: 
   // whether or not the troupe can wait.
   claim if result is some(gap) {
     gap.stops
-        == last_stop(line[place].progress.position)
-          - last_stop(line[gap.follower].progress.position)
+        == latest_stop(line[place].progress.position)
+          - latest_stop(line[gap.follower].progress.position)
       and gap.is_too_wide == (gap.stops.abs() > allowed)
   }
 
@@ -35,7 +35,8 @@ pub fn gap_behind(line: [Troupe], place: Size, allowed: AllowedGap, stop_count: 
   // isn't performing rites, and it has a stop to wait at before the last.
   claim if result is some(gap) {
     (gap.wait_at is not none)
-      == (last_stop(line[place].progress.position) - last_stop(line[gap.follower].progress.position)
+      == (latest_stop(line[place].progress.position)
+            - latest_stop(line[gap.follower].progress.position)
           > allowed
         and not line[place].progress.is_performing_rites
         and not has_left(line[place].progress.position, stop_count - 2))
@@ -74,7 +75,8 @@ pub fn waiting_place(progress: Progress, stop_count: Size) -> Int? {
   if stop < stop_count - 1 { stop } else { none }
 }
 
-pub spec fn last_stop(position: Position) -> Int {
+// The stop that a troupe most recently arrived at, or -1 before its first.
+pub spec fn latest_stop(position: Position) -> Int {
   match position {
     :gathering => -1
     :at(stop) | :left(stop) => stop

@@ -105,24 +105,41 @@ fn Screen.check_in(
   @marshal(name).post_call(Server.reports.check_in(troupe.id, report, despite_hold))
 }
 
-// What's compared of a board: the route with its minutes, the troupes, the settings, and whether it
-// has finished.
-pub type Sight = (List<(Text, (Int, Int))>, List<Row>, (Int, Int?, Int), Bool)
+// What's compared of a board and the model.
+pub data Sight {
+  route: List<SeenStop>,
+  rows: List<Row>,
+  allowed_gap: Int,
+  start: Int?,  // in minutes since the day began
+  spacing: Int,
+  is_finished: Bool,
+}
+
+pub data SeenStop { name: Text, walk: Int, stay: Int }
 
 pub fn expected(plain: Plain) -> Sight {
-  (
-    plain.route.map(stop => (stop, plain.minutes_of(stop))),
-    plain.rows(),
-    plain.settings(),
-    plain.is_finished,
-  )
+  Sight {
+    route: plain.route.map(name => {
+      (walk, stay) = plain.minutes_of(name)
+      SeenStop { name, walk, stay }
+    }),
+    rows: plain.rows(),
+    allowed_gap: plain.allowed_gap,
+    start: plain.start,
+    spacing: plain.spacing,
+    is_finished: plain.is_finished,
+  }
 }
 
 pub fn actual(shown: Board) -> Sight {
   route = shown.stops.map(stop => stop.name)
   rows = shown.troupes.map(troupe => Row {
     name: troupe.name,
-    last_stop: if troupe.progress.position is :at(stop) | :left(stop) { route[stop] } else { none },
+    latest_stop: if troupe.progress.position is :at(stop) | :left(stop) {
+      route[stop]
+    } else {
+      none
+    },
     has_left: troupe.progress.position is :left(_),
     is_performing: troupe.progress.is_performing_rites,
     is_withdrawn: troupe.is_withdrawn,
@@ -136,12 +153,14 @@ pub fn actual(shown: Board) -> Sight {
   })
 
   Settings { allowed_gap, start: starts_at, spacing, .. } = shown.summary.settings
-  (
-    shown.stops.map(stop => (stop.name, (Int(stop.walk), Int(stop.stay)))),
+  Sight {
+    route: shown.stops.map(stop => SeenStop { name: stop.name, walk: stop.walk, stay: stop.stay }),
     rows,
-    (allowed_gap, starts_at.map(it => it.ms_since_midnight() / 60_000), spacing),
-    shown.summary.phase is :finished,
-  )
+    allowed_gap,
+    start: starts_at.map(it => it.ms_since_midnight() / 60_000),
+    spacing,
+    is_finished: shown.summary.phase is :finished,
+  }
 }
 
 fn Screen.logs(self) -> List<List<Logged>> {

@@ -73,7 +73,7 @@ export mutation update(
   change: Edit<TroupeDetails>,
   _decision_id: DecisionId = "",
 ) -> TroupeDetails {
-  (troupe, _) = access.troupe_to_direct(db, staff, troupe_id)
+  (troupe, _) = access.troupe_to_plan(db, staff, troupe_id)
   details = change.over(PlannedTroupe(db, troupe_id, troupe).details)
   account.check_exists(db, details.marshal_id)
   TroupeDetails { name, kind, marshal_id } = details
@@ -88,7 +88,7 @@ export mutation update(
 
 // Puts a troupe just ahead of another, or last if `before` is none.
 export mutation move(staff: Staff, edit db: State, troupe_id: Text, before: Text?) {
-  (troupe, procession) = access.troupe_to_direct(db, staff, troupe_id)
+  (troupe, procession) = access.troupe_to_plan(db, staff, troupe_id)
   from = place_of(procession, troupe_id)
   to = if before is some(next) { place_of(procession, next) } else { procession.lineup.size }
   lineup = ordering.moved(procession.lineup, from, to)
@@ -107,14 +107,14 @@ export mutation set_withdrawn(
   is_withdrawn: Bool,
   _decision_id: DecisionId = "",
 ) {
-  (troupe, _) = access.troupe_to_direct(db, staff, troupe_id)
+  (troupe, _) = access.troupe_to_plan(db, staff, troupe_id)
   if troupe.is_withdrawn == is_withdrawn { return }
   db.troupes.put(troupe_id, Troupe { ..troupe, is_withdrawn, hold: none })
 }
 
 export mutation remove(staff: Staff, edit db: State, seen: Seen<PlannedTroupe>) {
   troupe_id = seen.value.id
-  (troupe, procession) = access.troupe_to_direct(db, staff, troupe_id)
+  (troupe, procession) = access.troupe_to_plan(db, staff, troupe_id)
   seen.check_unchanged(PlannedTroupe(db, troupe_id, troupe))
   if troupe.progress.position is not :gathering {
     fail calls.invalid("{troupe.name} has already checked in, so it can only be withdrawn.")
