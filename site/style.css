@@ -61,22 +61,9 @@ td .expected { flex-basis: 100%; color: var(--muted-foreground); font-size: .812
 .figures dd { margin: 0; font: 600 1.375rem var(--font-heading) }
 
 .overview { display: flex; align-items: start; gap: 1.5rem }
-.waits { display: grid; flex: 0 0 17.5rem; gap: .75rem; order: 1 }
-.waits > h2, .waits > .acknowledged, .waits > .not-held { margin-block: 0 }
-.waits > .row { margin-bottom: .5rem }
-.waits > .row > button { flex: 1 0 auto }
-.wait { display: grid; grid-template-columns: auto 1fr; gap: .375rem .75rem; margin: 0; padding: 1rem }
-.wait > * { grid-column: 2; margin: 0 }
-.wait > .emblem { grid-area: 1 / 1 / 3 }
-.wait h3 { font: 600 1rem/1.3 var(--font-sans) }
-.wait p:not(.success) { color: var(--muted-foreground) }
-.wait button { justify-self: start; margin-top: .375rem }
-.wait.suggested { border-color: var(--primary) }
-.wait.held { border-color: var(--gilt) }
 
 @media (width < 70rem) {
   .overview { flex-direction: column; align-items: stretch }
-  .waits { flex: none; order: 0 }
 }
 
 @media (width < 36rem) {
