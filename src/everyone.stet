@@ -147,9 +147,13 @@ spec fn is_free(db: State, id: Text) -> Bool {
 
 spec fn has_stop_to_wait_at(db: State, id: Text, stop_count: Int) -> Bool {
   troupe = db.troupes.row(id) else return false
-  any stop: Int {
-    can_wait_at(stop, troupe.progress, troupe.is_withdrawn, stop_count)
+  stop = match troupe.progress.position {
+    :gathering => return false
+    :at(current) => current
+    :left(last) => last + 1
   }
+
+  can_wait_at(stop, troupe.progress, troupe.is_withdrawn, stop_count)
 }
 
 // Each of these troupes whose hold is named is released, and every other row is as it was.
