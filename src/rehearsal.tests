@@ -34,3 +34,31 @@ test "holding everyone in a rehearsal passes over the troupe that's performing r
     expect tab.is_visible("Herald Gongs should wait at Bao'an Temple")
   })
 }
+
+test "README.md's example goes as it says" with scenarios, test_tabs {
+  play(() => {
+    tab = signed_in("admin").open_tab("/")
+    tab.click("Try a rehearsal")
+    expect tab.is_visible("Herald Gongs should wait at Bao'an Temple")
+    expect tab.is_visible("Golden Lions is 3 stops behind.")
+    tab.click(css("button", text: "Issue hold"))
+    expect held(tab) == ["Herald Gongs is held at Bao'an Temple"]
+
+    tab.click("Check in")
+    expect tab.is_visible("Hold at Bao'an Temple")
+    tab.click("We'll wait")
+    for press in [
+      "Arrived at City God Temple",
+      "Leaving City God Temple",
+      "Arrived at Altar of Heaven",
+    ] {
+      tab.click(press)
+    }
+
+    tab.click("Board")
+    expect tab.is_visible("1 of 1 hold acknowledged")
+    expect tab.is_visible("Golden Lions is 1 stop behind. That's within the allowed gap.")
+    tab.click(css("button", text: "Release"))
+    expect held(tab) == [] and tab.is_visible("Golden Lions should wait at Altar of Heaven")
+  })
+}
