@@ -1,6 +1,5 @@
 // A fresh decision takes effect, even after one just like it lost its replies. A retry of one
 // decision is saved only once.
-import calls { Edit }
 import test_server { every_time }
 import test_tabs { BrowserTab, css }
 import server/scenarios { wait }

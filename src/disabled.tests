@@ -1,5 +1,4 @@
 // The warnings beside a marshal or a host whose account is disabled.
-import calls { Edit }
 import random
 import sim
 import test_tabs { BrowserTab, css }

@@ -1,5 +1,4 @@
 // Walks, stays, the start time and the spacing, and the head's planned arrivals.
-import calls { Edit }
 import test_tabs { BrowserTab, css, open_blank_tab }
 import server/scenarios { wait }
 import ./festival { address, edited, planned, time_of, timetabled }
